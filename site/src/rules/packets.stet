@@ -1,0 +1,45 @@
+// The factory. It decides how rare each sticker is, and what's in each packet, from the term's
+// number alone. This file can't see an album, so it can't know what anyone is missing.
+import random
+import ./stickers { Sticker, sticker_count }
+
+pub const packet_size = 5
+pub const packet_price = 40
+
+// A packet's stickers are cut at random from a printer's sheet, which repeats the commoner ones.
+// `pence` is inverse to the odds, and scaled so that an average packet is worth just its price.
+pub table Rarity | label: Str  | kinds: Int | on_sheet: Int | pence: Int {
+  legendary      | "Legendary" | 2          | 1             | 40
+  rare           | "Rare"      | 6          | 2             | 20
+  uncommon       | "Uncommon"  | 10         | 4             | 10
+  common         | "Common"    | 12         | 8             | 5
+}
+
+pub const sheet_size = Rarity.all.sum(rarity => rarity.kinds * rarity.on_sheet)
+
+pub type TermNumber = Int where 1 <= it <= 9999, "Choose a number from 1 to 9999."
+
+// Each collector has their own row of packets, so nobody's luck depends on what the others buy.
+pub data PacketId { seat: Size, number: Size }
+
+pub type PrintRun { term: TermNumber, rarities: List<Rarity>, sheet: List<Sticker> }
+
+pub fn PrintRun.new(term: TermNumber) -> PrintRun {
+  var rarities = Rarity.all.flat_map(rarity => List.filled(rarity.kinds, rarity))
+  var rng = random.new(term)
+  rng.shuffle(edit rarities)
+  sheet = stickers.all_stickers.flat_map(it => List.filled(rarities[it].on_sheet, it))
+  PrintRun { term, rarities, sheet }
+}
+
+pub fn PrintRun.rarity(self, sticker: Sticker) -> Rarity { @rarities[sticker] }
+
+pub fn PrintRun.packet(self, id: PacketId) -> List<Sticker> {
+  claim result.size == packet_size
+
+  var rng = random.stream(@term, (id.seat + 1) * packets_in_a_row + id.number)
+  List.filled_by(packet_size, _ => @sheet[rng.below(@sheet.size)])
+}
+
+// This is far more than a term's pocket money can buy, so two rows never share a packet.
+const packets_in_a_row = 1000

@@ -1,0 +1,42 @@
+expect sheet_size == 150
+expect Rarity.all.sum(rarity => rarity.kinds) == sticker_count
+
+test "an average packet is worth its price" {
+  sheet_pence = Rarity.all.sum(rarity => rarity.kinds * rarity.on_sheet * rarity.pence)
+  expect sheet_pence * packet_size == packet_price * sheet_size
+}
+
+test "every term prints each sticker as often as its rarity says" (term: TermNumber) {
+  run = PrintRun(term)
+  for sticker in stickers.all_stickers {
+    expect run.sheet.count(it => it == sticker) == run.rarity(sticker).on_sheet
+  }
+
+  for rarity in Rarity.all {
+    expect run.rarities.count(it => it == rarity) == rarity.kinds
+  }
+}
+
+test "terms have different rarities, and collectors have different packets" {
+  expect PrintRun(1).rarities != PrintRun(2).rarities
+  run = PrintRun(1)
+  first = run.packet(PacketId { seat: 0, number: 0 })
+  expect first != run.packet(PacketId { seat: 1, number: 0 })
+  expect first != run.packet(PacketId { seat: 0, number: 1 })
+}
+
+test "packets follow the odds that the last day reveals" {
+  run = PrintRun(7)
+  var pulled = [0; sticker_count]
+  for seat in 0..6 {
+    for number in 0..1000 {
+      for sticker in run.packet(PacketId { seat, number }) { pulled[sticker] += 1 }
+    }
+  }
+
+  // 30,000 stickers are 200 sheets' worth. Each count is within four standard deviations.
+  for sticker in stickers.all_stickers {
+    expected = 200 * run.rarity(sticker).on_sheet
+    expect (pulled[sticker] - expected).pow(2) < 16 * expected
+  }
+}

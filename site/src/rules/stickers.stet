@@ -1,0 +1,85 @@
+// The album's stickers, and the stickers that one collector holds.
+
+pub const page_count = 5
+pub const page_size = 6
+pub const sticker_count = page_count * page_size
+
+// Stickers are numbered in the album's order, so the first six are on page 0.
+pub type Sticker = Int where 0 <= it < sticker_count
+pub type Page = Int where 0 <= it < page_count
+
+pub const all_stickers: List<Sticker> = List.filled_by(sticker_count, number => Sticker(number))
+
+pub fn page_of(sticker: Sticker) -> Page { sticker / page_size }
+
+pub fn stickers_on(page: Page) -> List<Sticker> {
+  List.filled_by(page_size, slot => Sticker(page * page_size + slot))
+}
+
+// One side of a swap: loose stickers, and packets that are still sealed.
+pub data Bundle { stickers: List<Sticker> = [], packets: Size = 0 }
+
+pub fn Bundle.size(self) -> Int { @stickers.size + @packets }
+
+pub fn Bundle.copies_of(self, sticker: Sticker) -> Size { @stickers.count(it => it == sticker) }
+
+// All that one collector holds. The first copy of a sticker is in the album, and the rest are
+// spares.
+pub data Hand { copies: [Size; sticker_count] = [0; sticker_count], packets: Size = 0 }
+
+pub fn Hand.has(self, sticker: Sticker) -> Bool { @copies[sticker] > 0 }
+
+pub fn Hand.spares_of(self, sticker: Sticker) -> Size { max(@copies[sticker] - 1, 0) }
+
+pub fn Hand.spares(self) -> List<Sticker> { all_stickers.filter(it => @spares_of(it) > 0) }
+
+pub fn Hand.missing(self) -> List<Sticker> { all_stickers.filter(it => not @has(it)) }
+
+pub fn Hand.filled_on(self, page: Page) -> Size {
+  first = page * page_size
+  @copies[first..first + page_size].count(copies => copies > 0)
+}
+
+pub fn Hand.has_finished(self, page: Page) -> Bool {
+  claim result == (every sticker: Sticker {
+    if page_of(sticker) == page { @has(sticker) }
+  })
+
+  @filled_on(page) == page_size
+}
+
+// A finished page is glued down. Until then, a sticker can be peeled out of the album and swapped.
+pub fn Hand.loose_copies(self, sticker: Sticker) -> Size {
+  if @has_finished(page_of(sticker)) { @spares_of(sticker) } else { @copies[sticker] }
+}
+
+pub fn Hand.can_give(self, bundle: Bundle) -> Bool {
+  claim result
+    == (bundle.packets <= @packets
+      and every sticker: Sticker { bundle.copies_of(sticker) <= @loose_copies(sticker) })
+
+  bundle.packets <= @packets
+    and bundle.stickers.all(it => bundle.copies_of(it) <= @loose_copies(it))
+}
+
+pub fn Hand.add(edit self, bundle: Bundle) {
+  claim @packets == old @packets + bundle.packets
+  claim every it: Sticker { @copies[it] == (old @copies)[it] + bundle.copies_of(it) }
+
+  @packets += bundle.packets
+  for sticker in bundle.stickers { @copies[sticker] += 1 }
+}
+
+// What this hand would be after a swap.
+pub fn Hand.after(self, gives: Bundle, gets: Bundle) -> Hand {
+  require @can_give(gives)
+  claim result.packets == @packets - gives.packets + gets.packets
+  claim every it: Sticker {
+    result.copies[it] == @copies[it] - gives.copies_of(it) + gets.copies_of(it)
+  }
+
+  var hand = Hand { ..self, packets: @packets - gives.packets }
+  for sticker in gives.stickers { hand.copies[sticker] -= 1 }
+  hand.add(gets)
+  hand
+}
