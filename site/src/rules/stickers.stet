@@ -9,6 +9,7 @@ pub type Sticker = Int where 0 <= it < sticker_count
 pub type Page = Int where 0 <= it < page_count
 
 pub const all_stickers: List<Sticker> = List.filled_by(sticker_count, number => Sticker(number))
+pub const all_pages: List<Page> = List.filled_by(page_count, number => Page(number))
 
 pub fn page_of(sticker: Sticker) -> Page { sticker / page_size }
 
