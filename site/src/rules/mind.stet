@@ -26,17 +26,15 @@ pub type Mind {
 
 pub fn Mind.new(owner: Classmate) -> Mind { Mind { owner } }
 
-pub fn Mind.see(edit self, sticker: Sticker) {
-  @sightings[sticker] += 1
-  @total_sightings += 1
+pub fn Mind.see(edit self, stickers: [Sticker]) {
+  for sticker in stickers { @sightings[sticker] += 1 }
+  @total_sightings += stickers.size
 }
 
 // You've been seen holding these, so you can't be desperate for them.
 pub fn Mind.see_you_with(edit self, stickers: [Sticker]) {
-  for sticker in stickers {
-    @see(sticker)
-    @suspicion[sticker] = 0
-  }
+  @see(stickers)
+  for sticker in stickers { @suspicion[sticker] = 0 }
 }
 
 pub fn Mind.remember_request(edit self, stickers: [Sticker]) {
@@ -130,7 +128,9 @@ pub spec fn Mind.prefers(self, new_hand: Hand, old_hand: Hand) -> Bool {
 pub proof fn nothing_is_given_away(mind: Mind, hand: Hand, gives: Bundle) {
   claim not mind.accepts(hand, gives, Bundle {})
 
-  if hand.can_give(gives) { less_is_never_better(mind, hand.after(gives, Bundle {}), hand) }
+  if hand.can_give(gives) {
+    less_is_never_better(mind, hand.after(gives, Bundle {}), hand)
+  }
 }
 
 proof fn less_is_never_better(mind: Mind, less: Hand, more: Hand) {
@@ -141,13 +141,16 @@ proof fn less_is_never_better(mind: Mind, less: Hand, more: Hand) {
   prove every it: Sticker {
     mind.stuck_worth(it, less.copies[it]) <= mind.stuck_worth(it, more.copies[it])
   }
+
   prove every it: Sticker {
     mind.trading_worth(it, less.copies[it]) <= mind.trading_worth(it, more.copies[it])
   }
+
   prove every page: Page { less.filled_on(page) <= more.filled_on(page) }
   prove every page: Page {
     mind.page_worth(page, less.filled_on(page)) <= mind.page_worth(page, more.filled_on(page))
   }
+
   prove mind.album_worth(less) <= mind.album_worth(more)
   prove mind.stock_worth(less) <= mind.stock_worth(more)
 }

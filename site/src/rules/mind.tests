@@ -5,7 +5,7 @@ fn loose(stickers: List<Sticker>) -> Bundle { Bundle { stickers } }
 test "a sticker that's often seen gets cheap, and the others get dearer" {
   var mind = Mind(:priya)
   expect mind.going_rate(3) == 80
-  for _ in 0..9 { mind.see(3) }
+  for _ in 0..9 { mind.see([3]) }
 
   // With the assumed sightings, it's now 12 of the 99 seen, and each other sticker is 3.
   expect mind.going_rate(3) == 30 and mind.going_rate(4) == 88
