@@ -1,0 +1,97 @@
+// How classmates come up with deals. Nothing here has to be trusted: these are only suggestions,
+// and the playground refuses any that a classmate wouldn't gain by.
+import ./bench { Bench }
+import ./classmates { Classmate }
+import ./playground { Deal, Playground }
+import ./stickers { Bundle, Hand }
+
+// The most that either side of a swap can hold.
+pub const max_bundle = 4
+
+// A classmate who comes to you expects this much on top of their usual margin.
+const pitch_markup = 60
+
+// How far a refused offer was from being accepted.
+pub type Gap = narrow | wide | hopeless
+
+// What a classmate has said to you today.
+pub type Remark = nothing | pitch(Deal) | refusal(gap: Gap, counter: Deal?) | handshake
+
+// How much more the partner would have to gain to accept. It's 0 or less if they would already.
+fn shortfall(playground: Playground, bench: Bench, deal: Deal) -> Int {
+  hand = playground.hand(:classmate(deal.partner))
+  deal.partner.margin - bench.mind(deal.partner).gain(hand, deal.gets, deal.gives)
+}
+
+// Each way to add one thing to a bundle. Only spares and packets are on show to be asked for.
+fn additions(hand: Hand, bundle: Bundle) -> List<Bundle> {
+  if bundle.size() >= max_bundle { return [] }
+  var bigger = hand.spares()
+    .filter(it => bundle.copies_of(it) < hand.spares_of(it))
+    .map(it => Bundle { ..bundle, stickers: bundle.stickers + [it] })
+  if bundle.packets < hand.packets {
+    bigger.push(Bundle { ..bundle, packets: bundle.packets + 1 })
+  }
+
+  bigger
+}
+
+// The deal with one more thing from the asker, whichever the partner would like best.
+fn sweetened(playground: Playground, bench: Bench, deal: Deal) -> Deal? {
+  additions(playground.hand(deal.asker), deal.gives)
+    .map(gives => Deal { ..deal, gives })
+    .min_by(it => shortfall(playground, bench, it))
+}
+
+// The partner picks through the asker's spares until they've taken enough to pay for `wanted`.
+fn name_price(playground: Playground, bench: Bench, wanted: Deal, markup: Int) -> Deal? {
+  var deal = wanted
+  for _ in 0..max_bundle {
+    deal = try sweetened(playground, bench, deal)
+    if shortfall(playground, bench, deal) + markup <= 0 { return deal }
+  }
+
+  none
+}
+
+// What the partner says on turning an offer down. If one more thing would do, they ask for it.
+pub fn refuse(playground: Playground, bench: Bench, offer: Deal) -> Remark {
+  gap = gap_of(shortfall(playground, bench, offer))
+  counter = sweetened(playground, bench, offer) else return :refusal(gap, none)
+  :refusal(gap, if playground.is_agreed(counter, bench) { counter } else { none })
+}
+
+table gap_of(shortfall: Int) -> Gap {
+  ..=150    => :narrow
+  151..=450 => :wide
+  else      => :hopeless
+}
+
+// A classmate who thinks that they have what you're desperate for names a steep price for it.
+pub fn pitch(playground: Playground, bench: Bench, who: Classmate) -> Deal? {
+  gets = Bundle { stickers: [try bench.mind(who).hunch()] }
+  if not playground.hand(:classmate(who)).can_give(gets) { return none }
+  name_price(playground, bench, Deal { partner: who, gives: Bundle {}, gets }, pitch_markup)
+}
+
+// The swap for one of the partner's spares that gains the asker most, if there's one they'd both
+// make. That may be for a sticker that the asker already has, if they hope to sell it on to you.
+pub fn best_swap(
+  playground: Playground,
+  bench: Bench,
+  asker: Classmate,
+  partner: Classmate,
+) -> Deal? {
+  mind = bench.mind(asker)
+  hand = playground.hand(:classmate(asker))
+  var deals = List<Deal>()
+  for sticker in playground.hand(:classmate(partner)).spares() {
+    if hand.has(sticker) and mind.hunch() != sticker { continue }
+    gets = Bundle { stickers: [sticker] }
+    wanted = Deal { asker: :classmate(asker), partner, gives: Bundle {}, gets }
+    deal = name_price(playground, bench, wanted, 0) else continue
+    if playground.is_agreed(deal, bench) { deals.push(deal) }
+  }
+
+  deals.max_by(deal => mind.gain(hand, deal.gives, deal.gets))
+}
