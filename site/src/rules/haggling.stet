@@ -28,9 +28,9 @@ fn additions(hand: Hand, bundle: Bundle) -> List<Bundle> {
   if bundle.size() >= max_bundle { return [] }
   var bigger = hand.spares()
     .filter(it => bundle.copies_of(it) < hand.spares_of(it))
-    .map(it => Bundle { ..bundle, stickers: bundle.stickers + [it] })
+    .map(it => Bundle { stickers: bundle.stickers + [it], packets: bundle.packets })
   if bundle.packets < hand.packets {
-    bigger.push(Bundle { ..bundle, packets: bundle.packets + 1 })
+    bigger.push(Bundle { ..copy bundle, packets: bundle.packets + 1 })
   }
 
   bigger

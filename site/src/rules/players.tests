@@ -1,0 +1,71 @@
+// Simple players, with which tests play whole terms.
+import ./classmates { Classmate }
+import ./packets { TermNumber }
+import ./stickers { Bundle, page_of }
+import ./term { Move, Offer, Term }
+
+pub type Style =
+  | ripper   // Opens packets, and never swaps.
+  | nagger   // Keeps offering any one spare for a missing sticker, and never pays more.
+  | swapper  // Offers what the partner needs, and takes counteroffers.
+
+// The moves of a whole term.
+pub fn moves_of(style: Style, number: TermNumber) -> List<Move> {
+  var term = Term(number), moves = List<Move>()
+  while not term.is_over {
+    move = next_move(style, term)
+    term.play(move) catch _ { panic("the player made an illegal move") }
+    moves.push(move)
+  }
+
+  moves
+}
+
+fn next_move(style: Style, term: Term) -> Move {
+  if term.objection_to(:open_packet) is none { return :open_packet }
+  if term.objection_to(:buy_packet) is none { return :buy_packet }
+  if style == :swapper and useful_proposal(term) is some(offer) { return :accept(offer) }
+  if style == :ripper or term.turns_left == 0 { return :ring_bell }
+  offers = offers_for_missing(style, term)
+  if offers.is_empty() {
+    :ring_bell
+  } else {
+    :offer(offers[(term.day + term.turns_left) % min(offers.size, 4)])
+  }
+}
+
+fn useful_proposal(term: Term) -> Offer? {
+  Classmate.all
+    .filter_map(who => term.proposal(who))
+    .first_where(offer => offer.gets.stickers.any(it => not term.yours().has(it)))
+}
+
+// Offers for spares come first, and then those for the fullest pages.
+fn offers_for_missing(style: Style, term: Term) -> List<Offer> {
+  var offers = List<Offer>()
+  for wanted in term.yours().missing() {
+    for partner in Classmate.all {
+      offer = Offer {
+        partner,
+        gives: payment(style, term, partner),
+        gets: Bundle { stickers: [wanted] },
+      }
+
+      if term.is_well_formed(offer) { offers.push(offer) }
+    }
+  }
+
+  offers.sorted_by(offer => {
+    wanted = offer.gets.stickers[0]
+    theirs = term.playground.hand(:classmate(offer.partner))
+    (theirs.spares_of(wanted) == 0, -term.yours().filled_on(page_of(wanted)))
+  })
+}
+
+fn payment(style: Style, term: Term, partner: Classmate) -> Bundle {
+  theirs = term.playground.hand(:classmate(partner))
+  var spares = term.yours().spares()
+  if style == :swapper { spares.sort_by(it => theirs.has(it)) }
+  spares.truncate(if style == :swapper { 2 } else { 1 })
+  Bundle { stickers: spares }
+}

@@ -1,0 +1,114 @@
+import ./classmates { collectors }
+import ./players { Style, moves_of }
+import ./stickers { Sticker, all_pages, all_stickers }
+
+fn after_opening(number: TermNumber) -> Term {
+  replay(number, [:open_packet, :open_packet, :open_packet])
+}
+
+// An offer of a spare that Dex already has, for a sticker that he'd have to peel out.
+fn insulting_offer(term: Term) -> Offer {
+  dex = term.playground.hand(:classmate(:dex))
+  spare = term.yours().spares().first_where(it => dex.has(it)) else panic("no such spare")
+  wanted = term.yours().missing().first_where(it => dex.copies[it] == 1) else panic("none wanted")
+  Offer { partner: :dex, gives: Bundle { stickers: [spare] }, gets: Bundle { stickers: [wanted] } }
+}
+
+test "a packet costs money and time, and pocket money comes on Mondays" {
+  var term = Term(1)
+  for _ in 0..3 { term.play(:buy_packet) }
+  expect term.purse() == 0 and term.yours().packets == 6
+  expect term.play(:buy_packet) fails IllegalMove.no_time
+  for _ in 0..4 { term.play(:ring_bell) }
+  expect term.play(:buy_packet) fails IllegalMove.no_money
+  term.play(:ring_bell)
+  expect term.day == 6 and term.purse() == 120
+}
+
+test "a refused offer takes a turn, moves nothing and is remembered" {
+  var term = after_opening(1)
+  offer = insulting_offer(term)
+  hands = copy term.playground.hands
+  for _ in 0..3 { term.play(:offer(offer)) }
+  expect term.playground.hands == hands and term.remark(:dex) is :refusal(_, _)
+  expect term.bench.mind(:dex).hunch() == offer.gets.stickers[0]
+  expect term.bench.mind(:mabel).hunch() is none
+  expect term.play(:offer(offer)) fails IllegalMove.no_time
+  term.play(:ring_bell)
+  expect term.bench.mind(:mabel).hunch() == offer.gets.stickers[0]
+}
+
+test "an offer needs both sides, and can't be passed off as the classmate's own" {
+  var term = after_opening(1)
+  offer = insulting_offer(term)
+  expect term.play(:offer(Offer { ..offer, gives: Bundle {} })) fails IllegalMove.bad_offer
+  expect term.play(:offer(Offer { ..offer, gets: Bundle {} })) fails IllegalMove.bad_offer
+  expect term.play(:offer(Offer { ..offer, gets: offer.gives })) fails IllegalMove.bad_offer
+  expect term.play(:accept(offer)) fails IllegalMove.offer_withdrawn
+}
+
+test "the fifteenth bell ends the term, when everyone has had the same pocket money" {
+  var term = Term(1)
+  for _ in 0..15 { term.play(:ring_bell) }
+  expect term.is_over and term.purse() == 360
+  expect term.playground.opened_by(:you) == 3
+  for who in Classmate.all {
+    expect term.playground.opened_by(:classmate(who)) == 3 + 360 / 40
+  }
+
+  expect term.play(:ring_bell) fails IllegalMove.term_is_over
+}
+
+test "swapping well beats nagging, and nagging beats only opening packets" {
+  points = [Style.ripper, :nagger, :swapper].map(style => {
+    var total = 0
+    for number in 1..=12 {
+      total += replay(number, moves_of(style, number)).scoreboard.points(:you)
+    }
+
+    total
+  })
+
+  expect points[0] < points[1] and points[1] * 3 < points[2] * 2
+}
+
+type Few = Int where 0 <= it <= 3
+type Step = buy | open | bell | take_up(Classmate) | ask(Classmate, List<u8>, List<u8>, Few)
+
+// Chooses among what a hand holds, so that most generated offers are well formed.
+fn picked(hand: Hand, choices: [u8]) -> List<Sticker> {
+  held = all_stickers.filter(it => hand.has(it))
+  choices[..min(choices.size, 4)].filter_map(it => held.get(it % max(held.size, 1)))
+}
+
+fn move_for(term: Term, step: Step) -> Move {
+  match step {
+    :buy => :buy_packet
+    :open => :open_packet
+    :bell => :ring_bell
+    :take_up(who) => if term.proposal(who) is some(offer) { :accept(offer) } else { :ring_bell }
+    :ask(partner, gives, gets, packets) => :offer(Offer {
+      partner,
+      gives: Bundle { stickers: picked(term.yours(), gives), packets: packets / 3 },
+      gets: Bundle { stickers: picked(term.playground.hand(:classmate(partner)), gets) },
+    })
+  }
+}
+
+test "whatever you do, the books balance and the scoreboard matches the albums" (
+  number: TermNumber,
+  steps: List<Step>,
+) {
+  var term = replay(number, [:open_packet, :open_packet])
+  for step in steps {
+    term.play(move_for(term, step)) catch _ {}
+  }
+
+  expect all_stickers.sum(it => term.playground.in_play(it)) == 5 * term.playground.opened.size
+  for who in collectors {
+    for page in all_pages {
+      is_scored = term.scoreboard.day_finished(who, page) is not none
+      expect is_scored == term.playground.hand(who).has_finished(page)
+    }
+  }
+}
