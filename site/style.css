@@ -6,7 +6,32 @@
   --font-sans: ui-rounded, "Trebuchet MS", Arial, sans-serif;
   --font-heading: var(--font-sans);
   --ink: #2d2440;
-  --sticker: 8.5rem;
+  --paper: #fdf6e7;
+  --sun: #ffd23f;
+  --need: #1c7f4b;
+  --outline: 2px solid var(--ink);
+  --drop: 0 4px 0 #2d244030;
+  color-scheme: light;
+}
+
+body { background: var(--paper) }
+.light { min-height: 100dvh; background: var(--paper); color: var(--ink) }
+h1, h2, h3, p { margin: 0 }
+h1, h2, h3 { color: var(--ink); font-weight: 800 }
+
+button:not(.plain, .ghost, [role="tab"], th *, .toast *) {
+  border: var(--outline);
+  border-radius: 10px;
+  box-shadow: 0 2px 0 var(--ink);
+  font-weight: 700;
+}
+
+button:not(.plain, .ghost, [role="tab"]):active:enabled { translate: 0 2px; box-shadow: none }
+dialog { border: var(--outline); border-radius: 18px; color: var(--ink) }
+.packet-art { display: block; width: 100% }
+
+@media (prefers-reduced-motion: reduce) {
+  *, ::before, ::after { animation: none !important; transition: none !important }
 }
 
 /* Each page of the album has a color for its stickers, and a paler one for its paper. */
@@ -15,3 +40,37 @@
 .theme-2 { --theme: #f5c68f; --theme-paper: #fbead4 }
 .theme-3 { --theme: #ffb3bd; --theme-paper: #ffe4e6 }
 .theme-4 { --theme: #8a86dd; --theme-paper: #e4e2fa }
+
+/* The album lies open on the left, and everything else is to its right. A phone has it last. */
+.school-day {
+  display: grid;
+  max-width: 86rem;
+  margin: auto;
+  padding: 0.25rem 1rem 1rem;
+  grid-template-columns: minmax(0, 39fr) minmax(0, 61fr);
+  align-items: start;
+  gap: 1rem;
+}
+
+.recess { display: grid; order: 1; grid-template-columns: minmax(0, 1fr); gap: 0.7rem }
+
+@media (max-width: 62rem) {
+  .school-day { max-width: 46rem; padding-inline: 0.5rem; grid-template-columns: minmax(0, 1fr) }
+  .recess { order: 0 }
+}
+
+/* An errand is something to do other than swapping. It has a picture, a line of text and a button. */
+.errand {
+  display: grid;
+  padding: 0.4rem 0.6rem 0.55rem;
+  grid-template-columns: auto 1fr;
+  align-items: center;
+  gap: 0.15rem 0.6rem;
+  border: var(--outline);
+  border-radius: 14px;
+  background: white;
+}
+
+.errand-art { width: 2.6rem; grid-row: span 2 }
+.errand p { font-size: 0.875rem; font-weight: 700 }
+.errand button { height: 2rem; min-height: 0; padding-inline: 0.4rem }

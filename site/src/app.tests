@@ -1,6 +1,71 @@
 import test_tabs { css, open_tab }
+import ./helpers { album, resume, three_packets }
 
-test "every creature is drawn with its name" with test_tabs {
-  names = open_tab("/").texts(css(".sticker"))
-  expect names.size == 30 and names[0] == "Clampire" and names[29] == "Snoozanova"
+with test_tabs
+
+test "a term starts with an empty album and three sealed packets" {
+  tab = open_tab("/")
+  tab.click("Start the term")
+  expect tab.is_visible("0 of 30") and tab.is_visible("3 sealed packets")
+  expect tab.count(css(".space")) == 30
+}
+
+test "a term can't start without a proper number" {
+  tab = open_tab("/")
+  tab.type("Term number", each("", "0", "10000", "soon"))
+  expect tab.is_disabled("Start the term") and tab.is_visible("Choose a number from 1 to 9999.")
+  tab.press_in("Term number", "enter")
+  expect tab.count(css(".album")) == 0
+}
+
+test "a packet shows what's new, and a sticker that comes twice is new once" {
+  tab = open_tab("/")
+  tab.type("Term number", "1")
+  tab.click("Start the term")
+  tab.click("Rip one open")
+  expect tab.texts(css(".find .sticker"))
+    == ["Bananaconda", "Toastoad", "Snorkeel", "Wickwisp", "Clampire"]
+  tab.click("Rip another (2 left)")
+  expect tab.texts(css(".find .sticker"))
+    == ["Bumblebear", "Clampire", "Batellite", "Batellite", "Wickwisp"]
+  expect tab.texts(css(".find strong")) == ["Need!", "Got", "Need!", "Got", "Got"]
+  expect tab.is_visible("2 new!")
+  tab.click("Rip another (1 left)")
+  expect tab.texts(css("dialog button")) == ["Done"]
+  tab.click("Done")
+  expect tab.is_disabled("Rip one open") and tab.is_visible("10 of 30")
+}
+
+test "the album shows each sticker, its spares and what each page lacks" {
+  tab = resume(1, three_packets)
+  expect album(tab) == [
+    "Clampire", "Snorkeel", "Quadropus", "Glowsnail", "Acornet", "Bumblebear", "Wickwisp",
+    "Toastoad", "Bananaconda", "Batellite",
+  ]
+  expect tab.texts(css(".spare-count")) == ["+2", "+1", "+1", "+1"]
+  expect tab.texts(css(".page-status")) == ["3 to go", "3 to go", "5 to go", "4 to go", "5 to go"]
+}
+
+test "reloading with a packet on show neither loses it nor deals it again" {
+  tab = resume(1, [])
+  tab.click("Rip one open")
+  tab.reload()
+  expect tab.is_visible("5 of 30") and tab.is_visible("2 sealed packets")
+}
+
+test "a saved game can't open packets that were never bought" {
+  expect resume(1, three_packets + three_packets).is_visible("10 of 30")
+}
+
+test "a damaged save goes back to the cover" {
+  expect resume(0, three_packets).is_visible("Start the term")
+}
+
+test "the game goes on when the browser can't save" {
+  tab = resume(1, [])
+  tab.set_storage_full(true)
+  tab.click("Rip one open")
+  tab.click("Rip another (2 left)")
+  tab.click("Done")
+  expect tab.is_visible("7 of 30")
 }

@@ -1,0 +1,25 @@
+// The term that's being played. The browser saves only its number and your moves.
+import json { Json }
+import storage
+import ./rules/packets { TermNumber }
+import ./rules/term as rules { Move }
+
+data Saved { number: TermNumber? = none, moves: List<Move> = [] }
+Saved is Json
+
+live saved = storage.slot("last-sticker", Saved {})
+
+pub live is_started = @saved.value.number is not none
+pub live number: TermNumber = @saved.value.number else 1
+pub live term = rules.replay(@number, @saved.value.moves)
+
+pub fn start(number: TermNumber) { @saved.set(Saved { number }) }
+
+pub fn can_play(move: Move) -> Bool { @term.objection_to(move) is none }
+
+// Returns false, and does nothing, if the move isn't legal.
+pub fn play(move: Move) -> Bool {
+  if not can_play(move) { return false }
+  @saved.change(it => it.moves.push(move))
+  true
+}

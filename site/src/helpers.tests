@@ -1,0 +1,16 @@
+// Shortcuts for the page's tests.
+import json
+import test_tabs { BrowserTab, css, open_blank_tab }
+import ./rules/term { Move }
+
+// Opens the page in the middle of a term.
+pub fn resume(number: Int, moves: List<Move>) -> BrowserTab {
+  tab = open_blank_tab()
+  tab.store(:local, "last-sticker", json.fill(`{"number": ?, "moves": ?}`, number, moves))
+  tab.visit("/")
+  tab
+}
+
+pub const three_packets: List<Move> = [:open_packet, :open_packet, :open_packet]
+
+pub fn album(tab: BrowserTab) -> List<Text> { tab.texts(css(".stuck .sticker")) }

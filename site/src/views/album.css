@@ -1,0 +1,66 @@
+.album {
+  container-type: inline-size;
+  display: grid;
+  align-content: start;
+  gap: 0.4rem;
+  padding: 0.6rem 0.7rem 0.7rem;
+  border: var(--outline);
+  border-radius: 6px 18px 18px 6px;
+  background: #c9362b;
+  box-shadow: inset 5px 0 #00000026, var(--drop);
+}
+
+header { display: flex; align-items: baseline; justify-content: space-between; padding-inline: 0.4rem; color: white }
+h2 { color: inherit; font-size: 1.15rem }
+.album-count { font-weight: 700 }
+
+.album-page {
+  --sticker: calc((100cqw - 1.2rem) / 6 - 0.35rem);
+  display: grid;
+  grid-template-columns: 1fr auto;
+  align-items: center;
+  gap: 0.25rem;
+  padding: 0.3rem 0.6rem 0.55rem;
+  border-radius: 8px;
+  background: var(--theme-paper);
+}
+
+h3 { font-size: 0.9rem }
+.page-status { font-size: 0.8rem }
+.finished { background: linear-gradient(115deg, #ffe37a, #fff8d9 45%, #ffd23f) }
+.finished .page-status { font-weight: 800 }
+
+ul { display: flex; grid-column: 1 / -1; justify-content: space-between; margin: 0; padding: 0; list-style: none }
+li { margin: 0 }
+
+.stuck { position: relative; animation: press 0.35s }
+li:nth-child(3n) .stuck { rotate: 1.5deg }
+li:nth-child(4n + 1) .stuck { rotate: -1.5deg }
+@keyframes press { from { scale: 1.3; opacity: 0 } }
+
+.spare-count {
+  position: absolute;
+  top: -0.3rem;
+  right: -0.25rem;
+  padding: 0 0.3rem;
+  border-radius: 1rem;
+  background: var(--ink);
+  color: white;
+  font-size: 0.7rem;
+  font-weight: 700;
+}
+
+.space {
+  position: relative;
+  display: grid;
+  width: var(--sticker);
+  height: calc(var(--sticker) * 1.195);
+  align-content: space-between;
+  justify-items: center;
+  padding: 0.2rem 0 0.1rem;
+  border: 1.5px dashed #2d244066;
+  border-radius: calc(var(--sticker) * 0.12);
+}
+
+.shadow { width: calc(var(--sticker) * 0.76); filter: brightness(0); opacity: 0.13 }
+.space-name { color: #5b5270; font-size: calc(var(--sticker) * 0.138); line-height: 1.4; white-space: nowrap }

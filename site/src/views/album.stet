@@ -1,0 +1,65 @@
+// Your album, with a space for every sticker.
+import ../art/catalog
+import ../art/sticker_card { CreatureArt, StickerCard }
+import ../game
+import ../rules/calendar
+import ../rules/stickers { Page, Sticker, page_size, sticker_count }
+
+pub view Album() {
+  missing = game.term.yours().missing().size
+
+  <section class="album" aria-label="Your album">
+    <header>
+      <h2>"Your album"</h2>
+      <p class="album-count">
+        match missing {
+          0 => "Complete!"
+          1 => "Just the last sticker to go!"
+          else => "{sticker_count - missing} of {sticker_count}"
+        }
+      </p>
+    </header>
+    for page in stickers.all_pages { <AlbumPage page={page}/> }
+  </section>
+}
+
+view AlbumPage(page: Page) {
+  hand = game.term.yours()
+  finished_on = game.term.scoreboard.day_finished(:you, page)
+
+  <div class="album-page theme-{page}" class.finished={finished_on is not none}>
+    <h3>{catalog.page_title(page)}</h3>
+    <p class="page-status">
+      if finished_on is some(day) {
+        "★ {calendar.page_points(day)} points"
+      } else {
+        "{page_size - hand.filled_on(page)} to go"
+      }
+    </p>
+    <ul>
+      for sticker in stickers.stickers_on(page) {
+        <li>
+          if hand.has(sticker) { <Stuck sticker={sticker}/> } else { <Space sticker={sticker}/> }
+        </li>
+      }
+    </ul>
+  </div>
+}
+
+view Stuck(sticker: Sticker) {
+  spares = game.term.yours().spares_of(sticker)
+
+  <div class="stuck" data-tip={catalog.creature(sticker).fact}>
+    <StickerCard sticker={sticker}/>
+    if spares > 0 {
+      <span class="spare-count" title={spares.with_noun("spare", "spares")}>"+{spares}"</span>
+    }
+  </div>
+}
+
+view Space(sticker: Sticker) {
+  <div class="space">
+    <span class="shadow"><CreatureArt sticker={sticker}/></span>
+    <span class="space-name">{catalog.name(sticker)}</span>
+  </div>
+}

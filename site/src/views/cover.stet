@@ -1,0 +1,36 @@
+// The first screen, where a term is chosen.
+import ../art/sticker_card { StickerCard }
+import ../game
+import ../rules/packets { TermNumber }
+import ../rules/stickers { Sticker }
+
+const fan: List<Sticker> = [4, 6, 13, 23, 26]
+
+pub view Cover() {
+  var number = "{Random.below(9999) + 1}"
+  live chosen: TermNumber? = parse_number(@number)
+
+  <main class="cover">
+    <div class="fan" aria-hidden="true">
+      for sticker in fan { <div><StickerCard sticker={sticker}/></div> }
+      <div><span class="gap">"?"</span></div>
+    </div>
+    <h1>"The Last Sticker"</h1>
+    <p class="tagline">
+      "Thirty creatures, three weeks of term, and five classmates who are working out which one you'd give anything for."
+    </p>
+    <form on.submit={if @chosen is some(valid) { game.start(valid) }}>
+      <button class="primary" disabled={@chosen is none}>"Start the term"</button>
+      <label>"Term number" <input inputmode="numeric" value={edit @number}/></label>
+    </form>
+    <p class="hint" role="status">
+      if @chosen is none {
+        "Choose a number from 1 to 9999."
+      } else {
+        "A friend who plays the same number gets the same packets."
+      }
+    </p>
+  </main>
+}
+
+fn parse_number(text: Str) -> TermNumber? { TermNumber.of(try text.trim().to_int()) }
