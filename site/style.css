@@ -60,6 +60,8 @@ dialog { border: var(--outline); border-radius: 18px; color: var(--ink) }
 }
 
 /* An errand is something to do other than swapping. It has a picture, a line of text and a button. */
+.errands { display: grid; grid-template-columns: repeat(3, 1fr); gap: 0.6rem }
+
 .errand {
   display: grid;
   padding: 0.4rem 0.6rem 0.55rem;
@@ -74,3 +76,13 @@ dialog { border: var(--outline); border-radius: 18px; color: var(--ink) }
 .errand-art { width: 2.6rem; grid-row: span 2 }
 .errand p { font-size: 0.875rem; font-weight: 700 }
 .errand button { height: 2rem; min-height: 0; padding-inline: 0.4rem }
+.errand button small { color: inherit; font-weight: 400 }
+
+@media (max-width: 40rem) {
+  .errands { gap: 0.3rem }
+  .errand { padding-inline: 0.3rem; grid-template-columns: 1fr; justify-items: center; text-align: center }
+  .errand-art { display: flex; width: auto; height: 2rem; grid-row: auto }
+  .errand-art svg { width: auto; height: 100% }
+  .errand p { font-size: 0.75rem }
+  .errand button { width: 100%; height: 2.6rem; font-size: 0.8rem; line-height: 1.1; white-space: normal }
+}

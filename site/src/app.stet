@@ -1,22 +1,29 @@
+import widgets/dialog
 import widgets/toasts
 import widgets/tooltips
 import ./game
 import ./views/album { Album }
 import ./views/cover { Cover }
 import ./views/bag { Bag, OpenedPacket }
+import ./views/errands { Bell, TuckShop }
+import ./views/top_bar { TopBar }
 
 view Page() {
   <div class="light">
     if game.is_started { <SchoolDay/> } else { <Cover/> }
     <OpenedPacket/>
+    <dialog.ConfirmDialog/>
     <toasts.ToastList/>
     <tooltips.Tooltips/>
   </div>
 }
 
 view SchoolDay() {
+  <TopBar/>
   <main class="school-day">
-    <div class="recess"><Bag/></div>
+    <div class="recess">
+      <div class="errands"><Bag/><TuckShop/><Bell/></div>
+    </div>
     <Album/>
   </main>
 }

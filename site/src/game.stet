@@ -1,7 +1,11 @@
 // The term that's being played. The browser saves only its number and your moves.
 import json { Json }
 import storage
+import widgets/toasts
+import ./art/catalog
+import ./rules/calendar
 import ./rules/packets { TermNumber }
+import ./rules/stickers { Page }
 import ./rules/term as rules { Move }
 
 data Saved { number: TermNumber? = none, moves: List<Move> = [] }
@@ -15,11 +19,21 @@ pub live term = rules.replay(@number, @saved.value.moves)
 
 pub fn start(number: TermNumber) { @saved.set(Saved { number }) }
 
+pub fn leave() { @saved.set(Saved {}) }
+
 pub fn can_play(move: Move) -> Bool { @term.objection_to(move) is none }
 
 // Returns false, and does nothing, if the move isn't legal.
 pub fn play(move: Move) -> Bool {
   if not can_play(move) { return false }
+  unfinished = stickers.all_pages.filter(page => not @term.yours().has_finished(page))
   @saved.change(it => it.moves.push(move))
+  for page in unfinished { celebrate_if_finished(page) }
   true
+}
+
+fn celebrate_if_finished(page: Page) {
+  day = @term.scoreboard.day_finished(:you, page) else return
+  points = calendar.page_points(day)
+  toasts.show("You finished {catalog.page_title(page)}, for {points} points!", kind: :success)
 }

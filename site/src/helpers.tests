@@ -1,6 +1,6 @@
 // Shortcuts for the page's tests.
 import json
-import test_tabs { BrowserTab, css, open_blank_tab }
+import test_tabs { BrowserTab, css, open_blank_tab, wait }
 import ./rules/term { Move }
 
 // Opens the page in the middle of a term.
@@ -14,3 +14,8 @@ pub fn resume(number: Int, moves: List<Move>) -> BrowserTab {
 pub const three_packets: List<Move> = [:open_packet, :open_packet, :open_packet]
 
 pub fn album(tab: BrowserTab) -> List<Text> { tab.texts(css(".stuck .sticker")) }
+
+pub fn next_day(tab: BrowserTab) {
+  tab.click("Next day")
+  wait(1s)
+}

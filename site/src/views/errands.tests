@@ -1,0 +1,54 @@
+import test_tabs { css, wait }
+import ../helpers { next_day, resume }
+import ../rules/term { Move }
+
+with test_tabs
+
+const buy = css(".shop button")
+
+test "a packet costs 40p and five minutes, and arrives sealed" {
+  tab = resume(1, [])
+  expect tab.texts(css(".errand p"))
+    == ["3 sealed packets", "£1.20 to spend", "15 minutes of recess"]
+  tab.click(buy)
+  expect tab.texts(css(".errand p")) == ["4 sealed packets", "80p to spend", "10 minutes of recess"]
+  expect tab.attribute(css(".time-left"), "stroke-dasharray") == "2 3"
+  tab.click(buy)
+  tab.click(buy)
+  expect tab.texts(css(".errand p")) == ["6 sealed packets", "0p to spend", "Recess is over"]
+  expect tab.is_disabled(buy) and not tab.is_disabled("Rip one open")
+}
+
+test "the shop is shut to you until Monday's pocket money" {
+  tab = resume(1, [:buy_packet, :buy_packet, :buy_packet])
+  for _ in 0..4 { next_day(tab) }
+  expect tab.is_visible("Friday, week 1") and tab.is_disabled(buy)
+  expect tab.count(css(".days .past")) == 4
+  next_day(tab)
+  expect tab.is_visible("Monday, week 2") and tab.is_visible("£1.20 to spend")
+}
+
+test "a double click moves on only one day" {
+  tab = resume(1, [])
+  tab.double_click("Next day")
+  wait(1s)
+  expect tab.is_visible("Tuesday, week 1")
+}
+
+test "giving up asks first" {
+  tab = resume(1, [Move.open_packet])
+  tab.click("New term")
+  tab.click("Keep playing")
+  expect tab.is_visible("5 of 30")
+  tab.click("New term")
+  tab.click("Give up")
+  tab.click("Start the term")
+  expect tab.is_visible("0 of 30")
+}
+
+test "two tabs play the same term, and can't spend the same money" {
+  first = resume(1, [:buy_packet, :buy_packet, :ring_bell])
+  second = test_tabs.open_tab("/")
+  first.click(buy)
+  expect second.is_visible("0p to spend") and second.is_disabled(buy)
+}

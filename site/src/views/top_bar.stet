@@ -1,0 +1,38 @@
+// The date, your points, and the way out.
+import widgets/dialog
+import ../game
+import ../rules/calendar { Day, term_days }
+import ./words
+
+action start_over() {
+  skip if running
+
+  is_sure = await dialog.confirm(
+    "Give up this term?",
+    detail: "Your album and your points will be lost.",
+    accept: "Give up",
+    decline: "Keep playing",
+    is_destructive: true,
+  )
+  if is_sure { game.leave() }
+}
+
+pub view TopBar() {
+  <header class="top-bar">
+    <h1>"The Last Sticker"</h1>
+    <div class="when">
+      <p class="date" role="status">{words.date(game.term.day)}</p>
+      <div class="days" role="img" aria-label="Day {game.term.day} of {term_days}">
+        for day in 1..=term_days {
+          <span class.past={day < game.term.day} class.today={day == game.term.day}>
+            {calendar.weekday(Day(day)).first_bytes(1)}
+          </span>
+        }
+      </div>
+    </div>
+    <p class="points">"★ {game.term.scoreboard.points(:you)} points"</p>
+    <nav>
+      <button class="ghost" on.click={start_over()}>"New term"</button>
+    </nav>
+  </header>
+}
