@@ -7,6 +7,7 @@ import ./views/cover { Cover }
 import ./views/bag { Bag, OpenedPacket }
 import ./views/errands { Bell, TuckShop }
 import ./views/top_bar { TopBar }
+import ./views/yard { Yard }
 
 view Page() {
   <div class="light">
@@ -23,6 +24,7 @@ view SchoolDay() {
   <main class="school-day">
     <div class="recess">
       <div class="errands"><Bag/><TuckShop/><Bell/></div>
+      <Yard>""</Yard>
     </div>
     <Album/>
   </main>

@@ -19,3 +19,5 @@ pub fn next_day(tab: BrowserTab) {
   tab.click("Next day")
   wait(1s)
 }
+
+pub fn talk_to(tab: BrowserTab, name: Str) { tab.click(css(".kid-{name}")) }

@@ -1,0 +1,43 @@
+import test_tabs { BrowserTab, css }
+import ../helpers { next_day, resume, talk_to, three_packets }
+import ../rules/classmates { Classmate }
+import ../rules/stickers { Bundle }
+import ../rules/term { Move, Offer }
+
+with test_tabs
+
+test "each classmate has their own greeting and habits" {
+  tab = resume(1, [])
+  expect tab.texts(css(".kid strong")) == ["Priya", "Dex", "Mabel", "Otto", "Wren"]
+  talk_to(tab, "otto")
+  expect tab.texts(css("q")) == ["Got any that aren't opened yet?"]
+  expect tab.is_visible("Will pay well for a sealed packet. Loves the Rock Pool page.")
+  expect tab.count(css(".thought")) == 0
+}
+
+fn thoughts(tab: BrowserTab) -> List<Text> {
+  Classmate.all.filter_map(who => {
+    thought = css(".kid-{who.name} .thought")
+    if tab.count(thought) == 0 { none } else { tab.attribute(thought, "aria-label") }
+  })
+}
+
+// Clampire, which Dex has, for the Comeow in his album.
+const ask_for_comeow = Move.offer(Offer {
+  partner: :dex,
+  gives: Bundle { stickers: [0] },
+  gets: Bundle { stickers: [26] },
+})
+
+test "one refusal makes Dex suspect, two make him sure, and then Mabel hears" {
+  once = resume(1, three_packets + [ask_for_comeow])
+  expect thoughts(once) == ["Dex suspects you need Comeow"]
+  once.close()
+
+  tab = resume(1, three_packets + [ask_for_comeow, ask_for_comeow])
+  expect thoughts(tab) == ["Dex is sure you need Comeow"]
+  next_day(tab)
+  expect thoughts(tab) == ["Dex is sure you need Comeow", "Mabel suspects you need Comeow"]
+  talk_to(tab, "mabel")
+  expect tab.texts(css("q")) == ["Everybody knows you're after Comeow!"]
+}
