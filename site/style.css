@@ -20,6 +20,7 @@ h1, h2, h3, p { margin: 0 }
 h1, h2, h3 { color: var(--ink); font-weight: 800 }
 
 button:not(.plain, .ghost, [role="tab"], th *, .toast *) {
+  align-items: center;
   border: var(--outline);
   border-radius: 10px;
   box-shadow: 0 2px 0 var(--ink);
@@ -27,6 +28,7 @@ button:not(.plain, .ghost, [role="tab"], th *, .toast *) {
 }
 
 button:not(.plain, .ghost, [role="tab"]):active:enabled { translate: 0 2px; box-shadow: none }
+button:where(:not(.plain, .ghost, .primary, .danger, [role="tab"], th *, .toast *)) { background: #fff3c9 }
 dialog { border: var(--outline); border-radius: 18px; color: var(--ink) }
 .packet-art { display: block; width: 100% }
 

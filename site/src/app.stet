@@ -6,6 +6,7 @@ import ./views/album { Album }
 import ./views/cover { Cover }
 import ./views/bag { Bag, OpenedPacket }
 import ./views/errands { Bell, TuckShop }
+import ./views/swap_mat { SwapMat }
 import ./views/top_bar { TopBar }
 import ./views/yard { Yard }
 
@@ -24,7 +25,7 @@ view SchoolDay() {
   <main class="school-day">
     <div class="recess">
       <div class="errands"><Bag/><TuckShop/><Bell/></div>
-      <Yard>""</Yard>
+      <Yard><SwapMat/></Yard>
     </div>
     <Album/>
   </main>

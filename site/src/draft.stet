@@ -1,6 +1,60 @@
-// Who you're talking to.
+// Who you're talking to, and the offer that you're putting together.
+import ./game
 import ./rules/classmates { Classmate }
+import ./rules/pile { Pile }
+import ./rules/stickers { Bundle, Sticker }
+import ./rules/term { Offer }
+
+pub type Side = give | get
 
 pub var partner = Classmate.priya
+var to_give = Bundle {}
+var to_get = Bundle {}
 
-pub fn talk_to(who: Classmate) { @partner = who }
+pub live theirs = game.term.playground.hand(:classmate(@partner))
+pub live your_pile = Pile.of(game.term.yours(), @theirs)
+pub live their_pile = Pile.of(@theirs, game.term.yours())
+
+// Opening a packet can take things off the table, so only what's still there counts as chosen.
+pub live offer = Offer {
+  partner: @partner,
+  gives: Bundle {
+    stickers: @to_give.stickers.filter(it => @your_pile.has(it)),
+    packets: min(@to_give.packets, game.term.yours().packets),
+  },
+  gets: Bundle { stickers: @to_get.stickers.filter(it => @their_pile.has(it)) },
+}
+
+pub fn chosen(side: Side) -> Bundle {
+  if side == :give { @offer.gives } else { @offer.gets }
+}
+
+pub fn clear() { (@to_give, @to_get) = (Bundle {}, Bundle {}) }
+
+// Lets go of what has left the table, so that it isn't chosen again if another turns up.
+pub fn tidy() { (@to_give, @to_get) = (@offer.gives, @offer.gets) }
+
+pub fn talk_to(who: Classmate) {
+  if who != @partner { clear() }
+  @partner = who
+}
+
+// Choosing a sticker on one side takes it off the other, since swapping it for itself is no swap.
+pub fn toggle(side: Side, sticker: Sticker) {
+  was_chosen = chosen(side).stickers.has(sticker)
+  var next = copy @offer
+  next.gives.stickers.retain(it => it != sticker)
+  next.gets.stickers.retain(it => it != sticker)
+  if not was_chosen {
+    if side == :give { next.gives.stickers.push(sticker) } else { next.gets.stickers.push(sticker) }
+  }
+
+  (@to_give, @to_get) = (next.gives, next.gets)
+}
+
+pub fn set_packets(count: Size) { @to_give = Bundle { ..@offer.gives, packets: count } }
+
+// A refused offer stays on the table, so that it can be improved.
+pub fn send() {
+  if game.play(:offer(@offer)) and game.term.remark(@partner) is :handshake { clear() }
+}

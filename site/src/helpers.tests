@@ -21,3 +21,11 @@ pub fn next_day(tab: BrowserTab) {
 }
 
 pub fn talk_to(tab: BrowserTab, name: Str) { tab.click(css(".kid-{name}")) }
+
+pub const offer_button = css(".offer-bar button")
+
+pub fn offer(tab: BrowserTab, gives: [Str], gets: [Str]) {
+  for name in gives { tab.click("Give {name}") }
+  for name in gets { tab.click("Ask for {name}") }
+  tab.click(offer_button)
+}

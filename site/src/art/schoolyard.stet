@@ -5,7 +5,7 @@ const flag_colors: List<Literal> = ["#ff7fa3", "#ffd23f", "#6fd39b", "#8a86dd"]
 pub view Schoolyard() {
   <svg
     viewBox="0 0 760 170"
-    preserveAspectRatio="xMidYMax slice"
+    preserveAspectRatio="xMidYMin slice"
     aria-hidden="true"
     width="100%"
     height="100%"

@@ -10,6 +10,8 @@
   color: var(--ink);
 }
 
+.thumbnail { padding: calc(var(--sticker) * 0.055) }
+
 .sticker .creature {
   border-radius: calc(var(--sticker) * 0.08);
   background: repeating-conic-gradient(#ffffff38 0 15deg, transparent 0 30deg), var(--theme);

@@ -12,6 +12,20 @@ pub view StickerCard(sticker: Sticker) {
   </span>
 }
 
+// A sticker that's too small for its name, which a tooltip gives instead.
+pub view Thumbnail(sticker: Sticker) {
+  name = catalog.name(sticker)
+
+  <span
+    class="sticker thumbnail theme-{page_of(sticker)}"
+    role="img"
+    aria-label={name}
+    data-tip={name}
+  >
+    <CreatureArt sticker={sticker}/>
+  </span>
+}
+
 pub view CreatureArt(sticker: Sticker) {
   creature = catalog.creature(sticker)
 

@@ -3,6 +3,7 @@ import widgets/dialog
 import ../art/catalog
 import ../art/packet_art { PacketArt }
 import ../art/sticker_card { StickerCard }
+import ../draft
 import ../game
 import ../rules/stickers { Sticker }
 
@@ -14,6 +15,7 @@ var finds: List<Find>? = none
 fn rip_open() {
   had = copy game.term.yours()
   if not game.play(:open_packet) { return }
+  draft.tidy()
   id = game.term.playground.opened.last() else return
   found = game.term.playground.run.packet(id)
 

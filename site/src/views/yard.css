@@ -19,7 +19,7 @@
 
 .scene :global([role="tab"]) { display: block; height: auto; margin: 0; padding: 0; border: 0; background: none; box-shadow: none; outline-offset: -3px }
 
-.kid { position: relative; display: grid; padding-top: 2.1rem; justify-items: center; color: var(--ink) }
+.kid { position: relative; display: grid; padding-top: 2.6rem; justify-items: center; color: var(--ink) }
 .portrait { width: min(6rem, 100%); translate: 0 0.55rem; transition: translate 0.2s, scale 0.2s }
 .portrait :global(svg) { display: block; width: 100% }
 .kid:hover .portrait { translate: 0 0.25rem }
@@ -31,7 +31,7 @@
 
 .thought {
   position: absolute;
-  top: 0.35rem;
+  top: 0.5rem;
   right: 0;
   width: 3.1rem;
   padding: 0.3rem;
@@ -53,7 +53,6 @@
 @keyframes speak { from { opacity: 0; translate: 0 0.3rem } }
 
 @media (max-width: 40rem) {
-  .kid { padding-top: 2.6rem }
   .thought { width: 2.5rem; padding: 0.2rem }
   .name-tag small { display: block; line-height: 1.1 }
   .conversation { padding-inline: 0.5rem }

@@ -1,0 +1,57 @@
+.mat { display: grid; grid-template-columns: repeat(2, minmax(0, 1fr)); gap: 0.6rem }
+
+.pile { padding: 0.4rem 0.55rem 0.6rem; border-radius: 10px; background: #f7f1e3 }
+.pile-get { background: #e9f3f6 }
+
+h3 { font-size: 1rem }
+h3 small { font-weight: 400 }
+h4 { margin: 0.3rem 0; color: #5b5270; font-size: 0.75rem; font-weight: 700 }
+
+.tiles { display: flex; flex-wrap: wrap; gap: 0.45rem 0.35rem }
+.need { --sticker: 3.85rem }
+.got { --sticker: 2.5rem }
+
+.tile { position: relative; display: grid; gap: 0; width: var(--sticker); padding: 0; border-radius: 8px; background: none; transition: translate 0.12s }
+.tile:hover:enabled { translate: 0 -2px }
+.tile:disabled { opacity: 0.4 }
+.sealed { width: 2rem }
+
+.tile[aria-pressed="true"] { background: var(--sun); box-shadow: 0 0 0 3px var(--sun), 0 0 0 5px var(--ink); z-index: 1 }
+.tile[aria-pressed="true"]::after {
+  content: "✓";
+  position: absolute;
+  top: -0.5rem;
+  right: -0.5rem;
+  width: 1.15rem;
+  border-radius: 50%;
+  background: var(--ink);
+  color: white;
+  font-size: 0.7rem;
+  line-height: 1.15rem;
+  text-align: center;
+}
+
+.where { margin-top: 2px; border-radius: 1rem; color: #5b5270; font-size: 0.65rem; line-height: 0.9rem; text-align: center }
+.spare { background: var(--need); color: white; font-weight: 700 }
+
+/* The bar stays in sight while the piles scroll. */
+.offer-bar {
+  position: sticky;
+  bottom: 0;
+  z-index: 2;
+  display: flex;
+  padding: 0.45rem 0 0.65rem;
+  align-items: center;
+  justify-content: space-between;
+  gap: 0.8rem;
+  background: white;
+}
+
+.offer-bar button { flex: none; padding-inline: 1.3rem; font-size: 1rem }
+.offer-bar small { color: inherit; font-weight: 400 }
+.summary { font-weight: 700 }
+.peel-warning { color: #b02a20; font-size: 0.8rem }
+
+@media (max-width: 40rem) {
+  .mat { grid-template-columns: minmax(0, 1fr) }
+}

@@ -1,0 +1,145 @@
+// The two piles that an offer is picked from, and the button that makes it.
+import ../art/catalog
+import ../art/packet_art { PacketArt }
+import ../art/sticker_card { StickerCard, Thumbnail }
+import ../draft { Side }
+import ../game
+import ../rules/calendar { minutes_a_turn }
+import ../rules/haggling { max_bundle }
+import ../rules/pile { Pile }
+import ../rules/stickers { Bundle, Hand, Sticker }
+import ./words
+
+pub view SwapMat() {
+  name = draft.partner.label
+
+  <div class="mat">
+    <PileView
+      side={:give}
+      pile={draft.your_pile}
+      owner={game.term.yours()}
+      need_label="{name} needs"
+      got_label="{name} has got"
+    >
+      <SealedPackets/>
+    </PileView>
+    <PileView
+      side={:get}
+      pile={draft.their_pile}
+      owner={draft.theirs}
+      need_label="You need"
+      got_label="You've got (good as decoys)"
+    >
+      ""
+    </PileView>
+  </div>
+  <OfferBar/>
+}
+
+view PileView(
+  side: Side,
+  pile: Pile,
+  owner: Hand,
+  need_label: Str,
+  got_label: Str,
+  children: view(),
+) {
+  <div class="pile pile-{side.name}">
+    <h3>"You {side.name} " <small>"{draft.chosen(side).size()} of {max_bundle}"</small></h3>
+    <h4>{need_label}</h4>
+    <div class="tiles need">
+      for sticker in pile.need {
+        is_spare = owner.spares_of(sticker) > 0
+        <Tile side={side} sticker={sticker}>
+          <StickerCard sticker={sticker}/>
+          <span class="where" class.spare={is_spare}>
+            if is_spare { "spare" } else { "in album" }
+          </span>
+        </Tile>
+      }
+      if pile.need.is_empty() { <p class="muted">"Nothing today."</p> }
+    </div>
+    if not pile.got.is_empty() {
+      <h4>{got_label}</h4>
+      <div class="tiles got">
+        for sticker in pile.got {
+          <Tile side={side} sticker={sticker}><Thumbnail sticker={sticker}/></Tile>
+        }
+      </div>
+    }
+    children()
+  </div>
+}
+
+view Tile(side: Side, sticker: Sticker, children: view()) {
+  is_chosen = draft.chosen(side).stickers.has(sticker)
+  verb = if side == :give { "Give" } else { "Ask for" }
+
+  <button
+    class="plain tile"
+    aria-label="{verb} {catalog.name(sticker)}"
+    aria-pressed={is_chosen}
+    disabled={not is_chosen and is_full(side)}
+    on.click={draft.toggle(side, sticker)}
+  >
+    children()
+  </button>
+}
+
+fn is_full(side: Side) -> Bool { draft.chosen(side).size() >= max_bundle }
+
+view SealedPackets() {
+  shown = min(game.term.yours().packets, max_bundle)
+
+  if shown == 0 { return }
+  <h4>"Sealed packets"</h4>
+  <div class="tiles got">
+    for packet in 0..shown {
+      chosen = draft.offer.gives.packets
+      is_chosen = packet < chosen
+      <button
+        class="plain tile sealed"
+        aria-label="Give sealed packet {packet + 1}"
+        aria-pressed={is_chosen}
+        disabled={not is_chosen and is_full(:give)}
+        on.click={draft.set_packets(if is_chosen { chosen - 1 } else { chosen + 1 })}
+      >
+        <PacketArt/>
+      </button>
+    }
+  </div>
+}
+
+view OfferBar() {
+  peeled = draft.offer.gives.stickers.filter(it => game.term.yours().spares_of(it) == 0)
+
+  <div class="offer-bar">
+    <div>
+      <p class="summary">{summary()}</p>
+      if not peeled.is_empty() {
+        <p class="peel-warning">
+          "This peels {words.contents(Bundle { stickers: peeled })} out of your album."
+        </p>
+      }
+    </div>
+    <button
+      class="primary"
+      disabled={not game.can_play(:offer(draft.offer))}
+      on.click={draft.send()}
+    >
+      "Offer " <small>"{minutes_a_turn} min"</small>
+    </button>
+  </div>
+}
+
+fn summary() -> Text {
+  (gives, gets) = (draft.offer.gives, draft.offer.gets)
+  if game.term.turns_left == 0 { return "There's no time for another offer today." }
+  if gives.size() == 0 and gets.size() == 0 { return "Pick something from each side." }
+  if gives.size() == 0 {
+    return "Now pick what you'd give for {words.contents(gets)}."
+  }
+
+  if gets.size() == 0 { return "Now pick what you want for {words.contents(gives)}." }
+  "You give {words.contents(gives)} for {words.contents(gets)}."
+}
