@@ -6,6 +6,7 @@ import ./views/album { Album }
 import ./views/cover { Cover }
 import ./views/bag { Bag, OpenedPacket }
 import ./views/errands { Bell, TuckShop }
+import ./views/deals { BusNews, Proposal }
 import ./views/swap_mat { SwapMat }
 import ./views/top_bar { TopBar }
 import ./views/yard { Yard }
@@ -25,7 +26,8 @@ view SchoolDay() {
   <main class="school-day">
     <div class="recess">
       <div class="errands"><Bag/><TuckShop/><Bell/></div>
-      <Yard><SwapMat/></Yard>
+      <Yard><Proposal/><SwapMat/></Yard>
+      <BusNews/>
     </div>
     <Album/>
   </main>

@@ -58,3 +58,17 @@ pub fn set_packets(count: Size) { @to_give = Bundle { ..@offer.gives, packets: c
 pub fn send() {
   if game.play(:offer(@offer)) and game.term.remark(@partner) is :handshake { clear() }
 }
+
+pub fn accept(proposal: Offer) {
+  if game.play(:accept(proposal)) { clear() }
+}
+
+// Goes to someone who could part with this sticker, and asks for it. Doing it again goes to the
+// next.
+pub fn seek(sticker: Sticker) {
+  holders = pile.holders(game.term.playground, sticker)
+  is_repeat = @offer.gets.stickers.has(sticker)
+  next = if is_repeat and holders.find(@partner) is some(at) { (at + 1) % holders.size } else { 0 }
+  talk_to(holders.get(next) else return)
+  @to_get = Bundle { stickers: [sticker] }
+}

@@ -56,11 +56,20 @@ li:nth-child(4n + 1) .stuck { rotate: -1.5deg }
   width: var(--sticker);
   height: calc(var(--sticker) * 1.195);
   align-content: space-between;
+  gap: 0;
   justify-items: center;
   padding: 0.2rem 0 0.1rem;
   border: 1.5px dashed #2d244066;
   border-radius: calc(var(--sticker) * 0.12);
+  background: none;
+  opacity: 1;
 }
 
 .shadow { width: calc(var(--sticker) * 0.76); filter: brightness(0); opacity: 0.13 }
 .space-name { color: #5b5270; font-size: calc(var(--sticker) * 0.138); line-height: 1.4; white-space: nowrap }
+
+.space:hover:not([aria-disabled="true"]) { background: #ffffffa0 }
+
+.holders { position: absolute; top: -0.35rem; right: -0.2rem; display: flex }
+.holders span { width: calc(var(--sticker) * 0.34); margin-left: calc(var(--sticker) * -0.15); overflow: hidden; border: 1.5px solid var(--need); border-radius: 50%; background: white }
+.holders :global(svg) { display: block; scale: 1.3; translate: 0 8% }

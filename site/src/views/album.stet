@@ -1,9 +1,14 @@
 // Your album, with a space for every sticker.
 import ../art/catalog
+import ../art/portrait { Portrait }
 import ../art/sticker_card { CreatureArt, StickerCard }
+import ../draft
 import ../game
 import ../rules/calendar
+import ../rules/classmates { Classmate }
+import ../rules/pile
 import ../rules/stickers { Page, Sticker, page_size, sticker_count }
+import ./words
 
 pub view Album() {
   missing = game.term.yours().missing().size
@@ -58,8 +63,32 @@ view Stuck(sticker: Sticker) {
 }
 
 view Space(sticker: Sticker) {
-  <div class="space">
+  holders = pile.holders(game.term.playground, sticker)
+  with_spare =
+    holders.filter(who => game.term.playground.hand(:classmate(who)).spares_of(sticker) > 0)
+
+  <button
+    class="plain space"
+    aria-label="Find {catalog.name(sticker)}"
+    aria-disabled={holders.is_empty()}
+    data-tip={whereabouts(holders, with_spare)}
+    on.click={seek(sticker)}
+  >
     <span class="shadow"><CreatureArt sticker={sticker}/></span>
     <span class="space-name">{catalog.name(sticker)}</span>
-  </div>
+    <span class="holders">
+      for who in with_spare { <span><Portrait who={who} mood={:calm}/></span> }
+    </span>
+  </button>
+}
+
+fn seek(sticker: Sticker) {
+  draft.seek(sticker)
+  if draft.offer.gets.stickers.has(sticker) { Window.scroll_into_view("playground") }
+}
+
+fn whereabouts(holders: [Classmate], with_spare: [Classmate]) -> Text {
+  if not with_spare.is_empty() { return "Spare with {words.names(with_spare)}" }
+  if not holders.is_empty() { return "No spares, but you could try {words.names(holders)}" }
+  "Nobody has one to swap"
 }

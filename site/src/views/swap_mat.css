@@ -50,7 +50,6 @@ h4 { margin: 0.3rem 0; color: #5b5270; font-size: 0.75rem; font-weight: 700 }
 .offer-bar button { flex: none; padding-inline: 1.3rem; font-size: 1rem }
 .offer-bar small { color: inherit; font-weight: 400 }
 .summary { font-weight: 700 }
-.peel-warning { color: #b02a20; font-size: 0.8rem }
 
 @media (max-width: 40rem) {
   .mat { grid-template-columns: minmax(0, 1fr) }

@@ -7,7 +7,8 @@ import ../game
 import ../rules/calendar { minutes_a_turn }
 import ../rules/haggling { max_bundle }
 import ../rules/pile { Pile }
-import ../rules/stickers { Bundle, Hand, Sticker }
+import ../rules/stickers { Hand, Sticker }
+import ./deals { PeelWarning }
 import ./words
 
 pub view SwapMat() {
@@ -111,16 +112,10 @@ view SealedPackets() {
 }
 
 view OfferBar() {
-  peeled = draft.offer.gives.stickers.filter(it => game.term.yours().spares_of(it) == 0)
-
   <div class="offer-bar">
     <div>
       <p class="summary">{summary()}</p>
-      if not peeled.is_empty() {
-        <p class="peel-warning">
-          "This peels {words.contents(Bundle { stickers: peeled })} out of your album."
-        </p>
-      }
+      <PeelWarning gives={draft.offer.gives}/>
     </div>
     <button
       class="primary"

@@ -1,6 +1,7 @@
 // How the page writes money, days and lists.
 import ../art/catalog
 import ../rules/calendar { Day }
+import ../rules/classmates { Classmate }
 import ../rules/stickers { Bundle }
 
 pub fn money(pence: Int) -> Text {
@@ -13,6 +14,8 @@ pub fn listed(items: [Text]) -> Text {
   last = items.last() else return "nothing"
   if items.size == 1 { last } else { "{items[..items.size - 1].join(", ")} and {last}" }
 }
+
+pub fn names(classmates: [Classmate]) -> Text { listed(classmates.map(who => Text(who.label))) }
 
 pub fn contents(bundle: Bundle) -> Text {
   var items = bundle.stickers.map(it => Text(catalog.name(it)))

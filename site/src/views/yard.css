@@ -46,6 +46,8 @@
 .sure { background: #ffd9d2 }
 .sure b { background: #c9362b }
 
+.psst { position: absolute; top: 1rem; left: 0.4rem; padding: 0 0.4rem; border: var(--outline); border-radius: 8px 8px 0; background: var(--sun); font-size: 0.8rem; font-weight: 800; rotate: -8deg; animation: pop 0.4s }
+
 .conversation { display: grid; margin: 0; padding: 0.6rem 0.8rem 0; grid-template-columns: minmax(0, 1fr); gap: 0.55rem }
 .speech q { display: block; font-size: 1.15rem; font-weight: 700; line-height: 1.25; animation: speak 0.3s }
 
@@ -53,6 +55,7 @@
 @keyframes speak { from { opacity: 0; translate: 0 0.3rem } }
 
 @media (max-width: 40rem) {
+  .psst { top: auto; bottom: 2.3rem; left: 0.1rem; font-size: 0.7rem }
   .thought { width: 2.5rem; padding: 0.2rem }
   .name-tag small { display: block; line-height: 1.1 }
   .conversation { padding-inline: 0.5rem }

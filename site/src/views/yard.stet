@@ -12,7 +12,7 @@ import ../rules/stickers { Sticker }
 import ./talk
 
 pub view Yard(children: view()) {
-  <section class="yard" aria-label="The playground">
+  <section id="playground" class="yard" aria-label="The playground">
     <div class="scene">
       <div class="backdrop"><Schoolyard/></div>
       <tabs.Tabs
@@ -41,6 +41,7 @@ view Kid(who: Classmate) {
       <strong>{who.label}</strong> " "
       <small>"★ {game.term.scoreboard.points(:classmate(who))}"</small>
     </span>
+    if game.term.proposal(who) is not none { <span class="psst">"Psst!"</span> }
     if mind.hunch() is some(sticker) {
       <Thought who={who} sticker={sticker} suspicion={mind.suspicion[sticker]} key={sticker}/>
     }

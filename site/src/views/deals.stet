@@ -1,0 +1,70 @@
+// Deals that other people came up with: those put to you, and those made on the bus.
+import ../art/packet_art { PacketArt }
+import ../art/sticker_card { Thumbnail }
+import ../draft
+import ../game
+import ../rules/stickers { Bundle }
+import ./words
+
+pub view BundleArt(bundle: Bundle) {
+  <span class="bundle">
+    for i, sticker in bundle.stickers key i { <Thumbnail sticker={sticker}/> }
+    for packet in 0..bundle.packets {
+      <span class="sealed" role="img" aria-label="A sealed packet"><PacketArt/></span>
+    }
+  </span>
+}
+
+pub view Exchange(gives: Bundle, gets: Bundle) {
+  <span class="exchange">
+    <BundleArt bundle={gives}/>
+    <span class="arrow" role="img" aria-label="for">"→"</span>
+    <BundleArt bundle={gets}/>
+  </span>
+}
+
+pub view Proposal() {
+  offer = game.term.proposal(draft.partner) else return
+  is_pitch = game.term.remark(draft.partner) is :pitch(_)
+
+  <div class="proposal">
+    <Exchange gives={offer.gives} gets={offer.gets}/>
+    <div class="terms">
+      <p>
+        <strong>
+          "{draft.partner.label}'s {if is_pitch { "offer" } else { "counteroffer" }}: "
+        </strong>
+        "you give {words.contents(offer.gives)} for {words.contents(offer.gets)}."
+      </p>
+      <PeelWarning gives={offer.gives}/>
+    </div>
+    <button on.click={draft.accept(offer)}>"Shake on it"</button>
+  </div>
+}
+
+pub view PeelWarning(gives: Bundle) {
+  peeled = stickers.all_stickers.filter(it => gives.copies_of(it) > game.term.yours().spares_of(it))
+
+  if not peeled.is_empty() {
+    <p class="peel-warning">
+      "This peels {words.contents(Bundle { stickers: peeled })} out of your album."
+    </p>
+  }
+}
+
+pub view BusNews() {
+  swaps = game.term.swaps.filter(swap => swap.deal.asker != :you and swap.day == game.term.day - 1)
+
+  if swaps.is_empty() { return }
+  <section class="news">
+    <h2>"Swapped on the bus home"</h2>
+    <ul>
+      for i, swap in swaps key i {
+        <li>
+          <span>"{swap.deal.asker.label()} with {swap.deal.partner.label}"</span>
+          <Exchange gives={swap.deal.gives} gets={swap.deal.gets}/>
+        </li>
+      }
+    </ul>
+  </section>
+}

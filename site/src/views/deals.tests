@@ -1,0 +1,79 @@
+import test_tabs { BrowserTab, css }
+import ../helpers { album, next_day, offer, resume, talk_to, three_packets }
+
+with test_tabs
+
+fn refused_by_dex(wanted: Str) -> BrowserTab {
+  tab = resume(1, three_packets)
+  talk_to(tab, "dex")
+  offer(tab, ["Clampire"], [wanted])
+  tab
+}
+
+test "a counteroffer does what it says, and takes no time" {
+  tab = refused_by_dex("Crabbit")
+  expect tab.texts(css(".proposal p"))
+    == ["Dex's counteroffer: you give Clampire and Wickwisp for Crabbit."]
+  tab.click("Shake on it")
+  expect album(tab).has("Crabbit") and tab.texts(css(".spare-count")) == ["+1", "+1", "+1"]
+  expect tab.is_visible("10 minutes of recess")
+  expect tab.count(css(".proposal")) == 0 and tab.count(css(".thought")) == 0
+}
+
+test "a counteroffer can still be taken once recess is over" {
+  tab = refused_by_dex("Crabbit")
+  tab.click(css(".shop button"))
+  tab.click(css(".shop button"))
+  expect tab.is_visible("Recess is over")
+  tab.click("Shake on it")
+  expect album(tab).has("Crabbit")
+}
+
+test "a counteroffer lapses once Dex has seen enough to think it a bad deal" {
+  tab = refused_by_dex("Crabbit")
+  talk_to(tab, "priya")
+  offer(tab, ["Wickwisp"], ["Drizzlamb"])
+  talk_to(tab, "dex")
+  expect tab.count(css(".proposal")) == 0
+}
+
+test "a counteroffer warns you if the spare that it asks for has since gone" {
+  tab = refused_by_dex("Mothmoose")
+  talk_to(tab, "priya")
+  offer(tab, ["Wickwisp"], ["Drizzlamb"])
+  talk_to(tab, "dex")
+  expect tab.texts(css(".proposal .peel-warning")) == ["This peels Wickwisp out of your album."]
+}
+
+test "the day after you ask, Dex comes to you with a price" {
+  tab = refused_by_dex("Comeow")
+  expect tab.count(css(".psst")) == 0
+  next_day(tab)
+  expect tab.count(css(".psst")) == 1 and tab.count(css(".kid-dex .psst")) == 1
+  expect tab.texts(css("q")) == ["Word is, someone's desperate for Comeow."]
+  expect tab.texts(css(".proposal p"))
+    == ["Dex's offer: you give Wickwisp and Batellite for Comeow."]
+  tab.click("Shake on it")
+  expect album(tab).has("Comeow") and tab.is_visible("15 minutes of recess")
+}
+
+test "the news has yesterday's swaps between classmates, and none of yours" {
+  tab = refused_by_dex("Crabbit")
+  tab.click("Shake on it")
+  expect tab.count(css(".news")) == 0
+  next_day(tab)
+  expect tab.texts(css(".news li > :first-child"))
+    == ["Priya with Mabel", "Dex with Otto", "Mabel with Wren", "Otto with Priya", "Wren with Dex"]
+}
+
+test "a gap in the album leads to those who have the sticker, spares first" {
+  tab = resume(1, three_packets)
+  expect tab.attribute("Find Snoozanova", "data-tip") == "Spare with Otto and Wren"
+  expect tab.attribute("Find Jellybrella", "data-tip") == "No spares, but you could try Mabel"
+  expect tab.attribute("Find Bubblub", "data-tip") == "Nobody has one to swap"
+  for name in ["Otto", "Wren", "Dex", "Otto"] {
+    tab.click("Find Snoozanova")
+    expect tab.texts(css(".chosen strong")) == [name]
+    expect tab.is_visible("Now pick what you'd give for Snoozanova.")
+  }
+}
