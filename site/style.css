@@ -88,3 +88,7 @@ dialog { border: var(--outline); border-radius: 18px; color: var(--ink) }
   .errand p { font-size: 0.75rem }
   .errand button { width: 100%; height: 2.6rem; font-size: 0.8rem; line-height: 1.1; white-space: normal }
 }
+
+/* A report is one of the last day's panels. */
+.report { padding: 0.8rem 1rem; border: var(--outline); border-radius: 16px; background: white; box-shadow: var(--drop) }
+.report h3 { font-size: 1.15rem }

@@ -7,6 +7,7 @@ import ./views/cover { Cover }
 import ./views/bag { Bag, OpenedPacket }
 import ./views/errands { Bell, TuckShop }
 import ./views/deals { BusNews, Proposal }
+import ./views/last_day { LastDay }
 import ./views/swap_mat { SwapMat }
 import ./views/top_bar { TopBar }
 import ./views/yard { Yard }
@@ -25,10 +26,14 @@ view SchoolDay() {
   <TopBar/>
   <main class="school-day">
     <div class="recess">
-      <div class="errands"><Bag/><TuckShop/><Bell/></div>
-      <Yard><Proposal/><SwapMat/></Yard>
-      <BusNews/>
+      if game.term.is_over { <LastDay/> } else { <Recess/> }
     </div>
     <Album/>
   </main>
+}
+
+view Recess() {
+  <div class="errands"><Bag/><TuckShop/><Bell/></div>
+  <Yard><Proposal/><SwapMat/></Yard>
+  <BusNews/>
 }

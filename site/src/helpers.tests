@@ -29,3 +29,21 @@ pub fn offer(tab: BrowserTab, gives: [Str], gets: [Str]) {
   for name in gets { tab.click("Ask for {name}") }
   tab.click(offer_button)
 }
+
+pub fn finish_term(tab: BrowserTab) {
+  while tab.is_visible("Next day") { next_day(tab) }
+  tab.click("End the term")
+  wait(1s)
+}
+
+// Plays term 1 to its end, with one swap on each of the first two days.
+pub fn two_swaps() -> BrowserTab {
+  tab = resume(1, [:open_packet, :open_packet])
+  talk_to(tab, "otto")
+  offer(tab, ["sealed packet 1"], ["Bookwyrm", "Snoozanova"])
+  next_day(tab)
+  talk_to(tab, "dex")
+  offer(tab, ["Wickwisp", "Batellite"], ["Mothmoose"])
+  finish_term(tab)
+  tab
+}

@@ -19,7 +19,7 @@ pub view Album() {
       <p class="album-count">
         match missing {
           0 => "Complete!"
-          1 => "Just the last sticker to go!"
+          1 if not game.term.is_over => "Just the last sticker to go!"
           else => "{sticker_count - missing} of {sticker_count}"
         }
       </p>
@@ -63,7 +63,7 @@ view Stuck(sticker: Sticker) {
 }
 
 view Space(sticker: Sticker) {
-  holders = pile.holders(game.term.playground, sticker)
+  holders = if game.term.is_over { [] } else { pile.holders(game.term.playground, sticker) }
   with_spare =
     holders.filter(who => game.term.playground.hand(:classmate(who)).spares_of(sticker) > 0)
 
@@ -83,11 +83,13 @@ view Space(sticker: Sticker) {
 }
 
 fn seek(sticker: Sticker) {
+  if game.term.is_over { return }
   draft.seek(sticker)
   if draft.offer.gets.stickers.has(sticker) { Window.scroll_into_view("playground") }
 }
 
 fn whereabouts(holders: [Classmate], with_spare: [Classmate]) -> Text {
+  if game.term.is_over { return "This one got away" }
   if not with_spare.is_empty() { return "Spare with {words.names(with_spare)}" }
   if not holders.is_empty() { return "No spares, but you could try {words.names(holders)}" }
   "Nobody has one to swap"

@@ -32,7 +32,9 @@ pub view TopBar() {
     </div>
     <p class="points">"★ {game.term.scoreboard.points(:you)} points"</p>
     <nav>
-      <button class="ghost" on.click={start_over()}>"New term"</button>
+      if not game.term.is_over {
+        <button class="ghost" on.click={start_over()}>"New term"</button>
+      }
     </nav>
   </header>
 }

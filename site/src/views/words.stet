@@ -8,6 +8,20 @@ pub fn money(pence: Int) -> Text {
   if pence < 100 { "{pence}p" } else { "£{pence / 100}.{(pence % 100).zero_pad(2)}" }
 }
 
+pub fn gain(pence: Int) -> Text {
+  if pence == 0 { "even" } else if pence > 0 { "+{money(pence)}" } else { "−{money(-pence)}" }
+}
+
+// There are only six collectors, so this needn't know about 21st.
+pub fn ordinal(place: Int) -> Text {
+  match place {
+    1 => "1st"
+    2 => "2nd"
+    3 => "3rd"
+    else => "{place}th"
+  }
+}
+
 pub fn date(day: Day) -> Text { "{calendar.weekday(day)}, week {calendar.week(day)}" }
 
 pub fn listed(items: [Text]) -> Text {

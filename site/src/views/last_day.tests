@@ -1,0 +1,88 @@
+import test_tabs { css }
+import ../helpers { finish_term, offer, resume, talk_to, three_packets, two_swaps }
+import ../rules/players { moves_of }
+import ../rules/term { Move }
+
+with test_tabs
+
+test "the best and worst swaps are priced by the rarities that are shown" {
+  tab = two_swaps()
+  expect tab.texts(css(".tier-uncommon .sticker")).has("Bookwyrm")
+  expect tab.texts(css(".tier-common .sticker")).has("Snoozanova")
+  expect tab.texts(css(".swap-card h3")) == ["Your best swap", "Your worst swap"]
+  expect tab.texts(css(".profit")) == ["−5p", "−25p"]
+  expect tab.texts(css(".swap-card small"))
+    == ["With Dex on Tuesday, week 1", "With Otto on Monday, week 1"]
+  expect tab.texts(css(".swap-card p")) == [
+    "You gave Wickwisp and Batellite, worth 15p, for Mothmoose, worth 10p.",
+    "You gave a sealed packet, worth 40p, for Bookwyrm and Snoozanova, worth 15p.",
+  ]
+}
+
+test "the rarities account for every sticker that came out of a packet" {
+  tab = two_swaps()
+  expect tab.texts(css(".tier h4")) == [
+    "Legendary 1 in 150 each, worth 40p",
+    "Rare 2 in 150 each, worth 20p",
+    "Uncommon 4 in 150 each, worth 10p",
+    "Common 8 in 150 each, worth 5p",
+  ]
+  expect tab.texts(css(".tier-legendary .sticker")) == ["Radishark", "Teapotamus"]
+
+  // Five classmates opened twelve packets each, and you started with three.
+  counts = tab.texts(css(".pulled")).filter_map(text => text.replace("×", "").to_int())
+  expect counts.size == 30 and counts.sum() == 63 * 5
+
+  // Two packets gave you seven different stickers, and the swaps three more.
+  expect tab.count(css(".missed")) == 20 and tab.is_visible("20 stickers got away.")
+}
+
+test "rarities stay secret until the term is over" {
+  tab = resume(1, List.filled(14, Move.ring_bell))
+  expect not tab.screen().contains("Legendary")
+  finish_term(tab)
+  expect tab.screen().contains("Legendary")
+}
+
+test "a term with no swaps has no best or worst, and its sealed packets are opened" {
+  tab = resume(1, [])
+  finish_term(tab)
+  expect tab.is_visible("You made no swaps this term, so there's no best or worst.")
+  expect tab.is_visible("10 of 30") and tab.count(css(".most-wanted")) == 0
+}
+
+test "a single swap isn't called both best and worst" {
+  tab = resume(1, three_packets)
+  talk_to(tab, "dex")
+  for _ in 0..2 {
+    offer(tab, ["Clampire"], ["Comeow"])
+    talk_to(tab, "otto")
+    talk_to(tab, "dex")
+  }
+
+  offer(tab, ["Wickwisp"], ["Mothmoose"])
+  finish_term(tab)
+  expect tab.texts(css(".swap-card h3")) == ["Your only swap"] and tab.is_visible("+5p")
+  expect tab.is_visible("You asked for Comeow 2 times. It was uncommon all along.")
+}
+
+test "a full album scores each page by its day, and the bonus" {
+  tab = resume(40, moves_of(:swapper, 40))
+  expect tab.is_visible("You got the last sticker!")
+
+  // The pages were finished on days 6, 6, 2, 12 and 12.
+  expect tab.texts(css(".page-status")) == [145, 145, 165, 115, 115].map(it => "★ {it} points")
+  expect tab.is_visible("You came 1st of 6, with 5 finished pages and 885 points.")
+}
+
+test "the one sticker that got away is named" {
+  expect resume(3, moves_of(:swapper, 3)).is_visible("All but Mothmoose.")
+}
+
+test "trying a term again deals the same packets" {
+  tab = two_swaps()
+  tab.click("Try this term again")
+  expect tab.is_visible("0 of 30") and tab.is_visible("Monday, week 1")
+  tab.click("Rip one open")
+  expect tab.texts(css(".find .sticker"))[0] == "Bananaconda"
+}
