@@ -8,6 +8,7 @@ import ../rules/packets { Rarity, packet_price, sheet_size }
 import ../rules/stickers { Sticker, all_stickers }
 import ../rules/term { Swap }
 import ./deals { Exchange }
+import ./tables { Standings, SwapLog }
 import ./words { money }
 
 live run = game.term.playground.run
@@ -16,6 +17,8 @@ pub view LastDay() {
   <Verdict/>
   <BestAndWorst/>
   <TrueRarities/>
+  <Standings/>
+  <SwapLog/>
 }
 
 view Verdict() {

@@ -1,0 +1,88 @@
+// The last day's two tables: how everyone did, and every swap that you made.
+import fields
+import extra/data_table { column }
+import ../game
+import ../rules/calendar { Day }
+import ../rules/classmates { Collector, collectors }
+import ../rules/hindsight
+import ../rules/stickers { sticker_count }
+import ./deals { Exchange }
+import ./words
+
+data Standing { place: Int, name: Text, stickers: Int, pages: Int, points: Int }
+Standing is fields.Fields
+
+fn standing(who: Collector) -> Standing {
+  board = game.term.scoreboard
+  Standing {
+    place: board.place(who),
+    name: who.label(),
+    stickers: sticker_count - game.term.playground.hand(who).missing().size,
+    pages: board.pages(who),
+    points: board.points(who),
+  }
+}
+
+pub view Standings() {
+  live rows = collectors.map(standing)
+  live columns = [
+    column("place", "Place"),
+    column("name", "Collector"),
+    column("stickers", "Stickers", numeric: true),
+    column("pages", "Pages", numeric: true),
+    column("points", "Points", numeric: true),
+  ]
+  live table = data_table.table(@rows, row => row.name, @columns, default_sort: "place")
+
+  <section class="report standings">
+    <h3>"The class"</h3>
+    <data_table.Table table={@table} label="The class" cards={false}>
+      view cell(row, field) {
+        text = if field == "place" {
+          words.ordinal(row.place)
+        } else {
+          @table.cell_text(row, field)
+        }
+        <span class.yours={row.name == Collector.you.label()}>{text}</span>
+      }
+    </data_table.Table>
+  </section>
+}
+
+// `position` is the swap's place among yours.
+data SwapRow { position: Int, day: Day, partner: Text, profit: Int }
+SwapRow is fields.Fields
+
+pub view SwapLog() {
+  live swaps = hindsight.yours(game.term.swaps)
+  live rows = List.filled_by(@swaps.size, position => SwapRow {
+    position,
+    day: @swaps[position].day,
+    partner: @swaps[position].deal.partner.label,
+    profit: hindsight.profit(game.term.playground.run, @swaps[position]),
+  })
+
+  live columns = [
+    column("day", "Day"),
+    column("partner", "With"),
+    column("position", "Gave → got", sortable: false),
+    column("profit", "True gain", numeric: true),
+  ]
+  live table = data_table.table(@rows, row => "{row.position}", @columns, is_paged: false)
+
+  if @swaps.is_empty() { return }
+  <section class="report swap-log">
+    <h3>"All your swaps " <small>"{words.gain(@rows.sum(row => row.profit))} in all"</small></h3>
+    <data_table.Table table={@table} label="All your swaps" style.max-height="32rem">
+      view cell(row, field) {
+        deal = @swaps.get(row.position)?.deal else return
+        match field {
+          "day" => "{words.date(row.day)}"
+          "partner" => "{row.partner}"
+          "position" => <Exchange gives={deal.gives} gets={deal.gets}/>
+          else => "{words.gain(row.profit)}"
+        }
+      }
+    </data_table.Table>
+  </section>
+}
