@@ -85,8 +85,8 @@ dialog { border: var(--outline); border-radius: 18px; color: var(--ink) }
   .errand { padding-inline: 0.3rem; grid-template-columns: 1fr; justify-items: center; text-align: center }
   .errand-art { display: flex; width: auto; height: 2rem; grid-row: auto }
   .errand-art svg { width: auto; height: 100% }
-  .errand p { font-size: 0.75rem }
-  .errand button { width: 100%; height: 2.6rem; font-size: 0.8rem; line-height: 1.1; white-space: normal }
+  .errand p { font-size: 0.68rem; white-space: nowrap }
+  .errand button { width: 100%; height: 2.6rem; flex-direction: column; gap: 0; font-size: 0.8rem; line-height: 1.15 }
 }
 
 /* A report is one of the last day's panels. */

@@ -7,7 +7,7 @@ import ./views/cover { Cover }
 import ./views/bag { Bag, OpenedPacket }
 import ./views/errands { Bell, TuckShop }
 import ./views/deals { BusNews, Proposal }
-import ./views/last_day { LastDay }
+import ./views/last_day { AlbumComplete, LastDay }
 import ./views/swap_mat { SwapMat }
 import ./views/top_bar { TopBar }
 import ./views/yard { Yard }
@@ -33,6 +33,7 @@ view SchoolDay() {
 }
 
 view Recess() {
+  if game.term.yours().missing().is_empty() { <AlbumComplete/> }
   <div class="errands"><Bag/><TuckShop/><Bell/></div>
   <Yard><Proposal/><SwapMat/></Yard>
   <BusNews/>

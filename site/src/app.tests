@@ -69,3 +69,15 @@ test "the game goes on when the browser can't save" {
   tab.click("Done")
   expect tab.is_visible("7 of 30")
 }
+
+test "the rules can be read before and during a term" {
+  tab = open_tab("/")
+  for _ in 0..2 {
+    tab.click("How to play")
+    expect tab.has_text(css("dialog"), "You get £1.20 each Monday, and a packet of 5 costs 40p.")
+    tab.click("Got it")
+    if tab.is_visible("Start the term") { tab.click("Start the term") }
+  }
+
+  expect tab.is_visible("Rip your packets open to get started, or swap one sealed.")
+}

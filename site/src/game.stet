@@ -32,6 +32,11 @@ pub fn play(move: Move) -> Bool {
   true
 }
 
+// Rings every bell that's left. Any beyond the last one are skipped when the term is replayed.
+pub fn skip_to_last_day() {
+  @saved.change(it => it.moves.extend(List.filled(calendar.term_days, Move.ring_bell)))
+}
+
 fn celebrate_if_finished(page: Page) {
   day = @term.scoreboard.day_finished(:you, page) else return
   points = calendar.page_points(day)

@@ -14,6 +14,10 @@ header { display: flex; align-items: baseline; justify-content: space-between; p
 h2 { color: inherit; font-size: 1.15rem }
 .album-count { font-weight: 700 }
 
+@media (min-width: 62.01rem) and (min-height: 46rem) {
+  .album { position: sticky; top: 0.5rem }
+}
+
 .album-page {
   --sticker: calc((100cqw - 1.2rem) / 6 - 0.35rem);
   display: grid;

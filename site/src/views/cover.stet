@@ -4,6 +4,7 @@ import ../draft
 import ../game
 import ../rules/packets { TermNumber }
 import ../rules/stickers { Sticker }
+import ./help { HelpButton }
 
 const fan: List<Sticker> = [4, 6, 13, 23, 26]
 
@@ -36,6 +37,7 @@ pub view Cover() {
         "A friend who plays the same number gets the same packets."
       }
     </p>
+    <HelpButton/>
   </main>
 }
 

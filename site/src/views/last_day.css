@@ -11,7 +11,7 @@
 .kicker { font-size: 0.8rem; font-weight: 700; letter-spacing: 0.08em; text-transform: uppercase }
 h2 { font-size: clamp(1.8rem, 5vw, 2.8rem); letter-spacing: -0.03em; line-height: 1.1; text-shadow: 0.05em 0.05em 0 white }
 .result { font-size: 1.1rem; font-weight: 700 }
-.verdict .row { margin-top: 0.6rem; justify-content: center }
+.verdict > button, .verdict .row { margin-top: 0.6rem; justify-content: center }
 
 .extremes { display: grid; grid-template-columns: repeat(auto-fit, minmax(17rem, 1fr)); gap: 0.7rem }
 

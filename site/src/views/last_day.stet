@@ -2,6 +2,7 @@
 import ../art/catalog
 import ../art/sticker_card { StickerCard }
 import ../game
+import ../rules/calendar { full_album_points }
 import ../rules/classmates { collectors }
 import ../rules/hindsight
 import ../rules/packets { Rarity, packet_price, sheet_size }
@@ -19,6 +20,14 @@ pub view LastDay() {
   <TrueRarities/>
   <Standings/>
   <SwapLog/>
+}
+
+pub view AlbumComplete() {
+  <section class="report verdict">
+    <h2>"The last sticker is in!"</h2>
+    <p>"Your album is full, which earns {full_album_points} more points."</p>
+    <button class="primary" on.click={game.skip_to_last_day()}>"Skip to the last day"</button>
+  </section>
 }
 
 view Verdict() {

@@ -86,3 +86,17 @@ test "trying a term again deals the same packets" {
   tab.click("Rip one open")
   expect tab.texts(css(".find .sticker"))[0] == "Bananaconda"
 }
+
+test "the last sticker is celebrated, and the rest of term can be skipped" {
+  moves = moves_of(:swapper, 40)
+  winning = List
+      .filled_by(moves.size, count => count)
+      .first_where(count => { term.replay(40, moves[..count]).yours().missing().is_empty() })
+    else panic("the album is never filled")
+  expect not resume(40, moves[..winning - 1]).is_visible("The last sticker is in!")
+
+  tab = resume(40, moves[..winning])
+  expect tab.is_visible("The last sticker is in!") and tab.is_visible("★ 885 points")
+  tab.click("Skip to the last day")
+  expect tab.is_visible("You came 1st of 6, with 5 finished pages and 885 points.")
+}

@@ -7,7 +7,7 @@ import ../game
 import ../rules/calendar { minutes_a_turn }
 import ../rules/haggling { max_bundle }
 import ../rules/pile { Pile }
-import ../rules/stickers { Hand, Sticker }
+import ../rules/stickers { Hand, Sticker, sticker_count }
 import ./deals { PeelWarning }
 import ./words
 
@@ -117,19 +117,27 @@ view OfferBar() {
       <p class="summary">{summary()}</p>
       <PeelWarning gives={draft.offer.gives}/>
     </div>
-    <button
-      class="primary"
-      disabled={not game.can_play(:offer(draft.offer))}
-      on.click={draft.send()}
-    >
+    <button class="primary" disabled={not game.can_play(:offer(draft.offer))} on.click={send()}>
       "Offer " <small>"{minutes_a_turn} min"</small>
     </button>
   </div>
 }
 
+// On a small screen, the answer would be given out of sight.
+fn send() {
+  draft.send()
+  Window.scroll_into_view("speech")
+}
+
 fn summary() -> Text {
   (gives, gets) = (draft.offer.gives, draft.offer.gets)
   if game.term.turns_left == 0 { return "There's no time for another offer today." }
+  if gives.size() == 0
+      and game.term.yours().missing().size == sticker_count
+      and game.term.yours().packets > 0 {
+    return "Rip your packets open to get started, or swap one sealed."
+  }
+
   if gives.size() == 0 and gets.size() == 0 { return "Pick something from each side." }
   if gives.size() == 0 {
     return "Now pick what you'd give for {words.contents(gets)}."

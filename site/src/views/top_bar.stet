@@ -2,6 +2,7 @@
 import widgets/dialog
 import ../game
 import ../rules/calendar { Day, term_days }
+import ./help { HelpButton }
 import ./words
 
 action start_over() {
@@ -32,6 +33,7 @@ pub view TopBar() {
     </div>
     <p class="points">"★ {game.term.scoreboard.points(:you)} points"</p>
     <nav>
+      <HelpButton/>
       if not game.term.is_over {
         <button class="ghost" on.click={start_over()}>"New term"</button>
       }

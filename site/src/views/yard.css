@@ -32,7 +32,7 @@
 .thought {
   position: absolute;
   top: 0.5rem;
-  right: 0;
+  right: 0.2rem;
   width: 3.1rem;
   padding: 0.3rem;
   border: var(--outline);
@@ -49,6 +49,7 @@
 .psst { position: absolute; top: 1rem; left: 0.4rem; padding: 0 0.4rem; border: var(--outline); border-radius: 8px 8px 0; background: var(--sun); font-size: 0.8rem; font-weight: 800; rotate: -8deg; animation: pop 0.4s }
 
 .conversation { display: grid; margin: 0; padding: 0.6rem 0.8rem 0; grid-template-columns: minmax(0, 1fr); gap: 0.55rem }
+.speech { scroll-margin-top: 11rem }
 .speech q { display: block; font-size: 1.15rem; font-weight: 700; line-height: 1.25; animation: speak 0.3s }
 
 @keyframes pop { from { scale: 0 } 70% { scale: 1.2 } }

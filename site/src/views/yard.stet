@@ -70,7 +70,7 @@ view Thought(who: Classmate, sticker: Sticker, suspicion: Int) {
 view Speech(who: Classmate) {
   line = talk.line(game.term, who)
 
-  <div class="speech">
+  <div id="speech" class="speech">
     <p role="status"><q key={line}>{line}</q></p>
     <small>"{talk.habit(who)} Loves the {catalog.page_title(who.favorite)} page."</small>
   </div>
