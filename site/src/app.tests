@@ -1,5 +1,6 @@
 import test_tabs { css, open_tab }
-import ./helpers { album, resume, three_packets }
+import ./helpers { album, offer, resume, talk_to, three_packets }
+import ./rules/players { moves_of }
 
 with test_tabs
 
@@ -80,4 +81,30 @@ test "the rules can be read before and during a term" {
   }
 
   expect tab.is_visible("Rip your packets open to get started, or swap one sealed.")
+}
+
+test "a finished page is announced, scored and glued down" {
+  // It's the second day of term 2, and Toastoad is all that's missing from Lunchbox.
+  tab = resume(2, moves_of(:swapper, 2)[..12])
+  expect tab.is_visible("★ 0 points")
+  offer(tab, ["Jellybrella", "Moonmoo"], ["Toastoad"])
+  expect tab.is_visible("You finished Lunchbox, for 165 points!")
+  expect tab.texts(css(".points")) == ["★ 165 points"]
+  expect tab.texts(css(".finished h3")) == ["Lunchbox"]
+  for name in ["priya", "dex", "mabel", "otto", "wren"] {
+    talk_to(tab, name)
+    expect not tab.texts(css(".pile-give .sticker")).has("Toastoad")
+  }
+}
+
+test "no screen is wider than a phone" {
+  moves = moves_of(:swapper, 2)
+  tab = resume(2, moves[..each(0, 52, moves.size)])
+  tab.resize(360, 740)
+  expect not tab.overflows_horizontally(css("html"))
+}
+
+test "clicking at random never breaks the page" {
+  set_time_limit(120s)
+  resume(2, moves_of(:swapper, 2)[..each(0, 52)]).run_random_steps(60)
 }

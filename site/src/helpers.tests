@@ -1,7 +1,9 @@
 // Shortcuts for the page's tests.
 import json
 import test_tabs { BrowserTab, css, open_blank_tab, wait }
-import ./rules/term { Move }
+import ./rules/classmates { Classmate }
+import ./rules/stickers { Bundle, Sticker }
+import ./rules/term { Move, Offer }
 
 // Opens the page in the middle of a term.
 pub fn resume(number: Int, moves: List<Move>) -> BrowserTab {
@@ -28,22 +30,32 @@ pub fn offer(tab: BrowserTab, gives: [Str], gets: [Str]) {
   for name in gives { tab.click("Give {name}") }
   for name in gets { tab.click("Ask for {name}") }
   tab.click(offer_button)
-}
-
-pub fn finish_term(tab: BrowserTab) {
-  while tab.is_visible("Next day") { next_day(tab) }
-  tab.click("End the term")
   wait(1s)
 }
 
-// Plays term 1 to its end, with one swap on each of the first two days.
+pub const every_bell: List<Move> = List.filled(15, Move.ring_bell)
+
+pub fn offer_move(
+  partner: Classmate,
+  gives: List<Sticker>,
+  gets: List<Sticker>,
+  packets: Size = 0,
+) -> Move {
+  :offer(Offer {
+    partner,
+    gives: Bundle { stickers: gives, packets },
+    gets: Bundle { stickers: gets },
+  })
+}
+
+// The end of term 1. On Monday you gave Otto a sealed packet for Bookwyrm and Snoozanova, and on
+// Tuesday you gave Dex Wickwisp and Batellite for Mothmoose.
 pub fn two_swaps() -> BrowserTab {
-  tab = resume(1, [:open_packet, :open_packet])
-  talk_to(tab, "otto")
-  offer(tab, ["sealed packet 1"], ["Bookwyrm", "Snoozanova"])
-  next_day(tab)
-  talk_to(tab, "dex")
-  offer(tab, ["Wickwisp", "Batellite"], ["Mothmoose"])
-  finish_term(tab)
-  tab
+  monday: List<Move> = [
+    :open_packet,
+    :open_packet,
+    offer_move(:otto, [], [15, 29], packets: 1),
+    :ring_bell,
+  ]
+  resume(1, monday + [offer_move(:dex, [17, 28], [14])] + every_bell)
 }

@@ -1,7 +1,7 @@
 import test_tabs { css }
-import ../helpers { finish_term, offer, resume, talk_to, three_packets, two_swaps }
+import ../helpers { every_bell, offer_move, resume, three_packets, two_swaps }
 import ../rules/players { moves_of }
-import ../rules/term { Move }
+import ../rules/term
 
 with test_tabs
 
@@ -38,30 +38,22 @@ test "the rarities account for every sticker that came out of a packet" {
 }
 
 test "rarities stay secret until the term is over" {
-  tab = resume(1, List.filled(14, Move.ring_bell))
+  tab = resume(1, every_bell[..14])
   expect not tab.screen().contains("Legendary")
-  finish_term(tab)
+  tab.click("End the term")
   expect tab.screen().contains("Legendary")
 }
 
 test "a term with no swaps has no best or worst, and its sealed packets are opened" {
-  tab = resume(1, [])
-  finish_term(tab)
+  tab = resume(1, every_bell)
   expect tab.is_visible("You made no swaps this term, so there's no best or worst.")
   expect tab.is_visible("10 of 30") and tab.count(css(".most-wanted")) == 0
 }
 
 test "a single swap isn't called both best and worst" {
-  tab = resume(1, three_packets)
-  talk_to(tab, "dex")
-  for _ in 0..2 {
-    offer(tab, ["Clampire"], ["Comeow"])
-    talk_to(tab, "otto")
-    talk_to(tab, "dex")
-  }
-
-  offer(tab, ["Wickwisp"], ["Mothmoose"])
-  finish_term(tab)
+  for_comeow = offer_move(:dex, [0], [26])
+  for_mothmoose = offer_move(:dex, [17], [14])
+  tab = resume(1, three_packets + [for_comeow, for_comeow, for_mothmoose] + every_bell)
   expect tab.texts(css(".swap-card h3")) == ["Your only swap"] and tab.is_visible("+5p")
   expect tab.is_visible("You asked for Comeow 2 times. It was uncommon all along.")
 }

@@ -58,7 +58,7 @@ view PileView(
           </span>
         </Tile>
       }
-      if pile.need.is_empty() { <p class="muted">"Nothing today."</p> }
+      if pile.need.is_empty() { <p class="muted">"None to swap just now."</p> }
     </div>
     if not pile.got.is_empty() {
       <h4>{got_label}</h4>
@@ -123,10 +123,13 @@ view OfferBar() {
   </div>
 }
 
-// On a small screen, the answer would be given out of sight.
-fn send() {
+// The pause keeps a double click from asking twice, which would cost a turn and raise the price.
+action send() {
+  skip if running
+
   draft.send()
-  Window.scroll_into_view("speech")
+  Window.scroll_into_view("speech")  // On a small screen, the answer may be out of sight.
+  await sleep(500ms)
 }
 
 fn summary() -> Text {

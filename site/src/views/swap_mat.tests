@@ -41,9 +41,9 @@ test "a refused offer stays on the mat until the time runs out" {
   offer(tab, ["Clampire"], ["Comeow"])
   expect tab.texts(css("q")) == ["You'll have to do better than that."]
   expect offer_text(tab) == "You give Clampire for Comeow." and tab.is_visible("10 of 30")
-  tab.click(offer_button)
+  offer(tab, [], [])
   expect tab.texts(css("q")) == ["Ha! Not in a million years."]
-  tab.click(offer_button)
+  offer(tab, [], [])
   expect offer_text(tab) == "There's no time for another offer today."
     and tab.is_disabled(offer_button)
   next_day(tab)
@@ -95,4 +95,12 @@ test "a packet that's been ripped open leaves the offer" {
     and tab.is_disabled(offer_button)
   tab.click(css(".shop button"))
   expect offer_text(tab) == "Now pick what you'd give for Crabbit."
+}
+
+test "a double click asks only once" {
+  tab = meet_dex()
+  tab.click("Give Clampire")
+  tab.click("Ask for Comeow")
+  tab.double_click(offer_button)
+  expect tab.is_visible("10 minutes of recess")
 }

@@ -71,7 +71,7 @@ view Speech(who: Classmate) {
   line = talk.line(game.term, who)
 
   <div id="speech" class="speech">
-    <p role="status"><q key={line}>{line}</q></p>
+    <p role="status"><q key="{game.term.turns_left} {line}">{line}</q></p>
     <small>"{talk.habit(who)} Loves the {catalog.page_title(who.favorite)} page."</small>
   </div>
 }

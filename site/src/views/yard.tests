@@ -1,8 +1,6 @@
 import test_tabs { BrowserTab, css }
-import ../helpers { next_day, resume, talk_to, three_packets }
+import ../helpers { next_day, offer_move, resume, talk_to, three_packets }
 import ../rules/classmates { Classmate }
-import ../rules/stickers { Bundle }
-import ../rules/term { Move, Offer }
 
 with test_tabs
 
@@ -23,11 +21,7 @@ fn thoughts(tab: BrowserTab) -> List<Text> {
 }
 
 // Clampire, which Dex has, for the Comeow in his album.
-const ask_for_comeow = Move.offer(Offer {
-  partner: :dex,
-  gives: Bundle { stickers: [0] },
-  gets: Bundle { stickers: [26] },
-})
+const ask_for_comeow = offer_move(:dex, [0], [26])
 
 test "one refusal makes Dex suspect, two make him sure, and then Mabel hears" {
   once = resume(1, three_packets + [ask_for_comeow])
