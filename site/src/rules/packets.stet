@@ -23,6 +23,7 @@ pub type TermNumber = Int where 1 <= it <= 9999, "Choose a number from 1 to 9999
 pub data PacketId { seat: Size, number: Size }
 
 pub type PrintRun { term: TermNumber, rarities: List<Rarity>, sheet: List<Sticker> }
+  claim @rarities.size == sticker_count
 
 pub fn PrintRun.new(term: TermNumber) -> PrintRun {
   var rarities = Rarity.all.flat_map(rarity => List.filled(rarity.kinds, rarity))

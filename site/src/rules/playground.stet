@@ -24,7 +24,7 @@ pub type Playground {
     @hands.sum(hand => hand.copies[sticker])
       == @opened.sum(id => @run.packet(id).count(it => it == sticker))
   }
-  // Every packet is either sealed in someone's bag, or has been opened once.
+  // Every packet that's been handed out is either sealed in someone's bag, or opened.
   claim @hands.sum(hand => hand.packets) + @opened.size == @handed_out
 
 pub fn Playground.new(term: TermNumber) -> Playground { Playground { run: PrintRun(term) } }
