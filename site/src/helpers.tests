@@ -59,3 +59,14 @@ pub fn two_swaps() -> BrowserTab {
   ]
   resume(1, monday + [offer_move(:dex, [17, 28], [14])] + every_bell)
 }
+
+// What's pictured on the two sides of the exchange that's inside `selector`.
+pub fn pictured(tab: BrowserTab, selector: Str) -> List<List<Text>> {
+  ["first", "last"].map(side => {
+    items = "{selector} .bundle:{side}-child > *"
+    List.filled_by(
+      tab.count(css(items)),
+      i => tab.attribute(css("{items}:nth-child({i + 1})"), "aria-label") else "",
+    )
+  })
+}

@@ -112,3 +112,16 @@ test "whatever you do, the books balance and the scoreboard matches the albums" 
     }
   }
 }
+
+test "by watching the spares, Priya learns that rare stickers are worth more than common ones" (
+  number: TermNumber,
+) {
+  term = replay(number, List.filled(10, Move.ring_bell))
+  priya = term.bench.mind(:priya)
+  rates = [packets.Rarity.rare, :common].map(rarity => {
+    tier = all_stickers.filter(it => term.playground.run.rarity(it) == rarity)
+    tier.sum(it => priya.going_rate(it)) / tier.size
+  })
+
+  expect rates[0] > rates[1]
+}

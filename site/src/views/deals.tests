@@ -1,5 +1,7 @@
 import test_tabs { BrowserTab, css }
-import ../helpers { album, next_day, offer, resume, talk_to, three_packets }
+import ../rules/term
+import ../art/catalog
+import ../helpers { album, next_day, offer, pictured, resume, talk_to, three_packets }
 
 with test_tabs
 
@@ -14,6 +16,7 @@ test "a counteroffer does what it says, and takes no time" {
   tab = refused_by_dex("Crabbit")
   expect tab.texts(css(".proposal p"))
     == ["Dex's counteroffer: you give Clampire and Wickwisp for Crabbit."]
+  expect pictured(tab, ".proposal") == [["Clampire", "Wickwisp"], ["Crabbit"]]
   tab.click("Shake on it")
   expect album(tab).has("Crabbit") and tab.texts(css(".spare-count")) == ["+1", "+1", "+1"]
   expect tab.is_visible("10 minutes of recess")
@@ -66,11 +69,23 @@ test "the news has yesterday's swaps between classmates, and none of yours" {
     == ["Priya with Mabel", "Dex with Otto", "Mabel with Wren", "Otto with Priya", "Wren with Dex"]
 }
 
+test "the news is only of the day before" {
+  moves = three_packets + [:ring_bell, :ring_bell]
+  tuesday = term.replay(1, moves).swaps.filter(swap => swap.day == 2)
+  tab = resume(1, moves)
+  expect tab.count(css(".news li")) == tuesday.size
+  first = tuesday[0].deal
+  expect pictured(tab, ".news li:first-child")
+    == [first.gives, first.gets].map(side => side.stickers.map(it => Text(catalog.name(it))))
+}
+
 test "a gap in the album leads to those who have the sticker, spares first" {
   tab = resume(1, three_packets)
   expect tab.attribute("Find Snoozanova", "data-tip") == "Spare with Otto and Wren"
   expect tab.attribute("Find Jellybrella", "data-tip") == "No spares, but you could try Mabel"
   expect tab.attribute("Find Bubblub", "data-tip") == "Nobody has one to swap"
+  expect tab.count(css(`[aria-label="Find Snoozanova"] .holders svg`)) == 2
+  expect tab.count(css(`[aria-label="Find Jellybrella"] .holders svg`)) == 0
   for name in ["Otto", "Wren", "Dex", "Otto"] {
     tab.click("Find Snoozanova")
     expect tab.texts(css(".chosen strong")) == [name]

@@ -1,5 +1,5 @@
 import test_tabs { css }
-import ../helpers { every_bell, offer_move, resume, three_packets, two_swaps }
+import ../helpers { every_bell, offer_move, pictured, resume, three_packets, two_swaps }
 import ../rules/players { moves_of }
 import ../rules/term
 
@@ -10,6 +10,8 @@ test "the best and worst swaps are priced by the rarities that are shown" {
   expect tab.texts(css(".tier-uncommon .sticker")).has("Bookwyrm")
   expect tab.texts(css(".tier-common .sticker")).has("Snoozanova")
   expect tab.texts(css(".swap-card h3")) == ["Your best swap", "Your worst swap"]
+  expect pictured(tab, ".swap-card:first-child") == [["Wickwisp", "Batellite"], ["Mothmoose"]]
+  expect tab.is_visible("You came joint 5th of 6, with 0 finished pages and 0 points.")
   expect tab.texts(css(".profit")) == ["−5p", "−25p"]
   expect tab.texts(css(".swap-card small"))
     == ["With Dex on Tuesday, week 1", "With Otto on Monday, week 1"]
@@ -91,4 +93,11 @@ test "the last sticker is celebrated, and the rest of term can be skipped" {
   expect tab.is_visible("The last sticker is in!") and tab.is_visible("★ 885 points")
   tab.click("Skip to the last day")
   expect tab.is_visible("You came 1st of 6, with 5 finished pages and 885 points.")
+}
+
+test "a swap that finished a page says so" {
+  // The thirteenth move swaps two commons for Toastoad, which is rare and completes Lunchbox.
+  tab = resume(2, moves_of(:swapper, 2)[..13] + every_bell)
+  expect tab.texts(css(".swap-card p"))[0]
+    == "You gave Jellybrella and Moonmoo, worth 10p, for Toastoad, worth 20p. That finished Lunchbox."
 }

@@ -1,5 +1,5 @@
 import test_tabs { css }
-import ../helpers { resume, two_swaps }
+import ../helpers { pictured, resume, two_swaps }
 import ../rules/players { moves_of }
 import ../rules/term
 
@@ -12,6 +12,8 @@ test "the log has each of your swaps, and their total" {
     "Tuesday, week 1", "Dex", "→", "−5p",
   ]
   expect tab.is_visible("−30p in all")
+  expect pictured(tab, ".swap-log tr:has([aria-label=Bookwyrm])")
+    == [["A sealed packet"], ["Bookwyrm", "Snoozanova"]]
 }
 
 test "the class is in order of points, and each row agrees with that collector's album" {

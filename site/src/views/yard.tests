@@ -1,6 +1,8 @@
 import test_tabs { BrowserTab, css }
 import ../helpers { next_day, offer_move, resume, talk_to, three_packets }
 import ../rules/classmates { Classmate }
+import ../rules/players { moves_of }
+import ../rules/term
 
 with test_tabs
 
@@ -34,4 +36,12 @@ test "one refusal makes Dex suspect, two make him sure, and then Mabel hears" {
   expect thoughts(tab) == ["Dex is sure you need Comeow", "Mabel suspects you need Comeow"]
   talk_to(tab, "mabel")
   expect tab.texts(css("q")) == ["Everybody knows you're after Comeow!"]
+}
+
+test "each classmate's tag has their own points" {
+  moves = moves_of(:swapper, 2)[..52]
+  board = term.replay(2, moves).scoreboard
+  points = Classmate.all.map(who => board.points(:classmate(who)))
+  expect not points.has(board.points(:you))
+  expect resume(2, moves).texts(css(".name-tag small")) == points.map(it => "★ {it}")
 }
