@@ -46,7 +46,8 @@ These are proved, for calls that don't panic. The claims are in site/src/rules.
 - **Packet odds never depend on what you're missing.** A packet's contents depend only on the term's
   print run, who opens it, and how many they've opened before. No move changes the print run.
 - The packets that you've bought never cost more than the pocket money that you've had.
-- The swaps picked as best and worst are yours, and none of yours gained more or less than they did.
+- The swaps picked as best and worst are yours. None of yours gained more than the best, or less than
+  the worst.
 
 These are only tested.
 
