@@ -1,7 +1,8 @@
 import test_tabs { BrowserTab, css }
-import ../rules/term
+import ../rules/stickers { Bundle }
+import ../rules/term { Offer }
 import ../art/catalog
-import ../helpers { album, next_day, offer, pictured, resume, talk_to, three_packets }
+import ../helpers { album, next_day, offer, offer_move, pictured, resume, talk_to, three_packets }
 
 with test_tabs
 
@@ -58,6 +59,70 @@ test "the day after you ask, Dex comes to you with a price" {
     == ["Dex's offer: you give Wickwisp and Batellite for Comeow."]
   tab.click("Shake on it")
   expect album(tab).has("Comeow") and tab.is_visible("15 minutes of recess")
+}
+
+// The creatures that are pictured on both sides of the proposal.
+fn on_both_sides(tab: BrowserTab) -> List<Text> {
+  sides = pictured(tab, ".proposal")
+  sides[0].filter(it => sides[1].has(it))
+}
+
+test "Dex doesn't ask for Pearrots in return for the Pearrot that was your decoy" {
+  tab = resume(3, three_packets)
+  talk_to(tab, "dex")
+  offer(tab, ["Quadropus"], ["Donewt", "Pearrot"])
+  next_day(tab)
+  expect on_both_sides(tab) == []
+}
+
+test "Dex doesn't put Moonmoo among other stickers in his price for Moonmoo" {
+  tab = resume(2, three_packets)
+  talk_to(tab, "dex")
+  offer(tab, ["Jellybrella"], ["Drizzlamb", "Moonmoo"])
+  next_day(tab)
+  expect on_both_sides(tab) == []
+}
+
+test "Otto doesn't ask for the Orbowl that you've found since you asked him for one" {
+  tab = resume(1, three_packets)
+  talk_to(tab, "otto")
+  offer(tab, ["Clampire"], ["Orbowl"])
+  next_day(tab)
+  for _ in 0..3 { tab.click(css(".shop button")) }
+  for step in ["Rip one open", "Rip another (2 left)", "Rip another (1 left)", "Done"] {
+    tab.click(step)
+  }
+
+  next_day(tab)
+  expect on_both_sides(tab) == []
+}
+
+test "a counteroffer doesn't ask for a creature that you asked for" {
+  tab = resume(1, three_packets)
+  talk_to(tab, "otto")
+  offer(tab, ["Batellite"], ["Pearrot", "Snorkeel"])
+  expect on_both_sides(tab) == []
+}
+
+test "a counteroffer that you leave is followed by an offer" {
+  tab = refused_by_dex("Mothmoose")
+  expect tab.texts(css(".proposal p"))
+    == ["Dex's counteroffer: you give Clampire and Wickwisp for Mothmoose."]
+  next_day(tab)
+  expect tab.texts(css(".proposal p"))
+    == ["Dex's offer: you give Wickwisp and Batellite for Mothmoose."]
+}
+
+test "a saved game skips a swap of three Pearrots for one" {
+  pearrots = Offer {
+    partner: :dex,
+    gives: Bundle { stickers: [21, 21, 21] },
+    gets: Bundle { stickers: [21] },
+  }
+
+  tab = resume(3, three_packets + [offer_move(:dex, [5], [22, 21]), :ring_bell, :accept(pearrots)])
+  expect tab.is_visible("Tuesday, week 1")
+  expect tab.texts(css(".stuck", showing: "Pearrot")) == ["Pearrot +3"]
 }
 
 test "the news has yesterday's swaps between classmates, and none of yours" {
