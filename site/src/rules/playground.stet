@@ -87,6 +87,13 @@ pub fn Playground.swap(edit self, deal: Deal, bench: Bench) {
   // A swap never creates or destroys a sticker.
   claim every sticker: Sticker { @in_play(sticker) == old @in_play(sticker) }
 
+  // No creature goes both ways.
+  claim if succeeds {
+    every it: Sticker {
+      deal.gives.copies_of(it) == 0 or deal.gets.copies_of(it) == 0
+    }
+  }
+
   // Whichever classmate's hand has changed, it's one that they prefer, by their own estimate.
   claim every who: Classmate {
     @hand(:classmate(who)) == old @hand(:classmate(who))
@@ -100,6 +107,11 @@ pub fn Playground.swap(edit self, deal: Deal, bench: Bench) {
       @hand(:you).copies[it]
         == (old @hand(:you)).copies[it] - deal.gives.copies_of(it) + deal.gets.copies_of(it)
     }
+  }
+
+  // Whatever you swap for, you end up with more of it.
+  claim if succeeds and deal.asker == :you {
+    every it in deal.gets.stickers { @hand(:you).copies[it] > (old @hand(:you)).copies[it] }
   }
 
   claim if deal.asker != :you { @hand(:you) == old @hand(:you) }

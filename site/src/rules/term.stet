@@ -8,7 +8,7 @@ import ./haggling { Remark, max_bundle }
 import ./packets { TermNumber, packet_price }
 import ./playground { Deal, Playground }
 import ./scoreboard { Scoreboard }
-import ./stickers { Bundle, Hand, Page, sticker_count }
+import ./stickers { Bundle, Hand, Page, Sticker, sticker_count }
 
 // Everyone starts with this many packets. Yours are still sealed.
 pub const starting_packets = 3
@@ -72,6 +72,13 @@ pub fn Term.remark(self, who: Classmate) -> read Remark { @remarks[Int(who)] }
 
 // What this classmate has proposed, for as long as you can both still go through with it.
 pub fn Term.proposal(self, who: Classmate) -> Offer? {
+  // You're never asked for a creature that you'd be getting.
+  claim if result is some(offer) {
+    every it: Sticker {
+      offer.gives.copies_of(it) == 0 or offer.gets.copies_of(it) == 0
+    }
+  }
+
   deal = match @remark(who) {
     :pitch(deal) | :refusal(_, some(deal)) => deal
     else => return none
