@@ -22,6 +22,9 @@ your album leads to whoever could fill it. The game is saved in the browser afte
   so is taking a classmate's own offer, which lasts until the day ends or it stops suiting them.
 - Each side of a swap has one to four things. A sticker can be peeled out of an album until its page
   is finished.
+- No creature can be on both sides of a swap. A classmate who comes to you, or makes a counteroffer,
+  picks through your other spares, and proposes nothing if that doesn't pay. One who's been fooled
+  may still offer you a sticker that you have.
 - A refusal raises the price of what you asked for, and word spreads overnight. Decoys thin the
   suspicion out. It ends when a classmate sees you with the sticker, and all but Priya slowly forget.
 - A page earns 100 points, and 5 more for each day that's left. A full album earns another 200.
@@ -43,6 +46,8 @@ These are proved, for calls that don't panic. The claims are in site/src/rules.
 - **A classmate accepts only a deal that it gains by.** If a swap changes a classmate's hand, its own
   estimate of its album and its trading stock, added together, goes up. That covers your offers, its
   offers and swaps between classmates. Whatever it believes, it never gives something for nothing.
+- **No swap has the same creature on both sides,** whether it's one that a classmate proposes to you
+  or one that anybody makes. So you end up with more of each sticker that you swap for.
 - **Packet odds never depend on what you're missing.** A packet's contents depend only on the term's
   print run, who opens it, and how many they've opened before. No move changes the print run.
 - The packets that you've bought never cost more than the pocket money that you've had.
@@ -53,7 +58,8 @@ These are only tested.
 
 - That packets follow the odds that the last day shows, and the prices that swaps are judged by.
 - That classmates do accept good deals, and how their estimates respond to what they see and hear.
-- Counteroffers, pitches, the time in a recess, getting one packet for each purchase, and points.
+- The prices in counteroffers and pitches, and when they're made.
+- The time in a recess, getting one packet for each purchase, and points.
 - Saving, and all that the page draws.
 
 ## The code

@@ -1,5 +1,6 @@
 // How classmates come up with deals. Nothing here has to be trusted: these are only suggestions,
-// and the playground refuses any that a classmate wouldn't gain by.
+// and the playground refuses any that a classmate wouldn't gain by, or that has the same creature
+// on both sides.
 import ./bench { Bench }
 import ./classmates { Classmate }
 import ./playground { Deal, Playground }
@@ -36,10 +37,12 @@ fn additions(hand: Hand, bundle: Bundle) -> List<Bundle> {
   bigger
 }
 
-// The deal with one more thing from the asker, whichever the partner would like best.
+// The deal with one more thing from the asker, whichever the partner would like best. They pass
+// over a creature that you'd be getting. On the bus they don't, and the swap falls through.
 fn sweetened(playground: Playground, bench: Bench, deal: Deal) -> Deal? {
   additions(playground.hand(deal.asker), deal.gives)
     .map(gives => Deal { ..deal, gives })
+    .filter(it => it.asker != :you or not it.has_creature_on_both_sides())
     .min_by(it => shortfall(playground, bench, it))
 }
 

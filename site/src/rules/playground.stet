@@ -10,6 +10,10 @@ pub data Deal { asker: Collector = :you, partner: Classmate, gives: Bundle, gets
 
 pub fn Deal.partner_seat(self) -> Size { Collector.classmate(@partner).seat() }
 
+pub fn Deal.has_creature_on_both_sides(self) -> Bool {
+  @gives.stickers.any(it => @gets.stickers.has(it))
+}
+
 pub type NoPacket {}
 pub type NoDeal {}
 
@@ -75,6 +79,7 @@ pub fn Playground.is_agreed(self, deal: Deal, bench: Bench) -> Bool {
   }
 
   deal.asker != partner
+    and not deal.has_creature_on_both_sides()
     and asker_agrees
     and bench.mind(deal.partner).accepts(@hand(partner), deal.gets, deal.gives)
 }

@@ -52,3 +52,18 @@ test "nobody can give what they don't have, or swap with themselves" {
   alone = Deal { asker: :classmate(:otto), partner: :otto, gives: packet, gets: Bundle {} }
   expect not playground.is_agreed(alone, Bench())
 }
+
+test "Otto won't swap a creature for itself, even with a packet thrown in" {
+  var playground = Playground(1)
+  for _ in 0..4 {
+    for who in [Collector.you, :classmate(:otto)] { _ = pull(edit playground, who) }
+  }
+
+  playground.hand_out_packet(:you)
+  otto = playground.hand(:classmate(:otto))
+  shared = playground.hand(:you).spares().first_where(it => otto.has(it)) else panic("none shared")
+  gets = Bundle { stickers: [shared] }
+  expect playground.is_agreed(Deal { partner: :otto, gives: Bundle { packets: 1 }, gets }, Bench())
+  both_ways = Deal { partner: :otto, gives: Bundle { stickers: [shared], packets: 1 }, gets }
+  expect playground.swap(both_ways, Bench()) fails NoDeal {}
+}

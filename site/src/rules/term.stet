@@ -94,7 +94,7 @@ pub fn Term.is_well_formed(self, offer: Offer) -> Bool {
     and 1 <= offer.gets.size() <= max_bundle
     and @yours().can_give(offer.gives)
     and @playground.hand(:classmate(offer.partner)).can_give(offer.gets)
-    and not offer.gives.stickers.any(it => offer.gets.stickers.has(it))
+    and not offer.deal().has_creature_on_both_sides()
 }
 
 pub fn Term.objection_to(self, move: Move) -> IllegalMove? {

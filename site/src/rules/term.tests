@@ -59,6 +59,16 @@ test "the fifteenth bell ends the term, when everyone has had the same pocket mo
   expect term.play(:ring_bell) fails IllegalMove.term_is_over
 }
 
+// A saved game is replayed, so one more swap on the bus would change the rest of its term.
+test "the bus has the swaps that saved games were played with" {
+  swaps = [1, 2, 4, 6].map(number => {
+    term = replay(TermNumber(number), moves_of(:nagger, TermNumber(number)))
+    term.swaps.count(swap => swap.deal.asker != :you)
+  })
+
+  expect swaps == [20, 31, 32, 22]
+}
+
 test "swapping well beats nagging, and nagging beats only opening packets" {
   points = [Style.ripper, :nagger, :swapper].map(style => {
     var total = 0

@@ -61,18 +61,13 @@ test "the day after you ask, Dex comes to you with a price" {
   expect album(tab).has("Comeow") and tab.is_visible("15 minutes of recess")
 }
 
-// The creatures that are pictured on both sides of the proposal.
-fn on_both_sides(tab: BrowserTab) -> List<Text> {
-  sides = pictured(tab, ".proposal")
-  sides[0].filter(it => sides[1].has(it))
-}
-
 test "Dex doesn't ask for Pearrots in return for the Pearrot that was your decoy" {
   tab = resume(3, three_packets)
   talk_to(tab, "dex")
   offer(tab, ["Quadropus"], ["Donewt", "Pearrot"])
   next_day(tab)
-  expect on_both_sides(tab) == []
+  expect tab.attribute(css(".kid-dex .thought"), "aria-label") == "Dex suspects you need Pearrot"
+  expect tab.count(css(".proposal")) == 0 and tab.count(css(".psst")) == 0
 }
 
 test "Dex doesn't put Moonmoo among other stickers in his price for Moonmoo" {
@@ -80,7 +75,8 @@ test "Dex doesn't put Moonmoo among other stickers in his price for Moonmoo" {
   talk_to(tab, "dex")
   offer(tab, ["Jellybrella"], ["Drizzlamb", "Moonmoo"])
   next_day(tab)
-  expect on_both_sides(tab) == []
+  expect tab.texts(css(".proposal p"))
+    == ["Dex's offer: you give Jellybrella, Bookwyrm, Comeow and Fluffalo for Moonmoo."]
 }
 
 test "Otto doesn't ask for the Orbowl that you've found since you asked him for one" {
@@ -94,14 +90,16 @@ test "Otto doesn't ask for the Orbowl that you've found since you asked him for 
   }
 
   next_day(tab)
-  expect on_both_sides(tab) == []
+  expect tab.texts(css(".proposal p"))
+    == ["Otto's offer: you give Donewt and Bumblebear for Orbowl."]
 }
 
 test "a counteroffer doesn't ask for a creature that you asked for" {
   tab = resume(1, three_packets)
   talk_to(tab, "otto")
   offer(tab, ["Batellite"], ["Pearrot", "Snorkeel"])
-  expect on_both_sides(tab) == []
+  expect tab.texts(css("q")) == ["Argh, almost!"]
+  expect tab.count(css(".proposal")) == 0 and tab.count(css(".psst")) == 0
 }
 
 test "a counteroffer that you leave is followed by an offer" {
