@@ -1,5 +1,5 @@
-import test_tabs { css }
-import ../helpers { pictured, resume, two_swaps }
+import test_tabs { BoundingBox, css }
+import ../helpers { every_bell, offer_move, pictured, resume, three_packets, two_swaps }
 import ../rules/players { moves_of }
 import ../rules/term
 
@@ -14,6 +14,23 @@ test "the log has each of your swaps, and their total" {
   expect tab.is_visible("−30p in all")
   expect pictured(tab, ".swap-log tr:has([aria-label=Bookwyrm])")
     == [["A sealed packet"], ["Bookwyrm", "Snoozanova"]]
+}
+
+fn is_inside(inner: BoundingBox, outer: BoundingBox) -> Bool {
+  outer.x <= inner.x
+    and inner.x + inner.width <= outer.x + outer.width
+    and outer.y <= inner.y
+    and inner.y + inner.height <= outer.y + outer.height
+}
+
+test "a swap of four for one shows all five pictures whole" {
+  tab = resume(1, three_packets + [offer_move(:dex, [0, 1, 17, 28], [14])] + every_bell)
+  tab.resize(each(360, 768, 1280, 1920), 900)
+  expect pictured(tab, ".swap-log")
+    == [["Clampire", "Snorkeel", "Wickwisp", "Batellite"], ["Mothmoose"]]
+  cell = tab.bounding_box(css(".swap-log td:has(.exchange)"))
+  expect tab.bounding_boxes(css(".swap-log .bundle > *")).all(it => is_inside(it, cell))
+  expect not tab.overflows_horizontally(css("html"))
 }
 
 test "the class is in order of points, and each row agrees with that collector's album" {
