@@ -1,13 +1,16 @@
 // Simple players, with which tests play whole terms.
 import ./classmates { Classmate }
+import ./haggling { max_bundle }
 import ./packets { TermNumber }
-import ./stickers { Bundle, page_of }
+import ./playground { Deal }
+import ./stickers { Bundle, all_stickers, page_of }
 import ./term { Move, Offer, Term }
 
 pub type Style =
   | ripper   // Opens packets, and never swaps.
   | nagger   // Keeps offering any one spare for a missing sticker, and never pays more.
   | swapper  // Offers what the partner needs, and takes counteroffers.
+  | bundler  // Reads minds, to make swaps of every size. It keeps its last packets sealed for them.
 
 // The moves of a whole term.
 pub fn moves_of(style: Style, number: TermNumber) -> List<Move> {
@@ -22,6 +25,7 @@ pub fn moves_of(style: Style, number: TermNumber) -> List<Move> {
 }
 
 fn next_move(style: Style, term: Term) -> Move {
+  if style == :bundler { return bundlers_move(term) }
   if term.objection_to(:open_packet) is none { return :open_packet }
   if term.objection_to(:buy_packet) is none { return :buy_packet }
   if style == :swapper and useful_proposal(term) is some(offer) { return :accept(offer) }
@@ -68,4 +72,38 @@ fn payment(style: Style, term: Term, partner: Classmate) -> Bundle {
   if style == :swapper { spares.sort_by(it => theirs.has(it)) }
   spares.truncate(if style == :swapper { 2 } else { 1 })
   Bundle { stickers: spares }
+}
+
+fn bundlers_move(term: Term) -> Move {
+  if term.yours().packets > 1 { return :open_packet }
+  if term.objection_to(:buy_packet) is none { return :buy_packet }
+  made = term.swaps.filter(it => it.deal.asker == :you).map(it => sizes_of(it.deal))
+  offer = bundles(term)
+      .filter(it => term.objection_to(:offer(it)) is none)
+      .filter(it => term.playground.is_agreed(it.deal(), term.bench))
+      .min_by(it => (made.count(sizes => sizes == sizes_of(it.deal())), -it.gets.size()))
+    else return :ring_bell
+  :offer(offer)
+}
+
+pub fn sizes_of(deal: Deal) -> (Int, Int) { (deal.gives.size(), deal.gets.size()) }
+
+// An offer of each size to each classmate, of what they need for what they can spare.
+fn bundles(term: Term) -> List<Offer> {
+  var offers = List<Offer>()
+  for partner in Classmate.all {
+    theirs = term.playground.hand(:classmate(partner))
+    yours = all_stickers.filter(it => term.yours().loose_copies(it) > 0 and not theirs.has(it))
+    spares = theirs.spares()
+    for packets in 0..=term.yours().packets {
+      for given in 0..=min(yours.size, max_bundle) {
+        for got in 1..=min(spares.size, max_bundle) {
+          gives = Bundle { stickers: yours[..given], packets }
+          offers.push(Offer { partner, gives, gets: Bundle { stickers: spares[..got] } })
+        }
+      }
+    }
+  }
+
+  offers
 }

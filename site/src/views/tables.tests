@@ -1,6 +1,7 @@
 import test_tabs { BoundingBox, css }
 import ../helpers { every_bell, offer_move, pictured, resume, three_packets, two_swaps }
-import ../rules/players { moves_of }
+import ../rules/hindsight
+import ../rules/players { moves_of, sizes_of }
 import ../rules/term
 
 with test_tabs
@@ -31,6 +32,31 @@ test "a swap of four for one shows all five pictures whole" {
   cell = tab.bounding_box(css(".swap-log td:has(.exchange)"))
   expect tab.bounding_boxes(css(".swap-log .bundle > *")).all(it => is_inside(it, cell))
   expect not tab.overflows_horizontally(css("html"))
+}
+
+// The layout changes at 640 and at 992, and the list is at its narrowest just above each.
+const widths: List<Int> = [360, 375, 390, 414, 480, 640, 641, 700, 768, 992, 993, 1100, 1280, 1920]
+
+test "swaps of every size can be seen whole, at every width" {
+  set_time_limit(120s)
+  number = each(1, 13)
+  moves = moves_of(:bundler, number)
+  deals = hindsight.yours(term.replay(number, moves).swaps).map(swap => swap.deal)
+  expect deals.any(it => sizes_of(it) == (4, 4)) and deals.any(it => it.gives.packets > 0)
+
+  tab = resume(number, moves)
+  for width in widths {
+    tab.resize(width, 900)
+    list = tab.bounding_box(css(".swap-log table"))
+    cells = tab.bounding_boxes(css(".swap-log td:has(.exchange)"))
+    pictures = tab.bounding_boxes(css(".swap-log .bundle > *"))
+    expect cells.all(it => is_inside(it, list))
+    expect cells.map(cell => pictures.count(it => is_inside(it, cell)))
+      == deals.map(it => it.gives.size() + it.gets.size())
+    expect pictures.all(it => it.height >= 30)
+    expect pictures.all(picture => pictures.count(it => it.overlaps(picture)) == 1)
+    expect not tab.overflows_horizontally(css("html, .swap-log .data-table, .swap-log td"))
+  }
 }
 
 test "the class is in order of points, and each row agrees with that collector's album" {
