@@ -60,7 +60,9 @@ These are only tested.
 - That classmates do accept good deals, and how their estimates respond to what they see and hear.
 - The prices in counteroffers and pitches, and when they're made.
 - The time in a recess, getting one packet for each purchase, and points.
-- Saving, and all that the page draws.
+- That the last day's list shows every sticker and packet in your swaps whole, in windows from 360 to
+  1920 wide, with no scrolling sideways.
+- Saving, and all else that the page draws.
 
 ## The code
 

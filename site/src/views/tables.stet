@@ -62,11 +62,12 @@ pub view SwapLog() {
     profit: hindsight.profit(game.term.playground.run, @swaps[position]),
   })
 
+  // The pictures get all the width that the other columns leave.
   live columns = [
-    column("day", "Day"),
-    column("partner", "With"),
-    column("position", "Gave → got", sortable: false),
-    column("profit", "True gain", numeric: true),
+    column("day", "Day", width: 156),
+    column("partner", "With", width: 72),
+    column("pictures", "Gave → got", has_data: false),
+    column("profit", "True gain", width: 96, numeric: true),
   ]
   live table = data_table.table(@rows, row => "{row.position}", @columns, is_paged: false)
 
@@ -79,7 +80,7 @@ pub view SwapLog() {
         match field {
           "day" => "{words.date(row.day)}"
           "partner" => "{row.partner}"
-          "position" => <Exchange gives={deal.gives} gets={deal.gets}/>
+          "pictures" => <Exchange gives={deal.gives} gets={deal.gets}/>
           else => "{words.gain(row.profit)}"
         }
       }
