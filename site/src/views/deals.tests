@@ -1,8 +1,10 @@
 import test_tabs { BrowserTab, css }
 import ../rules/stickers { Bundle }
-import ../rules/term { Offer }
+import ../rules/term { Move, Offer }
 import ../art/catalog
-import ../helpers { album, next_day, offer, offer_move, pictured, resume, talk_to, three_packets }
+import ../helpers {
+  album, every_bell, next_day, offer, offer_move, pictured, resume, talk_to, three_packets,
+}
 
 with test_tabs
 
@@ -100,6 +102,15 @@ test "a counteroffer doesn't ask for a creature that you asked for" {
   offer(tab, ["Batellite"], ["Pearrot", "Snorkeel"])
   expect tab.texts(css("q")) == ["Argh, almost!"]
   expect tab.count(css(".proposal")) == 0 and tab.count(css(".psst")) == 0
+}
+
+test "a swap of four for four fits a phone, as a counteroffer and on the last day" {
+  moves = three_packets + [offer_move(:priya, [1, 5, 9], [4, 20, 25, 26])]
+  counter = term.replay(1, moves).proposal(:priya) else panic("there's no counteroffer")
+  tab = resume(1, moves + each([], [Move.accept(counter)] + every_bell))
+  tab.resize(360, 740)
+  expect pictured(tab, ":is(.proposal, .swap-card)").map(side => side.size) == [4, 4]
+  expect not tab.overflows_horizontally(css("html, .proposal, .swap-card"))
 }
 
 test "a counteroffer that you leave is followed by an offer" {
