@@ -17,7 +17,6 @@ h2 { font-size: clamp(1.8rem, 5vw, 2.8rem); letter-spacing: -0.03em; line-height
 
 .swap-card { --sticker: 3rem; display: grid; grid-template-columns: 1fr auto; align-content: start; gap: 0.3rem }
 .swap-card > :not(h3, b), .swap-card > :global(.exchange) { grid-column: 1 / -1 }
-.swap-card > :global(.exchange) { flex-wrap: wrap }
 .profit { align-self: center; padding: 0 0.6rem; border-radius: 1rem; background: var(--need); color: white }
 .loss { background: #c9362b }
 

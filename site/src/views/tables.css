@@ -3,9 +3,6 @@ h3 small { font-weight: 400 }
 .yours { font-weight: 800 }
 .standings :global(tr:has(.yours)) { --row-background: #fff3c9 }
 
-/* Where a swap is too wide for its cell, what you got goes under what you gave. */
-.swap-log :global(.exchange) { flex-wrap: wrap }
-
 /* The table would leave a wide gap after the day, and the pictures need the room. */
 @media (width > 40rem) {
   .swap-log :global(:is(th, td):nth-child(2)) { padding-inline-start: 0.75rem }
