@@ -10,7 +10,7 @@ pub type Style =
   | ripper   // Opens packets, and never swaps.
   | nagger   // Keeps offering any one spare for a missing sticker, and never pays more.
   | swapper  // Offers what the partner needs, and takes counteroffers.
-  | bundler  // Reads minds, to make swaps of every size. It keeps its last packets sealed for them.
+  | bundler  // Reads minds, to make swaps of many sizes. It keeps a packet sealed for them.
 
 // The moves of a whole term.
 pub fn moves_of(style: Style, number: TermNumber) -> List<Move> {

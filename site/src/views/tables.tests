@@ -37,7 +37,7 @@ test "a swap of four for one shows all five pictures whole" {
 // The layout changes at 640 and at 992, and the list is at its narrowest just above each.
 const widths: List<Int> = [360, 375, 390, 414, 480, 640, 641, 700, 768, 992, 993, 1100, 1280, 1920]
 
-test "swaps of every size can be seen whole, at every width" {
+test "swaps of up to four for four can be seen whole, from a phone to a wide screen" {
   set_time_limit(120s)
   number = each(1, 13)
   moves = moves_of(:bundler, number)
