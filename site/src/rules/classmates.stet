@@ -30,6 +30,14 @@ pub fn Collector.seat(self) -> Size {
   }
 }
 
+// Everyone has a seat of their own, and no seat is empty.
+claim every a: Collector {
+  every b: Collector { (a.seat() == b.seat()) == (a == b) }
+}
+
+claim every who: Collector { collectors[who.seat()] == who }
+claim collectors.size == collector_count
+
 pub fn Collector.label(self) -> Str {
   match self {
     :you => "You"

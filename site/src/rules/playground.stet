@@ -30,10 +30,24 @@ pub type Playground {
   }
   // Every packet that's been handed out is either sealed in someone's bag, or opened.
   claim @hands.sum(hand => hand.packets) + @opened.size == @handed_out
+  // Nothing changes the odds, or what's in any packet.
+  claim every method { @run == old @run }
+  // There's only one way for a new packet to appear.
+  claim every method except [hand_out_packet] { @handed_out == old @handed_out }
+  // Nobody loses a page that they've finished.
+  claim every method {
+    every seat in 0..collector_count {
+      every page: Page {
+        if (old @hands)[seat].has_finished(page) { @hands[seat].has_finished(page) }
+      }
+    }
+  }
 
 pub fn Playground.new(term: TermNumber) -> Playground { Playground { run: PrintRun(term) } }
 
 pub fn Playground.hand(self, who: Collector) -> read Hand { @hands[who.seat()] }
+
+pub spec fn Playground.sealed(self) -> Int { @hands.sum(it => it.packets) }
 
 pub fn Playground.in_play(self, sticker: Sticker) -> Int { @hands.sum(it => it.copies[sticker]) }
 
@@ -42,7 +56,10 @@ pub fn Playground.opened_by(self, who: Collector) -> Size {
 }
 
 pub fn Playground.hand_out_packet(edit self, who: Collector) {
-  claim @run == old @run and @opened == old @opened
+  claim @handed_out == old @handed_out + 1 and @opened == old @opened
+  claim @hand(who).packets == old @hand(who).packets + 1
+  claim @hand(who).copies == old @hand(who).copies
+  claim every other: Collector { other == who or @hand(other) == old @hand(other) }
 
   @hands[who.seat()].packets += 1
   @handed_out += 1
@@ -54,8 +71,16 @@ pub fn Playground.open_packet(edit self, who: Collector) -> List<Sticker> {
     result == @run.packet(PacketId { seat: who.seat(), number: old @opened_by(who) })
   }
 
-  claim @run == old @run
   claim fails == (old @hand(who).packets == 0)
+  claim if fails { identical(self, old self) }
+  claim every other: Collector { other == who or @hand(other) == old @hand(other) }
+
+  // It uses up one sealed packet, and the next will be a different one.
+  claim if succeeds {
+    @hand(who).packets == old @hand(who).packets - 1
+      and @opened == old @opened + [PacketId { seat: who.seat(), number: old @opened_by(who) }]
+  }
+
   claim if succeeds {
     every it: Sticker {
       @hand(who).copies[it] == (old @hand(who)).copies[it] + result.count(found => found == it)
@@ -87,10 +112,14 @@ pub fn Playground.is_agreed(self, deal: Deal, bench: Bench) -> Bool {
 pub fn Playground.swap(edit self, deal: Deal, bench: Bench) {
   claim succeeds == old @is_agreed(deal, bench)
   claim if fails { identical(self, old self) }
-  claim @run == old @run and @opened == old @opened
+  claim @opened == old @opened
 
-  // A swap never creates or destroys a sticker.
+  // A swap never creates or destroys a sticker, or a sealed packet.
   claim every sticker: Sticker { @in_play(sticker) == old @in_play(sticker) }
+  claim @sealed() == old @sealed()
+
+  // Each side hands over and receives just what the deal says, and nobody else is touched.
+  claim if succeeds { @follows(deal, old self) }
 
   // No creature goes both ways.
   claim if succeeds {
@@ -105,31 +134,23 @@ pub fn Playground.swap(edit self, deal: Deal, bench: Bench) {
       or bench.mind(who).prefers(@hand(:classmate(who)), old @hand(:classmate(who)))
   }
 
-  // You hand over and receive just what the deal says, and other people's swaps take nothing of
-  // yours.
-  claim if succeeds and deal.asker == :you {
-    every it: Sticker {
-      @hand(:you).copies[it]
-        == (old @hand(:you)).copies[it] - deal.gives.copies_of(it) + deal.gets.copies_of(it)
-    }
-  }
-
   // Whatever you swap for, you end up with more of it.
   claim if succeeds and deal.asker == :you {
     every it in deal.gets.stickers { @hand(:you).copies[it] > (old @hand(:you)).copies[it] }
-  }
-
-  claim if deal.asker != :you { @hand(:you) == old @hand(:you) }
-
-  // Nobody loses a page that they've finished.
-  claim every seat in 0..collector_count {
-    every page: Page {
-      if (old @hands)[seat].has_finished(page) { @hands[seat].has_finished(page) }
-    }
   }
 
   if not @is_agreed(deal, bench) { fail NoDeal {} }
   (asker, partner) = (deal.asker.seat(), deal.partner_seat())
   @hands[asker] = @hands[asker].after(deal.gives, deal.gets)
   @hands[partner] = @hands[partner].after(deal.gets, deal.gives)
+}
+
+// These are the hands that `earlier` had, with this one deal made.
+pub spec fn Playground.follows(self, deal: Deal, earlier: Playground) -> Bool {
+  partner = Collector.classmate(deal.partner)
+  @hand(deal.asker).follows(deal.gives, deal.gets, earlier.hand(deal.asker))
+    and @hand(partner).follows(deal.gets, deal.gives, earlier.hand(partner))
+    and every other: Collector {
+      other == deal.asker or other == partner or @hand(other) == earlier.hand(other)
+    }
 }

@@ -74,13 +74,17 @@ pub fn Hand.add(edit self, bundle: Bundle) {
 // What this hand would be after a swap.
 pub fn Hand.after(self, gives: Bundle, gets: Bundle) -> Hand {
   require @can_give(gives)
-  claim result.packets == @packets - gives.packets + gets.packets
-  claim every it: Sticker {
-    result.copies[it] == @copies[it] - gives.copies_of(it) + gets.copies_of(it)
-  }
+  claim result.follows(gives, gets, self)
 
   var hand = Hand { ..self, packets: @packets - gives.packets }
   for sticker in gives.stickers { hand.copies[sticker] -= 1 }
   hand.add(gets)
   hand
+}
+
+// This is the `earlier` hand, less what it gave and plus what it got.
+pub spec fn Hand.follows(self, gives: Bundle, gets: Bundle, earlier: Hand) -> Bool {
+  @packets == earlier.packets - gives.packets + gets.packets and every it: Sticker {
+    @copies[it] == earlier.copies[it] - gives.copies_of(it) + gets.copies_of(it)
+  }
 }
