@@ -1,3 +1,5 @@
+import codec
+import sha256
 import ./classmates { collectors }
 import ./players { Style, moves_of }
 import ./stickers { Sticker, all_pages, all_stickers }
@@ -134,4 +136,37 @@ test "by watching the spares, Priya learns that rare stickers are worth more tha
   })
 
   expect rates[0] > rates[1]
+}
+
+// Every swap of a term, and all that anyone ended up holding, believing or scoring.
+fn story(term: Term) -> Text {
+  var lines = term.swaps.map(swap => {
+    sides = json.encode([swap.deal.gives, swap.deal.gets].map(it => (it.stickers, it.packets)))
+    "{swap.day} {swap.deal.asker.label()} {swap.deal.partner.label} {sides}"
+  })
+
+  for who in collectors {
+    lines.push("{term.scoreboard.points(who)} {json.encode(term.playground.hand(who).copies)}")
+  }
+
+  for who in Classmate.all {
+    mind = term.bench.mind(who)
+    lines.push("{json.encode(mind.sightings)} {json.encode(mind.suspicion)}")
+  }
+
+  lines.join("\n")
+}
+
+// This doesn't say that a rule is right. If it fails, a change has altered the games that people
+// have saved, so record the new digest only if that's meant.
+test "whole terms come out as they did when they were saved" {
+  digests = Style.all.map(style => {
+    stories = List.filled_by(10, it => {
+      story(replay(TermNumber(it + 1), moves_of(style, TermNumber(it + 1))))
+    })
+
+    codec.hex(sha256.sha256(stories.join("\n"))[..4])
+  })
+
+  expect digests == ["18802fe3", "f9e95785", "435b84d8", "92a6c3f4"]
 }
