@@ -22,7 +22,11 @@ pub fn weekday(day: Day) -> Str { weekdays[(day - 1) % days_a_week] }
 pub fn week(day: Day) -> Int { (day - 1) / days_a_week + 1 }
 
 // Pocket money comes each Monday.
-pub fn pocket_money_by(day: Day) -> Int { week(day) * weekly_pence }
+pub fn pocket_money_by(day: Day) -> Int {
+  claim result == 120 * [1, 6, 11].count(monday => monday <= day)
+
+  week(day) * weekly_pence
+}
 
 // A page earns more the sooner it's finished, so waiting for a better price has a cost.
 pub fn page_points(day: Day) -> Int { points_a_page + (term_days - day) * points_a_spare_day }

@@ -3,7 +3,7 @@
 import json { Json }
 import ./bench { Bench }
 import ./calendar { Day, pocket_money_by, term_days, turns_a_recess }
-import ./classmates { Classmate, Collector, classmate_count }
+import ./classmates { Classmate, Collector, classmate_count, collector_count }
 import ./haggling { Remark, max_bundle }
 import ./packets { TermNumber, packet_price }
 import ./playground { Deal, Playground }
@@ -43,13 +43,33 @@ pub type Term {
 }
   // You never spend money that you haven't been given yet.
   claim @packets_bought * packet_price <= pocket_money_by(@day)
-
-pub fn Term.new(number: TermNumber) -> Term {
-  var term = Term { playground: Playground(number) }
-  for who in classmates.collectors {
-    for _ in 0..starting_packets { term.playground.hand_out_packet(who) }
+  // You've had a packet for each that you paid for, besides those you started with or swapped.
+  claim @playground.hand(:you).packets + @playground.opened_by(:you)
+    == starting_packets + @packets_bought + @swaps.sum(packets_swapped_in)
+  // No packet is free. Between them, the five classmates buy three a day.
+  claim @playground.handed_out == collector_count * starting_packets + @packets_bought + 3 * @day
+  claim @turns_left <= turns_a_recess
+  // Term runs to its last day, and then no packet is left sealed.
+  claim if @is_over {
+    @day == term_days and every who: Collector { @playground.hand(who).packets == 0 }
   }
 
+spec fn packets_swapped_in(swap: Swap) -> Int {
+  if swap.deal.asker == :you { swap.deal.gets.packets - swap.deal.gives.packets } else { 0 }
+}
+
+pub fn Term.new(number: TermNumber) -> Term {
+  claim result.day == 1 and result.turns_left == turns_a_recess and not result.is_over
+  claim result.packets_bought == 0 and result.swaps.is_empty()
+  claim result.yours() == Hand { packets: starting_packets }
+
+  var playground = Playground(number)
+  for who in classmates.collectors {
+    for _ in 0..starting_packets { playground.hand_out_packet(who) }
+  }
+
+  classmates_buy_packets(edit playground, 1)
+  var term = Term { playground }
   term.begin_day()
   term
 }
@@ -98,6 +118,16 @@ pub fn Term.is_well_formed(self, offer: Offer) -> Bool {
 }
 
 pub fn Term.objection_to(self, move: Move) -> IllegalMove? {
+  claim (result is none)
+    == (not @is_over and match move {
+      :buy_packet =>
+        @turns_left > 0 and (@packets_bought + 1) * packet_price <= pocket_money_by(@day)
+      :open_packet => @yours().packets > 0
+      :offer(offer) => @turns_left > 0 and @is_well_formed(offer)
+      :accept(offer) => @proposal(offer.partner) == offer
+      :ring_bell => true
+    })
+
   if @is_over { return :term_is_over }
   match move {
     :buy_packet | :offer(_) if @turns_left == 0 => :no_time
@@ -116,6 +146,25 @@ pub fn Term.play(edit self, move: Move) {
   // Nothing that anyone does changes the odds, or what's in any packet.
   claim @playground.run == old @playground.run
 
+  // An offer or a purchase takes a turn, and only the bell brings a new day with new turns.
+  claim if succeeds {
+    (@day, @turns_left) == match move {
+      :buy_packet | :offer(_) => (old @day, old @turns_left - 1)
+      :ring_bell if old @day < term_days => (old @day + 1, turns_a_recess)
+      else => (old @day, old @turns_left)
+    }
+  }
+
+  claim if succeeds { @is_over == (move == :ring_bell and old @day == term_days) }
+
+  // You pay only when you buy, and then one new packet goes into your bag.
+  claim if succeeds and move == :buy_packet {
+    @packets_bought == old @packets_bought + 1
+      and @yours().follows(Bundle {}, Bundle { packets: 1 }, old @yours())
+  } else {
+    @packets_bought == old @packets_bought
+  }
+
   if @objection_to(move) is some(objection) { fail objection }
   match move {
     :buy_packet => @buy_packet()
@@ -130,6 +179,7 @@ pub fn Offer.deal(self) -> Deal { Deal { partner: @partner, gives: @gives, gets:
 
 fn Term.buy_packet(edit self) {
   require @purse() >= packet_price
+  proved require not @is_over and @turns_left > 0
 
   @turns_left -= 1
   @packets_bought += 1
@@ -174,6 +224,11 @@ fn Term.swap(edit self, deal: Deal) {
 }
 
 fn Term.end_day(edit self) {
+  proved require not @is_over
+  claim @is_over == (old @day == term_days)
+  claim (@day, @turns_left)
+    == if @is_over { (old @day, old @turns_left) } else { (old @day + 1, turns_a_recess) }
+
   @bench.gossip()
   for who in Classmate.all { @swap_on_the_bus(who) }
   @bench.sleep()
@@ -181,6 +236,7 @@ fn Term.end_day(edit self) {
 
   @day += 1
   @turns_left = turns_a_recess
+  classmates_buy_packets(edit @playground, @day)
   @begin_day()
 }
 
@@ -191,15 +247,19 @@ fn Term.swap_on_the_bus(edit self, who: Classmate) {
 }
 
 fn Term.begin_day(edit self) {
-  for who in Classmate.all {
-    if buys_packet_on(who, @day) { @playground.hand_out_packet(:classmate(who)) }
-    @open_all_packets(:classmate(who))
-  }
+  claim @yours() == old @yours()
 
+  for who in Classmate.all { @open_all_packets(:classmate(who)) }
   for who in Classmate.all {
     @look_through_piles(who)
     pitch = haggling.pitch(@playground, @bench, who)
     @remarks[Int(who)] = if pitch is some(deal) { :pitch(deal) } else { :nothing }
+  }
+}
+
+fn classmates_buy_packets(edit playground: Playground, day: Day) {
+  for who in Classmate.all {
+    if buys_packet_on(who, day) { playground.hand_out_packet(:classmate(who)) }
   }
 }
 
@@ -218,11 +278,25 @@ fn Term.look_through_piles(edit self, who: Classmate) {
 }
 
 fn Term.open_all_packets(edit self, who: Collector) {
+  claim @playground.hand(who).packets == 0
+  claim every other: Collector {
+    other == who or @playground.hand(other) == old @playground.hand(other)
+  }
+
   for _ in 0..@playground.hand(who).packets { @open_packet(who) }
 }
 
 // Nobody goes home for the holidays with a packet still sealed.
 fn Term.end_term(edit self) {
-  for who in classmates.collectors { @open_all_packets(who) }
+  proved require @day == term_days
+
+  for seat, who in classmates.collectors {
+    invariant every done: Collector {
+      if done.seat() < seat { @playground.hand(done).packets == 0 }
+    }
+
+    @open_all_packets(who)
+  }
+
   @is_over = true
 }
