@@ -49,10 +49,16 @@ pub type Term {
   // No packet is free. Between them, the five classmates buy three a day.
   claim @playground.handed_out == collector_count * starting_packets + @packets_bought + 3 * @day
   claim @turns_left <= turns_a_recess
-  // Term runs to its last day, and then no packet is left sealed.
-  claim if @is_over {
-    @day == term_days and every who: Collector { @playground.hand(who).packets == 0 }
+  // The pages that score are just those that are finished.
+  claim every who: Collector {
+    every page: Page {
+      (@scoreboard.day_finished(who, page) is not none) == @playground.hand(who).has_finished(page)
+    }
   }
+  // A page scores by the day on which it's finished, and that never changes.
+  claim every method { @scoreboard.adds_to(old @scoreboard, old @day, @day) }
+  // Only the bell moves the calendar on.
+  claim every method except [play, end_day] { @day == old @day }
 
 spec fn packets_swapped_in(swap: Swap) -> Int {
   if swap.deal.asker == :you { swap.deal.gets.packets - swap.deal.gives.packets } else { 0 }
@@ -230,7 +236,7 @@ fn Term.end_day(edit self) {
     == if @is_over { (old @day, old @turns_left) } else { (old @day + 1, turns_a_recess) }
 
   @bench.gossip()
-  for who in Classmate.all { @swap_on_the_bus(who) }
+  @ride_the_bus()
   @bench.sleep()
   if @day == term_days { return @end_term() }
 
@@ -241,9 +247,11 @@ fn Term.end_day(edit self) {
 }
 
 // Each classmate sits beside a different one of the others each day.
-fn Term.swap_on_the_bus(edit self, who: Classmate) {
-  partner = who.neighbor(1 + @day % (classmate_count - 1))
-  if haggling.best_swap(@playground, @bench, who, partner) is some(deal) { @swap(deal) }
+fn Term.ride_the_bus(edit self) {
+  for who in Classmate.all {
+    partner = who.neighbor(1 + @day % (classmate_count - 1))
+    if haggling.best_swap(@playground, @bench, who, partner) is some(deal) { @swap(deal) }
+  }
 }
 
 fn Term.begin_day(edit self) {
@@ -289,6 +297,7 @@ fn Term.open_all_packets(edit self, who: Collector) {
 // Nobody goes home for the holidays with a packet still sealed.
 fn Term.end_term(edit self) {
   proved require @day == term_days
+  claim @is_over
 
   for seat, who in classmates.collectors {
     invariant every done: Collector {
