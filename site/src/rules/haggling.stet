@@ -18,6 +18,23 @@ pub type Gap = narrow | wide | hopeless
 // What a classmate has said to you today.
 pub type Remark = nothing | pitch(Deal) | refusal(gap: Gap, counter: Deal?) | handshake
 
+// The deal that's been put to you, if there is one.
+pub fn Remark.deal(self) -> Deal? {
+  match self {
+    :pitch(deal) | :refusal(_, some(deal)) => deal
+    else => none
+  }
+}
+
+pub spec fn fits_the_mat(deal: Deal) -> Bool {
+  1 <= deal.gives.size() <= max_bundle and 1 <= deal.gets.size() <= max_bundle
+}
+
+// It's still the same two people, and the same things that are asked for.
+spec fn is_price_for(deal: Deal, wanted: Deal) -> Bool {
+  deal.asker == wanted.asker and deal.partner == wanted.partner and deal.gets == wanted.gets
+}
+
 // How much more the partner would have to gain to accept. It's 0 or less if they would already.
 fn shortfall(playground: Playground, bench: Bench, deal: Deal) -> Int {
   hand = playground.hand(:classmate(deal.partner))
@@ -26,6 +43,8 @@ fn shortfall(playground: Playground, bench: Bench, deal: Deal) -> Int {
 
 // Each way to add one thing to a bundle. Only spares and packets are on show to be asked for.
 fn additions(hand: Hand, bundle: Bundle) -> List<Bundle> {
+  claim every it in result { it.size() == bundle.size() + 1 <= max_bundle }
+
   if bundle.size() >= max_bundle { return [] }
   var bigger = hand.spares()
     .filter(it => bundle.copies_of(it) < hand.spares_of(it))
@@ -40,6 +59,10 @@ fn additions(hand: Hand, bundle: Bundle) -> List<Bundle> {
 // The deal with one more thing from the asker, whichever the partner would like best. They pass
 // over a creature that you'd be getting. On the bus they don't, and the swap falls through.
 fn sweetened(playground: Playground, bench: Bench, deal: Deal) -> Deal? {
+  claim if result is some(better) {
+    is_price_for(better, deal) and better.gives.size() == deal.gives.size() + 1 <= max_bundle
+  }
+
   additions(playground.hand(deal.asker), deal.gives)
     .map(gives => Deal { ..deal, gives })
     .filter(it => it.asker != :you or not it.has_creature_on_both_sides())
@@ -48,6 +71,10 @@ fn sweetened(playground: Playground, bench: Bench, deal: Deal) -> Deal? {
 
 // The partner picks through the asker's spares until they've taken enough to pay for `wanted`.
 fn name_price(playground: Playground, bench: Bench, wanted: Deal, markup: Int) -> Deal? {
+  claim if result is some(deal) {
+    is_price_for(deal, wanted) and 1 <= deal.gives.size() <= max_bundle
+  }
+
   var deal = wanted
   for _ in 0..max_bundle {
     deal = try sweetened(playground, bench, deal)
@@ -59,6 +86,12 @@ fn name_price(playground: Playground, bench: Bench, wanted: Deal, markup: Int) -
 
 // What the partner says on turning an offer down. If one more thing would do, they ask for it.
 pub fn refuse(playground: Playground, bench: Bench, offer: Deal) -> Remark {
+  proved require fits_the_mat(offer)
+  claim result is :refusal(_, _)
+  claim if result.deal() is some(counter) {
+    is_price_for(counter, offer) and fits_the_mat(counter) and playground.is_agreed(counter, bench)
+  }
+
   gap = gap_of(shortfall(playground, bench, offer))
   counter = sweetened(playground, bench, offer) else return :refusal(gap, none)
   :refusal(gap, if playground.is_agreed(counter, bench) { counter } else { none })
@@ -72,6 +105,10 @@ table gap_of(shortfall: Int) -> Gap {
 
 // A classmate who thinks that they have what you're desperate for names a steep price for it.
 pub fn pitch(playground: Playground, bench: Bench, who: Classmate) -> Deal? {
+  claim if result is some(deal) {
+    deal.asker == :you and deal.partner == who and fits_the_mat(deal)
+  }
+
   gets = Bundle { stickers: [try bench.mind(who).hunch()] }
   if not playground.hand(:classmate(who)).can_give(gets) { return none }
   name_price(playground, bench, Deal { partner: who, gives: Bundle {}, gets }, pitch_markup)
@@ -85,10 +122,18 @@ pub fn best_swap(
   asker: Classmate,
   partner: Classmate,
 ) -> Deal? {
+  claim if result is some(deal) {
+    deal.asker == :classmate(asker) and fits_the_mat(deal) and playground.is_agreed(deal, bench)
+  }
+
   mind = bench.mind(asker)
   hand = playground.hand(:classmate(asker))
   var deals = List<Deal>()
   for sticker in playground.hand(:classmate(partner)).spares() {
+    invariant every deal in deals {
+      deal.asker == :classmate(asker) and fits_the_mat(deal) and playground.is_agreed(deal, bench)
+    }
+
     if hand.has(sticker) and mind.hunch() != sticker { continue }
     gets = Bundle { stickers: [sticker] }
     wanted = Deal { asker: :classmate(asker), partner, gives: Bundle {}, gets }

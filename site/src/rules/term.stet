@@ -4,7 +4,7 @@ import json { Json }
 import ./bench { Bench }
 import ./calendar { Day, pocket_money_by, term_days, turns_a_recess }
 import ./classmates { Classmate, Collector, classmate_count, collector_count }
-import ./haggling { Remark, max_bundle }
+import ./haggling { Remark, fits_the_mat, max_bundle }
 import ./packets { TermNumber, packet_price }
 import ./playground { Deal, Playground }
 import ./scoreboard { Scoreboard }
@@ -49,6 +49,13 @@ pub type Term {
   // No packet is free. Between them, the five classmates buy three a day.
   claim @playground.handed_out == collector_count * starting_packets + @packets_bought + 3 * @day
   claim @turns_left <= turns_a_recess
+  // Each side of a swap has one to four things, whoever thought of it.
+  claim every swap in @swaps { fits_the_mat(swap.deal) }
+  claim every who: Classmate {
+    if @remarks[Int(who)].deal() is some(deal) {
+      deal.asker == :you and deal.partner == who and fits_the_mat(deal)
+    }
+  }
   // The pages that score are just those that are finished.
   claim every who: Collector {
     every page: Page {
@@ -105,11 +112,7 @@ pub fn Term.proposal(self, who: Classmate) -> Offer? {
     }
   }
 
-  deal = match @remark(who) {
-    :pitch(deal) | :refusal(_, some(deal)) => deal
-    else => return none
-  }
-
+  deal = try @remark(who).deal()
   if not @playground.is_agreed(deal, @bench) { return none }
   Offer { partner: deal.partner, gives: deal.gives, gets: deal.gets }
 }
@@ -201,6 +204,8 @@ fn Term.open_packet(edit self, who: Collector) {
 // They see what you're holding out before they decide, and dwell on what you wanted afterward. So
 // a counteroffer already has the new, higher price in it.
 fn Term.make_offer(edit self, offer: Offer) {
+  proved require @turns_left > 0 and @is_well_formed(offer)
+
   @turns_left -= 1
   for sticker in offer.gets.stickers { @times_asked[sticker] += 1 }
   @bench.show_yours(offer.partner, offer.gives.stickers)
@@ -212,6 +217,8 @@ fn Term.make_offer(edit self, offer: Offer) {
 }
 
 fn Term.shake_on(edit self, deal: Deal) {
+  proved require fits_the_mat(deal) and @playground.is_agreed(deal, @bench)
+
   @swap(deal)
   @remarks[Int(deal.partner)] = :handshake
   for who in Classmate.all { @bench.show_yours(who, deal.gets.stickers) }
@@ -219,6 +226,8 @@ fn Term.shake_on(edit self, deal: Deal) {
 
 // Swaps are made in the open, so everyone sees what changes hands.
 fn Term.swap(edit self, deal: Deal) {
+  proved require fits_the_mat(deal) and @playground.is_agreed(deal, @bench)
+
   @playground.swap(deal, @bench) catch _ { panic("the deal wasn't agreed") }
   @bench.show_everyone(deal.gives.stickers)
   if deal.asker != :you { @bench.show_everyone(deal.gets.stickers) }
