@@ -113,6 +113,10 @@ pub fn Mind.accepts(self, hand: Hand, gives: Bundle, gets: Bundle) -> Bool {
     hand.can_give(gives) and @prefers(hand.after(gives, gets), hand)
   }
 
+  // Nor is a deal that's good enough ever turned down.
+  claim result
+    == (hand.can_give(gives) and @worth(hand.after(gives, gets)) >= @worth(hand) + @owner.margin)
+
   hand.can_give(gives) and @gain(hand, gives, gets) >= @owner.margin
 }
 

@@ -128,11 +128,7 @@ pub fn Playground.swap(edit self, deal: Deal, bench: Bench) {
     }
   }
 
-  // Whichever classmate's hand has changed, it's one that they prefer, by their own estimate.
-  claim every who: Classmate {
-    @hand(:classmate(who)) == old @hand(:classmate(who))
-      or bench.mind(who).prefers(@hand(:classmate(who)), old @hand(:classmate(who)))
-  }
+  claim @suits(bench, old self)
 
   // Whatever you swap for, you end up with more of it.
   claim if succeeds and deal.asker == :you {
@@ -153,4 +149,12 @@ pub spec fn Playground.follows(self, deal: Deal, earlier: Playground) -> Bool {
     and every other: Collector {
       other == deal.asker or other == partner or @hand(other) == earlier.hand(other)
     }
+}
+
+// Whichever classmate's hand has changed, it's one that they prefer, by their own estimate.
+pub spec fn Playground.suits(self, bench: Bench, earlier: Playground) -> Bool {
+  every who: Classmate {
+    (was, now) = (earlier.hand(:classmate(who)), @hand(:classmate(who)))
+    now == was or bench.mind(who).prefers(now, was)
+  }
 }

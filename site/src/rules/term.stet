@@ -5,7 +5,7 @@ import ./bench { Bench }
 import ./calendar { Day, pocket_money_by, term_days, turns_a_recess }
 import ./classmates { Classmate, Collector, classmate_count, collector_count }
 import ./haggling { Remark, fits_the_mat, max_bundle }
-import ./packets { TermNumber, packet_price }
+import ./packets { PacketId, TermNumber, packet_price }
 import ./playground { Deal, Playground }
 import ./scoreboard { Scoreboard }
 import ./stickers { Bundle, Hand, Page, Sticker, sticker_count }
@@ -174,6 +174,34 @@ pub fn Term.play(edit self, move: Move) {
     @packets_bought == old @packets_bought
   }
 
+  // You get the next packet in your row, whatever you're missing.
+  claim if succeeds and move == :open_packet {
+    next = PacketId { seat: 0, number: old @playground.opened_by(:you) }
+    found = Bundle { stickers: @playground.run.packet(next) }
+    @yours().follows(Bundle { packets: 1 }, found, old @yours())
+  }
+
+  // Nobody takes anything of yours overnight.
+  claim if move == :ring_bell and not @is_over { @yours() == old @yours() }
+
+  // Every swap, even on the bus, goes through Term.swap, which asks the bench as it then stands.
+  claim never uses Playground.swap except [Term.swap]
+
+  // A classmate who has proposed a deal weighs it again when you take it up.
+  claim if succeeds and move is :accept(offer) { @has_swapped(offer.deal(), old self, old @bench) }
+
+  // Your offer is taken just if it pays, once they've seen what you're holding out.
+  claim if succeeds and move is :offer(offer) {
+    (bench, who) = (having_seen(old @bench, offer), offer.partner)
+    if bench.mind(who).accepts(old @playground.hand(:classmate(who)), offer.gets, offer.gives) {
+      @has_swapped(offer.deal(), old self, bench) and @remark(who) == :handshake
+    } else {
+      identical(@playground, old @playground)
+        and @swaps == old @swaps
+        and @remark(who) is :refusal(_, _)
+    }
+  }
+
   if @objection_to(move) is some(objection) { fail objection }
   match move {
     :buy_packet => @buy_packet()
@@ -182,6 +210,23 @@ pub fn Term.play(edit self, move: Move) {
     :accept(offer) => @shake_on(offer.deal())
     :ring_bell => @end_day()
   }
+}
+
+// Just this deal has been made since `earlier`. It's on record, and by this bench's estimates each
+// classmate in it has gained.
+spec fn Term.has_swapped(self, deal: Deal, earlier: Term, bench: Bench) -> Bool {
+  @playground.follows(deal, earlier.playground)
+    and @playground.suits(bench, earlier.playground)
+    and @swaps.last() is some(swap)
+    and @swaps == earlier.swaps + [swap]
+    and swap.deal == deal
+    and swap.day == earlier.day
+}
+
+spec fn having_seen(bench: Bench, offer: Offer) -> Bench {
+  var shown = bench
+  shown.show_yours(offer.partner, offer.gives.stickers)
+  shown
 }
 
 pub fn Offer.deal(self) -> Deal { Deal { partner: @partner, gives: @gives, gets: @gets } }
@@ -227,6 +272,7 @@ fn Term.shake_on(edit self, deal: Deal) {
 // Swaps are made in the open, so everyone sees what changes hands.
 fn Term.swap(edit self, deal: Deal) {
   proved require fits_the_mat(deal) and @playground.is_agreed(deal, @bench)
+  claim @has_swapped(deal, old self, old @bench)
 
   @playground.swap(deal, @bench) catch _ { panic("the deal wasn't agreed") }
   @bench.show_everyone(deal.gives.stickers)
@@ -243,6 +289,7 @@ fn Term.end_day(edit self) {
   claim @is_over == (old @day == term_days)
   claim (@day, @turns_left)
     == if @is_over { (old @day, old @turns_left) } else { (old @day + 1, turns_a_recess) }
+  claim @is_over or @yours() == old @yours()
 
   @bench.gossip()
   @ride_the_bus()
@@ -257,6 +304,8 @@ fn Term.end_day(edit self) {
 
 // Each classmate sits beside a different one of the others each day.
 fn Term.ride_the_bus(edit self) {
+  claim @yours() == old @yours()
+
   for who in Classmate.all {
     partner = who.neighbor(1 + @day % (classmate_count - 1))
     if haggling.best_swap(@playground, @bench, who, partner) is some(deal) { @swap(deal) }
