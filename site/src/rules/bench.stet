@@ -36,6 +36,15 @@ pub fn Bench.remember_request(edit self, who: Classmate, stickers: [Sticker]) {
 // On the way home, each passes on their hunch at half its strength. A rumor takes a day for each
 // step, so everyone speaks from what they believed when the bell rang.
 pub fn Bench.gossip(edit self) {
+  // A rumor is never stronger than what somebody already believed.
+  claim every who: Classmate {
+    every it: Sticker {
+      any teller: Classmate {
+        @mind(who).suspicion[it] <= (old self).mind(teller).suspicion[it]
+      }
+    }
+  }
+
   at_the_bell = copy @minds
   for teller in at_the_bell {
     sticker = teller.hunch() else continue

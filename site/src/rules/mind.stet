@@ -27,17 +27,28 @@ pub type Mind {
 pub fn Mind.new(owner: Classmate) -> Mind { Mind { owner } }
 
 pub fn Mind.see(edit self, stickers: [Sticker]) {
+  claim @suspicion == old @suspicion
+
   for sticker in stickers { @sightings[sticker] += 1 }
   @total_sightings += stickers.size
 }
 
 // You've been seen holding these, so you can't be desperate for them.
 pub fn Mind.see_you_with(edit self, stickers: [Sticker]) {
+  claim every it: Sticker {
+    @suspicion[it] == if stickers.has(it) { 0 } else { (old @suspicion)[it] }
+  }
+
   @see(stickers)
   for sticker in stickers { @suspicion[sticker] = 0 }
 }
 
 pub fn Mind.remember_request(edit self, stickers: [Sticker]) {
+  claim every it: Sticker {
+    @suspicion[it]
+      <= (old @suspicion)[it] + suspicion_per_ask * stickers.count(asked => asked == it)
+  }
+
   for sticker in stickers { @suspicion[sticker] += suspicion_per_ask / stickers.size }
 }
 
@@ -47,6 +58,8 @@ pub fn Mind.hear_rumor(edit self, sticker: Sticker, strength: Size) {
 }
 
 pub fn Mind.sleep(edit self) {
+  claim every it: Sticker { @suspicion[it] <= (old @suspicion)[it] }
+
   for edit suspicion in @suspicion { suspicion = suspicion * @owner.memory / 100 }
 }
 

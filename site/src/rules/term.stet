@@ -5,6 +5,7 @@ import ./bench { Bench }
 import ./calendar { Day, pocket_money_by, term_days, turns_a_recess }
 import ./classmates { Classmate, Collector, classmate_count, collector_count }
 import ./haggling { Remark, fits_the_mat, max_bundle }
+import ./mind { suspicion_per_ask }
 import ./packets { PacketId, TermNumber, packet_price }
 import ./playground { Deal, Playground }
 import ./scoreboard { Scoreboard }
@@ -49,6 +50,15 @@ pub type Term {
   // No packet is free. Between them, the five classmates buy three a day.
   claim @playground.handed_out == collector_count * starting_packets + @packets_bought + 3 * @day
   claim @turns_left <= turns_a_recess
+  // Nobody suspects more than your asking has given away, so never a gap that you've kept quiet.
+  claim every who: Classmate {
+    every it: Sticker {
+      @bench.mind(who).suspicion[it] <= suspicion_per_ask * @times_asked[it]
+    }
+  }
+  claim every it: Sticker {
+    @times_asked[it] <= max_bundle * (turns_a_recess * @day - @turns_left)
+  }
   // Each side of a swap has one to four things, whoever thought of it.
   claim every swap in @swaps { fits_the_mat(swap.deal) }
   claim every who: Classmate {
@@ -253,6 +263,11 @@ fn Term.make_offer(edit self, offer: Offer) {
 
   @turns_left -= 1
   for sticker in offer.gets.stickers { @times_asked[sticker] += 1 }
+  prove every it: Sticker {
+    @times_asked[it] == (old @times_asked)[it] + offer.gets.copies_of(it)
+  }
+
+  prove every it: Sticker { offer.gets.copies_of(it) <= max_bundle }
   @bench.show_yours(offer.partner, offer.gives.stickers)
   deal = offer.deal()
   if @playground.is_agreed(deal, @bench) { return @shake_on(deal) }
