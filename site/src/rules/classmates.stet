@@ -23,7 +23,9 @@ pub const collector_count = classmate_count + 1
 pub const collectors: List<Collector> = [Collector.you] + Classmate.all.map(it => :classmate(it))
 
 // Where this collector's things are, in a list that has an item for everyone.
-pub fn Collector.seat(self) -> Size {
+pub type Seat = Int where 0 <= it < collector_count
+
+pub fn Collector.seat(self) -> Seat {
   match self {
     :you => 0
     :classmate(who) => Int(who) + 1

@@ -1,6 +1,7 @@
 // The factory. It decides how rare each sticker is, and what's in each packet, from the term's
 // number alone. This file can't see an album, so it can't know what anyone is missing.
 import random
+import ./classmates { Seat }
 import ./stickers { Sticker, sticker_count }
 
 pub const packet_size = 5
@@ -15,28 +16,54 @@ pub table Rarity | label: Str  | kinds: Int | on_sheet: Int | pence: Int {
   common         | "Common"    | 12         | 8             | 5
 }
 
+const unshuffled: List<Rarity> = Rarity.all.flat_map(rarity => List.filled(rarity.kinds, rarity))
+
 pub const sheet_size = Rarity.all.sum(rarity => rarity.kinds * rarity.on_sheet)
 
 pub type TermNumber = Int where 1 <= it <= 9999, "Choose a number from 1 to 9999."
 
 // Each collector has their own row of packets, so nobody's luck depends on what the others buy.
-pub data PacketId { seat: Size, number: Size }
+pub data PacketId { seat: Seat, number: Size }
 
 pub type PrintRun { term: TermNumber, rarities: List<Rarity>, sheet: List<Sticker> }
   claim @rarities.size == sticker_count
+  // The odds that the last day reveals are the ones that the sheet was printed by.
+  claim @sheet.size == sheet_size
+  claim every it: Sticker { @sheet.count(cut => cut == it) == @rarities[it].on_sheet }
 
 pub fn PrintRun.new(term: TermNumber) -> PrintRun {
-  var rarities = Rarity.all.flat_map(rarity => List.filled(rarity.kinds, rarity))
+  claim never panics
+
+  var rarities = unshuffled
   var rng = random.new(term)
   rng.shuffle(edit rarities)
-  sheet = stickers.all_stickers.flat_map(it => List.filled(rarities[it].on_sheet, it))
-  PrintRun { term, rarities, sheet }
+  PrintRun { term, sheet: print_sheet(rarities), rarities }
+}
+
+fn print_sheet(rarities: [Rarity]) -> List<Sticker> {
+  proved require rarities.size == sticker_count
+  claim never panics
+  claim result.size == rarities.sum(it => it.on_sheet)
+  claim every it: Sticker { result.count(cut => cut == it) == rarities[it].on_sheet }
+
+  var sheet = List<Sticker>()
+  for sticker, rarity in rarities {
+    invariant sheet.size == rarities[..sticker].sum(it => it.on_sheet)
+    invariant every it: Sticker {
+      sheet.count(cut => cut == it) == if it < sticker { rarities[it].on_sheet } else { 0 }
+    }
+
+    sheet.append(List.filled(rarity.on_sheet, Sticker(sticker)))
+  }
+
+  sheet
 }
 
 pub fn PrintRun.rarity(self, sticker: Sticker) -> Rarity { @rarities[sticker] }
 
 pub fn PrintRun.packet(self, id: PacketId) -> List<Sticker> {
   claim result.size == packet_size
+  claim never panics
 
   var rng = random.stream(@term, (id.seat + 1) * packets_in_a_row + id.number)
   List.filled_by(packet_size, _ => @sheet[rng.below(@sheet.size)])

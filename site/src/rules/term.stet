@@ -86,15 +86,30 @@ pub fn Term.new(number: TermNumber) -> Term {
   claim result.packets_bought == 0 and result.swaps.is_empty()
   claim result.yours() == Hand { packets: starting_packets }
 
-  var playground = Playground(number)
-  for who in classmates.collectors {
-    for _ in 0..starting_packets { playground.hand_out_packet(who) }
-  }
-
+  var playground = with_starting_packets(number)
   classmates_buy_packets(edit playground, 1)
   var term = Term { playground }
   term.begin_day()
   term
+}
+
+fn with_starting_packets(number: TermNumber) -> Playground {
+  claim every who: Collector { result.hand(who) == Hand { packets: starting_packets } }
+  claim result.handed_out == collector_count * starting_packets and result.opened.is_empty()
+
+  var playground = Playground(number)
+  for seat, who in classmates.collectors {
+    invariant playground.handed_out == seat * starting_packets and playground.opened.is_empty()
+    invariant every it: Collector {
+      playground.hand(it).copies == Hand {}.copies
+        and playground.hand(it).packets == if it.seat() < seat { starting_packets } else { 0 }
+    }
+
+    prove who.seat() == seat
+    for _ in 0..starting_packets { playground.hand_out_packet(who) }
+  }
+
+  playground
 }
 
 // A move that isn't legal is skipped, so no saved game can reach a state that play couldn't.
@@ -339,6 +354,13 @@ fn Term.begin_day(edit self) {
 }
 
 fn classmates_buy_packets(edit playground: Playground, day: Day) {
+  claim playground.handed_out == old playground.handed_out + 3
+  claim playground.run == old playground.run and playground.opened == old playground.opened
+  claim playground.hand(:you) == old playground.hand(:you)
+  claim every who: Collector {
+    playground.hand(who).copies == old playground.hand(who).copies
+  }
+
   for who in Classmate.all {
     if buys_packet_on(who, day) { playground.hand_out_packet(:classmate(who)) }
   }
