@@ -1,5 +1,5 @@
 import test_tabs { css, open_tab }
-import ./helpers { album, offer, resume, talk_to, three_packets }
+import ./helpers { album, offer, offer_move, resume, talk_to, three_packets }
 import ./rules/players { moves_of }
 
 with test_tabs
@@ -56,6 +56,13 @@ test "reloading with a packet on show neither loses it nor deals it again" {
 
 test "a saved game can't open packets that were never bought" {
   expect resume(1, three_packets + three_packets).is_visible("10 of 30")
+}
+
+// The proofs are of Stet's integers, so this tries the page's on either side of JavaScript's limit.
+test "a save that offers an absurd number of packets opens, with that move skipped" {
+  packets = each(10_001, 2.pow(53) - 1, 2.pow(53), 2.pow(56))
+  tab = resume(1, [offer_move(:otto, [0], [15], packets: packets)] + three_packets)
+  expect tab.is_visible("10 of 30") and tab.is_visible("15 minutes of recess")
 }
 
 test "a damaged save goes back to the cover" {

@@ -30,6 +30,8 @@ pub fn Bench.show_yours(edit self, who: Classmate, stickers: [Sticker]) {
 }
 
 pub fn Bench.remember_request(edit self, who: Classmate, stickers: [Sticker]) {
+  proved require @mind(who).has_room_for(stickers)
+
   @minds[Int(who)].remember_request(stickers)
 }
 

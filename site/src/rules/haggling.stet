@@ -3,6 +3,7 @@
 // on both sides.
 import ./bench { Bench }
 import ./classmates { Classmate }
+import ./mind { most_worth }
 import ./playground { Deal, Playground }
 import ./stickers { Bundle, Hand }
 
@@ -30,6 +31,11 @@ pub spec fn fits_the_mat(deal: Deal) -> Bool {
   1 <= deal.gives.size() <= max_bundle and 1 <= deal.gets.size() <= max_bundle
 }
 
+// The partner could part with what's asked for, and the price isn't over the limit.
+spec fn can_be_weighed(playground: Playground, deal: Deal) -> Bool {
+  playground.hand(:classmate(deal.partner)).can_give(deal.gets) and deal.gives.size() <= max_bundle
+}
+
 // It's still the same two people, and the same things that are asked for.
 spec fn is_price_for(deal: Deal, wanted: Deal) -> Bool {
   deal.asker == wanted.asker and deal.partner == wanted.partner and deal.gets == wanted.gets
@@ -37,6 +43,10 @@ spec fn is_price_for(deal: Deal, wanted: Deal) -> Bool {
 
 // How much more the partner would have to gain to accept. It's 0 or less if they would already.
 fn shortfall(playground: Playground, bench: Bench, deal: Deal) -> Int {
+  proved require can_be_weighed(playground, deal)
+  claim never panics
+  claim result.abs() <= 2 * most_worth
+
   hand = playground.hand(:classmate(deal.partner))
   deal.partner.margin - bench.mind(deal.partner).gain(hand, deal.gets, deal.gives)
 }
@@ -59,6 +69,8 @@ fn additions(hand: Hand, bundle: Bundle) -> List<Bundle> {
 // The deal with one more thing from the asker, whichever the partner would like best. They pass
 // over a creature that you'd be getting. On the bus they don't, and the swap falls through.
 fn sweetened(playground: Playground, bench: Bench, deal: Deal) -> Deal? {
+  proved require can_be_weighed(playground, deal)
+  claim never panics
   claim if result is some(better) {
     is_price_for(better, deal) and better.gives.size() == deal.gives.size() + 1 <= max_bundle
   }
@@ -70,7 +82,9 @@ fn sweetened(playground: Playground, bench: Bench, deal: Deal) -> Deal? {
 }
 
 // The partner picks through the asker's spares until they've taken enough to pay for `wanted`.
-fn name_price(playground: Playground, bench: Bench, wanted: Deal, markup: Int) -> Deal? {
+fn name_price(playground: Playground, bench: Bench, wanted: Deal, markup: Size) -> Deal? {
+  proved require can_be_weighed(playground, wanted)
+  claim never panics
   claim if result is some(deal) {
     is_price_for(deal, wanted) and 1 <= deal.gives.size() <= max_bundle
   }
@@ -86,7 +100,8 @@ fn name_price(playground: Playground, bench: Bench, wanted: Deal, markup: Int) -
 
 // What the partner says on turning an offer down. If one more thing would do, they ask for it.
 pub fn refuse(playground: Playground, bench: Bench, offer: Deal) -> Remark {
-  proved require fits_the_mat(offer)
+  proved require fits_the_mat(offer) and can_be_weighed(playground, offer)
+  claim never panics
   claim result is :refusal(_, _)
   claim if result.deal() is some(counter) {
     is_price_for(counter, offer) and fits_the_mat(counter) and playground.is_agreed(counter, bench)
@@ -105,6 +120,7 @@ table gap_of(shortfall: Int) -> Gap {
 
 // A classmate who thinks that they have what you're desperate for names a steep price for it.
 pub fn pitch(playground: Playground, bench: Bench, who: Classmate) -> Deal? {
+  claim never panics
   claim if result is some(deal) {
     deal.asker == :you and deal.partner == who and fits_the_mat(deal)
   }
@@ -122,6 +138,7 @@ pub fn best_swap(
   asker: Classmate,
   partner: Classmate,
 ) -> Deal? {
+  claim never panics
   claim if result is some(deal) {
     deal.asker == :classmate(asker) and fits_the_mat(deal) and playground.is_agreed(deal, bench)
   }
@@ -141,5 +158,6 @@ pub fn best_swap(
     if playground.is_agreed(deal, bench) { deals.push(deal) }
   }
 
+  prove every deal in deals { hand.can_give(deal.gives) and hand.has_room_for(deal.gets) }
   deals.max_by(deal => mind.gain(hand, deal.gives, deal.gets))
 }

@@ -1,7 +1,7 @@
 // What a classmate believes, and so what stickers are worth to them. A mind never learns the true
 // rarities or sees your album. It has only what it has seen going round, and what you've asked for.
 import ./classmates { Classmate }
-import ./stickers { Bundle, Hand, Page, Sticker, all_stickers, page_of, sticker_count }
+import ./stickers { Bundle, Count, Hand, Page, Sticker, all_stickers, page_of, sticker_count }
 
 // Each refused offer adds this much suspicion, shared among the stickers that it asked for.
 pub const suspicion_per_ask = 12
@@ -14,6 +14,9 @@ const average_rate = 80
 const lowest_rate = 30
 const highest_rate = 300
 
+// No hand is worth this much to anyone, so sums of worth can't overflow.
+pub const most_worth = 1_000_000_000_000
+
 // A mind starts as if it had seen each sticker this often, so that one sighting doesn't sway it.
 const assumed_sightings = 3
 
@@ -21,7 +24,7 @@ pub type Mind {
   pub readonly owner: Classmate,
   pub readonly sightings: [Size; sticker_count] = [0; sticker_count],
   total_sightings: Size = 0,
-  pub readonly suspicion: [Size; sticker_count] = [0; sticker_count],
+  pub readonly suspicion: [Count; sticker_count] = [0; sticker_count],
 }
 
 pub fn Mind.new(owner: Classmate) -> Mind { Mind { owner } }
@@ -43,17 +46,33 @@ pub fn Mind.see_you_with(edit self, stickers: [Sticker]) {
   for sticker in stickers { @suspicion[sticker] = 0 }
 }
 
+pub spec fn Mind.has_room_for(self, request: [Sticker]) -> Bool {
+  every it: Sticker {
+    @suspicion[it] + suspicion_per_ask * request.size <= stickers.max_count
+  }
+}
+
 pub fn Mind.remember_request(edit self, stickers: [Sticker]) {
+  proved require @has_room_for(stickers)
+  claim never panics
   claim every it: Sticker {
     @suspicion[it]
       <= (old @suspicion)[it] + suspicion_per_ask * stickers.count(asked => asked == it)
   }
 
-  for sticker in stickers { @suspicion[sticker] += suspicion_per_ask / stickers.size }
+  for at, sticker in stickers {
+    invariant every it: Sticker {
+      @suspicion[it]
+        <= (old @suspicion)[it] + suspicion_per_ask * stickers[..at].count(asked => asked == it)
+    }
+
+    prove @suspicion[sticker] <= (old @suspicion)[sticker] + suspicion_per_ask * at
+    @suspicion[sticker] += suspicion_per_ask / stickers.size
+  }
 }
 
 // A rumor doesn't add to what's already suspected, or it would grow each time that it went round.
-pub fn Mind.hear_rumor(edit self, sticker: Sticker, strength: Size) {
+pub fn Mind.hear_rumor(edit self, sticker: Sticker, strength: Count) {
   @suspicion[sticker] = max(@suspicion[sticker], strength)
 }
 
@@ -91,14 +110,14 @@ fn Mind.page_worth(self, page: Page, filled: Size) -> Int {
   progress_worth(filled) * if page == @owner.favorite { 2 } else { 1 }
 }
 
-fn Mind.stuck_worth(self, sticker: Sticker, copies: Size) -> Int {
+fn Mind.stuck_worth(self, sticker: Sticker, copies: Count) -> Int {
   if copies == 0 { return 0 }
   2 * @going_rate(sticker) + if page_of(sticker) == @owner.favorite { 120 } else { 40 }
 }
 
 // A second spare is harder to get rid of than the first. Every copy of something that you seem to
 // need is worth extra, since you might be made to pay for it.
-fn Mind.trading_worth(self, sticker: Sticker, copies: Size) -> Int {
+fn Mind.trading_worth(self, sticker: Sticker, copies: Count) -> Int {
   rate = @going_rate(sticker)
   spares = if copies < 2 { 0 } else { rate + (copies - 2) * (rate / 3) }
   spares + copies * @suspicion[sticker] * @owner.greed
@@ -113,15 +132,22 @@ pub fn Mind.stock_worth(self, hand: Hand) -> Int {
   all_stickers.sum(it => @trading_worth(it, hand.copies[it])) + hand.packets * @owner.packet
 }
 
-pub fn Mind.worth(self, hand: Hand) -> Int { @album_worth(hand) + @stock_worth(hand) }
+pub fn Mind.worth(self, hand: Hand) -> Int {
+  claim never panics
+  claim 0 <= result <= most_worth
+
+  @album_worth(hand) + @stock_worth(hand)
+}
 
 pub fn Mind.gain(self, hand: Hand, gives: Bundle, gets: Bundle) -> Int {
   require hand.can_give(gives)
+  proved require hand.has_room_for(gets)
 
   @worth(hand.after(gives, gets)) - @worth(hand)
 }
 
 pub fn Mind.accepts(self, hand: Hand, gives: Bundle, gets: Bundle) -> Bool {
+  proved require hand.has_room_for(gets)
   claim if result {
     hand.can_give(gives) and @prefers(hand.after(gives, gets), hand)
   }

@@ -70,4 +70,4 @@ pub fn PrintRun.packet(self, id: PacketId) -> List<Sticker> {
 }
 
 // This is far more than a term's pocket money can buy, so two rows never share a packet.
-const packets_in_a_row = 1000
+pub const packets_in_a_row = 1000

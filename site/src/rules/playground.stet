@@ -2,7 +2,7 @@
 // for a sticker to move: a packet is handed out, a packet is opened, or a swap is agreed.
 import ./bench { Bench }
 import ./classmates { Classmate, Collector, collector_count }
-import ./packets { PacketId, PrintRun, TermNumber }
+import ./packets { PacketId, PrintRun, TermNumber, packet_size, packets_in_a_row }
 import ./stickers { Bundle, Hand, Page, Sticker }
 
 // `gives` and `gets` are from the asker's side.
@@ -17,16 +17,21 @@ pub fn Deal.has_creature_on_both_sides(self) -> Bool {
 pub type NoPacket {}
 pub type NoDeal {}
 
+type PacketCount = Int where 0 <= it <= packets_in_a_row
+
 pub type Playground {
   pub readonly run: PrintRun,
   pub readonly hands: [Hand; collector_count] = [Hand {}; collector_count],
   pub readonly opened: List<PacketId> = [],
-  pub readonly handed_out: Size = 0,
+  pub readonly handed_out: PacketCount = 0,
 }
   // The stickers in play are exactly those that came out of the opened packets.
   claim every sticker: Sticker {
     @hands.sum(hand => hand.copies[sticker])
       == @opened.sum(id => @run.packet(id).count(it => it == sticker))
+  }
+  claim every sticker: Sticker {
+    @hands.sum(hand => hand.copies[sticker]) <= packet_size * @opened.size
   }
   // Every packet that's been handed out is either sealed in someone's bag, or opened.
   claim @hands.sum(hand => hand.packets) + @opened.size == @handed_out
@@ -45,7 +50,12 @@ pub type Playground {
 
 pub fn Playground.new(term: TermNumber) -> Playground { Playground { run: PrintRun(term) } }
 
-pub fn Playground.hand(self, who: Collector) -> read Hand { @hands[who.seat()] }
+pub fn Playground.hand(self, who: Collector) -> read Hand {
+  claim result.packets <= @handed_out
+  claim every it: Sticker { result.copies[it] <= packet_size * @handed_out }
+
+  @hands[who.seat()]
+}
 
 pub spec fn Playground.sealed(self) -> Int { @hands.sum(it => it.packets) }
 
@@ -71,6 +81,7 @@ pub fn Playground.open_packet(edit self, who: Collector) -> List<Sticker> {
     result == @run.packet(PacketId { seat: who.seat(), number: old @opened_by(who) })
   }
 
+  claim never panics
   claim fails == (old @hand(who).packets == 0)
   claim if fails { identical(self, old self) }
   claim every other: Collector { other == who or @hand(other) == old @hand(other) }
@@ -97,9 +108,15 @@ pub fn Playground.open_packet(edit self, who: Collector) -> List<Sticker> {
 }
 
 pub fn Playground.is_agreed(self, deal: Deal, bench: Bench) -> Bool {
+  claim never panics
+
   partner = Collector.classmate(deal.partner)
+  if not (@hand(deal.asker).can_give(deal.gives) and @hand(partner).can_give(deal.gets)) {
+    return false
+  }
+
   asker_agrees = match deal.asker {
-    :you => @hand(:you).can_give(deal.gives)
+    :you => true
     :classmate(who) => bench.mind(who).accepts(@hand(deal.asker), deal.gives, deal.gets)
   }
 
@@ -110,6 +127,7 @@ pub fn Playground.is_agreed(self, deal: Deal, bench: Bench) -> Bool {
 }
 
 pub fn Playground.swap(edit self, deal: Deal, bench: Bench) {
+  claim never panics
   claim succeeds == old @is_agreed(deal, bench)
   claim if fails { identical(self, old self) }
   claim @opened == old @opened

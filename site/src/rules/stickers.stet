@@ -24,9 +24,14 @@ pub fn Bundle.size(self) -> Int { @stickers.size + @packets }
 
 pub fn Bundle.copies_of(self, sticker: Sticker) -> Size { @stickers.count(it => it == sticker) }
 
+// No term comes near this limit, as Term.play proves. It shows that no valuation can overflow.
+pub const max_count = 10_000
+
+pub type Count = Int where 0 <= it <= max_count
+
 // All that one collector holds. The first copy of a sticker is in the album, and the rest are
 // spares.
-pub data Hand { copies: [Size; sticker_count] = [0; sticker_count], packets: Size = 0 }
+pub data Hand { copies: [Count; sticker_count] = [0; sticker_count], packets: Count = 0 }
 
 pub fn Hand.has(self, sticker: Sticker) -> Bool { @copies[sticker] > 0 }
 
@@ -63,21 +68,47 @@ pub fn Hand.can_give(self, bundle: Bundle) -> Bool {
     and bundle.stickers.all(it => bundle.copies_of(it) <= @loose_copies(it))
 }
 
+pub spec fn Hand.has_room_for(self, bundle: Bundle) -> Bool {
+  @packets + bundle.packets <= max_count
+    and every it: Sticker { @copies[it] + bundle.copies_of(it) <= max_count }
+}
+
 pub fn Hand.add(edit self, bundle: Bundle) {
+  proved require @has_room_for(bundle)
+  claim never panics
   claim @packets == old @packets + bundle.packets
   claim every it: Sticker { @copies[it] == (old @copies)[it] + bundle.copies_of(it) }
 
   @packets += bundle.packets
-  for sticker in bundle.stickers { @copies[sticker] += 1 }
+  for at, sticker in bundle.stickers {
+    invariant every it: Sticker {
+      @copies[it] == (old @copies)[it] + bundle.stickers[..at].count(done => done == it)
+    }
+
+    prove bundle.stickers[..at].count(it => it == sticker) < bundle.copies_of(sticker)
+    prove @copies[sticker] < max_count
+    @copies[sticker] += 1
+  }
 }
 
 // What this hand would be after a swap.
 pub fn Hand.after(self, gives: Bundle, gets: Bundle) -> Hand {
   require @can_give(gives)
+  proved require @has_room_for(gets)
+  claim never panics
   claim result.follows(gives, gets, self)
 
   var hand = Hand { ..self, packets: @packets - gives.packets }
-  for sticker in gives.stickers { hand.copies[sticker] -= 1 }
+  for at, sticker in gives.stickers {
+    invariant every it: Sticker {
+      hand.copies[it] == @copies[it] - gives.stickers[..at].count(done => done == it)
+    }
+
+    prove gives.stickers[..at].count(it => it == sticker) < gives.copies_of(sticker)
+    prove hand.copies[sticker] > 0
+    hand.copies[sticker] -= 1
+  }
+
   hand.add(gets)
   hand
 }

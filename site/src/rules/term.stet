@@ -5,7 +5,7 @@ import ./bench { Bench }
 import ./calendar { Day, pocket_money_by, term_days, turns_a_recess }
 import ./classmates { Classmate, Collector, classmate_count, collector_count }
 import ./haggling { Remark, fits_the_mat, max_bundle }
-import ./mind { suspicion_per_ask }
+import ./mind { Mind, suspicion_per_ask }
 import ./packets { PacketId, TermNumber, packet_price }
 import ./playground { Deal, Playground }
 import ./scoreboard { Scoreboard }
@@ -82,6 +82,7 @@ spec fn packets_swapped_in(swap: Swap) -> Int {
 }
 
 pub fn Term.new(number: TermNumber) -> Term {
+  claim never panics except [Mind.see]
   claim result.day == 1 and result.turns_left == turns_a_recess and not result.is_over
   claim result.packets_bought == 0 and result.swaps.is_empty()
   claim result.yours() == Hand { packets: starting_packets }
@@ -94,6 +95,7 @@ pub fn Term.new(number: TermNumber) -> Term {
 }
 
 fn with_starting_packets(number: TermNumber) -> Playground {
+  claim never panics
   claim every who: Collector { result.hand(who) == Hand { packets: starting_packets } }
   claim result.handed_out == collector_count * starting_packets and result.opened.is_empty()
 
@@ -114,6 +116,11 @@ fn with_starting_packets(number: TermNumber) -> Playground {
 
 // A move that isn't legal is skipped, so no saved game can reach a state that play couldn't.
 pub fn replay(number: TermNumber, moves: [Move]) -> Term {
+  // A save is replayed on every visit, so whatever is in it, it has to open. Mind.see only counts
+  // sightings, of which it has room for 2^56.
+  claim never panics except [Mind.see]
+  claim terminates
+
   var term = Term(number)
   for move in moves {
     term.play(move) catch _ {}
@@ -174,6 +181,7 @@ pub fn Term.objection_to(self, move: Move) -> IllegalMove? {
 }
 
 pub fn Term.play(edit self, move: Move) {
+  claim never panics except [Mind.see]
   claim fails == (old @objection_to(move) is not none)
   claim if fails { identical(self, old self) }
 
@@ -266,6 +274,8 @@ fn Term.buy_packet(edit self) {
 }
 
 fn Term.open_packet(edit self, who: Collector) {
+  proved require @playground.hand(who).packets > 0
+
   found = @playground.open_packet(who) catch _ { panic("there's no packet to open") }
   if who is :classmate(opener) { @bench.show(opener, found) }
   _ = @scoreboard.record(who, @playground.hand(who), @day)
@@ -275,6 +285,7 @@ fn Term.open_packet(edit self, who: Collector) {
 // a counteroffer already has the new, higher price in it.
 fn Term.make_offer(edit self, offer: Offer) {
   proved require @turns_left > 0 and @is_well_formed(offer)
+  claim never panics except [Mind.see]
 
   @turns_left -= 1
   for sticker in offer.gets.stickers { @times_asked[sticker] += 1 }
@@ -354,6 +365,8 @@ fn Term.begin_day(edit self) {
 }
 
 fn classmates_buy_packets(edit playground: Playground, day: Day) {
+  proved require playground.handed_out + classmate_count <= packets.packets_in_a_row
+  claim never panics
   claim playground.handed_out == old playground.handed_out + 3
   claim playground.run == old playground.run and playground.opened == old playground.opened
   claim playground.hand(:you) == old playground.hand(:you)
