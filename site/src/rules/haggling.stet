@@ -4,7 +4,8 @@
 import ./bench { Bench }
 import ./classmates { Classmate }
 import ./mind { most_worth }
-import ./playground { Deal, Playground }
+import ./on_show { OnShow }
+import ./playground { Deal }
 import ./stickers { Bundle, Hand }
 
 // The most that either side of a swap can hold.
@@ -32,8 +33,8 @@ pub spec fn fits_the_mat(deal: Deal) -> Bool {
 }
 
 // The partner could part with what's asked for, and the price isn't over the limit.
-spec fn can_be_weighed(playground: Playground, deal: Deal) -> Bool {
-  playground.hand(:classmate(deal.partner)).can_give(deal.gets) and deal.gives.size() <= max_bundle
+spec fn can_be_weighed(shown: OnShow, deal: Deal) -> Bool {
+  shown.hand(:classmate(deal.partner)).can_give(deal.gets) and deal.gives.size() <= max_bundle
 }
 
 // It's still the same two people, and the same things that are asked for.
@@ -42,12 +43,12 @@ spec fn is_price_for(deal: Deal, wanted: Deal) -> Bool {
 }
 
 // How much more the partner would have to gain to accept. It's 0 or less if they would already.
-fn shortfall(playground: Playground, bench: Bench, deal: Deal) -> Int {
-  proved require can_be_weighed(playground, deal)
+fn shortfall(shown: OnShow, bench: Bench, deal: Deal) -> Int {
+  proved require can_be_weighed(shown, deal)
   claim never panics
   claim result.abs() <= 2 * most_worth
 
-  hand = playground.hand(:classmate(deal.partner))
+  hand = shown.hand(:classmate(deal.partner))
   deal.partner.margin - bench.mind(deal.partner).gain(hand, deal.gets, deal.gives)
 }
 
@@ -68,22 +69,22 @@ fn additions(hand: Hand, bundle: Bundle) -> List<Bundle> {
 
 // The deal with one more thing from the asker, whichever the partner would like best. They pass
 // over a creature that you'd be getting. On the bus they don't, and the swap falls through.
-fn sweetened(playground: Playground, bench: Bench, deal: Deal) -> Deal? {
-  proved require can_be_weighed(playground, deal)
+fn sweetened(shown: OnShow, bench: Bench, deal: Deal) -> Deal? {
+  proved require can_be_weighed(shown, deal)
   claim never panics
   claim if result is some(better) {
     is_price_for(better, deal) and better.gives.size() == deal.gives.size() + 1 <= max_bundle
   }
 
-  additions(playground.hand(deal.asker), deal.gives)
+  additions(shown.hand(deal.asker), deal.gives)
     .map(gives => Deal { ..deal, gives })
     .filter(it => it.asker != :you or not it.has_creature_on_both_sides())
-    .min_by(it => shortfall(playground, bench, it))
+    .min_by(it => shortfall(shown, bench, it))
 }
 
 // The partner picks through the asker's spares until they've taken enough to pay for `wanted`.
-fn name_price(playground: Playground, bench: Bench, wanted: Deal, markup: Size) -> Deal? {
-  proved require can_be_weighed(playground, wanted)
+fn name_price(shown: OnShow, bench: Bench, wanted: Deal, markup: Size) -> Deal? {
+  proved require can_be_weighed(shown, wanted)
   claim never panics
   claim if result is some(deal) {
     is_price_for(deal, wanted) and 1 <= deal.gives.size() <= max_bundle
@@ -91,25 +92,25 @@ fn name_price(playground: Playground, bench: Bench, wanted: Deal, markup: Size) 
 
   var deal = wanted
   for _ in 0..max_bundle {
-    deal = try sweetened(playground, bench, deal)
-    if shortfall(playground, bench, deal) + markup <= 0 { return deal }
+    deal = try sweetened(shown, bench, deal)
+    if shortfall(shown, bench, deal) + markup <= 0 { return deal }
   }
 
   none
 }
 
 // What the partner says on turning an offer down. If one more thing would do, they ask for it.
-pub fn refuse(playground: Playground, bench: Bench, offer: Deal) -> Remark {
-  proved require fits_the_mat(offer) and can_be_weighed(playground, offer)
+pub fn refuse(shown: OnShow, bench: Bench, offer: Deal) -> Remark {
+  proved require fits_the_mat(offer) and can_be_weighed(shown, offer)
   claim never panics
   claim result is :refusal(_, _)
   claim if result.deal() is some(counter) {
-    is_price_for(counter, offer) and fits_the_mat(counter) and playground.is_agreed(counter, bench)
+    is_price_for(counter, offer) and fits_the_mat(counter) and shown.is_agreed(counter, bench)
   }
 
-  gap = gap_of(shortfall(playground, bench, offer))
-  counter = sweetened(playground, bench, offer) else return :refusal(gap, none)
-  :refusal(gap, if playground.is_agreed(counter, bench) { counter } else { none })
+  gap = gap_of(shortfall(shown, bench, offer))
+  counter = sweetened(shown, bench, offer) else return :refusal(gap, none)
+  :refusal(gap, if shown.is_agreed(counter, bench) { counter } else { none })
 }
 
 table gap_of(shortfall: Int) -> Gap {
@@ -119,43 +120,38 @@ table gap_of(shortfall: Int) -> Gap {
 }
 
 // A classmate who thinks that they have what you're desperate for names a steep price for it.
-pub fn pitch(playground: Playground, bench: Bench, who: Classmate) -> Deal? {
+pub fn pitch(shown: OnShow, bench: Bench, who: Classmate) -> Deal? {
   claim never panics
   claim if result is some(deal) {
     deal.asker == :you and deal.partner == who and fits_the_mat(deal)
   }
 
   gets = Bundle { stickers: [try bench.mind(who).hunch()] }
-  if not playground.hand(:classmate(who)).can_give(gets) { return none }
-  name_price(playground, bench, Deal { partner: who, gives: Bundle {}, gets }, pitch_markup)
+  if not shown.hand(:classmate(who)).can_give(gets) { return none }
+  name_price(shown, bench, Deal { partner: who, gives: Bundle {}, gets }, pitch_markup)
 }
 
 // The swap for one of the partner's spares that gains the asker most, if there's one they'd both
 // make. That may be for a sticker that the asker already has, if they hope to sell it on to you.
-pub fn best_swap(
-  playground: Playground,
-  bench: Bench,
-  asker: Classmate,
-  partner: Classmate,
-) -> Deal? {
+pub fn best_swap(shown: OnShow, bench: Bench, asker: Classmate, partner: Classmate) -> Deal? {
   claim never panics
   claim if result is some(deal) {
-    deal.asker == :classmate(asker) and fits_the_mat(deal) and playground.is_agreed(deal, bench)
+    deal.asker == :classmate(asker) and fits_the_mat(deal) and shown.is_agreed(deal, bench)
   }
 
   mind = bench.mind(asker)
-  hand = playground.hand(:classmate(asker))
+  hand = shown.hand(:classmate(asker))
   var deals = List<Deal>()
-  for sticker in playground.hand(:classmate(partner)).spares() {
+  for sticker in shown.hand(:classmate(partner)).spares() {
     invariant every deal in deals {
-      deal.asker == :classmate(asker) and fits_the_mat(deal) and playground.is_agreed(deal, bench)
+      deal.asker == :classmate(asker) and fits_the_mat(deal) and shown.is_agreed(deal, bench)
     }
 
     if hand.has(sticker) and mind.hunch() != sticker { continue }
     gets = Bundle { stickers: [sticker] }
     wanted = Deal { asker: :classmate(asker), partner, gives: Bundle {}, gets }
-    deal = name_price(playground, bench, wanted, 0) else continue
-    if playground.is_agreed(deal, bench) { deals.push(deal) }
+    deal = name_price(shown, bench, wanted, 0) else continue
+    if shown.is_agreed(deal, bench) { deals.push(deal) }
   }
 
   prove every deal in deals { hand.can_give(deal.gives) and hand.has_room_for(deal.gets) }

@@ -1,5 +1,6 @@
 import ./classmates { collectors }
 import ./packets { TermNumber }
+import ./playground { Playground }
 
 // A playground where everyone has opened four packets.
 fn opened(term: TermNumber) -> Playground {
@@ -21,7 +22,7 @@ test "a counteroffer adds one thing, and would be accepted" {
     gives = Bundle { stickers: [playground.hand(:you).spares()[0]] }
     for wanted in playground.hand(:classmate(:dex)).spares() {
       offer = Deal { partner: :dex, gives, gets: Bundle { stickers: [wanted] } }
-      :refusal(_, some(counter)) = refuse(playground, Bench(), offer) else continue
+      :refusal(_, some(counter)) = refuse(OnShow.of(playground), Bench(), offer) else continue
       expect counter.gets == offer.gets and counter.gives.size() == 2
       expect counter.gives.stickers[0] == gives.stickers[0]
       expect playground.is_agreed(counter, Bench())
@@ -37,10 +38,10 @@ test "a classmate pitches only what they suspect you need, and only for your spa
   for term in 1..=20 {
     playground = opened(TermNumber(term))
     var bench = Bench()
-    expect pitch(playground, bench, :otto) is none
+    expect pitch(OnShow.of(playground), bench, :otto) is none
     wanted = playground.hand(:classmate(:otto)).spares()[0]
     bench.remember_request(:otto, [wanted])
-    deal = pitch(playground, bench, :otto) else continue
+    deal = pitch(OnShow.of(playground), bench, :otto) else continue
     expect deal.gets.stickers == [wanted] and playground.is_agreed(deal, bench)
     expect deal.gives.stickers.all(
       it => deal.gives.copies_of(it) <= playground.hand(:you).spares_of(it)
@@ -59,9 +60,11 @@ test "Dex gets hold of a sticker that he already has, once he thinks you're desp
     sticker =
       playground.hand(:classmate(:wren)).spares().first_where(it => dex.has(it)) else continue
     var bench = Bench()
-    expect best_swap(playground, bench, :dex, :wren)?.gets.stickers != [sticker]
+    expect best_swap(OnShow.of(playground), bench, :dex, :wren)?.gets.stickers != [sticker]
     for _ in 0..3 { bench.remember_request(:dex, [sticker]) }
-    if best_swap(playground, bench, :dex, :wren)?.gets.stickers == [sticker] { cornered += 1 }
+    if best_swap(OnShow.of(playground), bench, :dex, :wren)?.gets.stickers == [sticker] {
+      cornered += 1
+    }
   }
 
   expect cornered > 10

@@ -2,6 +2,7 @@
 // for a sticker to move: a packet is handed out, a packet is opened, or a swap is agreed.
 import ./bench { Bench }
 import ./classmates { Classmate, Collector, collector_count }
+import ./on_show { OnShow }
 import ./packets { PacketId, PrintRun, TermNumber, packet_size, packets_in_a_row }
 import ./stickers { Bundle, Hand, Page, Sticker }
 
@@ -51,8 +52,7 @@ pub type Playground {
 pub fn Playground.new(term: TermNumber) -> Playground { Playground { run: PrintRun(term) } }
 
 pub fn Playground.hand(self, who: Collector) -> read Hand {
-  claim result.packets <= @handed_out
-  claim every it: Sticker { result.copies[it] <= packet_size * @handed_out }
+  claim result.is_modest()
 
   @hands[who.seat()]
 }
@@ -110,20 +110,7 @@ pub fn Playground.open_packet(edit self, who: Collector) -> List<Sticker> {
 pub fn Playground.is_agreed(self, deal: Deal, bench: Bench) -> Bool {
   claim never panics
 
-  partner = Collector.classmate(deal.partner)
-  if not (@hand(deal.asker).can_give(deal.gives) and @hand(partner).can_give(deal.gets)) {
-    return false
-  }
-
-  asker_agrees = match deal.asker {
-    :you => true
-    :classmate(who) => bench.mind(who).accepts(@hand(deal.asker), deal.gives, deal.gets)
-  }
-
-  deal.asker != partner
-    and not deal.has_creature_on_both_sides()
-    and asker_agrees
-    and bench.mind(deal.partner).accepts(@hand(partner), deal.gets, deal.gives)
+  @hand(deal.asker).can_give(deal.gives) and OnShow.of(self).is_agreed(deal, bench)
 }
 
 pub fn Playground.swap(edit self, deal: Deal, bench: Bench) {

@@ -73,6 +73,15 @@ pub spec fn Hand.has_room_for(self, bundle: Bundle) -> Bool {
     and every it: Sticker { @copies[it] + bundle.copies_of(it) <= max_count }
 }
 
+// Any modest hand has room for any modest bundle.
+pub spec fn Hand.is_modest(self) -> Bool {
+  @packets <= max_count / 2 and every it: Sticker { @copies[it] <= max_count / 2 }
+}
+
+pub spec fn Bundle.is_modest(self) -> Bool {
+  @packets <= max_count / 2 and every it: Sticker { @copies_of(it) <= max_count / 2 }
+}
+
 pub fn Hand.add(edit self, bundle: Bundle) {
   proved require @has_room_for(bundle)
   claim never panics

@@ -6,7 +6,8 @@ import ./calendar { Day, pocket_money_by, term_days, turns_a_recess }
 import ./classmates { Classmate, Collector, classmate_count, collector_count }
 import ./haggling { Remark, fits_the_mat, max_bundle }
 import ./mind { Mind, suspicion_per_ask }
-import ./packets { PacketId, TermNumber, packet_price }
+import ./on_show { OnShow }
+import ./packets { PacketId, PrintRun, TermNumber, packet_price }
 import ./playground { Deal, Playground }
 import ./scoreboard { Scoreboard }
 import ./stickers { Bundle, Hand, Page, Sticker, sticker_count }
@@ -214,6 +215,20 @@ pub fn Term.play(edit self, move: Move) {
     @yours().follows(Bundle { packets: 1 }, found, old @yours())
   }
 
+  // Nobody looks up a rarity, or into a packet before it's opened.
+  claim never uses PrintRun.rarity
+  claim never uses PrintRun.packet except [Playground.open_packet]
+
+  // Buying and opening are private, so they tell your classmates nothing.
+  claim if move is :buy_packet | :open_packet {
+    identical(@bench, old @bench)
+      and @remarks == old @remarks
+      and @swaps == old @swaps
+      and every who: Classmate {
+        @playground.hand(:classmate(who)) == old @playground.hand(:classmate(who))
+      }
+  }
+
   // Nobody takes anything of yours overnight.
   claim if move == :ring_bell and not @is_over { @yours() == old @yours() }
 
@@ -299,7 +314,7 @@ fn Term.make_offer(edit self, offer: Offer) {
   if @playground.is_agreed(deal, @bench) { return @shake_on(deal) }
 
   @bench.remember_request(offer.partner, offer.gets.stickers)
-  @remarks[Int(offer.partner)] = haggling.refuse(@playground, @bench, deal)
+  @remarks[Int(offer.partner)] = haggling.refuse(OnShow.of(@playground), @bench, deal)
 }
 
 fn Term.shake_on(edit self, deal: Deal) {
@@ -349,7 +364,9 @@ fn Term.ride_the_bus(edit self) {
 
   for who in Classmate.all {
     partner = who.neighbor(1 + @day % (classmate_count - 1))
-    if haggling.best_swap(@playground, @bench, who, partner) is some(deal) { @swap(deal) }
+    if haggling.best_swap(OnShow.of(@playground), @bench, who, partner) is some(deal) {
+      @swap(deal)
+    }
   }
 }
 
@@ -359,7 +376,7 @@ fn Term.begin_day(edit self) {
   for who in Classmate.all { @open_all_packets(:classmate(who)) }
   for who in Classmate.all {
     @look_through_piles(who)
-    pitch = haggling.pitch(@playground, @bench, who)
+    pitch = haggling.pitch(OnShow.of(@playground), @bench, who)
     @remarks[Int(who)] = if pitch is some(deal) { :pitch(deal) } else { :nothing }
   }
 }
@@ -388,7 +405,7 @@ fn Term.look_through_piles(edit self, who: Classmate) {
   others = classmates.collectors.filter(it => it != :classmate(who))
   for glance in 0..who.piles {
     owner = others[(@day + glance) % others.size]
-    spares = @playground.hand(owner).spares()
+    spares = OnShow.of(@playground).hand(owner).spares()
     if owner == :you { @bench.show_yours(who, spares) } else { @bench.show(who, spares) }
   }
 }
