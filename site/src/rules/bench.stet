@@ -8,6 +8,14 @@ const chatterbox = Classmate.mabel
 
 pub type Bench { minds: [Mind; classmate_count] }
   claim every who: Classmate { @minds[Int(who)].owner == who }
+  // Only asking and gossip make anyone more suspicious.
+  claim every method except [remember_request, gossip] { @suspects_no_more_than(old self) }
+
+pub spec fn Bench.suspects_no_more_than(self, earlier: Bench) -> Bool {
+  every who: Classmate {
+    every it: Sticker { @mind(who).suspicion[it] <= earlier.mind(who).suspicion[it] }
+  }
+}
 
 pub fn Bench.new() -> Bench {
   Bench { minds: [Mind(:priya), Mind(:dex), Mind(:mabel), Mind(:otto), Mind(:wren)] }

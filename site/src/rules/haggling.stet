@@ -37,6 +37,12 @@ spec fn can_be_weighed(shown: OnShow, deal: Deal) -> Bool {
   shown.hand(:classmate(deal.partner)).can_give(deal.gets) and deal.gives.size() <= max_bundle
 }
 
+pub spec fn can_be_answered(shown: OnShow, bench: Bench, offer: Deal) -> Bool {
+  fits_the_mat(offer)
+    and can_be_weighed(shown, offer)
+    and bench.mind(offer.partner).has_room_for(offer.gets.stickers)
+}
+
 // It's still the same two people, and the same things that are asked for.
 spec fn is_price_for(deal: Deal, wanted: Deal) -> Bool {
   deal.asker == wanted.asker and deal.partner == wanted.partner and deal.gets == wanted.gets
@@ -99,8 +105,20 @@ fn name_price(shown: OnShow, bench: Bench, wanted: Deal, markup: Size) -> Deal? 
   none
 }
 
+// They see what you're holding out before they decide, and dwell on what you wanted afterward. So
+// a counteroffer already has the new, higher price in it.
+pub fn answer(shown: OnShow, edit bench: Bench, offer: Deal) -> Remark {
+  proved require can_be_answered(shown, bench, offer)
+
+  bench.show_yours(offer.partner, offer.gives.stickers)
+  if shown.is_agreed(offer, bench) { return :handshake }
+
+  bench.remember_request(offer.partner, offer.gets.stickers)
+  refuse(shown, bench, offer)
+}
+
 // What the partner says on turning an offer down. If one more thing would do, they ask for it.
-pub fn refuse(shown: OnShow, bench: Bench, offer: Deal) -> Remark {
+fn refuse(shown: OnShow, bench: Bench, offer: Deal) -> Remark {
   proved require fits_the_mat(offer) and can_be_weighed(shown, offer)
   claim never panics
   claim result is :refusal(_, _)

@@ -12,6 +12,8 @@ import ./playground { Deal, Playground }
 import ./scoreboard { Scoreboard }
 import ./stickers { Bundle, Hand, Page, Sticker, sticker_count }
 
+part secrets
+
 // Everyone starts with this many packets. Yours are still sealed.
 pub const starting_packets = 3
 
@@ -296,48 +298,78 @@ fn Term.open_packet(edit self, who: Collector) {
   _ = @scoreboard.record(who, @playground.hand(who), @day)
 }
 
-// They see what you're holding out before they decide, and dwell on what you wanted afterward. So
-// a counteroffer already has the new, higher price in it.
 fn Term.make_offer(edit self, offer: Offer) {
   proved require @turns_left > 0 and @is_well_formed(offer)
+  spec expected = reaction(OnShow.of(old @playground), old @bench, offer.deal())
   claim never panics except [Mind.see]
-
-  @turns_left -= 1
-  for sticker in offer.gets.stickers { @times_asked[sticker] += 1 }
-  prove every it: Sticker {
-    @times_asked[it] == (old @times_asked)[it] + offer.gets.copies_of(it)
+  claim identical(@bench, expected.1)
+  claim every who: Classmate {
+    @remark(who) == if who == offer.partner { expected.0 } else { old @remark(who) }
   }
 
-  prove every it: Sticker { offer.gets.copies_of(it) <= max_bundle }
-  @bench.show_yours(offer.partner, offer.gives.stickers)
-  deal = offer.deal()
-  if @playground.is_agreed(deal, @bench) { return @shake_on(deal) }
+  claim if expected.0 == :handshake {
+    @playground.follows(offer.deal(), old @playground)
+  } else {
+    identical(@playground, old @playground)
+  }
 
-  @bench.remember_request(offer.partner, offer.gets.stickers)
-  @remarks[Int(offer.partner)] = haggling.refuse(OnShow.of(@playground), @bench, deal)
+  @turns_left -= 1
+  tally(edit @times_asked, offer.gets)
+  prove every it: Sticker { offer.gets.copies_of(it) <= max_bundle }
+  remark = haggling.answer(OnShow.of(@playground), edit @bench, offer.deal())
+  if remark == :handshake { @shake_on(offer.deal()) } else { @remarks[Int(offer.partner)] = remark }
+}
+
+fn tally(edit times: [Size; sticker_count], asked: Bundle) {
+  proved require every it: Sticker { times[it] + asked.size() <= stickers.max_count }
+  claim never panics
+  claim every it: Sticker { times[it] == (old times)[it] + asked.copies_of(it) }
+
+  for sticker in asked.stickers { times[sticker] += 1 }
 }
 
 fn Term.shake_on(edit self, deal: Deal) {
   proved require fits_the_mat(deal) and @playground.is_agreed(deal, @bench)
+  claim @has_swapped(deal, old self, old @bench)
+  claim identical(@bench, having_watched(old @bench, deal))
+  claim every who: Classmate {
+    @remark(who) == if who == deal.partner { :handshake } else { old @remark(who) }
+  }
 
   @swap(deal)
   @remarks[Int(deal.partner)] = :handshake
-  for who in Classmate.all { @bench.show_yours(who, deal.gets.stickers) }
 }
 
-// Swaps are made in the open, so everyone sees what changes hands.
 fn Term.swap(edit self, deal: Deal) {
   proved require fits_the_mat(deal) and @playground.is_agreed(deal, @bench)
   claim @has_swapped(deal, old self, old @bench)
+  claim identical(@bench, having_watched(old @bench, deal))
 
   @playground.swap(deal, @bench) catch _ { panic("the deal wasn't agreed") }
-  @bench.show_everyone(deal.gives.stickers)
-  if deal.asker != :you { @bench.show_everyone(deal.gets.stickers) }
+  watch_swap(edit @bench, deal)
 
   partner = Collector.classmate(deal.partner)
   _ = @scoreboard.record(partner, @playground.hand(partner), @day)
   pages = @scoreboard.record(deal.asker, @playground.hand(deal.asker), @day)
   @swaps.push(Swap { day: @day, deal, pages })
+}
+
+// Swaps are made in the open, so everyone sees what changes hands.
+fn watch_swap(edit bench: Bench, deal: Deal) {
+  claim bench.suspects_no_more_than(old bench)
+
+  bench.show_everyone(deal.gives.stickers)
+  if deal.asker == :you {
+    for who in Classmate.all { bench.show_yours(who, deal.gets.stickers) }
+  } else {
+    bench.show_everyone(deal.gets.stickers)
+  }
+}
+
+fn having_watched(bench: Bench, deal: Deal) -> Bench {
+  var after = bench
+  watch_swap(edit after, deal)
+  after
 }
 
 fn Term.end_day(edit self) {
@@ -358,27 +390,39 @@ fn Term.end_day(edit self) {
   @begin_day()
 }
 
-// Each classmate sits beside a different one of the others each day.
 fn Term.ride_the_bus(edit self) {
   claim @yours() == old @yours()
 
-  for who in Classmate.all {
-    partner = who.neighbor(1 + @day % (classmate_count - 1))
-    if haggling.best_swap(OnShow.of(@playground), @bench, who, partner) is some(deal) {
-      @swap(deal)
-    }
-  }
+  for who in Classmate.all { @swap_on_the_bus(who) }
+}
+
+// Each classmate sits beside a different one of the others each day.
+fn Term.swap_on_the_bus(edit self, who: Classmate) {
+  partner = who.neighbor(1 + @day % (classmate_count - 1))
+  if haggling.best_swap(OnShow.of(@playground), @bench, who, partner) is some(deal) { @swap(deal) }
 }
 
 fn Term.begin_day(edit self) {
   claim @yours() == old @yours()
 
   for who in Classmate.all { @open_all_packets(:classmate(who)) }
+  @gather_in_the_yard()
+}
+
+fn Term.gather_in_the_yard(edit self) {
+  @remarks = morning_pitches(edit @bench, OnShow.of(@playground), @day)
+}
+
+fn morning_pitches(edit bench: Bench, shown: OnShow, day: Day) -> [Remark; classmate_count] {
+  claim bench.suspects_no_more_than(old bench)
+
+  var remarks = [Remark.nothing; classmate_count]
   for who in Classmate.all {
-    @look_through_piles(who)
-    pitch = haggling.pitch(OnShow.of(@playground), @bench, who)
-    @remarks[Int(who)] = if pitch is some(deal) { :pitch(deal) } else { :nothing }
+    look_through_piles(edit bench, shown, who, day)
+    if haggling.pitch(shown, bench, who) is some(deal) { remarks[Int(who)] = :pitch(deal) }
   }
+
+  remarks
 }
 
 fn classmates_buy_packets(edit playground: Playground, day: Day) {
@@ -401,12 +445,12 @@ fn buys_packet_on(who: Classmate, day: Day) -> Bool {
   (day + Int(who)) % calendar.days_a_week is 0 | 2 | 4
 }
 
-fn Term.look_through_piles(edit self, who: Classmate) {
+fn look_through_piles(edit bench: Bench, shown: OnShow, who: Classmate, day: Day) {
   others = classmates.collectors.filter(it => it != :classmate(who))
   for glance in 0..who.piles {
-    owner = others[(@day + glance) % others.size]
-    spares = OnShow.of(@playground).hand(owner).spares()
-    if owner == :you { @bench.show_yours(who, spares) } else { @bench.show(who, spares) }
+    owner = others[(day + glance) % others.size]
+    spares = shown.hand(owner).spares()
+    if owner == :you { bench.show_yours(who, spares) } else { bench.show(who, spares) }
   }
 }
 

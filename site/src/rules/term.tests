@@ -2,6 +2,7 @@ import codec
 import sha256
 import ./classmates { collectors }
 import ./players { Style, moves_of }
+import ./playground { with_other_secrets }
 import ./stickers { Sticker, all_pages, all_stickers }
 
 fn after_opening(number: TermNumber) -> Term {
@@ -169,4 +170,29 @@ test "whole terms come out as they did when they were saved" {
   })
 
   expect digests == ["18802fe3", "f9e95785", "435b84d8", "92a6c3f4"]
+}
+
+// All that the classmates believe, say and hold.
+fn class_of(term: Term) -> (Bench, [Remark; classmate_count], List<Hand>) {
+  (term.bench, term.remarks, Classmate.all.map(who => term.playground.hand(:classmate(who))))
+}
+
+test "no move goes differently for the class if the rarities and your album are changed" {
+  var compared = 0
+  number = TermNumber(each(1..=4))
+  for style in [Style.nagger, :swapper, :bundler] {
+    var term = Term(number)
+    for move in moves_of(style, number) {
+      held_out = if move is :offer(offer) | :accept(offer) { offer.gives.stickers } else { [] }
+      var twin = Term { ..copy term, playground: with_other_secrets(term.playground, held_out) }
+      term.play(move)
+
+      // Turning the album inside out may have glued down a sticker that's on offer.
+      twin.play(move) catch _ { continue }
+      expect class_of(twin) == class_of(term)
+      compared += 1
+    }
+  }
+
+  expect compared > 150
 }

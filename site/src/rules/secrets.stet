@@ -1,0 +1,93 @@
+// Proofs that the true rarities and the gaps in your album make no difference to your classmates.
+// Each takes the same step in two terms that differ only in those. Nothing calls them.
+part of term
+
+spec fn Term.looks_like(self, other: Term) -> Bool {
+  identical(OnShow.of(@playground), OnShow.of(other.playground))
+    and identical(@bench, other.bench)
+    and identical(@remarks, other.remarks)
+    and @day == other.day
+}
+
+// They've said the same, believe the same, and hold the same.
+spec fn Term.has_same_class(self, other: Term) -> Bool {
+  identical(@bench, other.bench) and identical(@remarks, other.remarks) and every who: Classmate {
+    @playground.hand(:classmate(who)) == other.playground.hand(:classmate(who))
+  }
+}
+
+pub fn offer_is_answered_alike(a: Term, b: Term, offer: Offer) -> ProofOnly<Bool> {
+  proved require a.looks_like(b)
+  proved require a.objection_to(:offer(offer)) is none and b.objection_to(:offer(offer)) is none
+  claim result
+
+  prove a.has_same_class(b)
+  var next_a = copy a, next_b = copy b
+  next_a.make_offer(offer)
+  next_b.make_offer(offer)
+  prove every who: Classmate {
+    next_a.playground.hand(:classmate(who)) == next_b.playground.hand(:classmate(who))
+  }
+
+  prove every who: Classmate { next_a.remark(who) == next_b.remark(who) }
+  proof_only(next_a.has_same_class(next_b))
+}
+
+pub fn proposal_is_taken_alike(a: Term, b: Term, deal: Deal) -> ProofOnly<Bool> {
+  proved require a.looks_like(b) and fits_the_mat(deal)
+  proved require a.playground.is_agreed(deal, a.bench) and b.playground.is_agreed(deal, b.bench)
+  claim result
+
+  var next_a = copy a, next_b = copy b
+  next_a.shake_on(deal)
+  next_b.shake_on(deal)
+  prove a.has_same_class(b)
+  prove every who: Classmate {
+    next_a.playground.hand(:classmate(who)) == next_b.playground.hand(:classmate(who))
+  }
+
+  prove every who: Classmate { next_a.remark(who) == next_b.remark(who) }
+  proof_only(next_a.has_same_class(next_b))
+}
+
+pub fn morning_goes_alike(a: Term, b: Term) -> ProofOnly<Bool> {
+  proved require a.looks_like(b)
+  claim result
+
+  var next_a = copy a, next_b = copy b
+  next_a.gather_in_the_yard()
+  next_b.gather_in_the_yard()
+  prove identical(next_a.bench, next_b.bench)
+  proof_only(next_a.has_same_class(next_b))
+}
+
+pub fn bus_goes_alike(a: Term, b: Term, who: Classmate) -> ProofOnly<Bool> {
+  proved require a.looks_like(b)
+  claim result
+
+  var next_a = copy a, next_b = copy b
+  next_a.swap_on_the_bus(who)
+  next_b.swap_on_the_bus(who)
+  spec partner = who.neighbor(1 + a.day % (classmate_count - 1))
+  prove a.has_same_class(b)
+  prove if haggling.best_swap(OnShow.of(a.playground), a.bench, who, partner) is some(deal) {
+    next_a.playground.follows(deal, a.playground) and next_b.playground.follows(deal, b.playground)
+  }
+
+  prove every it: Classmate {
+    next_a.playground.hand(:classmate(it)) == next_b.playground.hand(:classmate(it))
+  }
+
+  prove identical(next_a.bench, next_b.bench)
+  proof_only(next_a.has_same_class(next_b))
+}
+
+// What the partner says to an offer, and what the class believes afterward.
+fn reaction(shown: OnShow, bench: Bench, offer: Deal) -> (Remark, Bench) {
+  proved require haggling.can_be_answered(shown, bench, offer)
+
+  var after = bench
+  remark = haggling.answer(shown, edit after, offer)
+  if remark == :handshake { watch_swap(edit after, offer) }
+  (remark, after)
+}
