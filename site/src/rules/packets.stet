@@ -59,7 +59,11 @@ fn print_sheet(rarities: [Rarity]) -> List<Sticker> {
   sheet
 }
 
-pub fn PrintRun.rarity(self, sticker: Sticker) -> Rarity { @rarities[sticker] }
+pub fn PrintRun.rarity(self, sticker: Sticker) -> Rarity {
+  claim result.on_sheet == @sheet.count(it => it == sticker)
+
+  @rarities[sticker]
+}
 
 pub fn PrintRun.packet(self, id: PacketId) -> List<Sticker> {
   claim result.size == packet_size

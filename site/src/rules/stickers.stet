@@ -56,6 +56,8 @@ pub fn Hand.has_finished(self, page: Page) -> Bool {
 
 // A finished page is glued down. Until then, a sticker can be peeled out of the album and swapped.
 pub fn Hand.loose_copies(self, sticker: Sticker) -> Size {
+  claim result == @copies[sticker] - if @has_finished(page_of(sticker)) { 1 } else { 0 }
+
   if @has_finished(page_of(sticker)) { @spares_of(sticker) } else { @copies[sticker] }
 }
 

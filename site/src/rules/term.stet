@@ -89,6 +89,7 @@ pub fn Term.new(number: TermNumber) -> Term {
   claim result.day == 1 and result.turns_left == turns_a_recess and not result.is_over
   claim result.packets_bought == 0 and result.swaps.is_empty()
   claim result.yours() == Hand { packets: starting_packets }
+  claim result.playground.run == PrintRun(number)
 
   var playground = with_starting_packets(number)
   classmates_buy_packets(edit playground, 1)
@@ -101,6 +102,7 @@ fn with_starting_packets(number: TermNumber) -> Playground {
   claim never panics
   claim every who: Collector { result.hand(who) == Hand { packets: starting_packets } }
   claim result.handed_out == collector_count * starting_packets and result.opened.is_empty()
+  claim result.run == PrintRun(number)
 
   var playground = Playground(number)
   for seat, who in classmates.collectors {
@@ -123,6 +125,7 @@ pub fn replay(number: TermNumber, moves: [Move]) -> Term {
   // sightings, of which it has room for 2^56.
   claim never panics except [Mind.see]
   claim terminates
+  claim result.playground.run == PrintRun(number)
 
   var term = Term(number)
   for move in moves {
@@ -132,7 +135,11 @@ pub fn replay(number: TermNumber, moves: [Move]) -> Term {
   term
 }
 
-pub fn Term.purse(self) -> Int { pocket_money_by(@day) - @packets_bought * packet_price }
+pub fn Term.purse(self) -> Int {
+  claim 0 <= result == pocket_money_by(@day) - 40 * @packets_bought
+
+  pocket_money_by(@day) - @packets_bought * packet_price
+}
 
 pub fn Term.yours(self) -> read Hand { @playground.hand(:you) }
 
@@ -140,6 +147,12 @@ pub fn Term.remark(self, who: Classmate) -> read Remark { @remarks[Int(who)] }
 
 // What this classmate has proposed, for as long as you can both still go through with it.
 pub fn Term.proposal(self, who: Classmate) -> Offer? {
+  claim if @remark(who).deal() is some(deal) and @playground.is_agreed(deal, @bench) {
+    result == Offer { partner: who, gives: deal.gives, gets: deal.gets }
+  } else {
+    result is none
+  }
+
   // You're never asked for a creature that you'd be getting.
   claim if result is some(offer) {
     every it: Sticker {
@@ -154,6 +167,13 @@ pub fn Term.proposal(self, who: Classmate) -> Offer? {
 
 // An offer has something on each side, which its owner could part with, and nothing on both.
 pub fn Term.is_well_formed(self, offer: Offer) -> Bool {
+  claim result
+    == (1 <= offer.gives.stickers.size + offer.gives.packets <= 4
+      and 1 <= offer.gets.stickers.size + offer.gets.packets <= 4
+      and @yours().can_give(offer.gives)
+      and @playground.hand(:classmate(offer.partner)).can_give(offer.gets)
+      and every it in offer.gives.stickers { not offer.gets.stickers.has(it) })
+
   1 <= offer.gives.size() <= max_bundle
     and 1 <= offer.gets.size() <= max_bundle
     and @yours().can_give(offer.gives)
@@ -231,7 +251,8 @@ pub fn Term.play(edit self, move: Move) {
       }
   }
 
-  // Nobody takes anything of yours overnight.
+  // Nobody takes anything of yours overnight, or puts a swap down to you.
+  claim if move == :ring_bell { @your_swaps() == old @your_swaps() }
   claim if move == :ring_bell and not @is_over { @yours() == old @yours() }
 
   // Every swap, even on the bus, goes through Term.swap, which asks the bench as it then stands.
@@ -272,6 +293,8 @@ spec fn Term.has_swapped(self, deal: Deal, earlier: Term, bench: Bench) -> Bool 
     and swap.deal == deal
     and swap.day == earlier.day
 }
+
+spec fn Term.your_swaps(self) -> [Swap] { @swaps.filter(swap => swap.deal.asker == :you) }
 
 spec fn having_seen(bench: Bench, offer: Offer) -> Bench {
   var shown = bench
@@ -378,6 +401,7 @@ fn Term.end_day(edit self) {
   claim (@day, @turns_left)
     == if @is_over { (old @day, old @turns_left) } else { (old @day + 1, turns_a_recess) }
   claim @is_over or @yours() == old @yours()
+  claim @your_swaps() == old @your_swaps()
 
   @bench.gossip()
   @ride_the_bus()
@@ -391,7 +415,7 @@ fn Term.end_day(edit self) {
 }
 
 fn Term.ride_the_bus(edit self) {
-  claim @yours() == old @yours()
+  claim @yours() == old @yours() and @your_swaps() == old @your_swaps()
 
   for who in Classmate.all { @swap_on_the_bus(who) }
 }
