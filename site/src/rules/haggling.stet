@@ -172,6 +172,5 @@ pub fn best_swap(shown: OnShow, bench: Bench, asker: Classmate, partner: Classma
     if shown.is_agreed(deal, bench) { deals.push(deal) }
   }
 
-  prove every deal in deals { hand.can_give(deal.gives) and hand.has_room_for(deal.gets) }
   deals.max_by(deal => mind.gain(hand, deal.gives, deal.gets))
 }

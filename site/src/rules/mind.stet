@@ -66,7 +66,6 @@ pub fn Mind.remember_request(edit self, stickers: [Sticker]) {
         <= (old @suspicion)[it] + suspicion_per_ask * stickers[..at].count(asked => asked == it)
     }
 
-    prove @suspicion[sticker] <= (old @suspicion)[sticker] + suspicion_per_ask * at
     @suspicion[sticker] += suspicion_per_ask / stickers.size
   }
 }

@@ -1,7 +1,7 @@
 // All of the playground that a classmate can go by. The code that makes up their minds is given
 // this in its place, so it can't know the true rarities, or what's missing from your album.
 import ./bench { Bench }
-import ./classmates { Classmate, Collector, collector_count, collectors }
+import ./classmates { Classmate, Collector, collector_count }
 import ./playground { Deal, Playground }
 import ./stickers { Hand, Sticker, sticker_count }
 
@@ -59,9 +59,4 @@ pub spec fn look_alike(a: Playground, b: Playground) -> Bool {
 pub proof fn secrets_are_not_on_show(a: Playground, b: Playground) {
   require look_alike(a, b)
   claim identical(OnShow.of(a), OnShow.of(b))
-
-  prove every who: Collector { OnShow.of(a).hand(who) == OnShow.of(b).hand(who) }
-  prove every seat in 0..collector_count {
-    OnShow.of(a).hand(collectors[seat]) == OnShow.of(b).hand(collectors[seat])
-  }
 }

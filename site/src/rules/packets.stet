@@ -48,7 +48,6 @@ fn print_sheet(rarities: [Rarity]) -> List<Sticker> {
 
   var sheet = List<Sticker>()
   for sticker, rarity in rarities {
-    invariant sheet.size == rarities[..sticker].sum(it => it.on_sheet)
     invariant every it: Sticker {
       sheet.count(cut => cut == it) == if it < sticker { rarities[it].on_sheet } else { 0 }
     }

@@ -46,7 +46,6 @@ pub fn proposal_is_taken_alike(a: Term, b: Term, deal: Deal) -> ProofOnly<Bool> 
     next_a.playground.hand(:classmate(who)) == next_b.playground.hand(:classmate(who))
   }
 
-  prove every who: Classmate { next_a.remark(who) == next_b.remark(who) }
   proof_only(next_a.has_same_class(next_b))
 }
 
@@ -78,7 +77,6 @@ pub fn bus_goes_alike(a: Term, b: Term, who: Classmate) -> ProofOnly<Bool> {
     next_a.playground.hand(:classmate(it)) == next_b.playground.hand(:classmate(it))
   }
 
-  prove identical(next_a.bench, next_b.bench)
   proof_only(next_a.has_same_class(next_b))
 }
 

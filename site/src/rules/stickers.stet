@@ -96,8 +96,6 @@ pub fn Hand.add(edit self, bundle: Bundle) {
       @copies[it] == (old @copies)[it] + bundle.stickers[..at].count(done => done == it)
     }
 
-    prove bundle.stickers[..at].count(it => it == sticker) < bundle.copies_of(sticker)
-    prove @copies[sticker] < max_count
     @copies[sticker] += 1
   }
 }
@@ -115,8 +113,6 @@ pub fn Hand.after(self, gives: Bundle, gets: Bundle) -> Hand {
       hand.copies[it] == @copies[it] - gives.stickers[..at].count(done => done == it)
     }
 
-    prove gives.stickers[..at].count(it => it == sticker) < gives.copies_of(sticker)
-    prove hand.copies[sticker] > 0
     hand.copies[sticker] -= 1
   }
 

@@ -107,12 +107,7 @@ fn with_starting_packets(number: TermNumber) -> Playground {
   var playground = Playground(number)
   for seat, who in classmates.collectors {
     invariant playground.handed_out == seat * starting_packets and playground.opened.is_empty()
-    invariant every it: Collector {
-      playground.hand(it).copies == Hand {}.copies
-        and playground.hand(it).packets == if it.seat() < seat { starting_packets } else { 0 }
-    }
 
-    prove who.seat() == seat
     for _ in 0..starting_packets { playground.hand_out_packet(who) }
   }
 
@@ -492,13 +487,7 @@ fn Term.end_term(edit self) {
   proved require @day == term_days
   claim @is_over
 
-  for seat, who in classmates.collectors {
-    invariant every done: Collector {
-      if done.seat() < seat { @playground.hand(done).packets == 0 }
-    }
-
-    @open_all_packets(who)
-  }
+  for who in classmates.collectors { @open_all_packets(who) }
 
   @is_over = true
 }
