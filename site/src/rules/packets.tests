@@ -40,8 +40,3 @@ test "packets follow the odds that the last day reveals" {
     expect (pulled[sticker] - expected).pow(2) < 16 * expected
   }
 }
-
-// No real print run is like this: its packets hold the same stickers, but its rarities are others.
-pub fn mislabeled(run: PrintRun) -> PrintRun {
-  PrintRun { ..copy run, rarities: run.rarities.reversed() }
-}

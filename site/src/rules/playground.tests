@@ -1,17 +1,4 @@
-import ./packets { mislabeled }
-import ./stickers { all_stickers, hand_of }
-
-// A forgery with other rarities, and your album inside out: you have just the stickers that you
-// lacked. Your spares stay as they are, and so does whatever you're holding out.
-pub fn with_other_secrets(playground: Playground, held_out: [Sticker]) -> Playground {
-  var hands = playground.hands
-  for sticker in all_stickers {
-    edit copies = hands[Collector.you.seat()].copies[sticker]
-    if copies < 2 and not held_out.has(sticker) { copies = 1 - copies }
-  }
-
-  Playground { ..copy playground, run: mislabeled(playground.run), hands }
-}
+import ./stickers { hand_of }
 
 // Gives a collector a packet, and opens it.
 fn pull(edit playground: Playground, who: Collector) -> List<Sticker> {

@@ -2,7 +2,6 @@ import codec
 import sha256
 import ./classmates { collectors }
 import ./players { Style, moves_of }
-import ./playground { with_other_secrets }
 import ./stickers { Sticker, all_pages, all_stickers }
 
 fn after_opening(number: TermNumber) -> Term {
@@ -177,22 +176,42 @@ fn class_of(term: Term) -> (Bench, [Remark; classmate_count], List<Hand>) {
   (term.bench, term.remarks, Classmate.all.map(who => term.playground.hand(:classmate(who))))
 }
 
-test "no move goes differently for the class if the rarities and your album are changed" {
-  var compared = 0
-  number = TermNumber(each(1..=4))
-  for style in [Style.nagger, :swapper, :bundler] {
-    var term = Term(number)
-    for move in moves_of(style, number) {
-      held_out = if move is :offer(offer) | :accept(offer) { offer.gives.stickers } else { [] }
-      var twin = Term { ..copy term, playground: with_other_secrets(term.playground, held_out) }
-      term.play(move)
+fn spares_in(term: Term) -> List<Int> { all_stickers.map(it => Int(term.yours().spares_of(it))) }
 
-      // Turning the album inside out may have glued down a sticker that's on offer.
-      twin.play(move) catch _ { continue }
-      expect class_of(twin) == class_of(term)
-      compared += 1
+// Asks for one of `wanted` on some days, takes up a proposal on others, and lets the rest go by.
+fn probing_move(term: Term, wanted: [Sticker]) -> Move {
+  turn = term.day + term.turns_left
+  partner = Classmate.all[turn % classmate_count]
+  if term.day % 3 == 0 and term.proposal(partner) is some(offer) { return :accept(offer) }
+  theirs = term.playground.hand(:classmate(partner))
+  sticker = (wanted + all_stickers).first_where(it => theirs.loose_copies(it) > 0) else 0
+  spare = term.yours().spares().first()
+  gives = if spare is some(it) { Bundle { stickers: [it] } } else { Bundle { packets: 1 } }
+  move = Move.offer(Offer { partner, gives, gets: Bundle { stickers: [sticker] } })
+  if term.day % 4 == 3 and term.objection_to(move) is none { move } else { :ring_bell }
+}
+
+// The twin has quietly bought and opened one more packet, which filled five gaps and gave no spare.
+test "the class behaves the same, day and night, whichever gaps you've filled in private" {
+  var hidden = Set<Sticker>(), compared = 0
+  for number in 1..=100 {
+    for opened in 0..=2 {
+      opening = List.filled(opened, Move.open_packet)
+      var term = replay(TermNumber(number), opening + [:ring_bell])
+      var twin = replay(TermNumber(number), opening + [:buy_packet, :open_packet, :ring_bell])
+      filled = term.yours().missing().filter(it => twin.yours().has(it))
+
+      // The two are rightly told apart once their spares differ.
+      while not term.is_over and spares_in(term) == spares_in(twin) {
+        move = probing_move(term, filled)
+        term.play(move)
+        twin.play(move)
+        expect class_of(twin) == class_of(term)
+        for sticker in filled { _ = hidden.add(sticker) }
+        compared += 1
+      }
     }
   }
 
-  expect compared > 150
+  expect hidden.size == sticker_count and compared > 300
 }
