@@ -37,29 +37,55 @@ your album leads to whoever could fill it. The game is saved in the browser afte
 
 ## The rules that it keeps
 
-These are proved, for calls that don't panic. The claims are in site/src/rules.
+These are proved. The claims are in site/src/rules, and `Term` and `Term.play` in term.stet are the
+place to start.
 
 - **Stickers enter play only through packets.** For each creature, the copies that all six collectors
   hold always equal the copies in the packets that have been opened.
-- **A swap never creates or destroys a sticker,** or a sealed packet. Your stickers change by just
-  what the deal says, a refused swap moves nothing, and no swap unfinishes a page.
+- **A swap never creates or destroys a sticker, or a sealed packet.** Both sides change by just what
+  the deal says, and nobody else's hand changes. A refused offer moves nothing, nobody loses a finished
+  page, and nothing of yours is taken overnight.
 - **A classmate accepts only a deal that it gains by.** If a swap changes a classmate's hand, its own
-  estimate of its album and its trading stock, added together, goes up. That covers your offers, its
-  offers and swaps between classmates. Whatever it believes, it never gives something for nothing.
+  estimate of its album and its trading stock, added together, goes up, by what it believes at that
+  point in the term. That covers your offers, its offers and swaps on the bus. Whatever it believes, it
+  never gives something for nothing. It does take any legal offer of yours that gains it its margin.
 - **No swap has the same creature on both sides,** whether it's one that a classmate proposes to you
-  or one that anybody makes. So you end up with more of each sticker that you swap for.
+  or one that anybody makes. So you end up with more of each sticker that you swap for. Each side has
+  one to four things.
 - **Packet odds never depend on what you're missing.** A packet's contents depend only on the term's
-  print run, who opens it, and how many they've opened before. No move changes the print run.
-- The packets that you've bought never cost more than the pocket money that you've had.
-- The swaps picked as best and worst are yours. None of yours gained more than the best, or less than
-  the worst.
+  number, who opens it, and how many they've opened before. The sheet that packets are cut from has
+  each sticker as often as its true rarity says.
+- **Classmates have to work your secrets out.** They know each other's hands, your spares and how many
+  sealed packets you have. Change the true rarities, or which of your other stickers you have, and
+  they give the same answer to an offer, the same counteroffer and the same morning pitches, make the
+  same swap on the bus, and come away believing the same. No move looks up a rarity, or into a sealed
+  packet. Opening a packet tells them nothing until they see the spares, and nobody ever suspects that
+  you need a sticker that you haven't asked for.
+- **You get what you pay for.** Each purchase costs 40p and puts one sealed packet in your bag, and you
+  never spend more than the pocket money that you've had. Your packets, sealed and opened, always add
+  up to the first three, those that you've bought and the balance of your swaps.
+- **Time.** An offer or a purchase takes one of the day's turns, and is refused if there's none left.
+  No other move takes one. Only the bell starts a new day, and the last bell ends the term with no
+  packet still sealed.
+- **Points.** A page scores just if it's finished, by the day on which it was, and the figures are
+  those under Playing. More points always mean a better place.
+- **Any saved game replays to its end,** whatever moves are in it, with no panic. The proof leaves out
+  one case, which is a classmate's count of stickers seen passing 2^56.
+- Each swap that you make is recorded, and no other is put down to you. The ones picked as best and
+  worst are yours, and none of yours gained more than the best, or less than the worst.
+
+The proofs stop at the rules. None covers reading or writing a save, or what the page draws, and code
+outside the replay isn't proved not to panic. Nothing above relies on a check at run time.
 
 These are only tested.
 
-- That packets follow the odds that the last day shows, and the prices that swaps are judged by.
-- That classmates do accept good deals, and how their estimates respond to what they see and hear.
-- The prices in counteroffers and pitches, and when they're made.
-- The time in a recess, getting one packet for each purchase, and points.
+- That a packet is cut evenly from the sheet, and the prices that swaps are judged by.
+- What a classmate's estimate is, and how it responds to what they see and hear.
+- The prices in counteroffers, pitches and bus swaps, and when they're made.
+- That your album's gaps make no difference across a whole night. The proofs cover each bus swap and
+  the morning's pitches, but not the gossip, forgetting and shopping between them.
+- That each classmate gets as many packets as you can afford. Only the class's total is proved.
+- That forty scripted terms come out exactly as they did, so that saved games don't change unnoticed.
 - That the last day's list shows every sticker and packet in your swaps whole, in windows from 360 to
   1920 wide, with no scrolling sideways.
 - Saving, and all else that the page draws.
@@ -67,7 +93,8 @@ These are only tested.
 ## The code
 
 - site/src/rules has the game, with no vars or views. playground.stet is the only place where a
-  sticker can move, mind.stet is what a classmate believes, and term.stet runs the days.
+  sticker can move, mind.stet is what a classmate believes, and term.stet runs the days. on_show.stet
+  is all that a classmate can see, and secrets.stet has the proofs that they go by nothing else.
 - site/src/game.stet saves a term as its number and your moves, and replays them, skipping any that
   aren't legal. So a change to the rules changes the games that people have saved. draft.stet has the
   offer that you're putting together.
