@@ -35,6 +35,16 @@ test "a counteroffer can still be taken once recess is over" {
   expect album(tab).has("Crabbit")
 }
 
+test "Otto takes his own counteroffer when you put it on the mat" {
+  tab = resume(1, three_packets)
+  talk_to(tab, "otto")
+  offer(tab, ["Clampire"], ["Orbowl"])
+  expect tab.texts(css(".proposal p"))
+    == ["Otto's counteroffer: you give Clampire and Batellite for Orbowl."]
+  offer(tab, ["Batellite"], [])
+  expect tab.texts(css("q")) == ["Deal! Deal! Deal!"] and album(tab).has("Orbowl")
+}
+
 test "a counteroffer lapses once Dex has seen enough to think it a bad deal" {
   tab = refused_by_dex("Crabbit")
   talk_to(tab, "priya")
