@@ -25,6 +25,8 @@ pub live offer = Offer {
   gets: Bundle { stickers: @to_get.stickers.filter(it => @their_pile.has(it)) },
 }
 
+pub live move = game.term.move_to_put(@offer)
+
 pub fn chosen(side: Side) -> Bundle {
   if side == :give { @offer.gives } else { @offer.gets }
 }
@@ -56,7 +58,7 @@ pub fn set_packets(count: Size) { @to_give = Bundle { ..@offer.gives, packets: c
 
 // A refused offer stays on the table, so that it can be improved.
 pub fn send() {
-  if game.play(:offer(@offer)) and game.term.remark(@partner) is :handshake { clear() }
+  if game.play(@move) and game.term.remark(@partner) is :handshake { clear() }
 }
 
 pub fn accept(proposal: Offer) {

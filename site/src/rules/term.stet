@@ -176,6 +176,9 @@ pub fn Term.is_well_formed(self, offer: Offer) -> Bool {
     and not offer.deal().has_creature_on_both_sides()
 }
 
+// The move that puts this offer to a classmate.
+pub fn Term.move_to_put(self, offer: Offer) -> Move { :offer(offer) }
+
 pub fn Term.objection_to(self, move: Move) -> IllegalMove? {
   claim (result is none)
     == (not @is_over and match move {

@@ -84,6 +84,47 @@ test "swapping well beats nagging, and nagging beats only opening packets" {
   expect points[0] < points[1] and points[1] * 3 < points[2] * 2
 }
 
+// The proposal as it is, in another order, with anything thrown in, or for one sticker fewer.
+fn as_generous_as(proposal: Offer) -> List<Offer> {
+  (gives, gets) = (proposal.gives, proposal.gets)
+  prices = all_stickers.map(it => Bundle { ..gives, stickers: gives.stickers + [it] }) + [
+    gives,
+    Bundle { ..gives, stickers: gives.stickers.reversed() },
+    Bundle { ..gives, packets: gives.packets + 1 },
+  ]
+  fewer = gets.stickers.map(left => Bundle { stickers: gets.stickers.filter(it => it != left) })
+  prices.map(it => Offer { ..proposal, gives: it })
+    + fewer.map(it => Offer { ..proposal, gets: it })
+}
+
+test "whoever has named a price takes that, or anything more generous" {
+  var tried = 0
+  for number in 1..=20 {
+    for partner in Classmate.all {
+      var term = after_opening(number)
+      (yours, theirs) = (term.yours().spares(), term.playground.hand(:classmate(partner)).spares())
+      for asked in 1..=min(theirs.size, 3) {
+        gives = Bundle { stickers: [yours.first() else continue] }
+        ask = Move.offer(Offer { partner, gives, gets: Bundle { stickers: theirs[..asked] } })
+
+        // Asking may bring a counteroffer, and the next morning a pitch.
+        for move in [ask, :ring_bell] {
+          term.play(move) catch :bad_offer {}
+          for offer in as_generous_as(term.proposal(partner) else continue) {
+            if not term.is_well_formed(offer) { continue }
+            var after = copy term
+            after.play(term.move_to_put(offer))
+            expect after.yours() == term.yours().after(offer.gives, offer.gets)
+            tried += 1
+          }
+        }
+      }
+    }
+  }
+
+  expect tried > 1000
+}
+
 type Few = Int where 0 <= it <= 3
 type Step = buy | open | bell | take_up(Classmate) | ask(Classmate, List<u8>, List<u8>, Few)
 

@@ -117,7 +117,7 @@ view OfferBar() {
       <p class="summary">{summary()}</p>
       <PeelWarning gives={draft.offer.gives}/>
     </div>
-    <button class="primary" disabled={not game.can_play(:offer(draft.offer))} on.click={send()}>
+    <button class="primary" disabled={not game.can_play(draft.move)} on.click={send()}>
       "Offer " <small>"{minutes_a_turn} min"</small>
     </button>
   </div>
