@@ -20,6 +20,8 @@ your album leads to whoever could fill it. The game is saved in the browser afte
 - You start with three packets, and get £1.20 each Monday. A packet of five costs 40p.
 - Recess lasts 15 minutes. An offer takes five, and so does buying a packet. Opening one is free, and
   so is taking a classmate's own offer, which lasts until the day ends or it stops suiting them.
+- An offer of yours that meets their price, by giving all that they asked and wanting no more for it,
+  counts as taking theirs. So it's free, and can't be refused.
 - Each side of a swap has one to four things. A sticker can be peeled out of an album until its page
   is finished.
 - No creature can be on both sides of a swap. A classmate who comes to you, or makes a counteroffer,

@@ -175,7 +175,7 @@ pub proof fn nothing_is_given_away(mind: Mind, hand: Hand, gives: Bundle) {
   }
 }
 
-proof fn less_is_never_better(mind: Mind, less: Hand, more: Hand) {
+pub proof fn less_is_never_better(mind: Mind, less: Hand, more: Hand) {
   require less.packets <= more.packets
   require every it: Sticker { less.copies[it] <= more.copies[it] }
   claim mind.worth(less) <= mind.worth(more)

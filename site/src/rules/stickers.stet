@@ -24,6 +24,13 @@ pub fn Bundle.size(self) -> Int { @stickers.size + @packets }
 
 pub fn Bundle.copies_of(self, sticker: Sticker) -> Size { @stickers.count(it => it == sticker) }
 
+pub fn Bundle.includes(self, other: Bundle) -> Bool {
+  claim result
+    == (other.packets <= @packets and every it: Sticker { other.copies_of(it) <= @copies_of(it) })
+
+  other.packets <= @packets and other.stickers.all(it => other.copies_of(it) <= @copies_of(it))
+}
+
 // No term comes near this limit, as Term.play proves. It shows that no valuation can overflow.
 pub const max_count = 10_000
 

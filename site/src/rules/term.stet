@@ -23,7 +23,7 @@ pub type Move =
   | buy_packet
   | open_packet
   | offer(Offer)
-  | accept(Offer)  // Takes up a classmate's pitch or counteroffer, which costs no time.
+  | accept(Offer)  // Meets the price of a pitch or a counteroffer, which costs no time.
   | ring_bell
 
 pub Move is Json
@@ -176,8 +176,34 @@ pub fn Term.is_well_formed(self, offer: Offer) -> Bool {
     and not offer.deal().has_creature_on_both_sides()
 }
 
-// The move that puts this offer to a classmate.
-pub fn Term.move_to_put(self, offer: Offer) -> Move { :offer(offer) }
+// It gives all that the partner's proposal asks for, and asks for nothing more in return.
+fn Term.meets_their_price(self, offer: Offer) -> Bool {
+  claim if @proposal(offer.partner) == offer { result }
+  claim if @proposal(offer.partner) is none { not result }
+  claim if result {
+    @is_well_formed(offer) and @playground.is_agreed(offer.deal(), @bench)
+  }
+
+  proposal = @proposal(offer.partner) else return false
+  if not @is_well_formed(offer) { return false }
+  if not offer.gives.includes(proposal.gives) or not proposal.gets.includes(offer.gets) {
+    return false
+  }
+
+  spec hand = @playground.hand(:classmate(offer.partner))
+  proof mind.less_is_never_better(
+    @bench.mind(offer.partner),
+    hand.after(proposal.gets, proposal.gives),
+    hand.after(offer.gets, offer.gives),
+  )
+  true
+}
+
+// An offer that meets a classmate's own price takes them up on it. As a new offer it could be
+// refused, since your stickers seem commoner each time that you hold them out.
+pub fn Term.move_to_put(self, offer: Offer) -> Move {
+  if @meets_their_price(offer) { :accept(offer) } else { :offer(offer) }
+}
 
 pub fn Term.objection_to(self, move: Move) -> IllegalMove? {
   claim (result is none)
@@ -186,7 +212,7 @@ pub fn Term.objection_to(self, move: Move) -> IllegalMove? {
         @turns_left > 0 and (@packets_bought + 1) * packet_price <= pocket_money_by(@day)
       :open_packet => @yours().packets > 0
       :offer(offer) => @turns_left > 0 and @is_well_formed(offer)
-      :accept(offer) => @proposal(offer.partner) == offer
+      :accept(offer) => @meets_their_price(offer)
       :ring_bell => true
     })
 
@@ -196,7 +222,7 @@ pub fn Term.objection_to(self, move: Move) -> IllegalMove? {
     :buy_packet if @purse() < packet_price => :no_money
     :open_packet if @yours().packets == 0 => :no_packet
     :offer(offer) if not @is_well_formed(offer) => :bad_offer
-    :accept(offer) if @proposal(offer.partner) != offer => :offer_withdrawn
+    :accept(offer) if not @meets_their_price(offer) => :offer_withdrawn
     else => none
   }
 }

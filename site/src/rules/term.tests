@@ -125,6 +125,21 @@ test "whoever has named a price takes that, or anything more generous" {
   expect tried > 1000
 }
 
+test "a price isn't met by paying less, asking for more, or going to someone else" {
+  var term = after_opening(1)
+  first = Offer { partner: :dex, gives: Bundle { stickers: [0] }, gets: Bundle { stickers: [4] } }
+  term.play(:offer(first))
+  counter = term.proposal(:dex) else panic("there's no counteroffer")
+  offer = each(
+    first,
+    Offer { ..counter, gives: Bundle { stickers: [0, 28] } },
+    Offer { ..counter, gets: Bundle { stickers: [4, 14] } },
+    Offer { ..counter, partner: :priya },
+  )
+  expect term.is_well_formed(offer) and term.move_to_put(offer) == :offer(offer)
+  expect term.play(:accept(offer)) fails IllegalMove.offer_withdrawn
+}
+
 type Few = Int where 0 <= it <= 3
 type Step = buy | open | bell | take_up(Classmate) | ask(Classmate, List<u8>, List<u8>, Few)
 

@@ -3,7 +3,8 @@ import ../rules/stickers { Bundle }
 import ../rules/term { Move, Offer }
 import ../art/catalog
 import ../helpers {
-  album, every_bell, next_day, offer, offer_move, pictured, resume, talk_to, three_packets,
+  album, every_bell, next_day, offer, offer_button, offer_move, pictured, resume, talk_to,
+  three_packets,
 }
 
 with test_tabs
@@ -43,6 +44,18 @@ test "Otto takes his own counteroffer when you put it on the mat" {
     == ["Otto's counteroffer: you give Clampire and Batellite for Orbowl."]
   offer(tab, ["Batellite"], [])
   expect tab.texts(css("q")) == ["Deal! Deal! Deal!"] and album(tab).has("Orbowl")
+  expect tab.is_visible("10 minutes of recess")
+}
+
+test "meeting a price on the mat is free, even once recess is over" {
+  tab = refused_by_dex("Crabbit")
+  for _ in 0..2 { tab.click(css(".shop button")) }
+  expect tab.texts(offer_button) == ["Offer 5 min"] and tab.is_disabled(offer_button)
+  tab.click("Give Wickwisp")
+  expect tab.texts(offer_button) == ["Offer free"]
+  expect tab.texts(css(".summary")) == ["You give Clampire and Wickwisp for Crabbit."]
+  tab.click(offer_button)
+  expect album(tab).has("Crabbit")
 }
 
 test "a counteroffer lapses once Dex has seen enough to think it a bad deal" {

@@ -118,7 +118,10 @@ view OfferBar() {
       <PeelWarning gives={draft.offer.gives}/>
     </div>
     <button class="primary" disabled={not game.can_play(draft.move)} on.click={send()}>
-      "Offer " <small>"{minutes_a_turn} min"</small>
+      "Offer "
+      <small>
+        if draft.move is :accept(_) { "free" } else { "{minutes_a_turn} min" }
+      </small>
     </button>
   </div>
 }
@@ -134,7 +137,10 @@ action send() {
 
 fn summary() -> Text {
   (gives, gets) = (draft.offer.gives, draft.offer.gets)
-  if game.term.turns_left == 0 { return "There's no time for another offer today." }
+  if game.term.objection_to(draft.move) == :no_time {
+    return "There's no time for another offer today."
+  }
+
   if gives.size() == 0
       and game.term.yours().missing().size == sticker_count
       and game.term.yours().packets > 0 {
