@@ -1,4 +1,6 @@
-import test_tabs { open_tab }
+import test_tabs { css, open_tab }
+import ./helpers { every_bell, offer_button, offer_move, resume, three_packets }
+import ./rules/players { moves_of }
 
 with test_tabs
 
@@ -11,4 +13,51 @@ test "a cover that's out of date doesn't start over the term that another tab is
   tab.store(:local, key, playing, is_heard: false)
   tab.click("Start the term")
   expect tab.stored(:local, key) == playing and tab.is_visible("5 of 30")
+}
+
+// The game that leads to a control's screen, and the clicks that use it.
+data Use { number: Int = 1, moves: List<Move> = [], clicks: List<Text> }
+
+fn controls_that_save() -> List<Use> {
+  countered = three_packets + [offer_move(:dex, [0], [4])]
+  [
+    Use { clicks: ["Rip one open"] },
+    Use { clicks: ["Rip one open", "Rip another (2 left)"] },
+    Use { clicks: [css(".shop button")] },
+    Use { clicks: ["Next day"] },
+    Use { clicks: ["Give sealed packet 1", "Ask for Crabbit", offer_button] },
+    Use { moves: countered, clicks: [css(".kid-dex"), "Shake on it"] },
+    Use { clicks: ["New term", "Give up"] },
+    Use { number: 40, moves: moves_of(:swapper, 40)[..59], clicks: ["Skip to the last day"] },
+    Use { moves: every_bell, clicks: ["Play a new term"] },
+    Use { moves: every_bell, clicks: ["Try this term again"] },
+    Use { moves: every_bell, clicks: ["Play a new term", "Start the term"] },
+  ]
+}
+
+const elsewhere = Saved { number: 1, moves: [:open_packet, :ring_bell] }
+
+test "no control changes a game that its tab hasn't shown, and the tab catches up" {
+  for Use { number, moves, clicks } in controls_that_save() {
+    tab = resume(number, moves)
+    for i, target in clicks {
+      if i == clicks.size - 1 {
+        tab.store(:local, key, json.encode(elsewhere), is_heard: false)
+      }
+
+      tab.click(target)
+    }
+
+    expect tab.stored(:local, key) == json.encode(elsewhere)
+    expect tab.is_visible("Tuesday, week 1") and tab.is_visible("5 of 30")
+    tab.close()
+  }
+}
+
+test "giving up spares a term that another tab has started since you were asked" {
+  tab = resume(2, [])
+  tab.click("New term")
+  tab.store(:local, key, json.encode(elsewhere))
+  tab.click("Give up")
+  expect tab.stored(:local, key) == json.encode(elsewhere)
 }
