@@ -15,7 +15,8 @@ It's written in Stet, whose pages are experimental. It has been tried only in Ch
 ## Playing
 
 Rip your packets open, choose a classmate, pick something from each pile and press Offer. A gap in
-your album leads to whoever could fill it. The game is saved in the browser after every move.
+your album leads to whoever could fill it. The game is saved in the browser after every move. Tabs
+share it, and one that has fallen behind catches up in place of making your move.
 
 - You start with three packets, and get £1.20 each Monday. A packet of five costs 40p.
 - Recess lasts 15 minutes. An offer takes five, and so does buying a packet. Opening one is free, and

@@ -1,6 +1,7 @@
 // The term that's being played. The browser saves only its number and your moves.
 import json { Json }
 import storage
+import widgets/dialog
 import widgets/toasts
 import ./art/catalog
 import ./rules/calendar
@@ -17,24 +18,58 @@ pub live is_started = @saved.value.number is not none
 pub live number: TermNumber = @saved.value.number else 1
 pub live term = rules.replay(@number, @saved.value.moves)
 
-pub fn start(number: TermNumber) { @saved.set(Saved { number }) }
+// Every save goes through here. `seen` is the game that you were looking at when you chose. If
+// another tab has changed that since, this tab catches up, saves nothing and returns false.
+fn save(next: Saved, seen: Saved) -> Bool {
+  is_saved = @saved.change(newest => {
+    if newest != seen { return false }
+    newest = copy next
+    true
+  })
 
-pub fn leave() { @saved.set(Saved {}) }
+  if not is_saved {
+    toasts.show("The game has moved on in another tab. Here's where it is now.")
+  }
+
+  is_saved
+}
+
+fn save_moves(moves: [Move]) -> Bool {
+  save(Saved { ..@saved.value, moves: @saved.value.moves + moves }, @saved.value)
+}
+
+pub fn start(number: TermNumber) { _ = save(Saved { number }, @saved.value) }
+
+pub fn leave() { _ = save(Saved {}, @saved.value) }
+
+pub action give_up() {
+  skip if running
+
+  seen = copy @saved.value
+  is_sure = await dialog.confirm(
+    "Give up this term?",
+    detail: "Your album and your points will be lost.",
+    accept: "Give up",
+    decline: "Keep playing",
+    is_destructive: true,
+  )
+  if is_sure { _ = save(Saved {}, seen) }
+}
 
 pub fn can_play(move: Move) -> Bool { @term.objection_to(move) is none }
 
-// Returns false, and does nothing, if the move isn't legal.
+// Returns false, and does nothing, if the move isn't legal or this tab is out of date.
 pub fn play(move: Move) -> Bool {
   if not can_play(move) { return false }
   unfinished = stickers.all_pages.filter(page => not @term.yours().has_finished(page))
-  @saved.change(it => it.moves.push(move))
+  if not save_moves([move]) { return false }
   for page in unfinished { celebrate_if_finished(page) }
   true
 }
 
 // Rings every bell that's left. Any beyond the last one are skipped when the term is replayed.
 pub fn skip_to_last_day() {
-  @saved.change(it => it.moves.extend(List.filled(calendar.term_days, Move.ring_bell)))
+  _ = save_moves(List.filled(calendar.term_days, Move.ring_bell))
 }
 
 fn celebrate_if_finished(page: Page) {

@@ -61,3 +61,14 @@ test "giving up spares a term that another tab has started since you were asked"
   tab.click("Give up")
   expect tab.stored(:local, key) == json.encode(elsewhere)
 }
+
+test "a term can be started over a damaged save, or with no room to save it" {
+  tab = resume(0, three_packets)
+  tab.set_storage_full(each(false, true))
+  for _ in 0..2 {
+    tab.type("Term number", "1")
+    for target in ["Start the term", "Rip one open", "Done"] { tab.click(target) }
+    expect tab.is_visible("5 of 30")
+    for target in ["New term", "Give up"] { tab.click(target) }
+  }
+}

@@ -1,22 +1,8 @@
 // The date, your points, and the way out.
-import widgets/dialog
 import ../game
 import ../rules/calendar { Day, term_days }
 import ./help { HelpButton }
 import ./words
-
-action start_over() {
-  skip if running
-
-  is_sure = await dialog.confirm(
-    "Give up this term?",
-    detail: "Your album and your points will be lost.",
-    accept: "Give up",
-    decline: "Keep playing",
-    is_destructive: true,
-  )
-  if is_sure { game.leave() }
-}
 
 pub view TopBar() {
   <header class="top-bar">
@@ -35,7 +21,7 @@ pub view TopBar() {
     <nav>
       <HelpButton/>
       if not game.term.is_over {
-        <button class="ghost" on.click={start_over()}>"New term"</button>
+        <button class="ghost" on.click={game.give_up()}>"New term"</button>
       }
     </nav>
   </header>
