@@ -95,6 +95,14 @@ test "the last sticker is celebrated, and the rest of term can be skipped" {
   expect tab.is_visible("You came 1st of 6, with 5 finished pages and 885 points.")
 }
 
+test "a term that's skipped and tried again starts with nothing on the mat" {
+  tab = resume(40, moves_of(:swapper, 40)[..59])
+  for i in 1..=4 { tab.click(css(".pile-get .tile:nth-child({i})")) }
+  tab.click("Skip to the last day")
+  tab.click("Try this term again")
+  expect tab.texts(css(".pile h3")) == ["You give 0 of 4", "You get 0 of 4"]
+}
+
 test "a swap that finished a page says so" {
   // The thirteenth move swaps two commons for Toastoad, which is rare and completes Lunchbox.
   tab = resume(2, moves_of(:swapper, 2)[..13] + every_bell)
