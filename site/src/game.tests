@@ -72,3 +72,27 @@ test "a term can be started over a damaged save, or with no room to save it" {
     for target in ["New term", "Give up"] { tab.click(target) }
   }
 }
+
+test "however a day ends, and in whichever tab, the page is then as if newly opened" {
+  clicks: List<Text> = each(
+    ["Next day"],
+    ["New term", "Give up", "Start the term"],
+    ["Skip to the last day", "Try this term again"],
+  )
+  tab = resume(40, moves_of(:swapper, 40)[..59])
+  for i in 1..=4 { tab.click(css(".pile-get .tile:nth-child({i})")) }
+  ending = if each(false, true) { open_tab("/") } else { tab }
+  for target in clicks { ending.click(target) }
+  expect tab.texts(css("main")) == open_tab("/").texts(css("main"))
+}
+
+test "a packet that's on show is put away when another tab ends the day or the term" {
+  clicks: List<Text> = each(["Next day"], ["New term", "Give up"])
+  tab = resume(1, [])
+  tab.click("Rip one open")
+  other = open_tab("/")
+  other.click(css(".shop button"))
+  expect tab.count(css(".find")) == 5
+  for target in clicks { other.click(target) }
+  expect tab.count(css(".find")) == 0
+}
