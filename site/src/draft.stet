@@ -31,7 +31,13 @@ pub fn chosen(side: Side) -> Bundle {
   if side == :give { @offer.gives } else { @offer.gets }
 }
 
-pub fn clear() { (@to_give, @to_get) = (Bundle {}, Bundle {}) }
+fn clear() { (@to_give, @to_get) = (Bundle {}, Bundle {}) }
+
+task clear_each_day {
+  restart on game.today
+
+  clear()
+}
 
 // Lets go of what has left the table, so that it isn't chosen again if another turns up.
 pub fn tidy() { (@to_give, @to_get) = (@offer.gives, @offer.gets) }

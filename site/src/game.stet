@@ -18,6 +18,9 @@ pub live is_started = @saved.value.number is not none
 pub live number: TermNumber = @saved.value.number else 1
 pub live term = rules.replay(@number, @saved.value.moves)
 
+// This changes whenever a day or a term is left behind, in any tab.
+pub live today = (@saved.value.number, @term.day, @term.is_over)
+
 // Every save goes through here. `seen` is the game that you were looking at when you chose. If
 // another tab has changed that since, this tab catches up, saves nothing and returns false.
 fn save(next: Saved, seen: Saved) -> Bool {
@@ -34,7 +37,7 @@ fn save(next: Saved, seen: Saved) -> Bool {
   is_saved
 }
 
-fn save_moves(moves: [Move]) -> Bool {
+fn save_moves(moves: List<Move>) -> Bool {
   save(Saved { ..@saved.value, moves: @saved.value.moves + moves }, @saved.value)
 }
 

@@ -12,6 +12,12 @@ data Find { sticker: Sticker, is_new: Bool }
 // What was in the packet that's just been opened, for as long as it's on show.
 var finds: List<Find>? = none
 
+task put_away_each_day {
+  restart on game.today
+
+  @finds = none
+}
+
 fn rip_open() {
   had = copy game.term.yours()
   if not game.play(:open_packet) { return }

@@ -1,17 +1,11 @@
 // The first screen, where a term is chosen.
 import ../art/sticker_card { StickerCard }
-import ../draft
 import ../game
 import ../rules/packets { TermNumber }
 import ../rules/stickers { Sticker }
 import ./help { HelpButton }
 
 const fan: List<Sticker> = [4, 6, 13, 23, 26]
-
-fn start(number: TermNumber) {
-  draft.clear()
-  game.start(number)
-}
 
 pub view Cover() {
   var number = "{Random.below(9999) + 1}"
@@ -26,7 +20,7 @@ pub view Cover() {
     <p class="tagline">
       "Thirty creatures, three weeks of term, and five classmates who are working out which one you'd give anything for."
     </p>
-    <form on.submit={if @chosen is some(valid) { start(valid) }}>
+    <form on.submit={if @chosen is some(valid) { game.start(valid) }}>
       <button class="primary" disabled={@chosen is none}>"Start the term"</button>
       <label>"Term number" <input inputmode="numeric" value={edit @number}/></label>
     </form>

@@ -1,5 +1,4 @@
 // The tuck shop, and the bell that ends the day.
-import ../draft
 import ../game
 import ../rules/calendar { minutes_a_turn, term_days, turns_a_recess }
 import ../rules/packets { packet_price }
@@ -34,7 +33,6 @@ action ring_bell() {
   skip if running
 
   _ = game.play(:ring_bell)
-  draft.clear()
   await sleep(500ms)
 }
 
