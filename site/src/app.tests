@@ -1,4 +1,4 @@
-import test_tabs { css, open_tab }
+import test_tabs { BrowserTab, css, open_tab, role, wait }
 import ./helpers { album, offer, offer_move, resume, talk_to, three_packets }
 import ./rules/players { moves_of }
 
@@ -102,6 +102,25 @@ test "a finished page is announced, scored and glued down" {
     talk_to(tab, name)
     expect not tab.texts(css(".pile-give .sticker")).has("Toastoad")
   }
+}
+
+// The tooltips that show as Tab goes through the page.
+fn tips_by_keyboard(tab: BrowserTab) -> List<Text> {
+  var tips = List<Text>()
+  for _ in 0..tab.count(css(`button:enabled, [tabindex="0"]`)) {
+    tab.press("tab")
+    wait(1s)
+    tips.extend(tab.texts(role(:tooltip)))
+  }
+
+  tips
+}
+
+test "the keyboard can find a creature's fact, and the name of a small picture" {
+  tips = tips_by_keyboard(resume(1, three_packets))
+  expect tips.has("Spare with Otto and Wren")
+  expect tips.has("One day it will be a very angry oak.")
+  expect tips.has("Clampire")
 }
 
 test "no screen is wider than a phone" {
