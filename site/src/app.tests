@@ -123,6 +123,22 @@ test "the keyboard can find a creature's fact, and the name of a small picture" 
   expect tips.has("Clampire")
 }
 
+test "on every screen, Tab stops at each tooltip, or the page says the same in words" {
+  moves = moves_of(:nagger, 2)
+  tab = resume(2, moves[..each(0, 20, 52, moves.size)])
+  expect tab.count(css("[data-tip]")) >= 30
+  expect tab.count(css(`[data-tip]:not(button, [tabindex="0"], .thought)`)) == 0
+  expect tab.count(css(".thumbnail")) == tab.count(css("[data-tip] .thumbnail"))
+
+  // A thought is part of a classmate's tab, which the arrow keys choose.
+  thought = css(".chosen .thought")
+  for _ in 0..tab.count(role(:tab)) {
+    tab.press_in(css(`[role="tab"][aria-selected="true"]`), "right")
+    if tab.count(thought) == 0 { continue }
+    expect tab.has_text(css(".speech"), tab.attribute(thought, "data-tip") else panic("no tip"))
+  }
+}
+
 test "no screen is wider than a phone" {
   moves = moves_of(:swapper, 2)
   tab = resume(2, moves[..each(0, 52, moves.size)])
