@@ -12,16 +12,12 @@ pub view StickerCard(sticker: Sticker) {
   </span>
 }
 
-// A sticker that's too small for its name, which a tooltip gives instead.
+// A sticker that's too small for its name. Put it in something that takes the focus, and names it
+// in a tooltip.
 pub view Thumbnail(sticker: Sticker) {
   name = catalog.name(sticker)
 
-  <span
-    class="sticker thumbnail theme-{page_of(sticker)}"
-    role="img"
-    aria-label={name}
-    data-tip={name}
-  >
+  <span class="sticker thumbnail theme-{page_of(sticker)}" role="img" aria-label={name}>
     <CreatureArt sticker={sticker}/>
   </span>
 }

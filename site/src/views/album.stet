@@ -54,7 +54,7 @@ view AlbumPage(page: Page) {
 view Stuck(sticker: Sticker) {
   spares = game.term.yours().spares_of(sticker)
 
-  <div class="stuck" data-tip={catalog.creature(sticker).fact}>
+  <div class="stuck" tabindex="0" data-tip={catalog.creature(sticker).fact}>
     <StickerCard sticker={sticker}/>
     if spares > 0 {
       <span class="spare-count" title={spares.with_noun("spare", "spares")}>"+{spares}"</span>

@@ -16,7 +16,7 @@ pub view BundleArt(bundle: Bundle) {
 }
 
 pub view Exchange(gives: Bundle, gets: Bundle) {
-  <span class="exchange">
+  <span class="exchange" tabindex="0" data-tip="{words.contents(gives)} for {words.contents(gets)}">
     <BundleArt bundle={gives}/>
     <span class="arrow" role="img" aria-label="for">"→"</span>
     <BundleArt bundle={gets}/>

@@ -64,7 +64,9 @@ view PileView(
       <h4>{got_label}</h4>
       <div class="tiles got">
         for sticker in pile.got {
-          <Tile side={side} sticker={sticker}><Thumbnail sticker={sticker}/></Tile>
+          <Tile side={side} sticker={sticker} data-tip={catalog.name(sticker)}>
+            <Thumbnail sticker={sticker}/>
+          </Tile>
         }
       </div>
     }
@@ -72,7 +74,7 @@ view PileView(
   </div>
 }
 
-view Tile(side: Side, sticker: Sticker, children: view()) {
+view Tile(side: Side, sticker: Sticker, children: view(), ...button) {
   is_chosen = draft.chosen(side).stickers.has(sticker)
   verb = if side == :give { "Give" } else { "Ask for" }
 
@@ -82,6 +84,7 @@ view Tile(side: Side, sticker: Sticker, children: view()) {
     aria-pressed={is_chosen}
     disabled={not is_chosen and is_full(side)}
     on.click={draft.toggle(side, sticker)}
+    ...
   >
     children()
   </button>

@@ -7,7 +7,7 @@ import ../art/sticker_card { CreatureArt }
 import ../draft
 import ../game
 import ../rules/classmates { Classmate }
-import ../rules/mind { suspicion_per_ask }
+import ../rules/mind { Mind, suspicion_per_ask }
 import ../rules/stickers { Sticker }
 import ./talk
 
@@ -43,15 +43,21 @@ view Kid(who: Classmate) {
     </span>
     if game.term.proposal(who) is not none { <span class="psst">"Psst!"</span> }
     if mind.hunch() is some(sticker) {
-      <Thought who={who} sticker={sticker} suspicion={mind.suspicion[sticker]} key={sticker}/>
+      <Thought mind={mind} sticker={sticker} key={sticker}/>
     }
   </span>
 }
 
-view Thought(who: Classmate, sticker: Sticker, suspicion: Int) {
-  is_sure = suspicion > suspicion_per_ask
-  verb = if is_sure { "is sure" } else { "suspects" }
-  description = "{who.label} {verb} you need {catalog.name(sticker)}"
+fn is_sure_of(mind: Mind, sticker: Sticker) -> Bool { mind.suspicion[sticker] > suspicion_per_ask }
+
+fn describe_hunch(mind: Mind, sticker: Sticker) -> Text {
+  verb = if is_sure_of(mind, sticker) { "is sure" } else { "suspects" }
+  "{mind.owner.label} {verb} you need {catalog.name(sticker)}"
+}
+
+view Thought(mind: Mind, sticker: Sticker) {
+  is_sure = is_sure_of(mind, sticker)
+  description = describe_hunch(mind, sticker)
 
   <span
     class="thought"
@@ -69,9 +75,11 @@ view Thought(who: Classmate, sticker: Sticker, suspicion: Int) {
 
 view Speech(who: Classmate) {
   line = talk.line(game.term, who)
+  mind = game.term.bench.mind(who)
 
   <div id="speech" class="speech">
     <p role="status"><q key="{game.term.turns_left} {line}">{line}</q></p>
     <small>"{talk.habit(who)} Loves the {catalog.page_title(who.favorite)} page."</small>
+    if mind.hunch() is some(sticker) { <small>" {describe_hunch(mind, sticker)}."</small> }
   </div>
 }
