@@ -37,8 +37,10 @@ fn save(next: Saved, seen: Saved) -> Bool {
   is_saved
 }
 
-fn save_moves(moves: List<Move>) -> Bool {
-  save(Saved { ..@saved.value, moves: @saved.value.moves + moves }, @saved.value)
+fn save_moves(moves: [Move]) -> Bool {
+  var next = copy @saved.value
+  next.moves.extend(moves)
+  save(next, @saved.value)
 }
 
 pub fn start(number: TermNumber) { _ = save(Saved { number }, @saved.value) }

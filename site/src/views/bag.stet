@@ -22,7 +22,7 @@ fn rip_open() {
   had = copy game.term.yours()
   if not game.play(:open_packet) { return }
   draft.tidy()
-  id = game.term.playground.opened.last() else return
+  id = game.term.playground.opened.last() else panic("a packet has just been opened")
   found = game.term.playground.run.packet(id)
 
   // If the same sticker comes twice, only the first is new.
