@@ -133,3 +133,7 @@ pub spec fn Hand.follows(self, gives: Bundle, gets: Bundle, earlier: Hand) -> Bo
     @copies[it] == earlier.copies[it] - gives.copies_of(it) + gets.copies_of(it)
   }
 }
+
+pub spec fn Hand.keeps_stickers_of(self, earlier: Hand) -> Bool {
+  every it: Sticker { @copies[it] >= earlier.copies[it] }
+}

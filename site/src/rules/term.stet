@@ -53,6 +53,10 @@ pub type Term {
   // No packet is free. Between them, the five classmates buy three a day.
   claim @playground.handed_out == collector_count * starting_packets + @packets_bought + 3 * @day
   claim @turns_left <= turns_a_recess
+  // Nobody goes home for the holidays with a packet still sealed.
+  claim if @is_over {
+    every who: Collector { @playground.hand(who).packets == 0 }
+  }
   // Nobody suspects more than your asking has given away, so never a gap that you've kept quiet.
   claim every who: Classmate {
     every it: Sticker {
@@ -278,6 +282,13 @@ pub fn Term.play(edit self, move: Move) {
   // Nobody takes anything of yours overnight, or puts a swap down to you.
   claim if move == :ring_bell { @your_swaps() == old @your_swaps() }
   claim if move == :ring_bell and not @is_over { @yours() == old @yours() }
+  claim if move == :ring_bell { @yours().keeps_stickers_of(old @yours()) }
+
+  // You've asked for a sticker just as often as it's been in your offers.
+  claim every it: Sticker {
+    asked = if succeeds and move is :offer(offer) { offer.gets.copies_of(it) } else { 0 }
+    @times_asked[it] == (old @times_asked)[it] + asked
+  }
 
   // Every swap, even on the bus, goes through Term.swap, which asks the bench as it then stands.
   claim never uses Playground.swap except [Term.swap]
@@ -425,6 +436,7 @@ fn Term.end_day(edit self) {
   claim (@day, @turns_left)
     == if @is_over { (old @day, old @turns_left) } else { (old @day + 1, turns_a_recess) }
   claim @is_over or @yours() == old @yours()
+  claim @yours().keeps_stickers_of(old @yours())
   claim @your_swaps() == old @your_swaps()
 
   @bench.gossip()
@@ -479,6 +491,11 @@ fn classmates_buy_packets(edit playground: Playground, day: Day) {
   claim playground.handed_out == old playground.handed_out + 3
   claim playground.run == old playground.run and playground.opened == old playground.opened
   claim playground.hand(:you) == old playground.hand(:you)
+  claim every who: Classmate {
+    playground.hand(:classmate(who)).packets
+      == old playground.hand(:classmate(who)).packets + if buys_packet_on(who, day) { 1 } else { 0 }
+  }
+
   claim every who: Collector {
     playground.hand(who).copies == old playground.hand(who).copies
   }
@@ -493,6 +510,13 @@ fn buys_packet_on(who: Classmate, day: Day) -> Bool {
   (day + Int(who)) % calendar.days_a_week is 0 | 2 | 4
 }
 
+claim every who: Classmate {
+  every monday in [1, 6, 11] {
+    [0, 1, 2, 3, 4].count(later => buys_packet_on(who, Day(monday + later))) * packet_price
+      == calendar.weekly_pence
+  }
+}
+
 fn look_through_piles(edit bench: Bench, shown: OnShow, who: Classmate, day: Day) {
   others = classmates.collectors.filter(it => it != :classmate(who))
   for glance in 0..who.piles {
@@ -504,6 +528,7 @@ fn look_through_piles(edit bench: Bench, shown: OnShow, who: Classmate, day: Day
 
 fn Term.open_all_packets(edit self, who: Collector) {
   claim @playground.hand(who).packets == 0
+  claim @yours().keeps_stickers_of(old @yours())
   claim every other: Collector {
     other == who or @playground.hand(other) == old @playground.hand(other)
   }
@@ -511,10 +536,10 @@ fn Term.open_all_packets(edit self, who: Collector) {
   for _ in 0..@playground.hand(who).packets { @open_packet(who) }
 }
 
-// Nobody goes home for the holidays with a packet still sealed.
 fn Term.end_term(edit self) {
   proved require @day == term_days
   claim @is_over
+  claim @yours().keeps_stickers_of(old @yours())
 
   for who in classmates.collectors { @open_all_packets(who) }
 
