@@ -20,7 +20,8 @@ share it, and one that has fallen behind catches up in place of making your move
 
 - You start with three packets, and get £1.20 each Monday. A packet of five costs 40p.
 - Recess lasts 15 minutes. An offer takes five, and so does buying a packet. Opening one is free, and
-  so is taking a classmate's own offer, which lasts until the day ends or it stops suiting them.
+  so is taking a classmate's own offer, which lasts until the day ends, it stops suiting them, or you
+  make them a different one.
 - An offer of yours that meets their price, by giving all that they asked and wanting no more for it,
   counts as taking theirs. So it's free, and can't be refused.
 - Each side of a swap has one to four things. A sticker can be peeled out of an album until its page
@@ -29,12 +30,14 @@ share it, and one that has fallen behind catches up in place of making your move
   picks through your other spares, and proposes nothing if that doesn't pay. One who's been fooled
   may still offer you a sticker that you have.
 - A refusal raises the price of what you asked for, and word spreads overnight. Decoys thin the
-  suspicion out. It ends when a classmate sees you with the sticker, and all but Priya slowly forget.
+  suspicion out, and all but Priya slowly forget. It ends when you get the sticker in a swap, put it
+  in a new offer to that classmate, or they see it in your spares one morning, though a rumor can
+  bring it back. Handing it over as part of their own price doesn't end it.
 - A page earns 100 points, and 5 more for each day that's left. A full album earns another 200.
 - Classmates get as many packets as you can afford, swap with each other on the bus, and score too.
 - Packets that are sealed when term ends are opened for you. Unspent money is worth nothing.
-- A term's number fixes its rarities and everyone's packets, so friends can play the same one. In some
-  terms a sticker never turns up, and no album can be filled.
+- A term's number fixes its rarities and everyone's packets, so friends can play the same one. In about
+  one term in five a sticker never turns up, and no album can be filled.
 - A swap's true gain prices a sticker at 5p, 10p, 20p or 40p by its odds, and a sealed packet at 40p.
   It gives nothing for finishing a page, so your worst swap may have been worth making.
 
@@ -87,10 +90,14 @@ These are only tested.
 - The prices in counteroffers, pitches and bus swaps, and when they're made.
 - That your album's gaps make no difference across a whole night. The proofs cover each bus swap and
   the morning's pitches, but not the gossip, forgetting and shopping between them.
-- That each classmate gets as many packets as you can afford. Only the class's total is proved.
+- That each classmate ends the term having had as many packets as you can afford. The class's total
+  is proved, and so is that each has three shopping days a week, with one packet on each.
+- That an offer which meets a classmate's price is taken as a handshake. That they gain by it is proved.
 - That forty scripted terms come out exactly as they did, so that saved games don't change unnoticed.
 - That the last day's list shows every sticker and packet in your swaps whole, in windows from 360 to
   1920 wide, with no scrolling sideways.
+- That no control changes a game that its tab hasn't shown, and that each day starts with a clear mat.
+- That the keyboard can reach whatever a tooltip says.
 - Saving, and all else that the page draws.
 
 ## The code

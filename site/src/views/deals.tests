@@ -66,6 +66,23 @@ test "a counteroffer lapses once Dex has seen enough to think it a bad deal" {
   expect tab.count(css(".proposal")) == 0
 }
 
+test "Dex's offer ends when you make him a different one" {
+  tab = refused_by_dex("Comeow")
+  next_day(tab)
+  expect tab.has_text(css(".proposal"), "for Comeow")
+  offer(tab, ["Quadropus", "Acornet"], ["Drizzlamb"])
+  expect album(tab).has("Drizzlamb") and tab.count(css(".proposal")) == 0
+}
+
+test "Otto stays fooled by a decoy, even after taking it as part of his price" {
+  asks = [offer_move(:otto, [5], [21]), offer_move(:otto, [5], [0])]
+  tab = resume(3, three_packets + asks)
+  talk_to(tab, "otto")
+  expect pictured(tab, ".proposal") == [["Quadropus", "Pearrot"], ["Clampire"]]
+  tab.click("Shake on it")
+  expect tab.has_text(css(".speech"), "Otto suspects you need Pearrot.")
+}
+
 test "a counteroffer warns you if the spare that it asks for has since gone" {
   tab = refused_by_dex("Mothmoose")
   talk_to(tab, "priya")
