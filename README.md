@@ -16,16 +16,21 @@ It's written in Stet, whose pages are experimental. It has been tried only in Ch
 
 Rip your packets open, choose a classmate, pick something from each pile and press Offer. A gap in
 your album leads to whoever could fill it. The game is saved in the browser after every move. Tabs
-share it, and one that has fallen behind catches up in place of making your move.
+share it, and one that has fallen behind catches up in place of making your move. A browser that's
+killed may lose the last minute of moves. If the save can't be read, the cover says so until you start
+a new term.
 
 - You start with three packets, and get £1.20 each Monday. A packet of five costs 40p.
 - Recess lasts 15 minutes. An offer takes five, and so does buying a packet. Opening one is free, and
   so is taking a classmate's own offer, which lasts until the day ends, it stops suiting them, or you
-  make them a different one.
+  make them a different one. The mat warns you whenever pressing Offer would do that.
 - An offer of yours that meets their price, by giving all that they asked and wanting no more for it,
   counts as taking theirs. So it's free, and can't be refused.
 - Each side of a swap has one to four things. A sticker can be peeled out of an album until its page
   is finished.
+- You can give several of one creature, and each copy counts as one thing. You can pick all your spares
+  of it, and the album's copy too if the classmate lacks it and your page isn't finished. You can ask
+  for only one of each.
 - No creature can be on both sides of a swap. A classmate who comes to you, or makes a counteroffer,
   picks through your other spares, and proposes nothing if that doesn't pay. One who's been fooled
   may still offer you a sticker that you have.
@@ -36,8 +41,10 @@ share it, and one that has fallen behind catches up in place of making your move
 - A page earns 100 points, and 5 more for each day that's left. A full album earns another 200.
 - Classmates get as many packets as you can afford, swap with each other on the bus, and score too.
 - Packets that are sealed when term ends are opened for you. Unspent money is worth nothing.
-- A term's number fixes its rarities and everyone's packets, so friends can play the same one. In about
-  one term in five a sticker never turns up, and no album can be filled.
+- A term's number fixes its rarities and everyone's packets, so friends can play the same one.
+- A term is complete if all thirty creatures are somewhere in the first twelve packets of the six
+  collectors, as they are in 7,866 of the 9,999. The cover suggests only those, at random. You can type
+  any other, and it warns that some creature may never turn up, without saying which or how many.
 - A swap's true gain prices a sticker at 5p, 10p, 20p or 40p by its odds, and a sealed packet at 40p.
   It gives nothing for finishing a page, so your worst swap may have been worth making.
 
