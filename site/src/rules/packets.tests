@@ -1,3 +1,6 @@
+import codec
+import sha256
+
 expect sheet_size == 150
 expect Rarity.all.sum(rarity => rarity.kinds) == sticker_count
 
@@ -39,4 +42,20 @@ test "packets follow the odds that the last day reveals" {
     expected = 200 * run.rarity(sticker).on_sheet
     expect (pulled[sticker] - expected).pow(2) < 16 * expected
   }
+}
+
+// The digest was taken before the cover began to choose among the terms.
+test "every number keeps its rarities and its packets" {
+  var bytes = List<u8>()
+  for term in 1..=9999 {
+    run = PrintRun(term)
+    bytes.extend(run.rarities.map(it => u8(Int(it))))
+    for seat in 0..6 {
+      for number in 0..12 {
+        bytes.extend(run.packet(PacketId { seat, number }).map(it => u8(it)))
+      }
+    }
+  }
+
+  expect codec.hex(sha256.sha256(bytes)[..8]) == "7ed7eed7b09ad4bc"
 }
