@@ -1,7 +1,7 @@
 // The factory. It decides how rare each sticker is, and what's in each packet, from the term's
 // number alone. This file can't see an album, so it can't know what anyone is missing.
 import random
-import ./classmates { Seat }
+import ./classmates { Seat, collector_count }
 import ./stickers { Sticker, sticker_count }
 
 pub const packet_size = 5
@@ -74,3 +74,38 @@ pub fn PrintRun.packet(self, id: PacketId) -> List<Sticker> {
 
 // This is far more than a term's pocket money can buy, so two rows never share a packet.
 pub const packets_in_a_row = 1000
+
+// The packets that a collector starts with, and those that a term's pocket money buys.
+const packets_a_term = 12
+
+// Every creature turns up in a complete term, if all the collectors open their own packets.
+pub fn is_complete(term: TermNumber) -> Bool {
+  claim result == (every it: Sticker { PrintRun(term).turns_up(it) })
+
+  run = PrintRun(term)
+  stickers.all_stickers.all(it => run.turns_up(it))
+}
+
+fn PrintRun.turns_up(self, sticker: Sticker) -> Bool {
+  claim result == (any seat in 0..6 {
+    any number in 0..12 { @packet(PacketId { seat, number }).has(sticker) }
+  })
+
+  for seat in 0..collector_count {
+    for number in 0..packets_a_term {
+      if @packet(PacketId { seat, number }).has(sticker) { return true }
+    }
+  }
+
+  false
+}
+
+// Each complete term is as likely as any other. About four draws in five find one.
+pub fn suggest_term() -> TermNumber {
+  claim is_complete(result)
+
+  loop {
+    term = TermNumber(Random.below(9999) + 1)
+    if is_complete(term) { return term }
+  }
+}

@@ -59,3 +59,15 @@ test "every number keeps its rarities and its packets" {
 
   expect codec.hex(sha256.sha256(bytes)[..8]) == "7ed7eed7b09ad4bc"
 }
+
+test "7,866 terms are complete" {
+  expect List.filled_by(9999, it => TermNumber(it + 1)).count(is_complete) == 7866
+  expect [1, 11, 9999].all(it => is_complete(TermNumber(it)))
+  expect not [10, 16, 9998].any(it => is_complete(TermNumber(it)))
+}
+
+test "the terms that are suggested are complete, and come from the whole range" {
+  suggested = List.filled_by(1000, _ => suggest_term())
+  expect suggested.all(is_complete) and Set.of(suggested).size > 900
+  expect Set.of(suggested.map(it => it / 1000)).size == 10
+}

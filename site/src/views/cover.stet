@@ -1,14 +1,14 @@
 // The first screen, where a term is chosen.
 import ../art/sticker_card { StickerCard }
 import ../game
-import ../rules/packets { TermNumber }
+import ../rules/packets { TermNumber, is_complete, suggest_term }
 import ../rules/stickers { Sticker }
 import ./help { HelpButton }
 
 const fan: List<Sticker> = [4, 6, 13, 23, 26]
 
 pub view Cover() {
-  var number = "{Random.below(9999) + 1}"
+  var number = "{suggest_term()}"
   live chosen: TermNumber? = parse_number(@number)
 
   <main class="cover">
@@ -25,10 +25,12 @@ pub view Cover() {
       <label>"Term number" <input inputmode="numeric" value={edit @number}/></label>
     </form>
     <p class="hint" role="status">
-      if @chosen is none {
-        "Choose a number from 1 to 9999."
-      } else {
-        "A friend who plays the same number gets the same packets."
+      match @chosen {
+        none => "Choose a number from 1 to 9999."
+        some(term) if not is_complete(term) => <strong>
+          "In this term, some creature may never turn up."
+        </strong>
+        else => "A friend who plays the same number gets the same packets."
       }
     </p>
     <HelpButton/>
