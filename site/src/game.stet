@@ -18,6 +18,9 @@ pub live is_started = @saved.value.number is not none
 pub live number: TermNumber = @saved.value.number else 1
 pub live term = rules.replay(@number, @saved.value.moves)
 
+// If there's no room to save a new term, the old text is still there, but it no longer matters.
+pub live is_unreadable = @saved.is_unreadable and not @saved.has_failed
+
 // This changes whenever a day or a term is left behind, in any tab.
 pub live today = (@saved.value.number, @term.day, @term.is_over)
 

@@ -1,4 +1,4 @@
-import test_tabs { css, open_tab }
+import test_tabs { css, open_blank_tab, open_tab }
 import ./helpers { every_bell, offer_button, offer_move, resume, three_packets }
 import ./rules/players { moves_of }
 
@@ -71,6 +71,50 @@ test "a term can be started over a damaged save, or with no room to save it" {
     expect tab.is_visible("5 of 30")
     for target in ["New term", "Give up"] { tab.click(target) }
   }
+}
+
+const unreadable = "Your saved term couldn't be read."
+
+test "the cover says that a save couldn't be read, until a new term is started" {
+  tab = open_blank_tab()
+  tab.store(
+    :local,
+    key,
+    each("not json", `{"number": 0, "moves": []}`, `{"number": 1, "moves": [7]}`),
+  )
+  tab.visit("/")
+  expect tab.is_visible(unreadable)
+  tab.type("Term number", "10")
+  tab.reload()
+  expect tab.is_visible(unreadable)
+
+  tab.set_storage_full(each(false, true))
+  tab.type("Term number", "1")
+  for target in ["Start the term", "New term", "Give up"] { tab.click(target) }
+  expect tab.is_visible("Start the term") and not tab.is_visible(unreadable)
+}
+
+test "nothing is called unreadable on a first visit, or after a term has been played out" {
+  expect not open_tab("/").is_visible(unreadable)
+  tab = resume(1, every_bell)
+  tab.click("Play a new term")
+  tab.reload()
+  expect tab.is_visible("Start the term") and not tab.is_visible(unreadable)
+}
+
+test "a cover that's already showing says so when the save becomes unreadable" {
+  tab = resume(1, [])
+  for target in ["New term", "Give up"] { tab.click(target) }
+  tab.store(:local, key, "not json")
+  expect tab.is_visible(unreadable)
+}
+
+test "a term that's being played outlives its save becoming unreadable" {
+  tab = resume(1, [])
+  tab.store(:local, key, "not json", is_heard: each(false, true))
+  tab.click("Next day")
+  tab.reload()
+  expect tab.is_visible("Tuesday, week 1")
 }
 
 test "however a day ends, and in whichever tab, the page is then as if newly opened" {

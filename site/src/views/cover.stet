@@ -20,6 +20,9 @@ pub view Cover() {
     <p class="tagline">
       "Thirty creatures, three weeks of term, and five classmates who are working out which one you'd give anything for."
     </p>
+    if game.is_unreadable {
+      <p class="unreadable" role="alert">"Your saved term couldn't be read."</p>
+    }
     <form on.submit={if @chosen is some(valid) { game.start(valid) }}>
       <button class="primary" disabled={@chosen is none}>"Start the term"</button>
       <label>"Term number" <input inputmode="numeric" value={edit @number}/></label>
