@@ -18,11 +18,8 @@ pub live their_pile = Pile.of(@theirs, game.term.yours())
 // Opening a packet can take things off the table, so only what's still there counts as chosen.
 pub live offer = Offer {
   partner: @partner,
-  gives: Bundle {
-    stickers: @to_give.stickers.filter(it => @your_pile.has(it)),
-    packets: min(@to_give.packets, game.term.yours().packets),
-  },
-  gets: Bundle { stickers: @to_get.stickers.filter(it => @their_pile.has(it)) },
+  gives: pile.still_there(@to_give, game.term.yours(), @theirs),
+  gets: pile.still_there(@to_get, @theirs, game.term.yours()),
 }
 
 pub live move = game.term.move_to_put(@offer)

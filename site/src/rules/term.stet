@@ -206,6 +206,9 @@ fn Term.meets_their_price(self, offer: Offer) -> Bool {
 // An offer that meets a classmate's own price takes them up on it. As a new offer it could be
 // refused, since your stickers seem commoner each time that you hold them out.
 pub fn Term.move_to_put(self, offer: Offer) -> Move {
+  // Either way, it's just the offer that you put together.
+  claim result == :accept(offer) or result == :offer(offer)
+
   if @meets_their_price(offer) { :accept(offer) } else { :offer(offer) }
 }
 
