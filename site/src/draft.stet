@@ -1,6 +1,7 @@
 // Who you're talking to, and the offer that you're putting together.
 import ./game
 import ./rules/classmates { Classmate }
+import ./rules/haggling { max_bundle }
 import ./rules/pile { Pile }
 import ./rules/stickers { Bundle, Sticker }
 import ./rules/term { Offer }
@@ -27,6 +28,8 @@ pub live move = game.term.move_to_put(@offer)
 pub fn chosen(side: Side) -> Bundle {
   if side == :give { @offer.gives } else { @offer.gets }
 }
+
+pub fn is_full(side: Side) -> Bool { chosen(side).size() >= max_bundle }
 
 fn clear() { (@to_give, @to_get) = (Bundle {}, Bundle {}) }
 
@@ -55,6 +58,25 @@ pub fn toggle(side: Side, sticker: Sticker) {
   }
 
   (@to_give, @to_get) = (next.gives, next.gets)
+}
+
+pub fn can_add_copy(sticker: Sticker) -> Bool {
+  not is_full(:give)
+    and @offer.gives.copies_of(sticker) < pile.most_to_give(game.term.yours(), @theirs, sticker)
+}
+
+// Copies of one creature stay together, so that the offer is easy to read.
+pub fn add_copy(sticker: Sticker) {
+  if not can_add_copy(sticker) { return }
+  at = @offer.gives.stickers.find(sticker) else return toggle(:give, sticker)
+  tidy()
+  @to_give.stickers.insert(at, sticker)
+}
+
+pub fn take_back_copy(sticker: Sticker) {
+  at = @offer.gives.stickers.find(sticker) else return
+  tidy()
+  _ = @to_give.stickers.remove(at)
 }
 
 pub fn set_packets(count: Size) { @to_give = Bundle { ..@offer.gives, packets: count } }

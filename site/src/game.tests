@@ -124,7 +124,7 @@ test "however a day ends, and in whichever tab, the page is then as if newly ope
     ["Skip to the last day", "Try this term again"],
   )
   tab = resume(40, moves_of(:swapper, 40)[..59])
-  for i in 1..=4 { tab.click(css(".pile-get .tile:nth-child({i})")) }
+  for i in 1..=4 { tab.click(css(".pile-get .pick:nth-child({i}) .tile")) }
   ending = if each(false, true) { open_tab("/") } else { tab }
   for target in clicks { ending.click(target) }
   expect tab.texts(css("main")) == open_tab("/").texts(css("main"))

@@ -1,5 +1,5 @@
 // Shortcuts for the page's tests.
-import json
+import json { Json }
 import test_tabs { BrowserTab, css, open_blank_tab, wait }
 import ./rules/classmates { Classmate }
 import ./rules/stickers { Bundle, Sticker }
@@ -11,6 +11,14 @@ pub fn resume(number: Int, moves: List<Move>) -> BrowserTab {
   tab.store(:local, "last-sticker", json.fill(`{"number": ?, "moves": ?}`, number, moves))
   tab.visit("/")
   tab
+}
+
+data Save { moves: List<Move> }
+Save is Json
+
+pub fn saved_moves(tab: BrowserTab) -> List<Move> {
+  text = tab.stored(:local, "last-sticker") else panic("nothing is saved")
+  (json.try_decode<Save>(text) else panic("the save can't be read")).moves
 }
 
 pub const three_packets: List<Move> = [:open_packet, :open_packet, :open_packet]

@@ -41,7 +41,7 @@ view Rules() {
       "Opening packets and shaking on a classmate's offer are free."
     </Rule>
     <Rule title="Offer what they need" icon={icons.handshake}>
-      "Put up to {max_bundle} things on each side. A sticker can be peeled out of an album until its page is finished, but spares come cheaper. "
+      "Put up to {max_bundle} things on each side, and use + and − to give several of one creature. A sticker can be peeled out of an album until its page is finished, but spares come cheaper. "
       "A face on a gap in your album shows who has a spare. Click the gap to go and ask."
     </Rule>
     <Rule title="Don't look desperate" icon={icons.eye}>

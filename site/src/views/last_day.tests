@@ -97,7 +97,7 @@ test "the last sticker is celebrated, and the rest of term can be skipped" {
 
 test "a term that's skipped and tried again starts with nothing on the mat" {
   tab = resume(40, moves_of(:swapper, 40)[..59])
-  for i in 1..=4 { tab.click(css(".pile-get .tile:nth-child({i})")) }
+  for i in 1..=4 { tab.click(css(".pile-get .pick:nth-child({i}) .tile")) }
   tab.click("Skip to the last day")
   tab.click("Try this term again")
   expect tab.texts(css(".pile h3")) == ["You give 0 of 4", "You get 0 of 4"]

@@ -11,6 +11,9 @@ h4 { margin: 0.3rem 0; color: #5b5270; font-size: 0.75rem; font-weight: 700 }
 .need { --sticker: 3.85rem }
 .got { --sticker: 2.5rem }
 
+.pick { display: grid; align-content: start; justify-items: center }
+.pile-give .pick { width: 3.85rem; margin-bottom: 0.25rem }
+
 .tile { position: relative; display: grid; gap: 0; width: var(--sticker); padding: 0; border-radius: 8px; background: none; transition: translate 0.12s }
 .tile:hover:enabled { translate: 0 -2px }
 .tile:disabled { opacity: 0.4 }
@@ -31,8 +34,18 @@ h4 { margin: 0.3rem 0; color: #5b5270; font-size: 0.75rem; font-weight: 700 }
   text-align: center;
 }
 
-.where { margin-top: 2px; border-radius: 1rem; color: #5b5270; font-size: 0.65rem; line-height: 0.9rem; text-align: center }
+.where { width: 100%; margin-top: 2px; border-radius: 1rem; color: #5b5270; font-size: 0.65rem; line-height: 0.9rem; text-align: center }
 .spare { background: var(--need); color: white; font-weight: 700 }
+
+.pick > .where { margin-top: 6px }
+
+/* Each button takes half of the width, so that a finger can hit it, and the count lies over them. */
+.copies { position: relative; display: flex; width: 100%; margin-top: 3px; border-radius: 8px; background: white; color: #5b5270; font-weight: 700 }
+.copies.picked { background: var(--sun); color: var(--ink) }
+.copies button { display: block; flex: 1; height: 1.75rem; min-height: 0; padding: 0 0.45rem; border-radius: inherit; background: none; color: inherit; font: inherit; text-align: start; touch-action: manipulation }
+.copies button:last-child { text-align: end }
+.copies button[aria-disabled="true"] { opacity: 0.3 }
+.copies output { position: absolute; inset: 0; font-size: 0.85rem; line-height: 1.75rem; text-align: center; pointer-events: none }
 
 /* The bar stays in sight while the piles scroll. */
 .offer-bar {

@@ -2,7 +2,7 @@
 import ../art/catalog
 import ../art/packet_art { PacketArt }
 import ../art/sticker_card { StickerCard, Thumbnail }
-import ../draft { Side }
+import ../draft { Side, is_full }
 import ../game
 import ../rules/calendar { minutes_a_turn }
 import ../rules/haggling { max_bundle }
@@ -53,9 +53,11 @@ view PileView(
         is_spare = owner.spares_of(sticker) > 0
         <Tile side={side} sticker={sticker}>
           <StickerCard sticker={sticker}/>
-          <span class="where" class.spare={is_spare}>
-            if is_spare { "spare" } else { "in album" }
-          </span>
+          if side == :get {
+            <span class="where" class.spare={is_spare}>
+              if is_spare { "spare" } else { "in album" }
+            </span>
+          }
         </Tile>
       }
       if pile.need.is_empty() { <p class="muted">"None to swap just now."</p> }
@@ -78,19 +80,52 @@ view Tile(side: Side, sticker: Sticker, children: view(), ...button) {
   is_chosen = draft.chosen(side).stickers.has(sticker)
   verb = if side == :give { "Give" } else { "Ask for" }
 
-  <button
-    class="plain tile"
-    aria-label="{verb} {catalog.name(sticker)}"
-    aria-pressed={is_chosen}
-    disabled={not is_chosen and is_full(side)}
-    on.click={draft.toggle(side, sticker)}
-    ...
-  >
-    children()
-  </button>
+  <div class="pick">
+    <button
+      class="plain tile"
+      aria-label="{verb} {catalog.name(sticker)}"
+      aria-pressed={is_chosen}
+      disabled={not is_chosen and is_full(side)}
+      on.click={draft.toggle(side, sticker)}
+      ...
+    >
+      children()
+    </button>
+    if side == :give { <Copies sticker={sticker}/> }
+  </div>
 }
 
-fn is_full(side: Side) -> Bool { draft.chosen(side).size() >= max_bundle }
+// How many copies of this sticker you're giving. The buttons keep the focus when they reach a
+// limit, and Tab passes over them until the tile is picked.
+view Copies(sticker: Sticker) {
+  name = catalog.name(sticker)
+  picked = draft.offer.gives.copies_of(sticker)
+  spares = game.term.yours().spares_of(sticker)
+  tab_index = if picked == 0 { -1 } else { 0 }
+
+  <span class="where" class.spare={spares > 0}>{spares.with_noun("spare", "spares")}</span>
+  <div class="copies" class.picked={picked > 0}>
+    <button
+      class="plain"
+      aria-label="Take back one {name}"
+      aria-disabled={picked == 0}
+      tabindex={tab_index}
+      on.click={draft.take_back_copy(sticker)}
+    >
+      "−"
+    </button>
+    <output aria-label="{name} picked">{picked}</output>
+    <button
+      class="plain"
+      aria-label="Add one {name}"
+      aria-disabled={not draft.can_add_copy(sticker)}
+      tabindex={tab_index}
+      on.click={draft.add_copy(sticker)}
+    >
+      "+"
+    </button>
+  </div>
+}
 
 view SealedPackets() {
   shown = min(game.term.yours().packets, max_bundle)

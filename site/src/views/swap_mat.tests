@@ -1,5 +1,10 @@
-import test_tabs { BrowserTab, css }
-import ../helpers { album, next_day, offer, offer_button, resume, talk_to, three_packets }
+import random
+import test_tabs { BrowserTab, css, open_tab }
+import ../helpers {
+  album, next_day, offer, offer_button, resume, saved_moves, talk_to, three_packets,
+}
+import ../rules/players { moves_of }
+import ../rules/stickers { Bundle }
 
 with test_tabs
 
@@ -17,8 +22,9 @@ test "the piles show who needs what, and which are spares" {
   tab = meet_dex()
   expect tab.texts(css(".pile-give .need .sticker"))
     == ["Wickwisp", "Batellite", "Quadropus", "Acornet", "Bumblebear"]
-  expect tab.texts(css(".pile-give .where"))
-    == ["spare", "spare", "in album", "in album", "in album"]
+  expect tab.texts(css(".pile-give .need .where"))
+    == ["1 spare", "1 spare", "0 spares", "0 spares", "0 spares"]
+  expect tab.texts(css(".pile-give .got .where")) == ["2 spares", "1 spare"]
   expect tab.texts(css(".pile-get .need .sticker"))
     == ["Mothmoose", "Tickatoo", "Drizzlamb", "Crabbit", "Comeow", "Snoozanova"]
   expect tab.count(css(".pile-get .spare")) == 3
@@ -103,4 +109,168 @@ test "a double click asks only once" {
   tab.click("Ask for Comeow")
   tab.double_click(offer_button)
   expect tab.is_visible("10 minutes of recess")
+}
+
+fn meet(name: Str, number: Int) -> BrowserTab {
+  tab = resume(number, three_packets)
+  talk_to(tab, name)
+  tab
+}
+
+// Your spares of this creature and the copies that are picked, as its tile shows them.
+fn counts(tab: BrowserTab, name: Str) -> List<Text> {
+  tab.texts(css(`.pick:has([aria-label="Give ` + name + `"]) :is(.where, output)`))
+}
+
+fn stuck(tab: BrowserTab, name: Str) -> List<Text> { tab.texts(css(".stuck", showing: name)) }
+
+test "two of one spare can be swapped, and that's saved" {
+  tab = meet("dex", 4)
+  expect stuck(tab, "Bubblub") == ["Bubblub +2"]
+  for target in ["Give Bubblub", "Add one Bubblub"] { tab.click(target) }
+  offer(tab, [], ["Snorkeel"])
+  for _ in 0..2 {
+    expect stuck(tab, "Bubblub") == ["Bubblub"] and stuck(tab, "Snorkeel") == ["Snorkeel"]
+    expect tab.is_visible("10 minutes of recess")
+    tab.reload()
+  }
+}
+
+test "only spares can be picked for someone who has got the creature" {
+  tab = meet("otto", 3)
+  expect counts(tab, "Pearrot") == ["3 spares", "0"]
+  for _ in 0..3 { tab.click("Add one Pearrot") }
+  expect tab.is_disabled("Add one Pearrot") and not tab.is_disabled("Add one Quadropus")
+  tab.press_in("Add one Pearrot", "enter")
+  expect counts(tab, "Pearrot") == ["3 spares", "3"] and tab.is_visible("You give 3 of 4")
+  expect tab.count(css(".peel-warning")) == 0
+}
+
+test "the album's copy can be picked too for someone who lacks it, with a warning" {
+  tab = meet("priya", 3)
+  for _ in 0..4 { tab.click("Add one Pearrot") }
+  expect counts(tab, "Pearrot") == ["3 spares", "4"] and tab.is_visible("You give 4 of 4")
+  expect tab.is_visible("This peels Pearrot out of your album.")
+  tab.click("Take back one Pearrot")
+  expect counts(tab, "Pearrot") == ["3 spares", "3"] and tab.count(css(".peel-warning")) == 0
+  offer(tab, [], ["Clampire"])
+  expect stuck(tab, "Pearrot") == ["Pearrot"] and album(tab).has("Clampire")
+}
+
+test "a finished page keeps its copy, even from someone who lacks it" {
+  // Lunchbox is finished, and you have three Pengwich.
+  tab = resume(2, moves_of(:swapper, 2)[..13])
+  talk_to(tab, "dex")
+  expect tab.texts(css(".pile-give .need .sticker")).has("Pengwich")
+  for _ in 0..2 { tab.click("Add one Pengwich") }
+  expect counts(tab, "Pengwich") == ["2 spares", "2"] and tab.is_disabled("Add one Pengwich")
+}
+
+test "a price of two of one creature can be met on the mat, for free" {
+  tab = meet("wren", 34)
+  offer(tab, ["Glowsnail"], ["Bumblebear"])
+  expect tab.texts(css(".proposal p"))
+    == ["Wren's counteroffer: you give Glowsnail and Glowsnail for Bumblebear."]
+  tab.click("Add one Glowsnail")
+  expect tab.texts(offer_button) == ["Offer free"]
+  tab.click(offer_button)
+  expect album(tab).has("Bumblebear") and stuck(tab, "Glowsnail") == ["Glowsnail"]
+  expect tab.is_visible("10 minutes of recess")
+}
+
+test "the keyboard adds and takes back copies, and keeps its place at either limit" {
+  tab = meet("otto", 3)
+  tab.press_in("Give Pearrot", "enter")
+  for key in ["tab", "tab", "enter", "space", "enter"] { tab.press(key) }
+  expect counts(tab, "Pearrot")[1] == "3" and tab.is_focused("Add one Pearrot")
+  tab.press("shift+tab")
+  for left in ["2", "1", "0", "0"] {
+    tab.press("enter")
+    expect counts(tab, "Pearrot")[1] == left and tab.is_focused("Take back one Pearrot")
+  }
+}
+
+test "a finger adds and takes back copies on a phone" {
+  tab = meet(each("otto", "priya"), 3)
+  tab.resize(360, 740)
+  for target in ["Give Pearrot", "Add one Pearrot", "Add one Pearrot", "Take back one Pearrot"] {
+    tab.tap(target)
+  }
+
+  expect counts(tab, "Pearrot") == ["3 spares", "2"]
+  expect tab.bounding_boxes(css(".copies button")).all(it => it.width >= 24 and it.height >= 24)
+}
+
+test "copies that another tab swaps away leave the mat" {
+  tab = meet("otto", 3)
+  for _ in 0..3 { tab.click("Add one Pearrot") }
+  other = open_tab("/")
+  for _ in 0..2 { other.click("Add one Pearrot") }
+  offer(other, [], ["Clampire"])
+  expect counts(tab, "Pearrot") == ["1 spare", "1"] and tab.is_visible("You give 1 of 4")
+  tab.click("Take back one Pearrot")
+  expect tab.is_visible("You give 0 of 4")
+}
+
+// With Otto in term 3, you may give three Pearrot, one Quadropus, which he can also spare, and the
+// Crabbit in your album. You've bought a sealed packet.
+table Creature | label: Str  | number: Sticker | most: Int {
+  pearrot      | "Pearrot"   | 21              | 3
+  quadropus    | "Quadropus" | 5               | 1
+  crabbit      | "Crabbit"   | 4               | 1
+}
+
+type Press = add(Creature) | take_back(Creature) | tile(Creature) | packet | ask_for_quadropus
+
+// Adding comes up most, so that the limits are often met.
+const every_press: List<Press> = [Press.packet, :packet, :ask_for_quadropus]
+  + List.filled(5, Press.add(:pearrot))
+  + Creature.all.flat_map(it => [Press.add(it), :add(it), :take_back(it), :tile(it)])
+
+test "whatever is pressed, the mat keeps to its limits, and makes the offer that it shows" {
+  set_time_limit(120s)
+  var rng = random.new(each(1..=6))
+  tab = resume(3, three_packets + [:buy_packet])
+  talk_to(tab, "otto")
+  tab.click("Ask for Clampire")
+  var picked = [0, 0, 0], packets = 0, is_asking = false
+  for _ in 0..40 {
+    has_room = picked.sum() + packets < 4
+    match every_press[rng.below(every_press.size)] {
+      :add(it) => {
+        tab.press_in("Add one {it.label}", "enter")
+        if has_room and picked[Int(it)] < it.most { picked[Int(it)] += 1 }
+      }
+      :take_back(it) => {
+        tab.press_in("Take back one {it.label}", "enter")
+        if picked[Int(it)] > 0 { picked[Int(it)] -= 1 }
+      }
+      :tile(it) if has_room or picked[Int(it)] > 0 => {
+        tab.click("Give {it.label}")
+        picked[Int(it)] = if picked[Int(it)] == 0 { 1 } else { 0 }
+      }
+      :tile(it) => expect tab.is_disabled("Give {it.label}")
+      :packet if has_room or packets > 0 => {
+        tab.click("Give sealed packet 1")
+        packets = 1 - packets
+      }
+      :packet => expect tab.is_disabled("Give sealed packet 1")
+      :ask_for_quadropus => {
+        tab.click("Ask for Quadropus")
+        is_asking = not is_asking
+        if is_asking { picked[Int(Creature.quadropus)] = 0 }
+      }
+    }
+
+    if picked[Int(Creature.quadropus)] > 0 { is_asking = false }
+    expect Creature.all.map(it => counts(tab, it.label)[1]) == picked.map(it => "{it}")
+    expect tab.texts(css(".pile h3"))
+      == ["You give {picked.sum() + packets} of 4", "You get {if is_asking { 2 } else { 1 }} of 4"]
+  }
+
+  tab.click(offer_button)
+  [_, _, _, _, :offer(made)] = saved_moves(tab) else panic("no offer was saved")
+  expect Creature.all.map(it => Int(made.gives.copies_of(it.number))) == picked
+  expect made.gives.size() == picked.sum() + packets and made.gives.packets == packets
+  expect made.gets == Bundle { stickers: if is_asking { [0, 5] } else { [0] } }
 }
