@@ -212,6 +212,17 @@ pub fn Term.move_to_put(self, offer: Offer) -> Move {
   if @meets_their_price(offer) { :accept(offer) } else { :offer(offer) }
 }
 
+// Putting this offer would end the partner's own, without taking them up on it.
+pub fn Term.withdraws_proposal(self, offer: Offer) -> Bool {
+  claim result
+    == (@proposal(offer.partner) is some(theirs)
+      and @objection_to(:offer(offer)) is none
+      and not (offer.gives.includes(theirs.gives) and theirs.gets.includes(offer.gets)))
+
+  move = @move_to_put(offer)
+  @proposal(offer.partner) is not none and move is :offer(_) and @objection_to(move) is none
+}
+
 pub fn Term.objection_to(self, move: Move) -> IllegalMove? {
   claim (result is none)
     == (not @is_over and match move {

@@ -23,17 +23,19 @@ pub view Exchange(gives: Bundle, gets: Bundle) {
   </span>
 }
 
+fn proposal_title() -> Text {
+  is_pitch = game.term.remark(draft.partner) is :pitch(_)
+  "{draft.partner.label}'s {if is_pitch { "offer" } else { "counteroffer" }}"
+}
+
 pub view Proposal() {
   offer = game.term.proposal(draft.partner) else return
-  is_pitch = game.term.remark(draft.partner) is :pitch(_)
 
   <div class="proposal">
     <Exchange gives={offer.gives} gets={offer.gets}/>
     <div class="terms">
       <p>
-        <strong>
-          "{draft.partner.label}'s {if is_pitch { "offer" } else { "counteroffer" }}: "
-        </strong>
+        <strong>"{proposal_title()}: "</strong>
         "you give {words.contents(offer.gives)} for {words.contents(offer.gets)}."
       </p>
       <PeelWarning gives={offer.gives}/>
@@ -49,6 +51,12 @@ pub view PeelWarning(gives: Bundle) {
     <p class="peel-warning">
       "This peels {words.contents(Bundle { stickers: peeled })} out of your album."
     </p>
+  }
+}
+
+pub view WithdrawalWarning() {
+  if game.term.withdraws_proposal(draft.offer) {
+    <p class="withdrawal-warning">"Offering this will withdraw {proposal_title()}."</p>
   }
 }
 

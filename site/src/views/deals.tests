@@ -74,6 +74,44 @@ test "Dex's offer ends when you make him a different one" {
   expect album(tab).has("Drizzlamb") and tab.count(css(".proposal")) == 0
 }
 
+fn withdrawal(tab: BrowserTab) -> List<Text> { tab.texts(css(".offer-bar .withdrawal-warning")) }
+
+test "the mat warns that a different offer will withdraw Otto's counteroffer" {
+  tab = resume(1, three_packets)
+  talk_to(tab, "otto")
+  for target in ["Give Clampire", "Ask for Orbowl"] { tab.click(target) }
+  expect withdrawal(tab).is_empty()
+  offer(tab, [], [])
+  expect withdrawal(tab) == ["Offering this will withdraw Otto's counteroffer."]
+
+  // His price takes him up on it, and so does more than his price.
+  for target in ["Give Batellite", "Add one Clampire"] {
+    tab.click(target)
+    expect withdrawal(tab).is_empty() and tab.texts(offer_button) == ["Offer free"]
+  }
+
+  tab.click("Ask for Pearrot")
+  expect withdrawal(tab) == ["Offering this will withdraw Otto's counteroffer."]
+}
+
+test "the warning is only of an offer that can be made, to whoever has one standing" {
+  tab = refused_by_dex("Comeow")
+  next_day(tab)
+  tab.click("Give Quadropus")
+  expect withdrawal(tab).is_empty()
+  tab.click("Ask for Drizzlamb")
+  expect withdrawal(tab) == ["Offering this will withdraw Dex's offer."]
+
+  talk_to(tab, "otto")
+  for target in ["Give Clampire", "Ask for Orbowl"] { tab.click(target) }
+  expect withdrawal(tab).is_empty() and not tab.is_disabled(offer_button)
+
+  talk_to(tab, "dex")
+  for target in ["Give Quadropus", "Ask for Drizzlamb"] { tab.click(target) }
+  for _ in 0..3 { tab.click(css(".shop button")) }
+  expect withdrawal(tab).is_empty() and tab.has_text(css(".proposal"), "Dex's offer")
+}
+
 test "Otto stays fooled by a decoy, even after taking it as part of his price" {
   asks = [offer_move(:otto, [5], [21]), offer_move(:otto, [5], [0])]
   tab = resume(3, three_packets + asks)

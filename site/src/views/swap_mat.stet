@@ -8,7 +8,7 @@ import ../rules/calendar { minutes_a_turn }
 import ../rules/haggling { max_bundle }
 import ../rules/pile { Pile }
 import ../rules/stickers { Hand, Sticker, sticker_count }
-import ./deals { PeelWarning }
+import ./deals { PeelWarning, WithdrawalWarning }
 import ./words
 
 pub view SwapMat() {
@@ -154,6 +154,7 @@ view OfferBar() {
     <div>
       <p class="summary">{summary()}</p>
       <PeelWarning gives={draft.offer.gives}/>
+      <WithdrawalWarning/>
     </div>
     <button class="primary" disabled={not game.can_play(draft.move)} on.click={send()}>
       "Offer "
