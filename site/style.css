@@ -80,13 +80,19 @@ dialog { border: var(--outline); border-radius: 18px; color: var(--ink) }
 .errand button { height: 2rem; min-height: 0; padding-inline: 0.4rem }
 .errand button small { color: inherit; font-weight: 400 }
 
+/* The tiles have least room just as they get their pictures beside them, or the album. */
+@media (40rem < width <= 42rem), (62rem < width <= 67rem) {
+  .errand { padding-inline: 0.4rem; column-gap: 0.3rem }
+  .errand-art { width: 2rem }
+}
+
 @media (max-width: 40rem) {
-  .errands { gap: 0.3rem }
-  .errand { padding-inline: 0.3rem; grid-template-columns: 1fr; justify-items: center; text-align: center }
+  .errands { grid-template-columns: repeat(3, minmax(0, 1fr)); gap: 0.3rem }
+  .errand { padding-inline: 0.3rem; grid-template: auto 1fr auto / minmax(0, 1fr); justify-items: center; text-align: center }
   .errand-art { display: flex; width: auto; height: 2rem; grid-row: auto }
   .errand-art svg { width: auto; height: 100% }
-  .errand p { font-size: 0.68rem; white-space: nowrap }
-  .errand button { width: 100%; height: 2.6rem; flex-direction: column; gap: 0; font-size: 0.8rem; line-height: 1.15 }
+  .errand p { margin-inline: -0.3rem; font-size: 0.68rem; letter-spacing: -0.025em }
+  .errand button { width: 100%; height: 2.6rem; padding-inline: 0; flex-direction: column; gap: 0; font-size: 0.8rem; line-height: 1.15 }
 }
 
 /* A report is one of the last day's panels. */

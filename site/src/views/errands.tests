@@ -52,3 +52,18 @@ test "two tabs play the same term, and can't spend the same money" {
   first.click(buy)
   expect second.is_visible("0p to spend") and second.is_disabled(buy)
 }
+
+test "the three tiles have equal margins to left and right, and hold what's in them" {
+  tab = resume(1, List.filled(each(0, 14), Move.ring_bell))
+  for width in [360, 390, 640, 641, 673, 768, 993, 1073, 1280] {
+    tab.resize(width, 740)
+    [first, _, last] = tab.bounding_boxes(css(".errand")) else panic("there aren't three tiles")
+    yard = tab.bounding_box(css(".yard"))
+    expect first.x == yard.x and (last.x + last.width - yard.x - yard.width).abs() < 0.5
+    if width <= 640 {
+      expect first.x == 8.0 and (F64(width) - last.x - last.width - 8.0).abs() < 0.5
+    }
+
+    expect not tab.overflows_horizontally(css("html, .errand, .errand button"))
+  }
+}
