@@ -1,6 +1,6 @@
 // The last day's two tables: how everyone did, and every swap that you made.
 import fields
-import extra/data_table { column }
+import extra/data_table { Query, column }
 import ../game
 import ../rules/calendar { Day }
 import ../rules/classmates { Collector, collectors }
@@ -69,12 +69,17 @@ pub view SwapLog() {
     column("pictures", "Gave → got", has_data: false),
     column("profit", "True gain", width: 96, numeric: true),
   ]
-  live table = data_table.table(@rows, row => "{row.position}", @columns, is_paged: false)
+
+  // One page holds every row. A table without pages would draw only those that are in view.
+  var query = Query {}
+  live whole = Query { ..@query, page_size: @rows.size }
+  live table =
+    data_table.table(@rows, row => "{row.position}", @columns, @whole, on.query: @query = value)
 
   if @swaps.is_empty() { return }
   <section class="report swap-log">
     <h3>"All your swaps " <small>"{words.gain(@rows.sum(row => row.profit))} in all"</small></h3>
-    <data_table.Table table={@table} label="All your swaps" style.max-height="32rem">
+    <data_table.Table table={@table} label="All your swaps">
       view cell(row, field) {
         deal = @swaps.get(row.position)?.deal else return
         match field {

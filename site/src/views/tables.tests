@@ -1,8 +1,10 @@
 import test_tabs { BoundingBox, css }
 import ../helpers { every_bell, offer_move, pictured, resume, three_packets, two_swaps }
+import ../rules/classmates { Classmate }
 import ../rules/hindsight
 import ../rules/players { moves_of, sizes_of }
-import ../rules/term
+import ../rules/stickers { all_stickers }
+import ../rules/term { Move, Term }
 
 with test_tabs
 
@@ -57,6 +59,51 @@ test "swaps of up to four for four can be seen whole, from a phone to a wide scr
     expect pictures.all(picture => pictures.count(it => it.overlaps(picture)) == 1)
     expect not tab.overflows_horizontally(css("html, .swap-log .data-table, .swap-log td"))
   }
+}
+
+// An offer of one sticker for another that would be taken.
+fn sure_offer(played: Term) -> Move? {
+  for partner in Classmate.all {
+    for given in all_stickers {
+      for got in played.playground.hand(:classmate(partner)).spares() {
+        move = offer_move(partner, [given], [got])
+        var after = copy played
+        after.play(move) catch _ { continue }
+        if after.swaps.size > played.swaps.size { return move }
+      }
+    }
+  }
+
+  none
+}
+
+// Term 1, with this many swaps made as soon as they can be.
+fn with_swaps(count: Int) -> List<Move> {
+  var moves = three_packets
+  loop {
+    played = term.replay(1, moves)
+    if hindsight.yours(played.swaps).size == count { return moves + every_bell }
+    if played.is_over { panic("there weren't enough swaps") }
+    shopping = [Move.open_packet, :buy_packet].first_where(it => played.objection_to(it) is none)
+    moves.push(sure_offer(played) else shopping else :ring_bell)
+  }
+}
+
+test "scrolling the page alone shows every swap, in whichever order" {
+  count = each(12, 30)
+  tab = resume(1, with_swaps(count))
+  for width in [360, 1280] {
+    tab.resize(width, 300)
+    rows = tab.bounding_boxes(css(".swap-log tbody tr"))
+    box = tab.bounding_box(css(".swap-log .data-table"))
+    expect rows.size == count and rows.all(it => is_inside(it, box))
+    expect is_inside(box, tab.bounding_box(css(".swap-log")))
+  }
+
+  partners = tab.texts(css(".swap-log td:nth-child(2)"))
+  tab.click(css(".swap-log th:nth-child(2) button"))
+  expect tab.texts(css(".swap-log td:nth-child(2)")) == partners.sorted()
+  expect partners != partners.sorted()
 }
 
 test "the class is in order of points, and each row agrees with that collector's album" {
