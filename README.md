@@ -14,11 +14,13 @@ It's written in Stet, whose pages are experimental. It has been tried only in Ch
 
 ## Playing
 
-Rip your packets open, choose a classmate, pick something from each pile and press Offer. A gap in
-your album leads to whoever could fill it. The game is saved in the browser after every move. Tabs
-share it, and one that has fallen behind catches up in place of making your move. A browser that's
-killed may lose the last minute of moves. If the save can't be read, the cover says so until you start
-a new term.
+Rip your packets open, choose a classmate, pick something from each pile and press Offer. Under each
+sticker of yours, + and − add and take back one copy, and pressing a picked sticker takes them all
+back. A gap in your album leads to whoever could fill it.
+
+The game is saved in the browser after every move. Tabs share it, and one that has fallen behind
+catches up in place of making your move. A browser that's killed may lose the last minute of moves. If
+the save can't be read, the cover says so until you start a new term.
 
 - You start with three packets, and get £1.20 each Monday. A packet of five costs 40p.
 - Recess lasts 15 minutes. An offer takes five, and so does buying a packet. Opening one is free, and
@@ -82,13 +84,20 @@ place to start.
   packet still sealed.
 - **Points.** A page scores just if it's finished, by the day on which it was, and the figures are
   those under Playing. More points always mean a better place.
+- **A term that's suggested is complete,** and a term is called complete just if it is. Each number
+  that's drawn is checked, and drawn again if it fails.
+- **The mat never holds more copies of a creature than you may give,** however your hand has changed
+  since you picked them, and drops none that you still may. Every creature that it can hold is in the
+  pile, and the move that Offer makes has just what the mat holds.
+- **An offer is said to withdraw a classmate's own** just if theirs stands, yours can be made, and it
+  doesn't meet their price.
 - **Any saved game replays to its end,** whatever moves are in it, with no panic. The proof leaves out
   one case, which is a classmate's count of stickers seen passing 2^56.
 - Each swap that you make is recorded, and no other is put down to you. The ones picked as best and
   worst are yours, and none of yours gained more than the best, or less than the worst.
 
 The proofs stop at the rules. None covers reading or writing a save, or what the page draws, and code
-outside the replay isn't proved not to panic. Nothing above relies on a check at run time.
+outside the replay isn't proved not to panic. Only the suggested term relies on a check at run time.
 
 These are only tested.
 
@@ -101,8 +110,11 @@ These are only tested.
   is proved, and so is that each has three shopping days a week, with one packet on each.
 - That an offer which meets a classmate's price is taken as a handshake. That they gain by it is proved.
 - That forty scripted terms come out exactly as they did, so that saved games don't change unnoticed.
+- That all 9,999 terms keep their rarities and everyone's first twelve packets.
+- That the cover and the mat show what those rules say, that the mat's buttons stop at four things and
+  at one of each that you ask for, and that the offer which is saved is the one on show.
 - That the last day's list shows every sticker and packet in your swaps whole, in windows from 360 to
-  1920 wide, with no scrolling sideways.
+  1920 wide, with no scrolling sideways and no box of its own to scroll.
 - That no control changes a game that its tab hasn't shown, and that each day starts with a clear mat.
 - That the keyboard can reach whatever a tooltip says.
 - Saving, and all else that the page draws.
@@ -114,7 +126,7 @@ These are only tested.
   is all that a classmate can see, and secrets.stet has the proofs that they go by nothing else.
 - site/src/game.stet saves a term as its number and your moves, and replays them, skipping any that
   aren't legal. So a change to the rules changes the games that people have saved. draft.stet has the
-  offer that you're putting together.
+  offer that you're putting together, and rules/pile.stet has what may go into it.
 - site/src/views has the screens, and site/src/art the SVG.
 
 The page uses Stet's look, icons, tabs, dialogs, toasts, tooltips and data tables. It leaves
