@@ -3,8 +3,8 @@
 A collecting game for one, as a web page with no server. You have three weeks of school and a little
 pocket money to fill an album of thirty invented creatures, some of which are secretly rare. Rip
 packets open, or keep them sealed to swap. At recess, offer bundles to five classmates, who count the
-spares going round, remember what you ask for, and gossip. The last day reveals the true rarities, and
-your best and worst swaps.
+spares going round, remember what you ask for, and gossip, or trade spares with the infants at the
+fence. The last day reveals the true rarities, and your best and worst swaps.
 
     stet run --watch    # serves it at http://127.0.0.1:8080, and needs Node 22.15 or later
     stet test           # some of the tests need Chromium
@@ -23,9 +23,10 @@ catches up in place of making your move. A browser that's killed may lose the la
 the save can't be read, the cover says so until you start a new term.
 
 - You start with three packets, and get £1.20 each Monday. A packet of five costs 40p.
-- Recess lasts 15 minutes. An offer takes five, and so does buying a packet. Opening one is free, and
-  so is taking a classmate's own offer, which lasts until the day ends, it stops suiting them, or you
-  make them a different one. The mat warns you whenever pressing Offer would do that.
+- Recess lasts 15 minutes. An offer takes five, and so does buying a packet or trading at the fence.
+  Opening a packet is free, and so is taking a classmate's own offer. That lasts while it suits them
+  and you can pay, until the day ends or you make them a different one. The mat warns you whenever
+  pressing Offer would do that.
 - An offer of yours that meets their price, by giving all that they asked and wanting no more for it,
   counts as taking theirs. So it's free, and can't be refused.
 - Each side of a swap has one to four things. A sticker can be peeled out of an album until its page
@@ -41,7 +42,7 @@ the save can't be read, the cover says so until you start a new term.
   in a new offer to that classmate, or they see it in your spares one morning, though a rumor can
   bring it back. Handing it over as part of their own price doesn't end it.
 - A page earns 100 points, and 5 more for each day that's left. A full album earns another 200.
-- Classmates get as many packets as you can afford, swap with each other on the bus, and score too.
+- Classmates buy as many packets as you can afford, swap with each other on the bus, and score too.
 - Packets that are sealed when term ends are opened for you. Unspent money is worth nothing.
 - A term's number fixes its rarities and everyone's packets, so friends can play the same one.
 - A term is complete if all thirty creatures are somewhere in the first twelve packets of the six
@@ -49,6 +50,26 @@ the save can't be read, the cover says so until you start a new term.
   any other, and it warns that some creature may never turn up, without saying which or how many.
 - A swap's true gain prices a sticker at 5p, 10p, 20p or 40p by its odds, and a sealed packet at 40p.
   It gives nothing for finishing a page, so your worst swap may have been worth making.
+
+### The fence
+
+- Each day the infants bring one sealed packet, which doesn't carry over. They want one spare each of
+  three different creatures from that day's page: Rock Pool on Mondays, then Hedgerow, Attic, Lunchbox
+  and Night Sky. They never take an album's copy or a packet, and they keep what they get.
+- You choose the three. It costs no money, is never refused and withdraws nobody's offer. The packet
+  goes into your bag, and is like any other. If you can't trade, the fence says that the packet has
+  gone, or else how many creatures you're short, or else that recess is over.
+- If the packet is there at the bell, even the last, a classmate may take it before the gossip and the
+  bus. Each considers the three spares that gain them most, with ties going to the earliest in the
+  album, and is willing if that gains their margin. Of those, whoever has had the fewest from the fence
+  gets it, and then the first of Priya, Dex, Mabel, Otto and Wren. The next morning's news says so.
+- Whoever trades, all five classmates count the three stickers as seen. No suspicion changes.
+- Each album page shows its weekday. While the packet is there, the mat's "You get" side marks each
+  creature from today's page of which you have just one.
+- The last day counts everyone's packets from the fence. These trades aren't swaps, so they're never
+  your best or worst. The count under a creature includes the infants' copies.
+- A term that was saved before there was a fence plays on to its end without one, and the page doesn't
+  mention it. Every term that's started now has it, including by "Try this term again".
 
 ## The rules that it keeps
 
