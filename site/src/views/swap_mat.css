@@ -11,13 +11,17 @@ h4 { margin: 0.3rem 0; color: #5b5270; font-size: 0.75rem; font-weight: 700 }
 .need { --sticker: 3.85rem }
 .got { --sticker: 2.5rem }
 
-.pick { display: grid; align-content: start; justify-items: center }
-.pile-give .pick { width: 3.85rem; margin-bottom: 0.25rem }
+.pick { display: grid; width: 3.85rem; align-content: start; justify-items: center }
+.pile-give .pick { margin-bottom: 0.25rem }
 
 .tile { position: relative; display: grid; gap: 0; width: var(--sticker); padding: 0; border-radius: 8px; background: none; transition: translate 0.12s }
 .tile:hover:enabled { translate: 0 -2px }
 .tile:disabled { opacity: 0.4 }
 .sealed { width: 2rem }
+
+/* A small tile is as wide as a large one, which leaves room for its name. */
+.got .pick .tile { width: 100%; justify-content: center; justify-items: center }
+.tile-name { color: var(--ink); font-size: 0.6rem; font-weight: 400; letter-spacing: -0.02em; line-height: 1rem; white-space: nowrap }
 
 .tile[aria-pressed="true"] { background: var(--sun); box-shadow: 0 0 0 3px var(--sun), 0 0 0 5px var(--ink); z-index: 1 }
 .tile[aria-pressed="true"]::after {

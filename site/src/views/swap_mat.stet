@@ -68,6 +68,7 @@ view PileView(
         for sticker in pile.got {
           <Tile side={side} sticker={sticker} data-tip={catalog.name(sticker)}>
             <Thumbnail sticker={sticker}/>
+            <span class="tile-name">{catalog.name(sticker)}</span>
           </Tile>
         }
       </div>

@@ -157,6 +157,23 @@ test "the album's copy can be picked too for someone who lacks it, with a warnin
   expect stuck(tab, "Pearrot") == ["Pearrot"] and album(tab).has("Clampire")
 }
 
+test "copies are counted in words, and the small tiles on both sides show their names" {
+  tab = meet("priya", 3)
+  for _ in 0..4 { tab.click("Add one Pearrot") }
+  tab.click("Ask for Clampire")
+  expect offer_text(tab) == "You give four Pearrot for Clampire."
+  expect tab.texts(css(".pile-get .got .tile")).has("Snorkeel")
+  talk_to(tab, "otto")
+  expect tab.texts(css(".pile-give .got .tile")) == ["Quadropus", "Pearrot"]
+}
+
+test "even the longest name fits its small tile" {
+  tab = meet_dex()
+  tab.resize(each(360, 1280), 740)
+  expect tab.texts(css(".tile-name")).has("Bananaconda")
+  expect not tab.overflows_horizontally(css(".got .tile"))
+}
+
 test "a finished page keeps its copy, even from someone who lacks it" {
   // Lunchbox is finished, and you have three Pengwich.
   tab = resume(2, moves_of(:swapper, 2)[..13])
@@ -170,7 +187,7 @@ test "a price of two of one creature can be met on the mat, for free" {
   tab = meet("wren", 34)
   offer(tab, ["Glowsnail"], ["Bumblebear"])
   expect tab.texts(css(".proposal p"))
-    == ["Wren's counteroffer: you give Glowsnail and Glowsnail for Bumblebear."]
+    == ["Wren's counteroffer: you give two Glowsnail for Bumblebear."]
   tab.click("Add one Glowsnail")
   expect tab.texts(offer_button) == ["Offer free"]
   tab.click(offer_button)
@@ -193,6 +210,7 @@ test "the keyboard adds and takes back copies, and keeps its place at either lim
 test "a finger adds and takes back copies on a phone" {
   tab = meet(each("otto", "priya"), 3)
   tab.resize(360, 740)
+  tab.scroll_by(css("html"), 0, 300)  // Otto's small tiles start out behind the Offer bar.
   for target in ["Give Pearrot", "Add one Pearrot", "Add one Pearrot", "Take back one Pearrot"] {
     tab.tap(target)
   }

@@ -2,7 +2,7 @@
 import ../art/catalog
 import ../rules/calendar { Day }
 import ../rules/classmates { Classmate }
-import ../rules/stickers { Bundle }
+import ../rules/stickers { Bundle, Sticker }
 
 pub fn money(pence: Int) -> Text {
   if pence < 100 { "{pence}p" } else { "£{pence / 100}.{(pence % 100).zero_pad(2)}" }
@@ -31,8 +31,25 @@ pub fn listed(items: [Text]) -> Text {
 
 pub fn names(classmates: [Classmate]) -> Text { listed(classmates.map(who => Text(who.label))) }
 
+// No side of a swap has more than four things.
+pub fn spelled(count: Int) -> Text {
+  match count {
+    1 => "one"
+    2 => "two"
+    3 => "three"
+    4 => "four"
+    else => "{count}"
+  }
+}
+
+fn copies(sticker: Sticker, count: Int) -> Text {
+  if count == 1 { catalog.name(sticker) } else { "{spelled(count)} {catalog.name(sticker)}" }
+}
+
+// Each creature is named once, where its first copy comes.
 pub fn contents(bundle: Bundle) -> Text {
-  var items = bundle.stickers.map(it => Text(catalog.name(it)))
+  var items = List<Text>()
+  for sticker in Set.of(bundle.stickers) { items.push(copies(sticker, bundle.copies_of(sticker))) }
   if bundle.packets == 1 { items.push("a sealed packet") }
   if bundle.packets > 1 { items.push("{bundle.packets} sealed packets") }
   listed(items)
@@ -40,6 +57,9 @@ pub fn contents(bundle: Bundle) -> Text {
 
 expect contents(Bundle { stickers: [0, 1], packets: 2 })
   == "Clampire, Snorkeel and 2 sealed packets"
+
+expect contents(Bundle { stickers: [8, 0, 8, 0] }) == "two Glowsnail and two Clampire"
+expect contents(Bundle { stickers: [1, 1, 1], packets: 1 }) == "three Snorkeel and a sealed packet"
 
 expect money(0) == "0p" and money(80) == "80p" and money(105) == "£1.05"
 expect date(7) == "Tuesday, week 2"
