@@ -1,5 +1,6 @@
-// Who holds what. The fields are private, so the three methods that change them are the only ways
-// for a sticker to move: a packet is handed out, a packet is opened, or a swap is agreed.
+// Who holds what. The fields are private, so the four methods that change them are the only ways
+// for a sticker to move: a packet is handed out, a packet is opened, a swap is agreed, or spares are
+// given to the infants.
 import ./bench { Bench }
 import ./classmates { Classmate, Collector, collector_count }
 import ./on_show { OnShow }
@@ -23,16 +24,17 @@ type PacketCount = Int where 0 <= it <= packets_in_a_row
 pub type Playground {
   pub readonly run: PrintRun,
   pub readonly hands: [Hand; collector_count] = [Hand {}; collector_count],
+  pub readonly infants: Hand = Hand {},
   pub readonly opened: List<PacketId> = [],
   pub readonly handed_out: PacketCount = 0,
 }
   // The stickers in play are exactly those that came out of the opened packets.
   claim every sticker: Sticker {
-    @hands.sum(hand => hand.copies[sticker])
+    @hands.sum(hand => hand.copies[sticker]) + @infants.copies[sticker]
       == @opened.sum(id => @run.packet(id).count(it => it == sticker))
   }
   claim every sticker: Sticker {
-    @hands.sum(hand => hand.copies[sticker]) <= packet_size * @opened.size
+    @hands.sum(hand => hand.copies[sticker]) + @infants.copies[sticker] <= packet_size * @opened.size
   }
   // Every packet that's been handed out is either sealed in someone's bag, or opened.
   claim @hands.sum(hand => hand.packets) + @opened.size == @handed_out
@@ -40,6 +42,9 @@ pub type Playground {
   claim every method { @run == old @run }
   // There's only one way for a new packet to appear.
   claim every method except [hand_out_packet] { @handed_out == old @handed_out }
+  // What the infants have never comes back.
+  claim every method { @infants.keeps_stickers_of(old @infants) }
+  claim every method except [give_to_infants] { @infants == old @infants }
   // Nobody loses a page that they've finished.
   claim every method {
     every seat in 0..collector_count {
@@ -59,7 +64,11 @@ pub fn Playground.hand(self, who: Collector) -> read Hand {
 
 pub spec fn Playground.sealed(self) -> Int { @hands.sum(it => it.packets) }
 
-pub fn Playground.in_play(self, sticker: Sticker) -> Int { @hands.sum(it => it.copies[sticker]) }
+pub fn Playground.in_play(self, sticker: Sticker) -> Int {
+  claim result == @opened.sum(id => @run.packet(id).count(it => it == sticker))
+
+  @hands.sum(it => it.copies[sticker]) + @infants.copies[sticker]
+}
 
 pub fn Playground.opened_by(self, who: Collector) -> Size {
   @opened.count(id => id.seat == who.seat())
@@ -144,6 +153,23 @@ pub fn Playground.swap(edit self, deal: Deal, bench: Bench) {
   (asker, partner) = (deal.asker.seat(), deal.partner_seat())
   @hands[asker] = @hands[asker].after(deal.gives, deal.gets)
   @hands[partner] = @hands[partner].after(deal.gets, deal.gives)
+}
+
+pub fn Playground.give_to_infants(edit self, who: Collector, spares: [Sticker]) {
+  spec given = Bundle { stickers: spares }
+  proved require every it: Sticker { given.copies_of(it) <= @hand(who).spares_of(it) }
+  claim never panics
+  claim @opened == old @opened
+  claim @hand(who).follows(given, Bundle {}, old @hand(who))
+  claim @infants.follows(Bundle {}, given, old @infants)
+  claim every other: Collector { other == who or @hand(other) == old @hand(other) }
+
+  // No album loses a sticker.
+  claim every it: Sticker { @hand(who).has(it) == (old @hand(who)).has(it) }
+
+  gives = Bundle { stickers: spares }
+  @hands[who.seat()] = @hands[who.seat()].after(gives, Bundle {})
+  @infants.add(gives)
 }
 
 // These are the hands that `earlier` had, with this one deal made.

@@ -1,9 +1,10 @@
-// One school term, from the first packet to the last bell. A term is its number and your moves, and
-// everything else follows from those.
+// One school term, from the first packet to the last bell. A term is its number, whether it has the
+// fence, and your moves. Everything else follows from those.
 import json { Json }
 import ./bench { Bench }
 import ./calendar { Day, pocket_money_by, term_days, turns_a_recess }
 import ./classmates { Classmate, Collector, classmate_count, collector_count }
+import ./fence { FenceTrade, their_packet }
 import ./haggling { Remark, fits_the_mat, max_bundle }
 import ./mind { Mind, suspicion_per_ask }
 import ./on_show { OnShow }
@@ -24,17 +25,27 @@ pub type Move =
   | open_packet
   | offer(Offer)
   | accept(Offer)  // Meets the price of a pitch or a counteroffer, which costs no time.
+  | trade_at_fence(List<Sticker>)
   | ring_bell
 
 pub Move is Json
 
-pub type IllegalMove = term_is_over | no_time | no_money | no_packet | bad_offer | offer_withdrawn
+pub type IllegalMove =
+  | term_is_over
+  | no_time
+  | no_money
+  | no_packet
+  | bad_offer
+  | offer_withdrawn
+  | nothing_at_fence
+  | not_their_price
 
 // `pages` are the asker's pages that this swap finished.
 pub data Swap { day: Day, deal: Deal, pages: List<Page> }
 
 pub type Term {
   pub readonly playground: Playground,
+  pub readonly has_fence: Bool,
   pub readonly bench: Bench = Bench(),
   pub readonly scoreboard: Scoreboard = Scoreboard(),
   pub readonly day: Day = 1,
@@ -42,16 +53,36 @@ pub type Term {
   pub readonly turns_left: Size = turns_a_recess,
   pub readonly packets_bought: Size = 0,
   pub readonly swaps: List<Swap> = [],
+  pub readonly fence_trades: List<FenceTrade> = [],
   pub readonly times_asked: [Size; sticker_count] = [0; sticker_count],
   remarks: [Remark; classmate_count] = [Remark.nothing; classmate_count],
 }
   // You never spend money that you haven't been given yet.
   claim @packets_bought * packet_price <= pocket_money_by(@day)
-  // You've had a packet for each that you paid for, besides those you started with or swapped.
+  // You've had a packet for each that you paid for, besides those you started with or traded for.
   claim @playground.hand(:you).packets + @playground.opened_by(:you)
-    == starting_packets + @packets_bought + @swaps.sum(packets_swapped_in)
+    == starting_packets
+      + @packets_bought
+      + @swaps.sum(packets_swapped_in)
+      + fence.packets_had(@fence_trades, :you)
   // No packet is free. Between them, the five classmates buy three a day.
-  claim @playground.handed_out == collector_count * starting_packets + @packets_bought + 3 * @day
+  claim @playground.handed_out
+    == collector_count * starting_packets + @packets_bought + 3 * @day + @fence_trades.size
+  // The infants give at most one packet a day, and only for three creatures from that day's page.
+  claim @has_fence or @fence_trades.is_empty()
+  claim every later in 0..@fence_trades.size {
+    every earlier in 0..later { @fence_trades[earlier].day < @fence_trades[later].day }
+  }
+  claim every trade in @fence_trades {
+    trade.day <= @day and fence.is_the_price(trade.gives, trade.day)
+  }
+  claim if @fence_trades.last() is some(trade) { @fence_trades.size <= trade.day }
+  // They have just what those trades gave them.
+  claim every it: Sticker {
+    @playground.infants.copies[it]
+      == @fence_trades.sum(trade => trade.gives.count(given => given == it))
+  }
+  claim every method { @has_fence == old @has_fence }
   claim @turns_left <= turns_a_recess
   // Nobody goes home for the holidays with a packet still sealed.
   claim if @is_over {
@@ -88,16 +119,18 @@ spec fn packets_swapped_in(swap: Swap) -> Int {
   if swap.deal.asker == :you { swap.deal.gets.packets - swap.deal.gives.packets } else { 0 }
 }
 
-pub fn Term.new(number: TermNumber) -> Term {
+// Terms had no fence at first, and those that were saved then still don't.
+pub fn Term.new(number: TermNumber, has_fence: Bool = false) -> Term {
   claim never panics except [Mind.see]
   claim result.day == 1 and result.turns_left == turns_a_recess and not result.is_over
   claim result.packets_bought == 0 and result.swaps.is_empty()
+  claim result.has_fence == has_fence and result.fence_trades.is_empty()
   claim result.yours() == Hand { packets: starting_packets }
   claim result.playground.run == PrintRun(number)
 
   var playground = with_starting_packets(number)
   classmates_buy_packets(edit playground, 1)
-  var term = Term { playground }
+  var term = Term { playground, has_fence }
   term.begin_day()
   term
 }
@@ -106,7 +139,7 @@ fn with_starting_packets(number: TermNumber) -> Playground {
   claim never panics
   claim every who: Collector { result.hand(who) == Hand { packets: starting_packets } }
   claim result.handed_out == collector_count * starting_packets and result.opened.is_empty()
-  claim result.run == PrintRun(number)
+  claim result.run == PrintRun(number) and result.infants == Hand {}
 
   var playground = Playground(number)
   for seat, who in classmates.collectors {
@@ -119,14 +152,14 @@ fn with_starting_packets(number: TermNumber) -> Playground {
 }
 
 // A move that isn't legal is skipped, so no saved game can reach a state that play couldn't.
-pub fn replay(number: TermNumber, moves: [Move]) -> Term {
+pub fn replay(number: TermNumber, moves: [Move], has_fence: Bool = false) -> Term {
   // A save is replayed on every visit, so whatever is in it, it has to open. Mind.see only counts
   // sightings, of which it has room for 2^56.
   claim never panics except [Mind.see]
   claim terminates
-  claim result.playground.run == PrintRun(number)
+  claim result.playground.run == PrintRun(number) and result.has_fence == has_fence
 
-  var term = Term(number)
+  var term = Term(number, has_fence: has_fence)
   for move in moves {
     term.play(move) catch _ {}
   }
@@ -223,6 +256,14 @@ pub fn Term.withdraws_proposal(self, offer: Offer) -> Bool {
   @proposal(offer.partner) is not none and move is :offer(_) and @objection_to(move) is none
 }
 
+// The infants have a packet, which nobody has taken today.
+pub fn Term.is_packet_at_fence(self) -> Bool {
+  claim result
+    == (@has_fence and not @is_over and every trade in @fence_trades { trade.day != @day })
+
+  @has_fence and not @is_over and @fence_trades.all(trade => trade.day != @day)
+}
+
 pub fn Term.objection_to(self, move: Move) -> IllegalMove? {
   claim (result is none)
     == (not @is_over and match move {
@@ -231,16 +272,20 @@ pub fn Term.objection_to(self, move: Move) -> IllegalMove? {
       :open_packet => @yours().packets > 0
       :offer(offer) => @turns_left > 0 and @is_well_formed(offer)
       :accept(offer) => @meets_their_price(offer)
+      :trade_at_fence(gives) =>
+        @turns_left > 0 and @is_packet_at_fence() and fence.can_pay(@yours(), gives, @day)
       :ring_bell => true
     })
 
   if @is_over { return :term_is_over }
   match move {
-    :buy_packet | :offer(_) if @turns_left == 0 => :no_time
+    :buy_packet | :offer(_) | :trade_at_fence(_) if @turns_left == 0 => :no_time
     :buy_packet if @purse() < packet_price => :no_money
     :open_packet if @yours().packets == 0 => :no_packet
     :offer(offer) if not @is_well_formed(offer) => :bad_offer
     :accept(offer) if not @meets_their_price(offer) => :offer_withdrawn
+    :trade_at_fence(_) if not @is_packet_at_fence() => :nothing_at_fence
+    :trade_at_fence(gives) if not fence.can_pay(@yours(), gives, @day) => :not_their_price
     else => none
   }
 }
@@ -253,10 +298,10 @@ pub fn Term.play(edit self, move: Move) {
   // Nothing that anyone does changes the odds, or what's in any packet.
   claim @playground.run == old @playground.run
 
-  // An offer or a purchase takes a turn, and only the bell brings a new day with new turns.
+  // An offer, a purchase or the fence takes a turn, and only the bell brings a new day.
   claim if succeeds {
     (@day, @turns_left) == match move {
-      :buy_packet | :offer(_) => (old @day, old @turns_left - 1)
+      :buy_packet | :offer(_) | :trade_at_fence(_) => (old @day, old @turns_left - 1)
       :ring_bell if old @day < term_days => (old @day + 1, turns_a_recess)
       else => (old @day, old @turns_left)
     }
@@ -322,12 +367,22 @@ pub fn Term.play(edit self, move: Move) {
     }
   }
 
+  // At the fence you get a packet for just the three that you chose, and nobody's offer is
+  // withdrawn.
+  claim if succeeds and move is :trade_at_fence(gives) {
+    @has_traded(FenceTrade { day: old @day, who: :you, gives }, old self)
+      and @remarks == old @remarks
+  }
+
+  claim never uses Playground.give_to_infants except [Term.trade_at_fence]
+
   if @objection_to(move) is some(objection) { fail objection }
   match move {
     :buy_packet => @buy_packet()
     :open_packet => @open_packet(:you)
     :offer(offer) => @make_offer(offer)
     :accept(offer) => @shake_on(offer.deal())
+    :trade_at_fence(gives) => @visit_fence(gives)
     :ring_bell => @end_day()
   }
 }
@@ -341,6 +396,22 @@ spec fn Term.has_swapped(self, deal: Deal, earlier: Term, bench: Bench) -> Bool 
     and @swaps == earlier.swaps + [swap]
     and swap.deal == deal
     and swap.day == earlier.day
+}
+
+// Just this trade has been made since `earlier`. It's on record, though not as a swap. Every album
+// is as it was, and so is every suspicion.
+spec fn Term.has_traded(self, trade: FenceTrade, earlier: Term) -> Bool {
+  (was, now) = (earlier.playground.hand(trade.who), @playground.hand(trade.who))
+  now.follows(Bundle { stickers: trade.gives }, their_packet, was)
+    and (every it: Sticker { now.has(it) == was.has(it) })
+    and (every other: Collector {
+      other == trade.who or @playground.hand(other) == earlier.playground.hand(other)
+    })
+    and @fence_trades == earlier.fence_trades + [trade]
+    and @swaps == earlier.swaps
+    and every who: Classmate {
+      @bench.mind(who).suspicion == earlier.bench.mind(who).suspicion
+    }
 }
 
 spec fn Term.your_swaps(self) -> [Swap] { @swaps.filter(swap => swap.deal.asker == :you) }
@@ -442,6 +513,25 @@ fn having_watched(bench: Bench, deal: Deal) -> Bench {
   var after = bench
   watch_swap(edit after, deal)
   after
+}
+
+fn Term.visit_fence(edit self, gives: [Sticker]) {
+  proved require @turns_left > 0 and @is_packet_at_fence() and fence.can_pay(@yours(), gives, @day)
+
+  @turns_left -= 1
+  @trade_at_fence(FenceTrade { day: @day, who: :you, gives })
+}
+
+// The fence is in the open too, so everyone sees what the infants are given.
+fn Term.trade_at_fence(edit self, trade: FenceTrade) {
+  proved require @is_packet_at_fence() and trade.day == @day
+  proved require fence.can_pay(@playground.hand(trade.who), trade.gives, @day)
+  claim @has_traded(trade, old self)
+
+  @playground.give_to_infants(trade.who, trade.gives)
+  @playground.hand_out_packet(trade.who)
+  @bench.show_everyone(trade.gives)
+  @fence_trades.push(trade)
 }
 
 fn Term.end_day(edit self) {
