@@ -1,6 +1,9 @@
 // The infants at the fence, who have one sealed packet a day to trade for spares.
+import ./bench { Bench }
 import ./calendar { Day, days_a_week }
-import ./classmates { Collector }
+import ./classmates { Classmate, Collector }
+import ./mind { Mind }
+import ./on_show { OnShow }
 import ./stickers { Bundle, Hand, Page, Sticker, page_of }
 
 pub const spares_a_packet = 3
@@ -46,4 +49,56 @@ pub fn can_pay(hand: Hand, gives: [Sticker], day: Day) -> Bool {
 
 pub fn packets_had(trades: [FenceTrade], who: Collector) -> Size {
   trades.count(trade => trade.who == who)
+}
+
+// Each three that this hand could pay with. Those that are earliest in the album come first.
+fn ways_to_pay(hand: Hand, day: Day) -> List<List<Sticker>> {
+  claim never panics
+  claim every gives in result { can_pay(hand, gives, day) }
+
+  wanted = spares_wanted(hand, day)
+  var ways = List<List<Sticker>>()
+  for a in wanted {
+    for b in wanted {
+      for c in wanted {
+        if a < b < c { ways.push([a, b, c]) }
+      }
+    }
+  }
+
+  ways
+}
+
+// The three spares that would gain this classmate most, if that's enough for them.
+fn bid(mind: Mind, hand: Hand, day: Day) -> FenceTrade? {
+  proved require hand.is_modest()
+  claim never panics
+  claim if result is some(trade) {
+    trade.day == day
+      and trade.who == :classmate(mind.owner)
+      and is_willing(mind, hand, trade.gives, day)
+  }
+
+  gives =
+    try ways_to_pay(hand, day).max_by(it => mind.gain(hand, Bundle { stickers: it }, their_packet))
+  if not mind.accepts(hand, Bundle { stickers: gives }, their_packet) { return none }
+  FenceTrade { day, who: :classmate(mind.owner), gives }
+}
+
+pub spec fn is_willing(mind: Mind, hand: Hand, gives: [Sticker], day: Day) -> Bool {
+  can_pay(hand, gives, day) and mind.accepts(hand, Bundle { stickers: gives }, their_packet)
+}
+
+// Of the classmates who are willing, the packet goes to the first of those who've had the fewest.
+pub fn winning_bid(shown: OnShow, bench: Bench, day: Day, trades: [FenceTrade]) -> FenceTrade? {
+  claim never panics
+  claim if result is some(trade) {
+    trade.day == day
+      and trade.who is :classmate(who)
+      and is_willing(bench.mind(who), shown.hand(trade.who), trade.gives, day)
+  }
+
+  Classmate.all
+    .filter_map(who => bid(bench.mind(who), shown.hand(:classmate(who)), day))
+    .min_by(trade => packets_had(trades, trade.who))
 }

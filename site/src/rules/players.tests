@@ -1,5 +1,6 @@
 // Simple players, with which tests play whole terms.
 import ./classmates { Classmate }
+import ./fence
 import ./haggling { max_bundle }
 import ./packets { TermNumber }
 import ./playground { Deal }
@@ -9,12 +10,12 @@ import ./term { Move, Offer, Term }
 pub type Style =
   | ripper   // Opens packets, and never swaps.
   | nagger   // Keeps offering any one spare for a missing sticker, and never pays more.
-  | swapper  // Offers what the partner needs, and takes counteroffers.
+  | swapper  // Offers what the partner needs, takes counteroffers, and trades at any fence.
   | bundler  // Reads minds, to make swaps of many sizes. It keeps a packet sealed for them.
 
 // The moves of a whole term.
-pub fn moves_of(style: Style, number: TermNumber) -> List<Move> {
-  var term = Term(number), moves = List<Move>()
+pub fn moves_of(style: Style, number: TermNumber, has_fence: Bool = false) -> List<Move> {
+  var term = Term(number, has_fence: has_fence), moves = List<Move>()
   while not term.is_over {
     move = next_move(style, term)
     term.play(move) catch _ { panic("the player made an illegal move") }
@@ -25,6 +26,9 @@ pub fn moves_of(style: Style, number: TermNumber) -> List<Move> {
 }
 
 fn next_move(style: Style, term: Term) -> Move {
+  spares = fence.spares_wanted(term.yours(), term.day)
+  to_fence = Move.trade_at_fence(spares[..min(spares.size, 3)])
+  if style == :swapper and term.objection_to(to_fence) is none { return to_fence }
   if style == :bundler { return bundlers_move(term) }
   if term.objection_to(:open_packet) is none { return :open_packet }
   if term.objection_to(:buy_packet) is none { return :buy_packet }

@@ -526,6 +526,11 @@ fn Term.visit_fence(edit self, gives: [Sticker]) {
 fn Term.trade_at_fence(edit self, trade: FenceTrade) {
   proved require @is_packet_at_fence() and trade.day == @day
   proved require fence.can_pay(@playground.hand(trade.who), trade.gives, @day)
+  proved require if trade.who is :classmate(who) {
+    @bench.mind(who)
+      .accepts(@playground.hand(trade.who), Bundle { stickers: trade.gives }, their_packet)
+  }
+
   claim @has_traded(trade, old self)
 
   @playground.give_to_infants(trade.who, trade.gives)
@@ -543,6 +548,7 @@ fn Term.end_day(edit self) {
   claim @yours().keeps_stickers_of(old @yours())
   claim @your_swaps() == old @your_swaps()
 
+  @offer_packet_to_class()
   @bench.gossip()
   @ride_the_bus()
   @bench.sleep()
@@ -552,6 +558,14 @@ fn Term.end_day(edit self) {
   @turns_left = turns_a_recess
   classmates_buy_packets(edit @playground, @day)
   @begin_day()
+}
+
+fn Term.offer_packet_to_class(edit self) {
+  claim @yours() == old @yours() and @swaps == old @swaps
+
+  if not @is_packet_at_fence() { return }
+  trade = fence.winning_bid(OnShow.of(@playground), @bench, @day, @fence_trades) else return
+  @trade_at_fence(trade)
 }
 
 fn Term.ride_the_bus(edit self) {

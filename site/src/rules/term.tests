@@ -141,7 +141,14 @@ test "a price isn't met by paying less, asking for more, or going to someone els
 }
 
 type Few = Int where 0 <= it <= 3
-type Step = buy | open | bell | take_up(Classmate) | ask(Classmate, List<u8>, List<u8>, Few)
+
+type Step =
+  | buy
+  | open
+  | bell
+  | visit_fence(Few)
+  | take_up(Classmate)
+  | ask(Classmate, List<u8>, List<u8>, Few)
 
 // Chooses among what a hand holds, so that most generated offers are well formed.
 fn picked(hand: Hand, choices: [u8]) -> List<Sticker> {
@@ -154,6 +161,10 @@ fn move_for(term: Term, step: Step) -> Move {
     :buy => :buy_packet
     :open => :open_packet
     :bell => :ring_bell
+    :visit_fence(skipped) => {
+      spares = fence.spares_wanted(term.yours(), term.day)
+      :trade_at_fence(spares[min(skipped, spares.size)..min(skipped + 3, spares.size)])
+    }
     :take_up(who) => if term.proposal(who) is some(offer) { :accept(offer) } else { :ring_bell }
     :ask(partner, gives, gets, packets) => :offer(Offer {
       partner,
@@ -165,9 +176,10 @@ fn move_for(term: Term, step: Step) -> Move {
 
 test "whatever you do, the books balance and the scoreboard matches the albums" (
   number: TermNumber,
+  has_fence: Bool,
   steps: List<Step>,
 ) {
-  var term = replay(number, [:open_packet, :open_packet])
+  var term = replay(number, [:open_packet, :open_packet], has_fence: has_fence)
   for step in steps {
     term.play(move_for(term, step)) catch _ {}
   }
@@ -227,6 +239,19 @@ test "whole terms come out as they did when they were saved" {
   expect digests == ["18802fe3", "f9e95785", "435b84d8", "92a6c3f4"]
 }
 
+test "whole terms with the fence come out as they did when they were saved" {
+  digests = Style.all.map(style => {
+    stories = List.filled_by(10, it => {
+      number = TermNumber(it + 1)
+      story(replay(number, moves_of(style, number, has_fence: true), has_fence: true))
+    })
+
+    codec.hex(sha256.sha256(stories.join("\n"))[..4])
+  })
+
+  expect digests == ["038b5fa1", "be3e0498", "b8a8bc11", "434f1bc3"]
+}
+
 // All that the classmates believe, say and hold.
 fn class_of(term: Term) -> (Bench, [Remark; classmate_count], List<Hand>) {
   (term.bench, term.remarks, Classmate.all.map(who => term.playground.hand(:classmate(who))))
@@ -249,12 +274,17 @@ fn probing_move(term: Term, wanted: [Sticker]) -> Move {
 
 // The twin has quietly bought and opened one more packet, which filled five gaps and gave no spare.
 test "the class behaves the same, day and night, whichever gaps you've filled in private" {
+  has_fence = each(false, true)
   var hidden = Set<Sticker>(), compared = 0
   for number in 1..=100 {
     for opened in 0..=2 {
       opening = List.filled(opened, Move.open_packet)
-      var term = replay(TermNumber(number), opening + [:ring_bell])
-      var twin = replay(TermNumber(number), opening + [:buy_packet, :open_packet, :ring_bell])
+      var term = replay(TermNumber(number), opening + [:ring_bell], has_fence: has_fence)
+      var twin = replay(
+        TermNumber(number),
+        opening + [:buy_packet, :open_packet, :ring_bell],
+        has_fence: has_fence,
+      )
       filled = term.yours().missing().filter(it => twin.yours().has(it))
 
       // The two are rightly told apart once their spares differ.
