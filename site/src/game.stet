@@ -1,4 +1,5 @@
-// The term that's being played. The browser saves only its number and your moves.
+// The term that's being played. The browser saves only its number, your moves, and whether it has
+// the fence.
 import json { Json }
 import storage
 import widgets/dialog
@@ -9,14 +10,15 @@ import ./rules/packets { TermNumber }
 import ./rules/stickers { Page }
 import ./rules/term as rules { Move }
 
-data Saved { number: TermNumber? = none, moves: List<Move> = [] }
+// A save from before there was a fence doesn't mention it, and so plays on without one.
+data Saved { number: TermNumber? = none, moves: List<Move> = [], has_fence: Bool = false }
 Saved is Json
 
 live saved = storage.slot("last-sticker", Saved {})
 
 pub live is_started = @saved.value.number is not none
 pub live number: TermNumber = @saved.value.number else 1
-pub live term = rules.replay(@number, @saved.value.moves)
+pub live term = rules.replay(@number, @saved.value.moves, has_fence: @saved.value.has_fence)
 
 // If there's no room to save a new term, the old text is still there, but it no longer matters.
 pub live is_unreadable = @saved.is_unreadable and not @saved.has_failed
@@ -46,7 +48,7 @@ fn save_moves(moves: [Move]) -> Bool {
   save(next, @saved.value)
 }
 
-pub fn start(number: TermNumber) { _ = save(Saved { number }, @saved.value) }
+pub fn start(number: TermNumber) { _ = save(Saved { number, has_fence: true }, @saved.value) }
 
 pub fn leave() { _ = save(Saved {}, @saved.value) }
 

@@ -1,5 +1,5 @@
-import test_tabs { css, open_blank_tab, open_tab }
-import ./helpers { every_bell, offer_button, offer_move, resume, three_packets }
+import test_tabs { BrowserTab, css, open_blank_tab, open_tab }
+import ./helpers { every_bell, next_day, offer_button, offer_move, pulled, resume, three_packets }
 import ./rules/players { moves_of }
 
 with test_tabs
@@ -139,4 +139,40 @@ test "a packet that's on show is put away when another tab ends the day or the t
   expect tab.count(css(".find")) == 5
   for target in clicks { other.click(target) }
   expect tab.count(css(".find")) == 0
+}
+
+fn ring_every_bell(tab: BrowserTab) {
+  for _ in 0..14 { next_day(tab) }
+  tab.click("End the term")
+}
+
+fn points(tab: BrowserTab) -> List<Text> {
+  names = tab.texts(css(".standings td:nth-child(2)"))
+  scores = tab.texts(css(".standings td:last-child"))
+  List.filled_by(names.size, row => "{names[row]} {scores[row]}")
+}
+
+const with_fence: List<Text> = [
+  "Otto 440", "Dex 420", "Mabel 270", "Wren 125", "Priya 100", "You 0",
+]
+
+test "a term from before the fence plays on without it, and has it when it's tried again" {
+  tab = resume(1, [])
+  ring_every_bell(tab)
+  expect points(tab) == ["Dex 420", "Mabel 270", "Wren 125", "Otto 115", "You 0", "Priya 0"]
+  expect pulled(tab).sum() == 315
+
+  tab.click("Try this term again")
+  tab.reload()
+  ring_every_bell(tab)
+  expect points(tab) == with_fence and pulled(tab).sum() == 355
+}
+
+test "a term that's started from the cover has the fence, whose stickers are still counted" {
+  tab = open_tab("/")
+  tab.type("Term number", "1")
+  tab.click("Start the term")
+  ring_every_bell(tab)
+  expect points(tab) == with_fence and pulled(tab).sum() == 355
+  expect tab.texts(css(".tier li", showing: "Drizzlamb"))[0].contains("×28")
 }

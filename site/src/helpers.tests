@@ -5,10 +5,16 @@ import ./rules/classmates { Classmate }
 import ./rules/stickers { Bundle, Sticker }
 import ./rules/term { Move, Offer }
 
-// Opens the page in the middle of a term.
-pub fn resume(number: Int, moves: List<Move>) -> BrowserTab {
+// Opens the page in the middle of a term. Without the fence, the save is as an older page wrote it.
+pub fn resume(number: Int, moves: List<Move>, has_fence: Bool = false) -> BrowserTab {
+  save = if has_fence {
+    json.fill(`{"number": ?, "moves": ?, "has_fence": true}`, number, moves)
+  } else {
+    json.fill(`{"number": ?, "moves": ?}`, number, moves)
+  }
+
   tab = open_blank_tab()
-  tab.store(:local, "last-sticker", json.fill(`{"number": ?, "moves": ?}`, number, moves))
+  tab.store(:local, "last-sticker", save)
   tab.visit("/")
   tab
 }
@@ -77,4 +83,9 @@ pub fn pictured(tab: BrowserTab, selector: Str) -> List<List<Text>> {
       i => tab.attribute(css("{items}:nth-child({i + 1})"), "aria-label") else "",
     )
   })
+}
+
+// The number under each creature on the last day.
+pub fn pulled(tab: BrowserTab) -> List<Int> {
+  tab.texts(css(".pulled")).filter_map(text => text.replace("×", "").to_int())
 }

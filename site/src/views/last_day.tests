@@ -1,5 +1,5 @@
 import test_tabs { css }
-import ../helpers { every_bell, offer_move, pictured, resume, three_packets, two_swaps }
+import ../helpers { every_bell, offer_move, pictured, pulled, resume, three_packets, two_swaps }
 import ../rules/players { moves_of }
 import ../rules/term
 
@@ -32,7 +32,7 @@ test "the rarities account for every sticker that came out of a packet" {
   expect tab.texts(css(".tier-legendary .sticker")) == ["Radishark", "Teapotamus"]
 
   // Five classmates opened twelve packets each, and you started with three.
-  counts = tab.texts(css(".pulled")).filter_map(text => text.replace("×", "").to_int())
+  counts = pulled(tab)
   expect counts.size == 30 and counts.sum() == 63 * 5
 
   // Two packets gave you seven different stickers, and the swaps three more.
