@@ -95,6 +95,22 @@ dialog { border: var(--outline); border-radius: 18px; color: var(--ink) }
   .errand button { width: 100%; height: 2.6rem; padding-inline: 0; flex-direction: column; gap: 0; font-size: 0.8rem; line-height: 1.15 }
 }
 
+/* A sticker that's been picked, on the mat or at the fence. */
+button:is(.tile, .choice)[aria-pressed="true"] { background: var(--sun); box-shadow: 0 0 0 3px var(--sun), 0 0 0 5px var(--ink); z-index: 1 }
+button:is(.tile, .choice)[aria-pressed="true"]::after {
+  content: "✓";
+  position: absolute;
+  top: -0.5rem;
+  right: -0.5rem;
+  width: 1.15rem;
+  border-radius: 50%;
+  background: var(--ink);
+  color: white;
+  font-size: 0.7rem;
+  line-height: 1.15rem;
+  text-align: center;
+}
+
 /* A report is one of the last day's panels. */
 .report { padding: 0.8rem 1rem; border: var(--outline); border-radius: 16px; background: white; box-shadow: var(--drop) }
 .report h3 { font-size: 1.15rem }

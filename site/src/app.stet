@@ -7,6 +7,7 @@ import ./views/cover { Cover }
 import ./views/bag { Bag, OpenedPacket }
 import ./views/errands { Bell, TuckShop }
 import ./views/deals { BusNews, Proposal }
+import ./views/infants { Fence }
 import ./views/last_day { AlbumComplete, LastDay }
 import ./views/swap_mat { SwapMat }
 import ./views/top_bar { TopBar }
@@ -36,5 +37,6 @@ view Recess() {
   if game.term.yours().missing().is_empty() { <AlbumComplete/> }
   <div class="errands"><Bag/><TuckShop/><Bell/></div>
   <Yard><Proposal/><SwapMat/></Yard>
+  if game.term.has_fence { <Fence/> }
   <BusNews/>
 }

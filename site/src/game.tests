@@ -16,10 +16,12 @@ test "a cover that's out of date doesn't start over the term that another tab is
 }
 
 // The game that leads to a control's screen, and the clicks that use it.
-data Use { number: Int = 1, moves: List<Move> = [], clicks: List<Text> }
+data Use { number: Int = 1, moves: List<Move> = [], has_fence: Bool = false, clicks: List<Text> }
 
 fn controls_that_save() -> List<Use> {
   countered = three_packets + [offer_move(:dex, [0], [4])]
+  trading = ["Clampire", "Snorkeel", "Bubblub"].map(it => "Give the infants {it}")
+    + [css(".fence footer button")]
   [
     Use { clicks: ["Rip one open"] },
     Use { clicks: ["Rip one open", "Rip another (2 left)"] },
@@ -27,6 +29,7 @@ fn controls_that_save() -> List<Use> {
     Use { clicks: ["Next day"] },
     Use { clicks: ["Give sealed packet 1", "Ask for Crabbit", offer_button] },
     Use { moves: countered, clicks: [css(".kid-dex"), "Shake on it"] },
+    Use { number: 132, moves: three_packets, has_fence: true, clicks: trading },
     Use { clicks: ["New term", "Give up"] },
     Use { number: 40, moves: moves_of(:swapper, 40)[..59], clicks: ["Skip to the last day"] },
     Use { moves: every_bell, clicks: ["Play a new term"] },
@@ -38,8 +41,8 @@ fn controls_that_save() -> List<Use> {
 const elsewhere = Saved { number: 1, moves: [:open_packet, :ring_bell] }
 
 test "no control changes a game that its tab hasn't shown, and the tab catches up" {
-  for Use { number, moves, clicks } in controls_that_save() {
-    tab = resume(number, moves)
+  for Use { number, moves, has_fence, clicks } in controls_that_save() {
+    tab = resume(number, moves, has_fence: has_fence)
     for i, target in clicks {
       if i == clicks.size - 1 {
         tab.store(:local, key, json.encode(elsewhere), is_heard: false)

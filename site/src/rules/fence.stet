@@ -13,6 +13,9 @@ pub const their_packet = Bundle { packets: 1 }
 // `who` had that day's packet, for these stickers.
 pub data FenceTrade { day: Day, who: Collector, gives: List<Sticker> }
 
+// Why you can't trade.
+pub type Obstacle = packet_gone | short(creatures: Int) | recess_over
+
 // The album has a page for each day of the week, in order.
 pub fn page_wanted(day: Day) -> Page {
   claim any monday in [1, 6, 11] { day == monday + result }

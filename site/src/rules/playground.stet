@@ -1,6 +1,6 @@
 // Who holds what. The fields are private, so the four methods that change them are the only ways
-// for a sticker to move: a packet is handed out, a packet is opened, a swap is agreed, or spares are
-// given to the infants.
+// for a sticker to move: a packet is handed out, a packet is opened, a swap is agreed, or spares
+// are given to the infants.
 import ./bench { Bench }
 import ./classmates { Classmate, Collector, collector_count }
 import ./on_show { OnShow }
@@ -34,7 +34,8 @@ pub type Playground {
       == @opened.sum(id => @run.packet(id).count(it => it == sticker))
   }
   claim every sticker: Sticker {
-    @hands.sum(hand => hand.copies[sticker]) + @infants.copies[sticker] <= packet_size * @opened.size
+    @hands.sum(hand => hand.copies[sticker]) + @infants.copies[sticker]
+      <= packet_size * @opened.size
   }
   // Every packet that's been handed out is either sealed in someone's bag, or opened.
   claim @hands.sum(hand => hand.packets) + @opened.size == @handed_out

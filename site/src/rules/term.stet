@@ -4,7 +4,7 @@ import json { Json }
 import ./bench { Bench }
 import ./calendar { Day, pocket_money_by, term_days, turns_a_recess }
 import ./classmates { Classmate, Collector, classmate_count, collector_count }
-import ./fence { FenceTrade, their_packet }
+import ./fence { FenceTrade, Obstacle, spares_a_packet, their_packet }
 import ./haggling { Remark, fits_the_mat, max_bundle }
 import ./mind { Mind, suspicion_per_ask }
 import ./on_show { OnShow }
@@ -262,6 +262,18 @@ pub fn Term.is_packet_at_fence(self) -> Bool {
     == (@has_fence and not @is_over and every trade in @fence_trades { trade.day != @day })
 
   @has_fence and not @is_over and @fence_trades.all(trade => trade.day != @day)
+}
+
+pub fn Term.obstacle_at_fence(self) -> Obstacle? {
+  // A reason is given just if there's no three that you could trade.
+  claim (result is none)
+    == (any gives: List<Sticker> { @objection_to(:trade_at_fence(gives)) is none })
+
+  if not @is_packet_at_fence() { return :packet_gone }
+  short = spares_a_packet - fence.spares_wanted(@yours(), @day).size
+  if short > 0 { return :short(short) }
+  if @turns_left == 0 { return :recess_over }
+  none
 }
 
 pub fn Term.objection_to(self, move: Move) -> IllegalMove? {

@@ -23,21 +23,6 @@ h4 { margin: 0.3rem 0; color: #5b5270; font-size: 0.75rem; font-weight: 700 }
 .got .pick .tile { width: 100%; justify-content: center; justify-items: center }
 .tile-name { color: var(--ink); font-size: 0.6rem; font-weight: 400; letter-spacing: -0.02em; line-height: 1rem; white-space: nowrap }
 
-.tile[aria-pressed="true"] { background: var(--sun); box-shadow: 0 0 0 3px var(--sun), 0 0 0 5px var(--ink); z-index: 1 }
-.tile[aria-pressed="true"]::after {
-  content: "✓";
-  position: absolute;
-  top: -0.5rem;
-  right: -0.5rem;
-  width: 1.15rem;
-  border-radius: 50%;
-  background: var(--ink);
-  color: white;
-  font-size: 0.7rem;
-  line-height: 1.15rem;
-  text-align: center;
-}
-
 .where { width: 100%; margin-top: 2px; border-radius: 1rem; color: #5b5270; font-size: 0.65rem; line-height: 0.9rem; text-align: center }
 .spare { background: var(--need); color: white; font-weight: 700 }
 

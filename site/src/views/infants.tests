@@ -1,0 +1,139 @@
+import test_tabs { BrowserTab, css, open_tab }
+import ../helpers { next_day, offer, resume, saved_moves, three_packets }
+import ../rules/term { Move }
+
+with test_tabs
+
+const trade_button = css(".fence footer button")
+const buy = css(".shop button")
+
+// In term 132 you have two Clampire, two Snorkeel, three Bubblub and two Quadropus.
+fn first_monday(number: Int) -> BrowserTab { resume(number, three_packets, has_fence: true) }
+
+fn pick(tab: BrowserTab, names: [Str]) {
+  for name in names { tab.click("Give the infants {name}") }
+}
+
+fn said(tab: BrowserTab) -> Text { tab.texts(css(".fence footer p"))[0] }
+
+fn on_offer(tab: BrowserTab) -> List<Text> { tab.texts(css(".choice:enabled")) }
+
+fn picks(tab: BrowserTab) -> List<Text> { tab.texts(css(`.choice[aria-pressed="true"]`)) }
+
+test "three spares of your choosing get a sealed packet, in five minutes and for no money" {
+  tab = first_monday(132)
+  expect tab.is_visible("The infants want Rock Pool today")
+  expect on_offer(tab) == ["Clampire", "Snorkeel", "Bubblub", "Quadropus"]
+  expect tab.texts(css(".fence .spares"))
+    == ["1 spare", "1 spare", "0 spares", "2 spares", "0 spares", "1 spare"]
+  expect tab.count(css(".fence .packet-art")) == 1
+  pick(tab, ["Clampire", "Snorkeel", "Bubblub"])
+  expect said(tab) == "You give Clampire, Snorkeel and Bubblub for a sealed packet."
+  tab.click(trade_button)
+  for _ in 0..2 {
+    expect tab.texts(css(".album .theme-0 .stuck"))
+      == ["Clampire", "Snorkeel", "Bubblub +1", "Quadropus +1"]
+    expect tab.texts(css(".errand p"))
+      == ["1 sealed packet", "£1.20 to spend", "10 minutes of recess"]
+    expect said(tab) == "Today's packet has gone." and tab.count(css(".fence .packet-art")) == 0
+    expect on_offer(tab).is_empty() and tab.is_disabled(trade_button)
+    tab.reload()
+  }
+
+  tab.click("Rip one open")
+  expect tab.texts(css(".find .sticker"))
+    == ["Quadropus", "Bumblebear", "Radishark", "Mushgrump", "Drizzlamb"]
+  tab.click("Done")
+  next_day(tab)
+  expect tab.is_visible("The infants want Hedgerow today")
+  expect tab.count(css(".fence .packet-art")) == 1
+}
+
+test "you pick just three, and can change your mind" {
+  tab = first_monday(132)
+  expect said(tab) == "Pick three of your spares." and tab.is_disabled(trade_button)
+  pick(tab, ["Quadropus", "Snorkeel"])
+  expect said(tab) == "Pick one more." and tab.is_disabled(trade_button)
+  pick(tab, ["Clampire"])
+  expect tab.is_disabled("Give the infants Bubblub")
+  pick(tab, ["Snorkeel", "Bubblub"])
+  tab.click(trade_button)
+  expect saved_moves(tab) == three_packets + [Move.trade_at_fence([0, 3, 5])]
+}
+
+test "the fence won't trade once recess is over" {
+  tab = first_monday(132)
+  pick(tab, ["Clampire", "Snorkeel", "Bubblub"])
+  for _ in 0..3 { tab.click(buy) }
+  expect said(tab) == "Recess is over, so there's no time to trade."
+  expect on_offer(tab).is_empty() and tab.is_disabled(trade_button)
+}
+
+test "a swap can bring the creature that you're short of" {
+  tab = first_monday(33)
+  expect said(tab) == "You're one creature short." and on_offer(tab) == ["Jellybrella", "Crabbit"]
+  offer(tab, ["Mothmoose"], ["Quadropus"])
+  pick(tab, ["Jellybrella", "Crabbit", "Quadropus"])
+  tab.click(trade_button)
+  for name in ["Jellybrella", "Crabbit", "Quadropus"] {
+    expect tab.texts(css(".stuck", showing: name)) == [name]
+  }
+
+  expect tab.is_visible("1 sealed packet") and tab.is_visible("5 minutes of recess")
+}
+
+test "the packet's having gone is said before being short, and that before the time" {
+  shopping: List<Move> = [:buy_packet, :buy_packet, :buy_packet]
+  expect said(resume(132, shopping, has_fence: true)) == "You're three creatures short."
+  traded = three_packets + [:trade_at_fence([0, 1, 3])] + shopping
+  expect said(resume(132, traded, has_fence: true)) == "Today's packet has gone."
+}
+
+test "a classmate's offer outlasts your trade, and warns if it now takes the album's copy" {
+  tab = first_monday(132)
+  offer(tab, ["Clampire"], ["Fluffalo"])
+  proposal = tab.texts(css(".proposal p"))
+  pick(tab, ["Clampire", "Snorkeel", "Bubblub"])
+  tab.click(trade_button)
+  expect tab.texts(css(".proposal p")) == proposal + ["This peels Clampire out of your album."]
+  expect tab.texts(css(".summary")) == ["Now pick what you'd give for Fluffalo."]
+}
+
+test "a spare that's swapped away is no longer picked, even when another turns up" {
+  tab = first_monday(132)
+  pick(tab, ["Clampire", "Snorkeel", "Quadropus"])
+  offer(tab, ["Quadropus", "Bubblub"], ["Fluffalo"])
+  expect picks(tab) == ["Clampire", "Snorkeel"] and tab.is_disabled(trade_button)
+  for target in [buy, "Rip one open", "Done"] { tab.click(target) }
+  expect on_offer(tab).has("Quadropus") and picks(tab) == ["Clampire", "Snorkeel"]
+}
+
+test "two tabs can't both have the day's packet" {
+  tab = first_monday(132)
+  other = open_tab("/")
+  pick(tab, ["Clampire", "Snorkeel", "Bubblub"])
+  pick(other, ["Snorkeel", "Bubblub", "Quadropus"])
+  tab.click(trade_button)
+  expect said(other) == "Today's packet has gone." and other.is_disabled(trade_button)
+}
+
+test "the keyboard can trade, and keeps its place" {
+  tab = first_monday(132)
+  tab.press_in("Give the infants Clampire", "enter")
+  for key in ["tab", "space", "tab", "enter", "tab", "enter", "enter"] { tab.press(key) }
+  expect saved_moves(tab) == three_packets + [Move.trade_at_fence([0, 1, 3])]
+  expect tab.is_focused(trade_button)
+}
+
+test "a finger can trade on a phone, and the fence fits every width" {
+  tab = first_monday(132)
+  tab.resize(360, 740)
+  for name in ["Clampire", "Snorkeel", "Bubblub"] { tab.tap("Give the infants {name}") }
+  for width in [1920, 1249, 993, 737, 481, 360] {
+    tab.resize(width, 740)
+    expect not tab.overflows_horizontally(css("html, .fence, .fence ul, .fence footer"))
+  }
+
+  tab.tap(trade_button)
+  expect tab.is_visible("1 sealed packet")
+}
