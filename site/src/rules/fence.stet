@@ -23,6 +23,8 @@ pub fn page_wanted(day: Day) -> Page {
   (day - 1) % days_a_week
 }
 
+pub fn weekday_for(page: Page) -> Str { calendar.weekday(page + 1) }
+
 // The creatures that this hand could trade today, in the album's order.
 pub fn spares_wanted(hand: Hand, day: Day) -> List<Sticker> {
   claim every it: Sticker {

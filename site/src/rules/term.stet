@@ -264,6 +264,13 @@ pub fn Term.is_packet_at_fence(self) -> Bool {
   @has_fence and not @is_over and @fence_trades.all(trade => trade.day != @day)
 }
 
+// One more copy of this would be your first spare of it, and the infants would take that.
+pub fn Term.would_help_at_fence(self, sticker: Sticker) -> Bool {
+  @is_packet_at_fence()
+    and stickers.page_of(sticker) == fence.page_wanted(@day)
+    and @yours().copies[sticker] == 1
+}
+
 pub fn Term.obstacle_at_fence(self) -> Obstacle? {
   // A reason is given just if there's no three that you could trade.
   claim (result is none)

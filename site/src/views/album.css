@@ -21,7 +21,7 @@ h2 { color: inherit; font-size: 1.15rem }
 .album-page {
   --sticker: calc((100cqw - 1.2rem) / 6 - 0.35rem);
   display: grid;
-  grid-template-columns: 1fr auto;
+  grid-template-columns: auto 1fr auto;
   align-items: center;
   gap: 0.25rem;
   padding: 0.3rem 0.6rem 0.55rem;
@@ -30,7 +30,9 @@ h2 { color: inherit; font-size: 1.15rem }
 }
 
 h3 { font-size: 0.9rem }
-.page-status { font-size: 0.8rem }
+.weekday { justify-self: start; padding-inline: 0.4rem; border-radius: 1rem; color: #5b5270; font-size: 0.75rem }
+.wanted { background: var(--ink); color: white; font-weight: 700 }
+.page-status { grid-column: 3; font-size: 0.8rem }
 .finished { background: linear-gradient(115deg, #ffe37a, #fff8d9 45%, #ffd23f) }
 .finished .page-status { font-weight: 800 }
 

@@ -6,6 +6,7 @@ import ../draft
 import ../game
 import ../rules/calendar
 import ../rules/classmates { Classmate }
+import ../rules/fence
 import ../rules/pile
 import ../rules/stickers { Page, Sticker, page_size, sticker_count }
 import ./words
@@ -34,6 +35,10 @@ view AlbumPage(page: Page) {
 
   <div class="album-page theme-{page}" class.finished={finished_on is not none}>
     <h3>{catalog.page_title(page)}</h3>
+    if game.term.has_fence {
+      is_today = not game.term.is_over and page == fence.page_wanted(game.term.day)
+      <p class="weekday" class.wanted={is_today}>"{fence.weekday_for(page)}s"</p>
+    }
     <p class="page-status">
       if finished_on is some(day) {
         "★ {calendar.page_points(day)} points"

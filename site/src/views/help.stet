@@ -1,6 +1,7 @@
 // The rules of the game, in a dialog.
 import icons { Icon }
 import widgets/dialog
+import ../game
 import ../rules/calendar {
   full_album_points, minutes_a_turn, points_a_page, points_a_spare_day, turns_a_recess,
   weekly_pence,
@@ -44,11 +45,21 @@ view Rules() {
       "Put up to {max_bundle} things on each side, and use + and − to give several of one creature. A sticker can be peeled out of an album until its page is finished, but spares come cheaper. "
       "A face on a gap in your album shows who has a spare. Click the gap to go and ask."
     </Rule>
+    if not game.is_started or game.term.has_fence { <FenceRule/> }
     <Rule title="Don't look desperate" icon={icons.eye}>
       "Each time you're refused, the price of what you asked for goes up, and word gets round overnight. "
       "Asking for a few decoys along with it spreads the suspicion thin. Most classmates forget, if you can wait."
     </Rule>
   </dl>
+}
+
+view FenceRule() {
+  <Rule title="Take spares to the fence" icon={icons.fence}>
+    "Each day the infants have one sealed packet, for one spare each of three different creatures from that day's page. Your album shows each page's day. "
+    "It takes {minutes_a_turn} minutes and no money, and they never refuse or give anything back. "
+    "A classmate's sticker is marked “for fence” if it would give you another creature to trade. "
+    "If the packet is still there at the bell, a classmate may take it."
+  </Rule>
 }
 
 view Rule(title: Str, icon: icons.Drawing, children: view()) {

@@ -1,5 +1,5 @@
 import test_tabs { BrowserTab, css, open_tab }
-import ../helpers { next_day, offer, resume, saved_moves, three_packets }
+import ../helpers { next_day, offer, resume, saved_moves, talk_to, three_packets }
 import ../rules/term { Move }
 
 with test_tabs
@@ -136,4 +136,47 @@ test "a finger can trade on a phone, and the fence fits every width" {
 
   tab.tap(trade_button)
   expect tab.is_visible("1 sealed packet")
+}
+
+fn marked(tab: BrowserTab) -> List<Text> { tab.texts(css(".pick:has(.for-fence) .tile")) }
+
+test "the mat marks a creature from today's page of which you have just one" {
+  tab = first_monday(33)
+  expect tab.is_visible("Ask for Crabbit") and marked(tab) == ["Quadropus"]
+  offer(tab, ["Mothmoose"], ["Quadropus"])
+  expect marked(tab).is_empty()
+}
+
+test "the marks are only for today's page, and go when the packet does" {
+  // Trading leaves you with one Snorkeel, which Dex can spare.
+  tab = resume(132, three_packets + [:trade_at_fence([0, 1, 3])], has_fence: true)
+  talk_to(tab, "dex")
+  expect tab.is_visible("Ask for Snorkeel") and marked(tab).is_empty()
+
+  // In term 1 you have just one Glowsnail, but that's from Hedgerow.
+  other = first_monday(1)
+  talk_to(other, "dex")
+  expect other.is_visible("Ask for Glowsnail") and marked(other).is_empty()
+}
+
+test "each album page shows its weekday, and today's stands out" {
+  tab = resume(1, List.filled(7, Move.ring_bell), has_fence: true)
+  expect tab.texts(css(".album-page > :is(h3, .weekday)")) == [
+    "Rock Pool", "Mondays", "Hedgerow", "Tuesdays", "Attic", "Wednesdays", "Lunchbox", "Thursdays",
+    "Night Sky", "Fridays",
+  ]
+  expect tab.texts(css(".weekday.wanted")) == ["Wednesdays"]
+}
+
+test "the rules explain the fence, before a term and during one" {
+  tab = if each(false, true) { first_monday(1) } else { open_tab("/") }
+  tab.click("How to play")
+  expect tab.has_text(css("dialog"), "one spare each of three different creatures")
+}
+
+test "a term from before the fence has no fence, weekdays or marks" {
+  tab = if each(false, true) { resume(33, three_packets) } else { resume(1, []) }
+  expect tab.count(css(".fence, .weekday, .for-fence")) == 0
+  tab.click("How to play")
+  expect not tab.screen().contains("fence")
 }

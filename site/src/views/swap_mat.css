@@ -25,6 +25,7 @@ h4 { margin: 0.3rem 0; color: #5b5270; font-size: 0.75rem; font-weight: 700 }
 
 .where { width: 100%; margin-top: 2px; border-radius: 1rem; color: #5b5270; font-size: 0.65rem; line-height: 0.9rem; text-align: center }
 .spare { background: var(--need); color: white; font-weight: 700 }
+.for-fence { background: var(--ink); color: white; font-weight: 700 }
 
 .pick > .where { margin-top: 6px }
 

@@ -80,11 +80,13 @@ view PileView(
 view Tile(side: Side, sticker: Sticker, children: view(), ...button) {
   is_chosen = draft.chosen(side).stickers.has(sticker)
   verb = if side == :give { "Give" } else { "Ask for" }
+  is_marked = side == :get and game.term.would_help_at_fence(sticker)
 
   <div class="pick">
     <button
       class="plain tile"
       aria-label="{verb} {catalog.name(sticker)}"
+      aria-description={if is_marked { "A spare of this would do for the fence" } else { none }}
       aria-pressed={is_chosen}
       disabled={not is_chosen and is_full(side)}
       on.click={draft.toggle(side, sticker)}
@@ -93,6 +95,7 @@ view Tile(side: Side, sticker: Sticker, children: view(), ...button) {
       children()
     </button>
     if side == :give { <Copies sticker={sticker}/> }
+    if is_marked { <span class="where for-fence">"for fence"</span> }
   </div>
 }
 
