@@ -6,7 +6,7 @@ import ./views/album { Album }
 import ./views/cover { Cover }
 import ./views/bag { Bag, OpenedPacket }
 import ./views/errands { Bell, TuckShop }
-import ./views/deals { BusNews, Proposal }
+import ./views/deals { BusNews, FenceNews, Proposal }
 import ./views/infants { Fence }
 import ./views/last_day { AlbumComplete, LastDay }
 import ./views/swap_mat { SwapMat }
@@ -38,5 +38,6 @@ view Recess() {
   <div class="errands"><Bag/><TuckShop/><Bell/></div>
   <Yard><Proposal/><SwapMat/></Yard>
   if game.term.has_fence { <Fence/> }
+  <FenceNews/>
   <BusNews/>
 }

@@ -124,8 +124,9 @@ test "the keyboard can find a creature's fact, and the name of a small picture" 
 }
 
 test "on every screen, Tab stops at each tooltip, or the page says the same in words" {
-  moves = moves_of(:nagger, 2)
-  tab = resume(2, moves[..each(0, 20, 52, moves.size)])
+  has_fence = each(false, true)
+  moves = moves_of(:nagger, 2, has_fence: has_fence)
+  tab = resume(2, moves[..each(0, 20, 52, moves.size)], has_fence: has_fence)
   expect tab.count(css("[data-tip]")) >= 30
   expect tab.count(css(`[data-tip]:not(button, [tabindex="0"], .thought)`)) == 0
   expect tab.count(css(".thumbnail")) == tab.count(css("[data-tip] .thumbnail"))
@@ -140,13 +141,16 @@ test "on every screen, Tab stops at each tooltip, or the page says the same in w
 }
 
 test "no screen is wider than a phone" {
-  moves = moves_of(:swapper, 2)
-  tab = resume(2, moves[..each(0, 52, moves.size)])
+  has_fence = each(false, true)
+  moves = moves_of(:swapper, 2, has_fence: has_fence)
+  tab = resume(2, moves[..each(0, 52, moves.size)], has_fence: has_fence)
   tab.resize(360, 740)
   expect not tab.overflows_horizontally(css("html"))
 }
 
 test "clicking at random never breaks the page" {
   set_time_limit(120s)
-  resume(2, moves_of(:swapper, 2)[..each(0, 52)]).run_random_steps(60)
+  has_fence = each(false, true)
+  moves = moves_of(:swapper, 2, has_fence: has_fence)
+  resume(2, moves[..each(0, 52)], has_fence: has_fence).run_random_steps(60)
 }

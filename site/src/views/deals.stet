@@ -1,8 +1,9 @@
-// Deals that other people came up with: those put to you, and those made on the bus.
+// Deals that other people came up with: those put to you, and those made after the bell.
 import ../art/packet_art { PacketArt }
 import ../art/sticker_card { Thumbnail }
 import ../draft
 import ../game
+import ../rules/fence
 import ../rules/stickers { Bundle }
 import ./words
 
@@ -58,6 +59,20 @@ pub view WithdrawalWarning() {
   if game.term.withdraws_proposal(draft.offer) {
     <p class="withdrawal-warning">"Offering this will withdraw {proposal_title()}."</p>
   }
+}
+
+pub view FenceNews() {
+  trade = game.term.fence_trades.first_where(it => it.who != :you and it.day == game.term.day - 1)
+    else return
+  gives = Bundle { stickers: trade.gives }
+
+  <section class="news fence-news">
+    <h2>"At the fence after the bell"</h2>
+    <p>
+      <span>"{trade.who.label()} gave the infants {words.contents(gives)} for their packet."</span>
+      <Exchange gives={gives} gets={fence.their_packet}/>
+    </p>
+  </section>
 }
 
 pub view BusNews() {

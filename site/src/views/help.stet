@@ -56,7 +56,7 @@ view Rules() {
 view FenceRule() {
   <Rule title="Take spares to the fence" icon={icons.fence}>
     "Each day the infants have one sealed packet, for one spare each of three different creatures from that day's page. Your album shows each page's day. "
-    "It takes {minutes_a_turn} minutes and no money, and they never refuse or give anything back. "
+    "A trade takes {minutes_a_turn} minutes and no money, and they never refuse or give anything back. "
     "A classmate's sticker is marked “for fence” if it would give you another creature to trade. "
     "If the packet is still there at the bell, a classmate may take it."
   </Rule>

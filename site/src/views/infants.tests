@@ -1,5 +1,7 @@
 import test_tabs { BrowserTab, css, open_tab }
-import ../helpers { next_day, offer, resume, saved_moves, talk_to, three_packets }
+import ../helpers {
+  every_bell, next_day, offer, pictured, resume, saved_moves, talk_to, three_packets,
+}
 import ../rules/term { Move }
 
 with test_tabs
@@ -45,7 +47,7 @@ test "three spares of your choosing get a sealed packet, in five minutes and for
     == ["Quadropus", "Bumblebear", "Radishark", "Mushgrump", "Drizzlamb"]
   tab.click("Done")
   next_day(tab)
-  expect tab.is_visible("The infants want Hedgerow today")
+  expect tab.is_visible("The infants want Hedgerow today") and tab.count(css(".fence-news")) == 0
   expect tab.count(css(".fence .packet-art")) == 1
 }
 
@@ -179,4 +181,43 @@ test "a term from before the fence has no fence, weekdays or marks" {
   expect tab.count(css(".fence, .weekday, .for-fence")) == 0
   tab.click("How to play")
   expect not tab.screen().contains("fence")
+}
+
+test "the next morning's news says who took the packet, and for which three" {
+  tab = first_monday(132)
+  for _ in 0..3 { tab.click(buy) }
+  next_day(tab)
+  expect tab.is_visible("Dex gave the infants Snorkeel, Bubblub and Quadropus for their packet.")
+  expect tab.texts(css(".news li > :first-child")).has("Dex with Otto")
+  expect pictured(tab, ".news li:has(.sealed)") == [["A sealed packet"], ["Tickatoo"]]
+}
+
+test "the news of the fence is only of the day before" {
+  // Wren takes the packet on day 5, and nobody does on day 6.
+  counts = [4, 5, 6].map(
+    bells => resume(1, every_bell[..bells], has_fence: true).count(css(".fence-news"))
+  )
+  expect counts == [0, 1, 0]
+}
+
+fn fence_packets(tab: BrowserTab) -> List<Text> {
+  tab.texts(css(".standings td:is(:nth-child(2), :nth-child(5))"))
+    .chunks(2)
+    .list()
+    .map(row => row.join(" "))
+}
+
+test "the last day says how many packets each collector had from the fence" {
+  tab = resume(1, every_bell, has_fence: true)
+  expect tab.texts(css(".standings th"))[4] == "Fence"
+  expect fence_packets(tab) == ["Otto 2", "Dex 2", "Mabel 1", "Wren 1", "Priya 2", "You 0"]
+  tab.resize(360, 740)
+  expect not tab.overflows_horizontally(css("html, .standings .data-table"))
+  expect not resume(1, every_bell).screen().lower_ascii().contains("fence")
+}
+
+test "your trade counts on the last day, but not as a swap" {
+  tab = resume(132, three_packets + [:trade_at_fence([0, 1, 3])] + every_bell, has_fence: true)
+  expect fence_packets(tab).has("You 1") and tab.count(css(".swap-log")) == 0
+  expect tab.is_visible("You made no swaps this term, so there's no best or worst.")
 }

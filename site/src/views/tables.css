@@ -12,3 +12,8 @@ h3 small { font-weight: 400 }
   .swap-log :global(td:has(.exchange)) { order: 1; flex-basis: 100% }
   .standings :global(:is(th, td)) { padding-inline: 0.2rem; font-size: 0.75rem }
 }
+
+/* Six columns fit a phone only if those that aren't sorted keep no room for an arrow. */
+@media (max-width: 28rem) {
+  .standings :global(th:not([aria-sort]) svg) { display: none }
+}

@@ -4,12 +4,13 @@ import extra/data_table { Query, column }
 import ../game
 import ../rules/calendar { Day }
 import ../rules/classmates { Collector, collectors }
+import ../rules/fence
 import ../rules/hindsight
 import ../rules/stickers { sticker_count }
 import ./deals { Exchange }
 import ./words
 
-data Standing { place: Int, name: Text, stickers: Int, pages: Int, points: Int }
+data Standing { place: Int, name: Text, stickers: Int, pages: Int, fence: Int, points: Int }
 Standing is fields.Fields
 
 fn standing(who: Collector) -> Standing {
@@ -19,6 +20,7 @@ fn standing(who: Collector) -> Standing {
     name: who.label(),
     stickers: sticker_count - game.term.playground.hand(who).missing().size,
     pages: board.pages(who),
+    fence: fence.packets_had(game.term.fence_trades, who),
     points: board.points(who),
   }
 }
@@ -30,12 +32,16 @@ pub view Standings() {
     column("name", "Collector"),
     column("stickers", "Stickers", numeric: true),
     column("pages", "Pages", numeric: true),
+    column("fence", "Fence", hidden: not game.term.has_fence, numeric: true),
     column("points", "Points", numeric: true),
   ]
   live table = data_table.table(@rows, row => row.name, @columns, default_sort: "place")
 
   <section class="report standings">
     <h3>"The class"</h3>
+    if game.term.has_fence {
+      <small>"Under Fence is how many packets each had from the infants."</small>
+    }
     <data_table.Table table={@table} label="The class" cards={false}>
       view cell(row, field) {
         text = if field == "place" {
