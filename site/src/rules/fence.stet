@@ -103,6 +103,14 @@ pub fn winning_bid(shown: OnShow, bench: Bench, day: Day, trades: [FenceTrade]) 
       and is_willing(bench.mind(who), shown.hand(trade.who), trade.gives, day)
   }
 
+  // Nobody who is willing is passed over for someone who has had more.
+  claim every who: Classmate {
+    if bid(bench.mind(who), shown.hand(:classmate(who)), day) is not none {
+      result is some(trade)
+        and packets_had(trades, trade.who) <= packets_had(trades, :classmate(who))
+    }
+  }
+
   Classmate.all
     .filter_map(who => bid(bench.mind(who), shown.hand(:classmate(who)), day))
     .min_by(trade => packets_had(trades, trade.who))

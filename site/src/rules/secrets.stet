@@ -80,6 +80,30 @@ pub fn bus_goes_alike(a: Term, b: Term, who: Classmate) -> ProofOnly<Bool> {
   proof_only(next_a.has_same_class(next_b))
 }
 
+pub fn fence_goes_alike(a: Term, b: Term) -> ProofOnly<Bool> {
+  proved require a.looks_like(b)
+  proved require a.is_packet_at_fence() == b.is_packet_at_fence()
+    and identical(a.fence_trades, b.fence_trades)
+  claim result
+
+  var next_a = copy a, next_b = copy b
+  next_a.offer_packet_to_class()
+  next_b.offer_packet_to_class()
+  prove a.has_same_class(b)
+  prove if a.is_packet_at_fence()
+      and fence.winning_bid(OnShow.of(a.playground), a.bench, a.day, a.fence_trades)
+        is some(trade) {
+    next_a.has_traded(trade, a) and next_b.has_traded(trade, b)
+  }
+
+  prove every it: Classmate {
+    next_a.playground.hand(:classmate(it)) == next_b.playground.hand(:classmate(it))
+  }
+
+  prove identical(next_a.bench, next_b.bench)
+  proof_only(next_a.has_same_class(next_b) and next_a.fence_trades == next_b.fence_trades)
+}
+
 // What the partner says to an offer, and what the class believes afterward.
 fn reaction(shown: OnShow, bench: Bench, offer: Deal) -> (Remark, Bench) {
   proved require haggling.can_be_answered(shown, bench, offer)

@@ -393,6 +393,21 @@ pub fn Term.play(edit self, move: Move) {
       and @remarks == old @remarks
   }
 
+  // Otherwise only the bell brings a trade. It's a classmate's, who gains by what they believed
+  // then.
+  claim if move is not :trade_at_fence(_) | :ring_bell { @fence_trades == old @fence_trades }
+  claim if succeeds and move == :ring_bell { @fence_trades == old @trades_after_bell() }
+  claim if move == :ring_bell and @fence_trades != old @fence_trades {
+    @fence_trades.last() is some(trade)
+      and trade.who is :classmate(who)
+      and fence.is_willing(
+        (old @bench).mind(who),
+        old @playground.hand(trade.who),
+        trade.gives,
+        old @day,
+      )
+  }
+
   claim never uses Playground.give_to_infants except [Term.trade_at_fence]
 
   if @objection_to(move) is some(objection) { fail objection }
@@ -431,6 +446,11 @@ spec fn Term.has_traded(self, trade: FenceTrade, earlier: Term) -> Bool {
     and every who: Classmate {
       @bench.mind(who).suspicion == earlier.bench.mind(who).suspicion
     }
+}
+
+spec fn Term.trades_after_bell(self) -> [FenceTrade] {
+  bid = fence.winning_bid(OnShow.of(@playground), @bench, @day, @fence_trades)
+  if @is_packet_at_fence() and bid is some(trade) { @fence_trades + [trade] } else { @fence_trades }
 }
 
 spec fn Term.your_swaps(self) -> [Swap] { @swaps.filter(swap => swap.deal.asker == :you) }
@@ -551,11 +571,18 @@ fn Term.trade_at_fence(edit self, trade: FenceTrade) {
   }
 
   claim @has_traded(trade, old self)
+  claim identical(@bench, having_all_seen(old @bench, trade.gives))
 
   @playground.give_to_infants(trade.who, trade.gives)
   @playground.hand_out_packet(trade.who)
   @bench.show_everyone(trade.gives)
   @fence_trades.push(trade)
+}
+
+spec fn having_all_seen(bench: Bench, gives: [Sticker]) -> Bench {
+  var after = bench
+  after.show_everyone(gives)
+  after
 }
 
 fn Term.end_day(edit self) {
@@ -566,6 +593,7 @@ fn Term.end_day(edit self) {
   claim @is_over or @yours() == old @yours()
   claim @yours().keeps_stickers_of(old @yours())
   claim @your_swaps() == old @your_swaps()
+  claim @fence_trades == old @trades_after_bell()
 
   @offer_packet_to_class()
   @bench.gossip()
@@ -581,6 +609,7 @@ fn Term.end_day(edit self) {
 
 fn Term.offer_packet_to_class(edit self) {
   claim @yours() == old @yours() and @swaps == old @swaps
+  claim @fence_trades == old @trades_after_bell()
 
   if not @is_packet_at_fence() { return }
   trade = fence.winning_bid(OnShow.of(@playground), @bench, @day, @fence_trades) else return
