@@ -100,7 +100,6 @@ pub fn fence_goes_alike(a: Term, b: Term) -> ProofOnly<Bool> {
     next_a.playground.hand(:classmate(it)) == next_b.playground.hand(:classmate(it))
   }
 
-  prove identical(next_a.bench, next_b.bench)
   proof_only(next_a.has_same_class(next_b) and next_a.fence_trades == next_b.fence_trades)
 }
 

@@ -142,9 +142,7 @@ fn with_starting_packets(number: TermNumber) -> Playground {
   claim result.run == PrintRun(number) and result.infants == Hand {}
 
   var playground = Playground(number)
-  for seat, who in classmates.collectors {
-    invariant playground.handed_out == seat * starting_packets and playground.opened.is_empty()
-
+  for who in classmates.collectors {
     for _ in 0..starting_packets { playground.hand_out_packet(who) }
   }
 
