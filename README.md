@@ -77,7 +77,16 @@ These are proved. The claims are in site/src/rules, and `Term` and `Term.play` i
 place to start.
 
 - **Stickers enter play only through packets.** For each creature, the copies that all six collectors
-  hold always equal the copies in the packets that have been opened.
+  and the infants hold always equal the copies in the packets that have been opened. The infants have
+  just what they've been given at the fence, and never lose any of it.
+- **The infants give at most one packet a day,** and only for spares of three different creatures from
+  that day's page. No album loses a sticker to them, no suspicion changes, and the trade isn't recorded
+  as a swap. A term without the fence never has such a trade.
+- **The fence never refuses you** while the packet is there and you have the time and the three. You
+  give just those that you chose, and what each classmate has proposed is left as it was. There's a
+  reason why you can't trade just if no three would do.
+- **A classmate trades at the fence only at the bell, and only if it gains its margin,** by what it
+  believes before the gossip and the bus. Which three it picks is only tested.
 - **A swap never creates or destroys a sticker, or a sealed packet.** Both sides change by just what
   the deal says, and nobody else's hand changes. A refused offer moves nothing, nobody loses a finished
   page, and nothing of yours is taken overnight.
@@ -94,15 +103,15 @@ place to start.
 - **Classmates have to work your secrets out.** They know each other's hands, your spares and how many
   sealed packets you have. Change the true rarities, or which of your other stickers you have, and
   they give the same answer to an offer, the same counteroffer and the same morning pitches, make the
-  same swap on the bus, and come away believing the same. No move looks up a rarity, or into a sealed
-  packet. Opening a packet tells them nothing until they see the spares, and nobody ever suspects that
-  you need a sticker that you haven't asked for.
+  same trade at the fence and the same swap on the bus, and come away believing the same. No move looks
+  up a rarity, or into a sealed packet. Opening a packet tells them nothing until they see the spares,
+  and nobody ever suspects that you need a sticker that you haven't asked for.
 - **You get what you pay for.** Each purchase costs 40p and puts one sealed packet in your bag, and you
   never spend more than the pocket money that you've had. Your packets, sealed and opened, always add
-  up to the first three, those that you've bought and the balance of your swaps.
-- **Time.** An offer or a purchase takes one of the day's turns, and is refused if there's none left.
-  No other move takes one. Only the bell starts a new day, and the last bell ends the term with no
-  packet still sealed.
+  up to the first three, those that you've bought or had from the fence, and the balance of your swaps.
+- **Time.** An offer, a purchase or a trade at the fence takes one of the day's turns, and is refused if
+  there's none left. No other move takes one. Only the bell starts a new day, and the last bell ends the
+  term with no packet still sealed.
 - **Points.** A page scores just if it's finished, by the day on which it was, and the figures are
   those under Playing. More points always mean a better place.
 - **A term that's suggested is complete,** and a term is called complete just if it is. Each number
@@ -125,12 +134,17 @@ These are only tested.
 - That a packet is cut evenly from the sheet, and the prices that swaps are judged by.
 - What a classmate's estimate is, and how it responds to what they see and hear.
 - The prices in counteroffers, pitches and bus swaps, and when they're made.
-- That your album's gaps make no difference across a whole night. The proofs cover each bus swap and
-  the morning's pitches, but not the gossip, forgetting and shopping between them.
-- That each classmate ends the term having had as many packets as you can afford. The class's total
+- Which three spares a classmate considers for the fence, and so who is willing, and how ties go. These
+  are compared with a plain model at every bell of 45 terms. That the packet goes to one of the willing
+  who've had the fewest is proved.
+- That your album's gaps make no difference across a whole night. The proofs cover the fence, each bus
+  swap and the morning's pitches, but not the gossip, forgetting and shopping between them.
+- That each classmate ends the term having bought as many packets as you can afford. The class's total
   is proved, and so is that each has three shopping days a week, with one packet on each.
 - That an offer which meets a classmate's price is taken as a handshake. That they gain by it is proved.
-- That forty scripted terms come out exactly as they did, so that saved games don't change unnoticed.
+- That forty scripted terms without the fence, and forty with it, come out exactly as they did, so that
+  saved games don't change unnoticed. That an older save has no fence, and a new term has one.
+- Which reason the fence gives, the marks on the mat, and that the fence fits windows from 360 wide.
 - That all 9,999 terms keep their rarities and everyone's first twelve packets.
 - That the cover and the mat show what those rules say, that the mat's buttons stop at four things and
   at one of each that you ask for, and that the offer which is saved is the one on show.
@@ -143,11 +157,13 @@ These are only tested.
 ## The code
 
 - site/src/rules has the game, with no vars or views. playground.stet is the only place where a
-  sticker can move, mind.stet is what a classmate believes, and term.stet runs the days. on_show.stet
-  is all that a classmate can see, and secrets.stet has the proofs that they go by nothing else.
-- site/src/game.stet saves a term as its number and your moves, and replays them, skipping any that
-  aren't legal. So a change to the rules changes the games that people have saved. draft.stet has the
-  offer that you're putting together, and rules/pile.stet has what may go into it.
+  sticker can move, mind.stet is what a classmate believes, and term.stet runs the days. fence.stet has
+  the infants' price, and who meets it at the bell. on_show.stet is all that a classmate can see, and
+  secrets.stet has the proofs that they go by nothing else.
+- site/src/game.stet saves a term as its number, your moves and whether it has the fence, and replays
+  the moves, skipping any that aren't legal. So a change to the rules changes the games that people
+  have saved. draft.stet has the offer that you're putting together, and rules/pile.stet has what may
+  go into it.
 - site/src/views has the screens, and site/src/art the SVG.
 
 The page uses Stet's look, icons, tabs, dialogs, toasts, tooltips and data tables. It leaves
