@@ -23,10 +23,10 @@ catches up in place of making your move. A browser that's killed may lose the la
 the save can't be read, the cover says so until you start a new term.
 
 - You start with three packets, and get £1.20 each Monday. A packet of five costs 40p.
-- Recess lasts 15 minutes. An offer takes five, and so does buying a packet or trading at the fence.
-  Opening a packet is free, and so is taking a classmate's own offer. That lasts while it suits them
-  and you can pay, until the day ends or you make them a different one. The mat warns you whenever
-  pressing Offer would do that.
+- Recess lasts 15 minutes. An offer takes five, and so does asking a price, buying a packet or trading
+  at the fence. Opening a packet is free, and so is taking a classmate's own offer. That lasts while it
+  suits them and you can pay, until the day ends, you make them a different one or you ask their price.
+  The mat warns you whenever its button would do that.
 - An offer of yours that meets their price, by giving all that they asked and wanting no more for it,
   counts as taking theirs. So it's free, and can't be refused.
 - Each side of a swap has one to four things. A sticker can be peeled out of an album until its page
@@ -51,6 +51,23 @@ the save can't be read, the cover says so until you start a new term.
 - A swap's true gain prices a sticker at 5p, 10p, 20p or 40p by its odds, and a sealed packet at 40p.
   It gives nothing for finishing a page, so your worst swap may have been worth making.
 
+### Asking a price
+
+- While you've picked something to get and nothing to give, the Offer button reads "Ask their price".
+  Your picks stay on the mat. It works in every term, with or without the fence.
+- They remember what you asked for, as after a refusal, and it counts in the last day's "You asked for".
+- Then they pick through your spares and sealed packets, each time taking what they'd like best, and
+  passing over any creature that you asked for. They stop once it gains them their margin, or they have
+  four things, or there's nothing left to pick. That's their price, and it shows as their offer.
+- If there was nothing to pick, they say that you've nothing to tempt them. The time is still spent,
+  and they still remember.
+- **If what they picked would gain them nothing, they name no price,** and say that it isn't enough.
+  The ticket would have it be their price, but a classmate accepts only a deal that it gains by.
+- A price that gains them something, but less than their margin, is still their price. It lasts while
+  it gains them anything. Any other lasts while it gains them their margin, as all their offers do.
+- A price never includes your album's copy. So it lapses if you part with a spare that it needs, even
+  at the fence, where a morning offer or a counteroffer would stay and warn you of peeling.
+
 ### The fence
 
 - Each day the infants bring one sealed packet, which doesn't carry over. They want one spare each of
@@ -59,6 +76,7 @@ the save can't be read, the cover says so until you start a new term.
 - You choose the three. It costs no money, is never refused and withdraws nobody's offer. The packet
   goes into your bag, and is like any other. If you can't trade, the fence says that the packet has
   gone, or else how many creatures you're short, or else that recess is over.
+- Whenever you could trade, a link under "Next day" says so, and brings the fence into view.
 - If the packet is there at the bell, even the last, a classmate may take it before the gossip and the
   bus. Each considers the three spares that gain them most, with ties going to the earliest in the
   album, and is willing if that gains their margin. Of those, whoever has had the fewest from the fence
