@@ -292,3 +292,13 @@ test "whatever is pressed, the mat keeps to its limits, and makes the offer that
   expect made.gives.size() == picked.sum() + packets and made.gives.packets == packets
   expect made.gets == Bundle { stickers: if is_asking { [0, 5] } else { [0] } }
 }
+
+test "packets are counted in words in a deal, and in figures in your bag" {
+  tab = resume(1, [])
+  for target in ["Give sealed packet 1", "Give sealed packet 2", "Ask for Crabbit"] {
+    tab.click(target)
+  }
+
+  expect offer_text(tab) == "You give two sealed packets for Crabbit."
+  expect tab.is_visible("3 sealed packets")
+}

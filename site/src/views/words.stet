@@ -51,12 +51,12 @@ pub fn contents(bundle: Bundle) -> Text {
   var items = List<Text>()
   for sticker in Set.of(bundle.stickers) { items.push(copies(sticker, bundle.copies_of(sticker))) }
   if bundle.packets == 1 { items.push("a sealed packet") }
-  if bundle.packets > 1 { items.push("{bundle.packets} sealed packets") }
+  if bundle.packets > 1 { items.push("{spelled(bundle.packets)} sealed packets") }
   listed(items)
 }
 
 expect contents(Bundle { stickers: [0, 1], packets: 2 })
-  == "Clampire, Snorkeel and 2 sealed packets"
+  == "Clampire, Snorkeel and two sealed packets"
 
 expect contents(Bundle { stickers: [8, 0, 8, 0] }) == "two Glowsnail and two Clampire"
 expect contents(Bundle { stickers: [1, 1, 1], packets: 1 }) == "three Snorkeel and a sealed packet"
