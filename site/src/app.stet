@@ -7,7 +7,7 @@ import ./views/cover { Cover }
 import ./views/bag { Bag, OpenedPacket }
 import ./views/errands { Bell, TuckShop }
 import ./views/deals { BusNews, FenceNews, Proposal }
-import ./views/infants { Fence }
+import ./views/infants { Fence, FenceLink }
 import ./views/last_day { AlbumComplete, LastDay }
 import ./views/swap_mat { SwapMat }
 import ./views/top_bar { TopBar }
@@ -35,7 +35,7 @@ view SchoolDay() {
 
 view Recess() {
   if game.term.yours().missing().is_empty() { <AlbumComplete/> }
-  <div class="errands"><Bag/><TuckShop/><Bell/></div>
+  <div class="errands"><Bag/><TuckShop/><Bell/><FenceLink/></div>
   <Yard><Proposal/><SwapMat/></Yard>
   if game.term.has_fence { <Fence/> }
   <FenceNews/>

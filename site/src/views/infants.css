@@ -9,7 +9,11 @@
   border-radius: 16px;
   background: var(--theme-paper);
   box-shadow: var(--drop);
+  scroll-margin-block: 0.7rem;
 }
+
+/* It has a row of its own among the errands, under the bell. */
+.fence-link { margin-bottom: -0.35rem; padding: 0.2rem 0.4rem; grid-column: 1 / -1; justify-self: end; color: var(--need); font-size: 0.875rem; font-weight: 700; text-decoration: underline }
 
 .scene { height: 6.6rem; grid-column: 1 / -1; border-bottom: var(--outline) }
 .scene > :global(svg) { display: block }

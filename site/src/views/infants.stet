@@ -48,8 +48,22 @@ fn trade() {
   if game.play(:trade_at_fence(@chosen)) { draft.tidy() }
 }
 
+// The focus goes too, so that Tab carries on among the spares.
+fn go_to_fence() {
+  Window.scroll_into_view("fence")
+  Window.focus("fence")
+}
+
+pub view FenceLink() {
+  if @obstacle is none {
+    <a class="fence-link" href="#fence" on.click.prevent={go_to_fence()}>
+      "The infants will trade"
+    </a>
+  }
+}
+
 pub view Fence() {
-  <section class="fence theme-{@page}" aria-label="The fence">
+  <section id="fence" class="fence theme-{@page}" aria-label="The fence" tabindex="-1">
     <div class="scene"><FenceArt has_packet={game.term.is_packet_at_fence()}/></div>
     <header>
       <h2>"The infants want {catalog.page_title(@page)} today"</h2>

@@ -140,6 +140,35 @@ test "a finger can trade on a phone, and the fence fits every width" {
   expect tab.is_visible("1 sealed packet")
 }
 
+const link = "The infants will trade"
+
+fn is_in_sight(tab: BrowserTab, target: Str) -> Bool {
+  box = tab.bounding_box(target)
+  box.y >= 0.0 and box.y + box.height <= 740.0
+}
+
+test "on a phone, a link by the bell brings the fence into view, until you've traded" {
+  tab = first_monday(132)
+  tab.resize(360, 740)
+  (bell, box) = (tab.bounding_box("Next day"), tab.bounding_box(link))
+  expect 0.0 < box.y - bell.y - bell.height < 30.0 and box.x + box.width > bell.x
+  expect is_in_sight(tab, link) and box.height >= 24.0 and not is_in_sight(tab, trade_button)
+  if each(false, true) { tab.tap(link) } else { tab.press_in(link, "enter") }
+  expect is_in_sight(tab, css(".fence")) and tab.address() == "/"
+  for key in ["tab", "enter", "tab", "enter", "tab", "enter", "tab", "enter"] { tab.press(key) }
+  expect said(tab) == "Today's packet has gone." and not tab.is_visible(link)
+}
+
+test "the link shows just while you could trade" {
+  short = first_monday(33)
+  expect not short.is_visible(link)
+  offer(short, ["Mothmoose"], ["Quadropus"])
+  expect short.is_visible(link)
+  for _ in 0..2 { short.click(buy) }
+  expect not short.is_visible(link)
+  expect not resume(132, three_packets).is_visible(link)
+}
+
 fn marked(tab: BrowserTab) -> List<Text> { tab.texts(css(".pick:has(.for-fence) .tile")) }
 
 test "the mat marks a creature from today's page of which you have just one" {
