@@ -18,12 +18,19 @@ const pitch_markup = 60
 pub type Gap = narrow | wide | hopeless
 
 // What a classmate has said to you today.
-pub type Remark = nothing | pitch(Deal) | refusal(gap: Gap, counter: Deal?) | handshake
+pub type Remark =
+  | nothing
+  | pitch(Deal)
+  | refusal(gap: Gap, counter: Deal?)
+  | price(Deal)
+  | nothing_to_pick  // You asked their price, and had nothing that they could take.
+  | not_enough       // You asked their price, and what they picked would gain them nothing.
+  | handshake
 
 // The deal that's been put to you, if there is one.
 pub fn Remark.deal(self) -> Deal? {
   match self {
-    :pitch(deal) | :refusal(_, some(deal)) => deal
+    :pitch(deal) | :refusal(_, some(deal)) | :price(deal) => deal
     else => none
   }
 }
@@ -43,9 +50,12 @@ pub spec fn can_be_answered(shown: OnShow, bench: Bench, offer: Deal) -> Bool {
     and bench.mind(offer.partner).has_room_for(offer.gets.stickers)
 }
 
-// It's still the same two people, and the same things that are asked for.
+// It's still the same two people, the same margin, and the same things that are asked for.
 spec fn is_price_for(deal: Deal, wanted: Deal) -> Bool {
-  deal.asker == wanted.asker and deal.partner == wanted.partner and deal.gets == wanted.gets
+  deal.asker == wanted.asker
+    and deal.partner == wanted.partner
+    and deal.gets == wanted.gets
+    and deal.waives_margin == wanted.waives_margin
 }
 
 // How much more the partner would have to gain to accept. It's 0 or less if they would already.
@@ -88,7 +98,23 @@ fn sweetened(shown: OnShow, bench: Bench, deal: Deal) -> Deal? {
     .min_by(it => shortfall(shown, bench, it))
 }
 
-// The partner picks through the asker's spares until they've taken enough to pay for `wanted`.
+// The partner picks through the asker's spares until they've taken enough to pay for `wanted`, or
+// can take no more.
+fn pick_through(shown: OnShow, bench: Bench, wanted: Deal, markup: Size) -> Deal {
+  proved require can_be_weighed(shown, wanted)
+  claim never panics
+  claim is_price_for(result, wanted) and result.gives.size() <= max_bundle
+
+  var deal = wanted
+  for _ in 0..max_bundle {
+    deal = sweetened(shown, bench, deal) else break
+    if shortfall(shown, bench, deal) + markup <= 0 { break }
+  }
+
+  deal
+}
+
+// What they'd pick, if it's enough.
 fn name_price(shown: OnShow, bench: Bench, wanted: Deal, markup: Size) -> Deal? {
   proved require can_be_weighed(shown, wanted)
   claim never panics
@@ -96,13 +122,20 @@ fn name_price(shown: OnShow, bench: Bench, wanted: Deal, markup: Size) -> Deal? 
     is_price_for(deal, wanted) and 1 <= deal.gives.size() <= max_bundle
   }
 
-  var deal = wanted
-  for _ in 0..max_bundle {
-    deal = try sweetened(shown, bench, deal)
-    if shortfall(shown, bench, deal) + markup <= 0 { return deal }
-  }
+  deal = pick_through(shown, bench, wanted, markup)
+  if deal.gives.size() > 0 and shortfall(shown, bench, deal) + markup <= 0 { deal } else { none }
+}
 
-  none
+// What a classmate says when you ask their price. If they run out of picks short of their margin,
+// they settle for those, so long as they'd still gain.
+pub fn quote(shown: OnShow, bench: Bench, partner: Classmate, gets: Bundle) -> Remark {
+  proved require shown.hand(:classmate(partner)).can_give(gets)
+  claim never panics
+
+  picked = pick_through(shown, bench, Deal { partner, gives: Bundle {}, gets }, 0)
+  if picked.gives.size() == 0 { return :nothing_to_pick }
+  deal = Deal { ..picked, waives_margin: shortfall(shown, bench, picked) > 0 }
+  if shown.is_agreed(deal, bench) { :price(deal) } else { :not_enough }
 }
 
 // They see what you're holding out before they decide, and dwell on what you wanted afterward. So

@@ -158,6 +158,13 @@ pub fn Mind.accepts(self, hand: Hand, gives: Bundle, gets: Bundle) -> Bool {
   hand.can_give(gives) and @gain(hand, gives, gets) >= @owner.margin
 }
 
+pub fn Mind.gains_anything(self, hand: Hand, gives: Bundle, gets: Bundle) -> Bool {
+  proved require hand.has_room_for(gets)
+  claim result == (hand.can_give(gives) and @prefers(hand.after(gives, gets), hand))
+
+  hand.can_give(gives) and @gain(hand, gives, gets) > 0
+}
+
 // By this mind's estimate, the album or the trading stock is better, and by more than the other is
 // worse.
 pub spec fn Mind.prefers(self, new_hand: Hand, old_hand: Hand) -> Bool {
@@ -168,7 +175,7 @@ pub spec fn Mind.prefers(self, new_hand: Hand, old_hand: Hand) -> Bool {
 
 // However strange their beliefs have become, nobody can be talked into giving stickers away.
 pub proof fn nothing_is_given_away(mind: Mind, hand: Hand, gives: Bundle) {
-  claim not mind.accepts(hand, gives, Bundle {})
+  claim not mind.accepts(hand, gives, Bundle {}) and not mind.gains_anything(hand, gives, Bundle {})
 
   if hand.can_give(gives) {
     less_is_never_better(mind, hand.after(gives, Bundle {}), hand)

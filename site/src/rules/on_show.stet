@@ -42,7 +42,11 @@ pub fn OnShow.is_agreed(self, deal: Deal, bench: Bench) -> Bool {
   partner = Collector.classmate(deal.partner)
   deal.asker != partner
     and not deal.has_creature_on_both_sides()
-    and bench.mind(deal.partner).accepts(@hand(partner), deal.gets, deal.gives)
+    and (if deal.waives_margin {
+      bench.mind(deal.partner).gains_anything(@hand(partner), deal.gets, deal.gives)
+    } else {
+      bench.mind(deal.partner).accepts(@hand(partner), deal.gets, deal.gives)
+    })
     and match deal.asker {
       :you => true
       :classmate(who) => bench.mind(who).accepts(@hand(deal.asker), deal.gives, deal.gets)

@@ -7,8 +7,15 @@ import ./on_show { OnShow }
 import ./packets { PacketId, PrintRun, TermNumber, packet_size, packets_in_a_row }
 import ./stickers { Bundle, Hand, Page, Sticker }
 
-// `gives` and `gets` are from the asker's side.
-pub data Deal { asker: Collector = :you, partner: Classmate, gives: Bundle, gets: Bundle }
+// `gives` and `gets` are from the asker's side. A partner who waives their margin still has to
+// gain.
+pub data Deal {
+  asker: Collector = :you,
+  partner: Classmate,
+  gives: Bundle,
+  gets: Bundle,
+  waives_margin: Bool = false,
+}
 
 pub fn Deal.partner_seat(self) -> Size { Collector.classmate(@partner).seat() }
 

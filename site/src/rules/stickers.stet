@@ -77,6 +77,16 @@ pub fn Hand.can_give(self, bundle: Bundle) -> Bool {
     and bundle.stickers.all(it => bundle.copies_of(it) <= @loose_copies(it))
 }
 
+// Giving this would leave the album as it is.
+pub fn Hand.can_spare(self, bundle: Bundle) -> Bool {
+  claim result
+    == (bundle.packets <= @packets and every it: Sticker {
+      bundle.copies_of(it) == 0 or bundle.copies_of(it) < @copies[it]
+    })
+
+  bundle.packets <= @packets and bundle.stickers.all(it => bundle.copies_of(it) <= @spares_of(it))
+}
+
 pub spec fn Hand.has_room_for(self, bundle: Bundle) -> Bool {
   @packets + bundle.packets <= max_count
     and every it: Sticker { @copies[it] + bundle.copies_of(it) <= max_count }

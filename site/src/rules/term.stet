@@ -24,7 +24,8 @@ pub type Move =
   | buy_packet
   | open_packet
   | offer(Offer)
-  | accept(Offer)  // Meets the price of a pitch or a counteroffer, which costs no time.
+  | accept(Offer)  // Meets the price of a classmate's own offer, which costs no time.
+  | ask_price(partner: Classmate, gets: Bundle)
   | trade_at_fence(List<Sticker>)
   | ring_bell
 
@@ -175,9 +176,12 @@ pub fn Term.yours(self) -> read Hand { @playground.hand(:you) }
 
 pub fn Term.remark(self, who: Classmate) -> read Remark { @remarks[Int(who)] }
 
-// What this classmate has proposed, for as long as you can both still go through with it.
+// What this classmate has proposed, for as long as you can both still go through with it. A price
+// that you asked for is paid only from spares.
 pub fn Term.proposal(self, who: Classmate) -> Offer? {
-  claim if @remark(who).deal() is some(deal) and @playground.is_agreed(deal, @bench) {
+  claim if @remark(who).deal() is some(deal)
+      and @playground.is_agreed(deal, @bench)
+      and (@remark(who) is not :price(_) or @yours().can_spare(deal.gives)) {
     result == Offer { partner: who, gives: deal.gives, gets: deal.gets }
   } else {
     result is none
@@ -192,6 +196,7 @@ pub fn Term.proposal(self, who: Classmate) -> Offer? {
 
   deal = try @remark(who).deal()
   if not @playground.is_agreed(deal, @bench) { return none }
+  if @remark(who) is :price(_) and not @yours().can_spare(deal.gives) { return none }
   Offer { partner: deal.partner, gives: deal.gives, gets: deal.gets }
 }
 
@@ -211,12 +216,29 @@ pub fn Term.is_well_formed(self, offer: Offer) -> Bool {
     and not offer.deal().has_creature_on_both_sides()
 }
 
+// A price can be asked for whatever an offer could ask for.
+fn Term.can_ask_for(self, partner: Classmate, gets: Bundle) -> Bool {
+  claim result
+    == (1 <= gets.stickers.size + gets.packets <= 4
+      and @playground.hand(:classmate(partner)).can_give(gets))
+
+  1 <= gets.size() <= max_bundle and @playground.hand(:classmate(partner)).can_give(gets)
+}
+
+// This offer as a handshake on the partner's own, for which they may have waived their margin.
+fn Term.on_their_terms(self, offer: Offer) -> Deal {
+  Deal {
+    ..offer.deal(),
+    waives_margin: @remark(offer.partner) is :price(deal) and deal.waives_margin,
+  }
+}
+
 // It gives all that the partner's proposal asks for, and asks for nothing more in return.
 fn Term.meets_their_price(self, offer: Offer) -> Bool {
   claim if @proposal(offer.partner) == offer { result }
   claim if @proposal(offer.partner) is none { not result }
   claim if result {
-    @is_well_formed(offer) and @playground.is_agreed(offer.deal(), @bench)
+    @is_well_formed(offer) and @playground.is_agreed(@on_their_terms(offer), @bench)
   }
 
   proposal = @proposal(offer.partner) else return false
@@ -289,6 +311,7 @@ pub fn Term.objection_to(self, move: Move) -> IllegalMove? {
       :open_packet => @yours().packets > 0
       :offer(offer) => @turns_left > 0 and @is_well_formed(offer)
       :accept(offer) => @meets_their_price(offer)
+      :ask_price(partner, gets) => @turns_left > 0 and @can_ask_for(partner, gets)
       :trade_at_fence(gives) =>
         @turns_left > 0 and @is_packet_at_fence() and fence.can_pay(@yours(), gives, @day)
       :ring_bell => true
@@ -296,11 +319,12 @@ pub fn Term.objection_to(self, move: Move) -> IllegalMove? {
 
   if @is_over { return :term_is_over }
   match move {
-    :buy_packet | :offer(_) | :trade_at_fence(_) if @turns_left == 0 => :no_time
+    :buy_packet | :offer(_) | :ask_price(_, _) | :trade_at_fence(_) if @turns_left == 0 => :no_time
     :buy_packet if @purse() < packet_price => :no_money
     :open_packet if @yours().packets == 0 => :no_packet
     :offer(offer) if not @is_well_formed(offer) => :bad_offer
     :accept(offer) if not @meets_their_price(offer) => :offer_withdrawn
+    :ask_price(partner, gets) if not @can_ask_for(partner, gets) => :bad_offer
     :trade_at_fence(_) if not @is_packet_at_fence() => :nothing_at_fence
     :trade_at_fence(gives) if not fence.can_pay(@yours(), gives, @day) => :not_their_price
     else => none
@@ -315,10 +339,11 @@ pub fn Term.play(edit self, move: Move) {
   // Nothing that anyone does changes the odds, or what's in any packet.
   claim @playground.run == old @playground.run
 
-  // An offer, a purchase or the fence takes a turn, and only the bell brings a new day.
+  // An offer, a price, a purchase or the fence takes a turn, and only the bell brings a new day.
   claim if succeeds {
     (@day, @turns_left) == match move {
-      :buy_packet | :offer(_) | :trade_at_fence(_) => (old @day, old @turns_left - 1)
+      :buy_packet | :offer(_) | :ask_price(_, _) | :trade_at_fence(_) =>
+        (old @day, old @turns_left - 1)
       :ring_bell if old @day < term_days => (old @day + 1, turns_a_recess)
       else => (old @day, old @turns_left)
     }
@@ -360,9 +385,15 @@ pub fn Term.play(edit self, move: Move) {
   claim if move == :ring_bell and not @is_over { @yours() == old @yours() }
   claim if move == :ring_bell { @yours().keeps_stickers_of(old @yours()) }
 
-  // You've asked for a sticker just as often as it's been in your offers.
+  // You've asked for a sticker just as often as it's been in your offers, or you've asked its
+  // price.
   claim every it: Sticker {
-    asked = if succeeds and move is :offer(offer) { offer.gets.copies_of(it) } else { 0 }
+    asked = match move {
+      :offer(offer) if succeeds => offer.gets.copies_of(it)
+      :ask_price(_, gets) if succeeds => gets.copies_of(it)
+      else => 0
+    }
+
     @times_asked[it] == (old @times_asked)[it] + asked
   }
 
@@ -370,7 +401,9 @@ pub fn Term.play(edit self, move: Move) {
   claim never uses Playground.swap except [Term.swap]
 
   // A classmate who has proposed a deal weighs it again when you take it up.
-  claim if succeeds and move is :accept(offer) { @has_swapped(offer.deal(), old self, old @bench) }
+  claim if succeeds and move is :accept(offer) {
+    @has_swapped(old @on_their_terms(offer), old self, old @bench)
+  }
 
   // Your offer is taken just if it pays, once they've seen what you're holding out.
   claim if succeeds and move is :offer(offer) {
@@ -413,7 +446,8 @@ pub fn Term.play(edit self, move: Move) {
     :buy_packet => @buy_packet()
     :open_packet => @open_packet(:you)
     :offer(offer) => @make_offer(offer)
-    :accept(offer) => @shake_on(offer.deal())
+    :accept(offer) => @shake_on(@on_their_terms(offer))
+    :ask_price(partner, gets) => @ask_price(partner, gets)
     :trade_at_fence(gives) => @visit_fence(gives)
     :ring_bell => @end_day()
   }
@@ -498,6 +532,16 @@ fn Term.make_offer(edit self, offer: Offer) {
   prove every it: Sticker { offer.gets.copies_of(it) <= max_bundle }
   remark = haggling.answer(OnShow.of(@playground), edit @bench, offer.deal())
   if remark == :handshake { @shake_on(offer.deal()) } else { @remarks[Int(offer.partner)] = remark }
+}
+
+// They dwell on what you asked for before they pick, so the price already has that in it.
+fn Term.ask_price(edit self, partner: Classmate, gets: Bundle) {
+  proved require @turns_left > 0 and @can_ask_for(partner, gets)
+
+  @turns_left -= 1
+  tally(edit @times_asked, gets)
+  @bench.remember_request(partner, gets.stickers)
+  @remarks[Int(partner)] = haggling.quote(OnShow.of(@playground), @bench, partner, gets)
 }
 
 fn tally(edit times: [Size; sticker_count], asked: Bundle) {

@@ -148,6 +148,7 @@ type Step =
   | bell
   | visit_fence(Few)
   | take_up(Classmate)
+  | ask_price(Classmate, List<u8>)
   | ask(Classmate, List<u8>, List<u8>, Few)
 
 // Chooses among what a hand holds, so that most generated offers are well formed.
@@ -166,6 +167,9 @@ fn move_for(term: Term, step: Step) -> Move {
       :trade_at_fence(spares[min(skipped, spares.size)..min(skipped + 3, spares.size)])
     }
     :take_up(who) => if term.proposal(who) is some(offer) { :accept(offer) } else { :ring_bell }
+    :ask_price(partner, gets) => :ask_price(partner, Bundle {
+      stickers: picked(term.playground.hand(:classmate(partner)), gets),
+    })
     :ask(partner, gives, gets, packets) => :offer(Offer {
       partner,
       gives: Bundle { stickers: picked(term.yours(), gives), packets: packets / 3 },
