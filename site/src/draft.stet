@@ -81,7 +81,7 @@ pub fn take_back_copy(sticker: Sticker) {
 
 pub fn set_packets(count: Size) { @to_give = Bundle { ..@offer.gives, packets: count } }
 
-// A refused offer stays on the table, so that it can be improved.
+// A refused offer stays on the table, so that it can be improved, and so does what you've priced.
 pub fn send() {
   if game.play(@move) and game.term.remark(@partner) is :handshake { clear() }
 }

@@ -28,6 +28,7 @@ fn controls_that_save() -> List<Use> {
     Use { clicks: [css(".shop button")] },
     Use { clicks: ["Next day"] },
     Use { clicks: ["Give sealed packet 1", "Ask for Crabbit", offer_button] },
+    Use { clicks: ["Ask for Crabbit", offer_button] },
     Use { moves: countered, clicks: [css(".kid-dex"), "Shake on it"] },
     Use { number: 132, moves: three_packets, has_fence: true, clicks: trading },
     Use { clicks: ["New term", "Give up"] },

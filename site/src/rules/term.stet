@@ -257,23 +257,32 @@ fn Term.meets_their_price(self, offer: Offer) -> Bool {
 }
 
 // An offer that meets a classmate's own price takes them up on it. As a new offer it could be
-// refused, since your stickers seem commoner each time that you hold them out.
+// refused, since your stickers seem commoner each time that you hold them out. With nothing to give,
+// you're asking their price.
 pub fn Term.move_to_put(self, offer: Offer) -> Move {
-  // Either way, it's just the offer that you put together.
-  claim result == :accept(offer) or result == :offer(offer)
+  // Whichever it is, it has just what you put together.
+  claim if offer.gives.size() == 0 and offer.gets.size() > 0 {
+    result == :ask_price(offer.partner, offer.gets)
+  } else {
+    result == :accept(offer) or result == :offer(offer)
+  }
 
+  if offer.gives.size() == 0 and offer.gets.size() > 0 { return :ask_price(offer.partner, offer.gets) }
   if @meets_their_price(offer) { :accept(offer) } else { :offer(offer) }
 }
 
-// Putting this offer would end the partner's own, without taking them up on it.
+// Putting this offer, or asking its price, would end the partner's own, without taking them up on it.
 pub fn Term.withdraws_proposal(self, offer: Offer) -> Bool {
   claim result
-    == (@proposal(offer.partner) is some(theirs)
-      and @objection_to(:offer(offer)) is none
-      and not (offer.gives.includes(theirs.gives) and theirs.gets.includes(offer.gets)))
+    == (@proposal(offer.partner) is some(theirs) and if offer.gives.size() == 0 {
+      @objection_to(:ask_price(offer.partner, offer.gets)) is none
+    } else {
+      @objection_to(:offer(offer)) is none
+        and not (offer.gives.includes(theirs.gives) and theirs.gets.includes(offer.gets))
+    })
 
   move = @move_to_put(offer)
-  @proposal(offer.partner) is not none and move is :offer(_) and @objection_to(move) is none
+  @proposal(offer.partner) is not none and move is not :accept(_) and @objection_to(move) is none
 }
 
 // The infants have a packet, which nobody has taken today.

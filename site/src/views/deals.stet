@@ -25,8 +25,8 @@ pub view Exchange(gives: Bundle, gets: Bundle) {
 }
 
 fn proposal_title() -> Text {
-  is_pitch = game.term.remark(draft.partner) is :pitch(_)
-  "{draft.partner.label}'s {if is_pitch { "offer" } else { "counteroffer" }}"
+  is_counter = game.term.remark(draft.partner) is :refusal(_, _)
+  "{draft.partner.label}'s {if is_counter { "counteroffer" } else { "offer" }}"
 }
 
 pub view Proposal() {
@@ -57,7 +57,8 @@ pub view PeelWarning(gives: Bundle) {
 
 pub view WithdrawalWarning() {
   if game.term.withdraws_proposal(draft.offer) {
-    <p class="withdrawal-warning">"Offering this will withdraw {proposal_title()}."</p>
+    doing = if draft.move is :ask_price(_, _) { "Asking" } else { "Offering this" }
+    <p class="withdrawal-warning">"{doing} will withdraw {proposal_title()}."</p>
   }
 }
 

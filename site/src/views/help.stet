@@ -38,12 +38,16 @@ view Rules() {
       "Packets that are still sealed when term ends are opened for you."
     </Rule>
     <Rule title="Make recess count" icon={icons.clock}>
-      "It lasts {turns_a_recess * minutes_a_turn} minutes. An offer takes {minutes_a_turn}, and so does buying a packet. "
+      "It lasts {turns_a_recess * minutes_a_turn} minutes. An offer takes {minutes_a_turn}, and so does asking a price or buying a packet. "
       "Opening packets and shaking on a classmate's offer are free."
     </Rule>
     <Rule title="Offer what they need" icon={icons.handshake}>
       "Put up to {max_bundle} things on each side, and use + and − to give several of one creature. A sticker can be peeled out of an album until its page is finished, but spares come cheaper. "
       "A face on a gap in your album shows who has a spare. Click the gap to go and ask."
+    </Rule>
+    <Rule title="Ask their price" icon={icons.tag}>
+      "Pick what you want and nothing to give, and you can ask their price. They pick up to {max_bundle} of your spares and sealed packets, and that's their offer, unless they'd gain nothing by it. "
+      "Asking withdraws any earlier offer of theirs, and they remember it just as they do a refusal."
     </Rule>
     if not game.is_started or game.term.has_fence { <FenceRule/> }
     <Rule title="Don't look desperate" icon={icons.eye}>

@@ -56,4 +56,7 @@ h4 { margin: 0.3rem 0; color: #5b5270; font-size: 0.75rem; font-weight: 700 }
 
 @media (max-width: 40rem) {
   .mat { grid-template-columns: minmax(0, 1fr) }
+
+  /* The longer label goes above its time, which leaves room for the words beside it. */
+  .offer-bar .asking { height: auto; padding: 0.3rem 0.6rem; flex-direction: column; gap: 0; line-height: 1.15 }
 }

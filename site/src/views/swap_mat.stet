@@ -1,4 +1,4 @@
-// The two piles that an offer is picked from, and the button that makes it.
+// The two piles that an offer is picked from, and the button that makes it or asks a price.
 import ../art/catalog
 import ../art/packet_art { PacketArt }
 import ../art/sticker_card { StickerCard, Thumbnail }
@@ -154,14 +154,16 @@ view SealedPackets() {
 }
 
 view OfferBar() {
+  is_asking = draft.move is :ask_price(_, _)
+
   <div class="offer-bar">
     <div>
       <p class="summary">{summary()}</p>
       <PeelWarning gives={draft.offer.gives}/>
       <WithdrawalWarning/>
     </div>
-    <button class="primary" disabled={not game.can_play(draft.move)} on.click={send()}>
-      "Offer "
+    <button class="primary" class.asking={is_asking} disabled={not game.can_play(draft.move)} on.click={send()}>
+      if is_asking { "Ask their price " } else { "Offer " }
       <small>
         if draft.move is :accept(_) { "free" } else { "{minutes_a_turn} min" }
       </small>

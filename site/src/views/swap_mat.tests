@@ -98,7 +98,7 @@ test "a packet that's been ripped open leaves the offer" {
   tab.click("Rip one open")
   tab.click("Done")
   expect offer_text(tab) == "Now pick what you'd give for Crabbit."
-    and tab.is_disabled(offer_button)
+    and tab.texts(offer_button) == ["Ask their price 5 min"]
   tab.click(css(".shop button"))
   expect offer_text(tab) == "Now pick what you'd give for Crabbit."
 }

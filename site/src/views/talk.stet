@@ -49,6 +49,30 @@ table refusal(who: Classmate, gap: Gap) -> Str {
   :wren  | :hopeless => "Oh, I couldn't possibly."
 }
 
+table price(who: Classmate) -> Str {
+  :priya => "I've worked it out, and this is my price."
+  :dex   => "Since you ask, it'll cost you this."
+  :mabel => "Ooh, you want that? Here's my price, just between us."
+  :otto  => "Easy! Give me this, and it's yours!"
+  :wren  => "Would this be all right? It's all I'd want."
+}
+
+table nothing_to_pick(who: Classmate) -> Str {
+  :priya => "I've checked twice, and you've nothing to tempt me."
+  :dex   => "With what? You've nothing to tempt me."
+  :mabel => "You've nothing to tempt me. Wait till the others hear!"
+  :otto  => "Not even a packet? You've nothing to tempt me!"
+  :wren  => "Sorry, but you've nothing to tempt me."
+}
+
+table not_enough(who: Classmate) -> Str {
+  :priya => "I've added up your best spares, and it's not enough."
+  :dex   => "For that? The best you can spare is not enough."
+  :mabel => "I've had a good look at your spares, and it's not enough!"
+  :otto  => "Is that all you can spare? It's not enough!"
+  :wren  => "I'm sorry, but what you can spare is not enough."
+}
+
 table handshake(who: Classmate) -> Str {
   :priya => "Deal. I'll write that down."
   :dex   => "Deal. No swapsies back."
@@ -61,6 +85,9 @@ pub fn line(term: Term, who: Classmate) -> Text {
   match term.remark(who) {
     :handshake => handshake(who)
     :refusal(gap, _) => refusal(who, gap)
+    :price(_) if term.proposal(who) is not none => price(who)
+    :nothing_to_pick => nothing_to_pick(who)
+    :not_enough => not_enough(who)
     :pitch(deal) if term.proposal(who) is not none =>
       teasing(who, catalog.name(deal.gets.stickers[0]))
     else =>
@@ -71,7 +98,7 @@ pub fn line(term: Term, who: Classmate) -> Text {
 pub fn mood(term: Term, who: Classmate) -> Mood {
   match term.remark(who) {
     :handshake => :pleased
-    :refusal(:narrow, _) => :doubtful
+    :refusal(:narrow, _) | :nothing_to_pick | :not_enough => :doubtful
     :refusal(_, _) => :scornful
     else => if term.bench.mind(who).hunch() is none { :calm } else { :sly }
   }
