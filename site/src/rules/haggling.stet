@@ -6,7 +6,7 @@ import ./classmates { Classmate }
 import ./mind { most_worth }
 import ./on_show { OnShow }
 import ./playground { Deal }
-import ./stickers { Bundle, Hand }
+import ./stickers { Bundle, Hand, Sticker }
 
 // The most that either side of a swap can hold.
 pub const max_bundle = 4
@@ -58,6 +58,20 @@ spec fn is_price_for(deal: Deal, wanted: Deal) -> Bool {
     and deal.waives_margin == wanted.waives_margin
 }
 
+// There's room for one more thing, and a packet or a spare that isn't one of those being asked for.
+spec fn can_add_to(hand: Hand, gives: Bundle, gets: Bundle) -> Bool {
+  gives.size() < max_bundle
+    and (gives.packets < hand.packets or any it: Sticker {
+      gives.copies_of(it) < hand.spares_of(it) and not gets.stickers.has(it)
+    })
+}
+
+spec fn picks_from_your_spares(shown: OnShow, deal: Deal) -> Bool {
+  deal.asker == :you
+    and shown.hand(:you).can_spare(deal.gives)
+    and not deal.has_creature_on_both_sides()
+}
+
 // How much more the partner would have to gain to accept. It's 0 or less if they would already.
 fn shortfall(shown: OnShow, bench: Bench, deal: Deal) -> Int {
   proved require can_be_weighed(shown, deal)
@@ -71,6 +85,24 @@ fn shortfall(shown: OnShow, bench: Bench, deal: Deal) -> Int {
 // Each way to add one thing to a bundle. Only spares and packets are on show to be asked for.
 fn additions(hand: Hand, bundle: Bundle) -> List<Bundle> {
   claim every it in result { it.size() == bundle.size() + 1 <= max_bundle }
+  claim if hand.can_spare(bundle) {
+    every it in result { hand.can_spare(it) }
+  }
+
+  claim every bigger in result {
+    bundle.packets < hand.packets
+      or any it in bigger.stickers { bundle.copies_of(it) < hand.spares_of(it) }
+  }
+
+  claim if bundle.size() < max_bundle and bundle.packets < hand.packets {
+    any bigger in result { bigger.stickers == bundle.stickers }
+  }
+
+  claim every it: Sticker {
+    if bundle.size() < max_bundle and bundle.copies_of(it) < hand.spares_of(it) {
+      any bigger in result { bigger.stickers == bundle.stickers + [it] }
+    }
+  }
 
   if bundle.size() >= max_bundle { return [] }
   var bigger = hand.spares()
@@ -92,6 +124,14 @@ fn sweetened(shown: OnShow, bench: Bench, deal: Deal) -> Deal? {
     is_price_for(better, deal) and better.gives.size() == deal.gives.size() + 1 <= max_bundle
   }
 
+  claim if result is some(better) and picks_from_your_spares(shown, deal) {
+    picks_from_your_spares(shown, better)
+  }
+
+  claim if picks_from_your_spares(shown, deal) {
+    (result is not none) == can_add_to(shown.hand(:you), deal.gives, deal.gets)
+  }
+
   additions(shown.hand(deal.asker), deal.gives)
     .map(gives => Deal { ..deal, gives })
     .filter(it => it.asker != :you or not it.has_creature_on_both_sides())
@@ -104,6 +144,13 @@ fn pick_through(shown: OnShow, bench: Bench, wanted: Deal, markup: Size) -> Deal
   proved require can_be_weighed(shown, wanted)
   claim never panics
   claim is_price_for(result, wanted) and result.gives.size() <= max_bundle
+  claim if picks_from_your_spares(shown, wanted) {
+    picks_from_your_spares(shown, result)
+      and (result.gives.size() > wanted.gives.size())
+        == can_add_to(shown.hand(:you), wanted.gives, wanted.gets)
+      and (shortfall(shown, bench, result) + markup <= 0
+        or not can_add_to(shown.hand(:you), result.gives, result.gets))
+  }
 
   var deal = wanted
   for _ in 0..max_bundle {
@@ -131,6 +178,29 @@ fn name_price(shown: OnShow, bench: Bench, wanted: Deal, markup: Size) -> Deal? 
 pub fn quote(shown: OnShow, bench: Bench, partner: Classmate, gets: Bundle) -> Remark {
   proved require shown.hand(:classmate(partner)).can_give(gets)
   claim never panics
+  claim result is :price(_) | :nothing_to_pick | :not_enough
+  claim (result == :nothing_to_pick) == not can_add_to(shown.hand(:you), Bundle {}, gets)
+  claim if result is :price(deal) {
+    deal.asker == :you
+      and deal.partner == partner
+      and deal.gets == gets
+      and 1 <= deal.gives.size() <= max_bundle
+      and shown.hand(:you).can_spare(deal.gives)
+      and shown.is_agreed(deal, bench)
+  }
+
+  // What they pick is their price just if they'd gain by it.
+  spec mind = bench.mind(partner)
+  spec hand = shown.hand(:classmate(partner))
+  spec picks = pick_through(shown, bench, Deal { partner, gives: Bundle {}, gets }, 0).gives
+  claim (result is :price(_)) == (picks.size() > 0 and mind.gains_anything(hand, gets, picks))
+
+  // They waive their margin just if it isn't met, which is only when they can pick no more.
+  claim if result is :price(deal) {
+    deal.gives == picks
+      and deal.waives_margin == not mind.accepts(hand, gets, picks)
+      and not (deal.waives_margin and can_add_to(shown.hand(:you), picks, gets))
+  }
 
   picked = pick_through(shown, bench, Deal { partner, gives: Bundle {}, gets }, 0)
   if picked.gives.size() == 0 { return :nothing_to_pick }
@@ -174,7 +244,7 @@ table gap_of(shortfall: Int) -> Gap {
 pub fn pitch(shown: OnShow, bench: Bench, who: Classmate) -> Deal? {
   claim never panics
   claim if result is some(deal) {
-    deal.asker == :you and deal.partner == who and fits_the_mat(deal)
+    deal.asker == :you and deal.partner == who and fits_the_mat(deal) and not deal.waives_margin
   }
 
   gets = Bundle { stickers: [try bench.mind(who).hunch()] }
@@ -187,7 +257,10 @@ pub fn pitch(shown: OnShow, bench: Bench, who: Classmate) -> Deal? {
 pub fn best_swap(shown: OnShow, bench: Bench, asker: Classmate, partner: Classmate) -> Deal? {
   claim never panics
   claim if result is some(deal) {
-    deal.asker == :classmate(asker) and fits_the_mat(deal) and shown.is_agreed(deal, bench)
+    deal.asker == :classmate(asker)
+      and fits_the_mat(deal)
+      and shown.is_agreed(deal, bench)
+      and not deal.waives_margin
   }
 
   mind = bench.mind(asker)
@@ -195,7 +268,10 @@ pub fn best_swap(shown: OnShow, bench: Bench, asker: Classmate, partner: Classma
   var deals = List<Deal>()
   for sticker in shown.hand(:classmate(partner)).spares() {
     invariant every deal in deals {
-      deal.asker == :classmate(asker) and fits_the_mat(deal) and shown.is_agreed(deal, bench)
+      deal.asker == :classmate(asker)
+        and fits_the_mat(deal)
+        and shown.is_agreed(deal, bench)
+        and not deal.waives_margin
     }
 
     if hand.has(sticker) and mind.hunch() != sticker { continue }

@@ -33,8 +33,21 @@ pub fn offer_is_answered_alike(a: Term, b: Term, offer: Offer) -> ProofOnly<Bool
   proof_only(next_a.has_same_class(next_b))
 }
 
+pub fn price_is_named_alike(a: Term, b: Term, partner: Classmate, gets: Bundle) -> ProofOnly<Bool> {
+  proved require a.looks_like(b)
+  proved require a.objection_to(:ask_price(partner, gets)) is none
+    and b.objection_to(:ask_price(partner, gets)) is none
+  claim result
+
+  var next_a = copy a, next_b = copy b
+  next_a.ask_price(partner, gets)
+  next_b.ask_price(partner, gets)
+  proof_only(next_a.has_same_class(next_b))
+}
+
 pub fn proposal_is_taken_alike(a: Term, b: Term, deal: Deal) -> ProofOnly<Bool> {
   proved require a.looks_like(b) and fits_the_mat(deal)
+  proved require deal.asker == :you or not deal.waives_margin
   proved require a.playground.is_agreed(deal, a.bench) and b.playground.is_agreed(deal, b.bench)
   claim result
 

@@ -105,6 +105,13 @@ pub type Term {
       deal.asker == :you and deal.partner == who and fits_the_mat(deal)
     }
   }
+  // A margin is waived only for a price that you asked for.
+  claim every who: Classmate {
+    if @remarks[Int(who)].deal() is some(deal) and deal.waives_margin {
+      @remarks[Int(who)] is :price(_)
+    }
+  }
+  claim every swap in @swaps { swap.deal.asker == :you or not swap.deal.waives_margin }
   // The pages that score are just those that are finished.
   claim every who: Collector {
     every page: Page {
@@ -194,6 +201,11 @@ pub fn Term.proposal(self, who: Classmate) -> Offer? {
     }
   }
 
+  // A price never includes your album's copy, however your hand has changed since you asked.
+  claim if result is some(offer) and @remark(who) is :price(_) {
+    every it in offer.gives.stickers { offer.gives.copies_of(it) < @yours().copies[it] }
+  }
+
   deal = try @remark(who).deal()
   if not @playground.is_agreed(deal, @bench) { return none }
   if @remark(who) is :price(_) and not @yours().can_spare(deal.gives) { return none }
@@ -257,8 +269,8 @@ fn Term.meets_their_price(self, offer: Offer) -> Bool {
 }
 
 // An offer that meets a classmate's own price takes them up on it. As a new offer it could be
-// refused, since your stickers seem commoner each time that you hold them out. With nothing to give,
-// you're asking their price.
+// refused, since your stickers seem commoner each time that you hold them out. With nothing to
+// give, you're asking their price.
 pub fn Term.move_to_put(self, offer: Offer) -> Move {
   // Whichever it is, it has just what you put together.
   claim if offer.gives.size() == 0 and offer.gets.size() > 0 {
@@ -267,19 +279,24 @@ pub fn Term.move_to_put(self, offer: Offer) -> Move {
     result == :accept(offer) or result == :offer(offer)
   }
 
-  if offer.gives.size() == 0 and offer.gets.size() > 0 { return :ask_price(offer.partner, offer.gets) }
+  if offer.gives.size() == 0 and offer.gets.size() > 0 {
+    return :ask_price(offer.partner, offer.gets)
+  }
+
   if @meets_their_price(offer) { :accept(offer) } else { :offer(offer) }
 }
 
-// Putting this offer, or asking its price, would end the partner's own, without taking them up on it.
+// Putting this offer, or asking its price, would end the partner's own, without taking them up on
+// it.
 pub fn Term.withdraws_proposal(self, offer: Offer) -> Bool {
   claim result
-    == (@proposal(offer.partner) is some(theirs) and if offer.gives.size() == 0 {
-      @objection_to(:ask_price(offer.partner, offer.gets)) is none
-    } else {
-      @objection_to(:offer(offer)) is none
-        and not (offer.gives.includes(theirs.gives) and theirs.gets.includes(offer.gets))
-    })
+    == (@proposal(offer.partner) is some(theirs)
+      and if offer.gives.size() == 0 {
+        @objection_to(:ask_price(offer.partner, offer.gets)) is none
+      } else {
+        @objection_to(:offer(offer)) is none
+          and not (offer.gives.includes(theirs.gives) and theirs.gets.includes(offer.gets))
+      })
 
   move = @move_to_put(offer)
   @proposal(offer.partner) is not none and move is not :accept(_) and @objection_to(move) is none
@@ -426,6 +443,24 @@ pub fn Term.play(edit self, move: Move) {
     }
   }
 
+  // Asking a price moves nothing. It's remembered, and whatever they said before is withdrawn.
+  claim if succeeds and move is :ask_price(partner, gets) {
+    identical(@playground, old @playground)
+      and @purse() == old @purse()
+      and @swaps == old @swaps
+      and identical(@bench, having_remembered(old @bench, partner, gets))
+      and @has_answered(partner, gets)
+      and every other: Classmate { other == partner or @remark(other) == old @remark(other) }
+  }
+
+  // Shaking on a price takes nothing out of your album.
+  claim if succeeds
+      and move is :accept(offer)
+      and old @remark(offer.partner) is :price(_)
+      and old @proposal(offer.partner) == offer {
+    every it: Sticker { @yours().has(it) or not (old @yours()).has(it) }
+  }
+
   // At the fence you get a packet for just the three that you chose, and nobody's offer is
   // withdrawn.
   claim if succeeds and move is :trade_at_fence(gives) {
@@ -502,6 +537,28 @@ spec fn having_seen(bench: Bench, offer: Offer) -> Bench {
   shown
 }
 
+fn having_remembered(bench: Bench, partner: Classmate, gets: Bundle) -> Bench {
+  proved require bench.mind(partner).has_room_for(gets.stickers)
+
+  var after = bench
+  after.remember_request(partner, gets.stickers)
+  after
+}
+
+// They've named a price for just these, which you can shake on, or said why there's none.
+spec fn Term.has_answered(self, partner: Classmate, gets: Bundle) -> Bool {
+  has_something = @yours().packets > 0
+    or any it: Sticker { @yours().copies[it] >= 2 and not gets.stickers.has(it) }
+  match @remark(partner) {
+    :price(_) => @proposal(partner) is some(price)
+      and price.gets == gets
+      and @objection_to(:accept(price)) is none
+    :nothing_to_pick => not has_something
+    :not_enough => has_something
+    else => false
+  }
+}
+
 pub fn Offer.deal(self) -> Deal { Deal { partner: @partner, gives: @gives, gets: @gets } }
 
 fn Term.buy_packet(edit self) {
@@ -546,6 +603,17 @@ fn Term.make_offer(edit self, offer: Offer) {
 // They dwell on what you asked for before they pick, so the price already has that in it.
 fn Term.ask_price(edit self, partner: Classmate, gets: Bundle) {
   proved require @turns_left > 0 and @can_ask_for(partner, gets)
+  claim never panics
+  claim identical(@playground, old @playground)
+  claim identical(@bench, having_remembered(old @bench, partner, gets))
+  claim every who: Classmate {
+    @remark(who)
+      == if who == partner {
+        haggling.quote(OnShow.of(@playground), @bench, partner, gets)
+      } else {
+        old @remark(who)
+      }
+  }
 
   @turns_left -= 1
   tally(edit @times_asked, gets)
@@ -563,6 +631,7 @@ fn tally(edit times: [Size; sticker_count], asked: Bundle) {
 
 fn Term.shake_on(edit self, deal: Deal) {
   proved require fits_the_mat(deal) and @playground.is_agreed(deal, @bench)
+  proved require deal.asker == :you or not deal.waives_margin
   claim @has_swapped(deal, old self, old @bench)
   claim identical(@bench, having_watched(old @bench, deal))
   claim every who: Classmate {
@@ -575,6 +644,7 @@ fn Term.shake_on(edit self, deal: Deal) {
 
 fn Term.swap(edit self, deal: Deal) {
   proved require fits_the_mat(deal) and @playground.is_agreed(deal, @bench)
+  proved require deal.asker == :you or not deal.waives_margin
   claim @has_swapped(deal, old self, old @bench)
   claim identical(@bench, having_watched(old @bench, deal))
 

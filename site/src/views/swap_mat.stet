@@ -162,7 +162,12 @@ view OfferBar() {
       <PeelWarning gives={draft.offer.gives}/>
       <WithdrawalWarning/>
     </div>
-    <button class="primary" class.asking={is_asking} disabled={not game.can_play(draft.move)} on.click={send()}>
+    <button
+      class="primary"
+      class.asking={is_asking}
+      disabled={not game.can_play(draft.move)}
+      on.click={send()}
+    >
       if is_asking { "Ask their price " } else { "Offer " }
       <small>
         if draft.move is :accept(_) { "free" } else { "{minutes_a_turn} min" }
