@@ -12,6 +12,7 @@ pub type Style =
   | nagger   // Keeps offering any one spare for a missing sticker, and never pays more.
   | swapper  // Offers what the partner needs, takes counteroffers, and trades at any fence.
   | bundler  // Reads minds, to make swaps of many sizes. It keeps a packet sealed for them.
+  | pricer   // Asks the price of what's missing, shakes on it, and trades at any fence.
 
 // The moves of a whole term.
 pub fn moves_of(style: Style, number: TermNumber, has_fence: Bool = false) -> List<Move> {
@@ -28,18 +29,16 @@ pub fn moves_of(style: Style, number: TermNumber, has_fence: Bool = false) -> Li
 fn next_move(style: Style, term: Term) -> Move {
   spares = fence.spares_wanted(term.yours(), term.day)
   to_fence = Move.trade_at_fence(spares[..min(spares.size, 3)])
-  if style == :swapper and term.objection_to(to_fence) is none { return to_fence }
+  if style is :swapper | :pricer and term.objection_to(to_fence) is none { return to_fence }
   if style == :bundler { return bundlers_move(term) }
   if term.objection_to(:open_packet) is none { return :open_packet }
   if term.objection_to(:buy_packet) is none { return :buy_packet }
-  if style == :swapper and useful_proposal(term) is some(offer) { return :accept(offer) }
+  if style is :swapper | :pricer and useful_proposal(term) is some(offer) { return :accept(offer) }
   if style == :ripper or term.turns_left == 0 { return :ring_bell }
   offers = offers_for_missing(style, term)
-  if offers.is_empty() {
-    :ring_bell
-  } else {
-    :offer(offers[(term.day + term.turns_left) % min(offers.size, 4)])
-  }
+  if offers.is_empty() { return :ring_bell }
+  offer = offers[(term.day + term.turns_left) % min(offers.size, 4)]
+  if style == :pricer { :ask_price(offer.partner, offer.gets) } else { :offer(offer) }
 }
 
 fn useful_proposal(term: Term) -> Offer? {

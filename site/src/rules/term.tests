@@ -240,7 +240,7 @@ test "whole terms come out as they did when they were saved" {
     codec.hex(sha256.sha256(stories.join("\n"))[..4])
   })
 
-  expect digests == ["18802fe3", "f9e95785", "435b84d8", "92a6c3f4"]
+  expect digests == ["18802fe3", "f9e95785", "435b84d8", "92a6c3f4", "5d5918ca"]
 }
 
 test "whole terms with the fence come out as they did when they were saved" {
@@ -253,7 +253,7 @@ test "whole terms with the fence come out as they did when they were saved" {
     codec.hex(sha256.sha256(stories.join("\n"))[..4])
   })
 
-  expect digests == ["038b5fa1", "be3e0498", "b8a8bc11", "434f1bc3"]
+  expect digests == ["038b5fa1", "be3e0498", "b8a8bc11", "434f1bc3", "23a2aa53"]
 }
 
 // All that the classmates believe, say and hold.

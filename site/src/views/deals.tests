@@ -384,3 +384,18 @@ test "a finger can ask a price for four things on a phone, and the answer is in 
   expect price.y >= 0.0 and price.y + price.height <= bar.y
   expect not tab.overflows_horizontally(css("html, .proposal, .offer-bar"))
 }
+
+test "a save that spends every turn of the term on asking prices opens" {
+  var played = term.Term(132), moves = List<Move>()
+  while not played.is_over {
+    theirs = played.playground.hand(:classmate(:priya))
+    gets = Bundle { stickers: stickers.all_stickers.filter(it => theirs.loose_copies(it) > 0)[..4] }
+    move: Move = if played.turns_left > 0 { :ask_price(:priya, gets) } else { :ring_bell }
+    played.play(move)
+    moves.push(move)
+  }
+
+  expect played.times_asked.sum() == 15 * 3 * 4
+  expect resume(132, moves)
+    .has_text(css(".most-wanted"), " {played.times_asked.max() else 0} times.")
+}
