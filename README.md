@@ -14,9 +14,9 @@ It's written in Stet, whose pages are experimental. It has been tried only in Ch
 
 ## Playing
 
-Rip your packets open, choose a classmate, pick something from each pile and press Offer. Under each
-sticker of yours, + and − add and take back one copy, and pressing a picked sticker takes them all
-back. A gap in your album leads to whoever could fill it.
+Rip your packets open, choose a classmate, pick something from each pile and press Offer. Or pick only
+what you want, and ask their price. Under each sticker of yours, + and − add and take back one copy,
+and pressing a picked sticker takes them all back. A gap in your album leads to whoever could fill it.
 
 The game is saved in the browser after every move. Tabs share it, and one that has fallen behind
 catches up in place of making your move. A browser that's killed may lose the last minute of moves. If
@@ -73,9 +73,10 @@ the save can't be read, the cover says so until you start a new term.
 - Each day the infants bring one sealed packet, which doesn't carry over. They want one spare each of
   three different creatures from that day's page: Rock Pool on Mondays, then Hedgerow, Attic, Lunchbox
   and Night Sky. They never take an album's copy or a packet, and they keep what they get.
-- You choose the three. It costs no money, is never refused and withdraws nobody's offer. The packet
-  goes into your bag, and is like any other. If you can't trade, the fence says that the packet has
-  gone, or else how many creatures you're short, or else that recess is over.
+- You choose the three. It costs no money, is never refused and withdraws nobody's offer, though a
+  price needs its spares. The packet goes into your bag, and is like any other. If you can't trade, the
+  fence says that the packet has gone, or else how many creatures you're short, or else that recess is
+  over.
 - Whenever you could trade, a link under "Next day" says so, and brings the fence into view.
 - If the packet is there at the bell, even the last, a classmate may take it before the gossip and the
   bus. Each considers the three spares that gain them most, with ties going to the earliest in the
@@ -101,8 +102,8 @@ place to start.
   that day's page. No album loses a sticker to them, no suspicion changes, and the trade isn't recorded
   as a swap. A term without the fence never has such a trade.
 - **The fence never refuses you** while the packet is there and you have the time and the three. You
-  give just those that you chose, and what each classmate has proposed is left as it was. There's a
-  reason why you can't trade just if no three would do.
+  give just those that you chose, and what each classmate has proposed is left as it was, though you may
+  no longer be able to pay it. There's a reason why you can't trade just if no three would do.
 - **A classmate trades at the fence only at the bell, and only if it gains its margin,** by what it
   believes before the gossip and the bus. Which three it picks is only tested.
 - **A swap never creates or destroys a sticker, or a sealed packet.** Both sides change by just what
@@ -110,8 +111,15 @@ place to start.
   page, and nothing of yours is taken overnight.
 - **A classmate accepts only a deal that it gains by.** If a swap changes a classmate's hand, its own
   estimate of its album and its trading stock, added together, goes up, by what it believes at that
-  point in the term. That covers your offers, its offers and swaps on the bus. Whatever it believes, it
-  never gives something for nothing. It does take any legal offer of yours that gains it its margin.
+  point in the term. That covers your offers, its offers, its prices and swaps on the bus. Whatever it
+  believes, it never gives something for nothing. It does take any legal offer of yours that gains it
+  its margin. It settles for less only on a price that you asked for, and only if it could pick no more.
+- **Asking a price moves no sticker, packet or money.** It replaces what that classmate had proposed,
+  and nobody else's, and counts as asking for those stickers. What they pick is their price just if
+  they'd gain by it, and you can shake on it at once. They say that you've nothing to tempt them just
+  if you have no packet, and no spare but of what you asked for. What they pick is only tested.
+- **A price never includes your album's copy,** however your hand has changed since you asked. Shaking
+  on it takes nothing out of your album.
 - **No swap has the same creature on both sides,** whether it's one that a classmate proposes to you
   or one that anybody makes. So you end up with more of each sticker that you swap for. Each side has
   one to four things.
@@ -120,25 +128,25 @@ place to start.
   each sticker as often as its true rarity says.
 - **Classmates have to work your secrets out.** They know each other's hands, your spares and how many
   sealed packets you have. Change the true rarities, or which of your other stickers you have, and
-  they give the same answer to an offer, the same counteroffer and the same morning pitches, make the
+  they give the same answer to an offer, the same counteroffer, price and morning pitches, make the
   same trade at the fence and the same swap on the bus, and come away believing the same. No move looks
   up a rarity, or into a sealed packet. Opening a packet tells them nothing until they see the spares,
   and nobody ever suspects that you need a sticker that you haven't asked for.
 - **You get what you pay for.** Each purchase costs 40p and puts one sealed packet in your bag, and you
   never spend more than the pocket money that you've had. Your packets, sealed and opened, always add
   up to the first three, those that you've bought or had from the fence, and the balance of your swaps.
-- **Time.** An offer, a purchase or a trade at the fence takes one of the day's turns, and is refused if
-  there's none left. No other move takes one. Only the bell starts a new day, and the last bell ends the
-  term with no packet still sealed.
+- **Time.** An offer, asking a price, a purchase or a trade at the fence takes one of the day's turns,
+  and is refused if there's none left. No other move takes one. Only the bell starts a new day, and the
+  last bell ends the term with no packet still sealed.
 - **Points.** A page scores just if it's finished, by the day on which it was, and the figures are
   those under Playing. More points always mean a better place.
 - **A term that's suggested is complete,** and a term is called complete just if it is. Each number
   that's drawn is checked, and drawn again if it fails.
 - **The mat never holds more copies of a creature than you may give,** however your hand has changed
   since you picked them, and drops none that you still may. Every creature that it can hold is in the
-  pile, and the move that Offer makes has just what the mat holds.
+  pile, and the move that its button makes has just what the mat holds.
 - **An offer is said to withdraw a classmate's own** just if theirs stands, yours can be made, and it
-  doesn't meet their price.
+  doesn't meet their price. Asking is said to just if theirs stands and you can ask.
 - **Any saved game replays to its end,** whatever moves are in it, with no panic. The proof leaves out
   one case, which is a classmate's count of stickers seen passing 2^56.
 - Each swap that you make is recorded, and no other is put down to you. The ones picked as best and
@@ -152,6 +160,8 @@ These are only tested.
 - That a packet is cut evenly from the sheet, and the prices that swaps are judged by.
 - What a classmate's estimate is, and how it responds to what they see and hear.
 - The prices in counteroffers, pitches and bus swaps, and when they're made.
+- What a classmate picks when you ask their price, and that they stop once it gains their margin. This
+  is compared with a plain model before every move of twenty terms at which there's time to ask.
 - Which three spares a classmate considers for the fence, and so who is willing, and how ties go. These
   are compared with a plain model at every bell of 45 terms. That the packet goes to one of the willing
   who've had the fewest is proved.
@@ -160,9 +170,10 @@ These are only tested.
 - That each classmate ends the term having bought as many packets as you can afford. The class's total
   is proved, and so is that each has three shopping days a week, with one packet on each.
 - That an offer which meets a classmate's price is taken as a handshake. That they gain by it is proved.
-- That forty scripted terms without the fence, and forty with it, come out exactly as they did, so that
+- That fifty scripted terms without the fence, and fifty with it, come out exactly as they did, so that
   saved games don't change unnoticed. That an older save has no fence, and a new term has one.
-- Which reason the fence gives, the marks on the mat, and that the fence fits windows from 360 wide.
+- Which reason the fence gives, the marks on the mat, the link to the fence, and that the fence fits
+  windows from 360 wide.
 - That all 9,999 terms keep their rarities and everyone's first twelve packets.
 - That the cover and the mat show what those rules say, that the mat's buttons stop at four things and
   at one of each that you ask for, and that the offer which is saved is the one on show.
@@ -175,9 +186,10 @@ These are only tested.
 ## The code
 
 - site/src/rules has the game, with no vars or views. playground.stet is the only place where a
-  sticker can move, mind.stet is what a classmate believes, and term.stet runs the days. fence.stet has
-  the infants' price, and who meets it at the bell. on_show.stet is all that a classmate can see, and
-  secrets.stet has the proofs that they go by nothing else.
+  sticker can move, mind.stet is what a classmate believes, haggling.stet is how they come up with
+  prices, and term.stet runs the days. fence.stet has the infants' price, and who meets it at the bell.
+  on_show.stet is all that a classmate can see, and secrets.stet has the proofs that they go by nothing
+  else.
 - site/src/game.stet saves a term as its number, your moves and whether it has the fence, and replays
   the moves, skipping any that aren't legal. So a change to the rules changes the games that people
   have saved. draft.stet has the offer that you're putting together, and rules/pile.stet has what may
