@@ -73,10 +73,10 @@ the save can't be read, the cover says so until you start a new term.
 - Each day the infants bring one sealed packet, which doesn't carry over. They want one spare each of
   three different creatures from that day's page: Rock Pool on Mondays, then Hedgerow, Attic, Lunchbox
   and Night Sky. They never take an album's copy or a packet, and they keep what they get.
-- You choose the three. It costs no money, is never refused and withdraws nobody's offer, though a
-  price needs its spares. The packet goes into your bag, and is like any other. If you can't trade, the
-  fence says that the packet has gone, or else how many creatures you're short, or else that recess is
-  over.
+- You choose the three. It costs no money, is never refused and withdraws nobody's offer, though an
+  offer lapses if you can no longer pay it or it no longer suits them. The packet goes into your bag,
+  and is like any other. If you can't trade, the fence says that the packet has gone, or else how many
+  creatures you're short, or else that recess is over.
 - Whenever you could trade, a link under "Next day" says so, and brings the fence into view.
 - If the packet is there at the bell, even the last, a classmate may take it before the gossip and the
   bus. Each considers the three spares that gain them most, with ties going to the earliest in the
@@ -93,80 +93,95 @@ the save can't be read, the cover says so until you start a new term.
 ## The rules that it keeps
 
 These are proved. The claims are in site/src/rules, and `Term` and `Term.play` in term.stet are the
-place to start.
+place to start. The proofs stop at the rules: that the page follows them, draws them and saves your
+game is only tested.
 
-- **Stickers enter play only through packets.** For each creature, the copies that all six collectors
-  and the infants hold always equal the copies in the packets that have been opened. The infants have
-  just what they've been given at the fence, and never lose any of it.
-- **The infants give at most one packet a day,** and only for spares of three different creatures from
-  that day's page. No album loses a sticker to them, no suspicion changes, and the trade isn't recorded
-  as a swap. A term without the fence never has such a trade.
-- **The fence never refuses you** while the packet is there and you have the time and the three. You
-  give just those that you chose, and what each classmate has proposed is left as it was, though you may
-  no longer be able to pay it. There's a reason why you can't trade just if no three would do.
-- **A classmate trades at the fence only at the bell, and only if it gains its margin,** by what it
-  believes before the gossip and the bus. Which three it picks is only tested.
-- **A swap never creates or destroys a sticker, or a sealed packet.** Both sides change by just what
-  the deal says, and nobody else's hand changes. A refused offer moves nothing, nobody loses a finished
-  page, and nothing of yours is taken overnight.
-- **A classmate accepts only a deal that it gains by.** If a swap changes a classmate's hand, its own
-  estimate of its album and its trading stock, added together, goes up, by what it believes at that
-  point in the term. That covers your offers, its offers, its prices and swaps on the bus. Whatever it
-  believes, it never gives something for nothing. It does take any legal offer of yours that gains it
-  its margin. It settles for less only on a price that you asked for, and only if it could pick no more.
-- **Asking a price moves no sticker, packet or money.** It replaces what that classmate had proposed,
-  and nobody else's, and counts as asking for those stickers. What they pick is their price just if
-  they'd gain by it, and you can shake on it at once. They say that you've nothing to tempt them just
-  if you have no packet, and no spare but of what you asked for. What they pick is only tested.
-- **A price never includes your album's copy,** however your hand has changed since you asked. Shaking
-  on it takes nothing out of your album.
-- **No swap has the same creature on both sides,** whether it's one that a classmate proposes to you
-  or one that anybody makes. So you end up with more of each sticker that you swap for. Each side has
-  one to four things.
+Stickers and packets:
+
+- **Stickers enter play only through packets.** The six collectors and the infants, between them,
+  always hold exactly the stickers that have come out of opened packets.
 - **Packet odds never depend on what you're missing.** A packet's contents depend only on the term's
   number, who opens it, and how many they've opened before. The sheet that packets are cut from has
   each sticker as often as its true rarity says.
-- **Classmates have to work your secrets out.** They know each other's hands, your spares and how many
-  sealed packets you have. Change the true rarities, or which of your other stickers you have, and
-  they give the same answer to an offer, the same counteroffer, price and morning pitches, make the
-  same trade at the fence and the same swap on the bus, and come away believing the same. No move looks
-  up a rarity, or into a sealed packet. Opening a packet tells them nothing until they see the spares,
-  and nobody ever suspects that you need a sticker that you haven't asked for.
 - **You get what you pay for.** Each purchase costs 40p and puts one sealed packet in your bag, and you
-  never spend more than the pocket money that you've had. Your packets, sealed and opened, always add
-  up to the first three, those that you've bought or had from the fence, and the balance of your swaps.
-- **Time.** An offer, asking a price, a purchase or a trade at the fence takes one of the day's turns,
-  and is refused if there's none left. No other move takes one. Only the bell starts a new day, and the
-  last bell ends the term with no packet still sealed.
-- **Points.** A page scores just if it's finished, by the day on which it was, and the figures are
-  those under Playing. More points always mean a better place.
-- **A term that's suggested is complete,** and a term is called complete just if it is. Each number
-  that's drawn is checked, and drawn again if it fails.
-- **The mat never holds more copies of a creature than you may give,** however your hand has changed
-  since you picked them, and drops none that you still may. Every creature that it can hold is in the
-  pile, and the move that its button makes has just what the mat holds.
-- **An offer is said to withdraw a classmate's own** just if theirs stands, yours can be made, and it
-  doesn't meet their price. Asking is said to just if theirs stands and you can ask.
-- **Any saved game replays to its end,** whatever moves are in it, with no panic. The proof leaves out
-  one case, which is a classmate's count of stickers seen passing 2^56.
-- Each swap that you make is recorded, and no other is put down to you. The ones picked as best and
-  worst are yours, and none of yours gained more than the best, or less than the worst.
+  never spend more than your pocket money. Apart from your first three, packets reach you only from the
+  shop, the fence or a swap.
+- **The cover suggests only complete terms,** and warns of all the others. Each number that it draws is
+  checked, and drawn again if it fails. Complete doesn't mean that you can fill your album, since a
+  creature's only copy may go straight into a classmate's finished page.
 
-The proofs stop at the rules. None covers reading or writing a save, or what the page draws, and code
-outside the replay isn't proved not to panic. Only the suggested term relies on a check at run time.
+Swaps:
+
+- **A swap never creates or destroys a sticker, or a sealed packet.** Both sides give and get what the
+  deal says, and nobody else is touched. A refused offer moves nothing, nobody loses a finished page,
+  and nothing of yours is taken overnight.
+- **No creature is on both sides of a swap,** or of one that a classmate proposes to you. So you end up
+  with more of each sticker that you swap for. Each side has one to four things.
+- **A classmate accepts only a deal that they gain by,** going by what they then think their album and
+  trading stock are worth. That covers your offers, their offers, their prices and swaps on the bus.
+  They never give something for nothing.
+- **They take any legal offer that gains them their margin,** which is the least profit that they
+  usually want. They judge that after seeing what you hold out. They settle for less only on a price
+  that you asked for, and only if they could pick nothing more when they named it.
+- **Classmates have to work your secrets out.** They know each other's hands, your spares and how many
+  sealed packets you have. The true rarities and the rest of your album make no difference to their
+  answers, prices and offers, to their trades at the fence and on the bus, or to what they learn from
+  those. Nobody looks into a sealed packet, and opening yours doesn't change what anyone believes.
+  Nobody ever suspects that you need a sticker that you haven't asked for.
+- **The mat never holds more copies of a creature than you may give.** If your hand changes, it drops
+  only the copies that you can no longer give. All that it holds is on show in the pile, and its button
+  offers exactly that.
+- **The mat warns you whenever its button would withdraw that classmate's own offer,** and at no other
+  time. It doesn't warn that a swap may end another classmate's.
+
+Asking a price:
+
+- **Asking moves no sticker, packet or money.** It replaces that classmate's offer and nobody else's,
+  and counts in the last day's "You asked for".
+- **You always get one of three answers.** If you have no packet, and no spares except of what you
+  asked for, you've nothing to tempt them. Otherwise they pick. If they'd gain by their picks, that's
+  their price, and you can shake on it at once. If not, they say that it isn't enough.
+- **A price never includes your album's copy,** however your hand has changed since you asked. "Shake
+  on it" then takes nothing out of your album.
+
+The fence:
+
+- **The infants give at most one packet a day,** and only for spares of three different creatures from
+  that day's page. They keep those for good. No album loses a sticker to them, no suspicion changes,
+  and the trade isn't recorded as a swap. A term without the fence never has such a trade.
+- **The fence never refuses you** while the packet is there and you have the time and the three spares.
+  You hand over just the three that you chose. It says why whenever you can't trade, and only then.
+- **Trading there doesn't itself withdraw a classmate's offer, but the offer may still lapse.** You may
+  no longer be able to pay it, or they may stop wanting your stickers once they've seen those three.
+- **A classmate trades at the fence only at the bell, and only if that gains them their margin,** by
+  what they believe before the gossip and the bus.
+
+The term:
+
+- **Time.** An offer, asking a price, a purchase or a trade at the fence takes five minutes, and can't
+  be done once recess is over. Nothing else takes time, including taking a classmate's own offer. Only
+  the bell starts a new day, and the last bell ends the term with no packet still sealed.
+- **Points.** Every finished page scores, by the day on which it was finished, and no other page does.
+  The figures are those under Playing. More points always mean a better place.
+- **Your best and worst swaps are really yours.** Every swap that you make is recorded, and no other is
+  put down to you. None of them gained more than the best, or less than the worst.
+- **Any save that can be read replays to its end without crashing,** whatever moves are in it. The
+  proof leaves out one case, in which a classmate has seen more than 2^56 stickers. The rest of the
+  page isn't proved not to crash.
 
 These are only tested.
 
-- That a packet is cut evenly from the sheet, and the prices that swaps are judged by.
-- What a classmate's estimate is, and how it responds to what they see and hear.
-- The prices in counteroffers, pitches and bus swaps, and when they're made.
+- That a packet is cut evenly from the sheet, and the prices that your best and worst swaps go by.
+- What a classmate thinks each thing is worth, and how that responds to what they see and hear. This
+  includes that a refusal, or asking a price, makes the sticker dearer.
+- The prices in counteroffers, morning offers and bus swaps, and when they're made.
 - What a classmate picks when you ask their price, and that they stop once it gains their margin. This
   is compared with a plain model before every move of twenty terms at which there's time to ask.
 - Which three spares a classmate considers for the fence, and so who is willing, and how ties go. These
   are compared with a plain model at every bell of 45 terms. That the packet goes to one of the willing
   who've had the fewest is proved.
 - That your album's gaps make no difference across a whole night. The proofs cover the fence, each bus
-  swap and the morning's pitches, but not the gossip, forgetting and shopping between them.
+  swap and the morning's offers, but not the gossip, forgetting and shopping between them.
 - That each classmate ends the term having bought as many packets as you can afford. The class's total
   is proved, and so is that each has three shopping days a week, with one packet on each.
 - That an offer which meets a classmate's price is taken as a handshake. That they gain by it is proved.
