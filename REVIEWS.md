@@ -62,3 +62,64 @@ Monday, with the three starting packets open.
   bar. A move on day 15 takes about 20 ms.
 
 Not tried: any browser but Chromium, a screen reader, and a browser that's killed.
+
+## 2027-01-09, second review, of commit a5a77ea
+
+The code is the same as in the review above, whose bug and questions are still open. This one looked
+elsewhere, and found one small bug. No proved rule was seen to fail. Each case was seen on the built
+site in Chromium. Unless it says otherwise, it starts on the first Monday of term 132, with the three
+starting packets open.
+
+### The bug
+
+**A classmate goes on saying that you need a sticker after watching you swap for it.**
+
+1. Ask Mabel's price for Fluffalo, and press "Next day". Mabel and Priya both offer you Fluffalo.
+2. Shake on Mabel's offer, and go to Priya.
+
+Priya should no longer say that you need it, since README.md says that a suspicion "ends when you get
+the sticker in a swap". She hasn't been fooled, and her thought bubble has rightly gone.
+
+Instead she says "My notes say that you need Fluffalo", over her offer of it for Quadropus, Bubblub and
+Snorkeel. The offer may stand by the rules, but nothing on it says that you have one now. Shaking on it
+costs three spares for a duplicate. A scripted player who asks prices was left with such a morning
+offer in 52 of terms 1 to 300.
+
+### For the owner to decide
+
+1. **Should an offer say that you already have its sticker, or lapse?** This is the offer in the bug
+   above. It would still cost you three spares if Priya's words were mended.
+2. **Asking a price lets you sell a classmate the very sticker that they think you need.** Dex says
+   that your spares are "not enough" for Snoozanova. Start again, and first ask his price for Pearrot
+   twice, though you have it spare. Now his price for Snoozanova is that one Pearrot, and after you hand
+   it over he still "is sure you need Pearrot". He refuses the same swap if you put it as an offer.
+   README.md allows this, but he has just picked it out of your spares. Should that end his suspicion?
+3. **Opening a packet can end a price that you paid five minutes for, with no warning.** With no packet
+   opened, Dex's price for Snorkeel is two sealed packets. The mat still says "Rip your packets open to
+   get started". Rip two, and his offer is gone. A double click on "Rip another" also opens two, so it
+   can take a packet that you meant to keep. Should the bag warn, as the mat does?
+4. **One tap erases the last day for good.** "Try this term again" and "Play a new term" don't ask
+   first, as "New term" does. With a full album on day 15 (tried in term 40, at 412 by 915), "Try this
+   term again" appears under the top edge of "End the term". A quick double tap is ignored, but two taps
+   about half a second apart went straight to a new Monday, and the results were lost. Should they ask?
+
+### Tried, with no fault found
+
+- Old saves. 80 whole terms were played by random clicks on builds from before the fence (6cadf31) and
+  before asking a price (e5285cf). Each save gave the same last day on today's build. Only three of
+  their moves were trades of yours at the fence.
+- A tab of either older build, left open beside today's. It didn't overwrite the newer game.
+- The Back button, a browser that's restarted, and blocked storage, which gets a warning. A browser
+  that's killed lost moves that were 8 seconds old and kept those of 65, as README.md allows.
+- What lies under the second half of a double click on "End the term", "Skip to the last day" and the
+  dialogs' buttons, in windows from 360 to 1920 wide. Quick double presses of "End the term", "Skip to
+  the last day" and "Got it" did no harm.
+- The odds. In 3.6 million stickers across all 9,999 terms, each rarity came about as often as the last
+  day says, and each creature was legendary about equally often.
+- Ripping, asking, shaking and choosing at the fence by keyboard alone. Dark mode, a phone on its side,
+  and a last day with 29 swaps.
+
+Two blemishes: the page is 353 wide at its narrowest, so it overflows a 320 phone, and in dark forced
+colors the name on a large tile disappears once it's picked.
+
+Not tried: any browser but Chromium, and a screen reader.
