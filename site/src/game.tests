@@ -1,5 +1,7 @@
-import test_tabs { BrowserTab, css, open_blank_tab, open_tab }
-import ./helpers { every_bell, next_day, offer_button, offer_move, pulled, resume, three_packets }
+import test_tabs { BrowserTab, css, open_blank_tab, open_tab, role, wait }
+import ./helpers {
+  every_bell, next_day, offer_button, offer_move, pulled, resume, saved_moves, three_packets,
+}
 import ./rules/players { moves_of }
 
 with test_tabs
@@ -75,6 +77,50 @@ test "a term can be started over a damaged save, or with no room to save it" {
     expect tab.is_visible("5 of 30")
     for target in ["New term", "Give up"] { tab.click(target) }
   }
+}
+
+const unsaved_line = css(".unsaved")
+const moved_on = "The game has moved on in another tab. Here's where it is now."
+
+fn dismiss_notices(tab: BrowserTab) {
+  while tab.count(role(:button, "Dismiss")) > 0 { tab.click("Dismiss") }
+}
+
+// The day, the bag, the purse, the time and the album, or nothing on the cover.
+fn state(tab: BrowserTab) -> List<Text> { tab.texts(css(".date, .errand > p, .album-count")) }
+
+// Term 132, with one packet ripped open that there was no room to save. Now there's room.
+fn one_rip_ahead() -> BrowserTab {
+  tab = resume(132, [], has_fence: true)
+  tab.set_storage_full(true)
+  for target in ["Rip one open", "Done"] { tab.click(target) }
+  dismiss_notices(tab)
+  tab.set_storage_full(false)
+  tab
+}
+
+test "a tab that couldn't save catches up with another's move, says so, and saves again" {
+  tab = one_rip_ahead()
+  open_tab("/").click(css(".shop button"))
+  wait(1m)
+  while not tab.is_visible("Tuesday, week 1") { next_day(tab) }
+  expect saved_moves(tab) == [:buy_packet, :ring_bell]
+  expect tab.is_visible(moved_on) and not tab.is_visible(unsaved_line)
+  for _ in 0..2 {
+    expect state(tab)
+      == ["Tuesday, week 1", "4 sealed packets", "80p to spend", "15 minutes of recess", "0 of 30"]
+    tab.reload()
+  }
+}
+
+test "a line says that the game isn't saved, until a later move saves it all" {
+  tab = one_rip_ahead()
+  wait(1m)
+  expect tab.texts(unsaved_line) == ["This game isn't saved on this device."]
+  next_day(tab)
+  expect not tab.is_visible(unsaved_line) and not tab.is_visible(moved_on)
+  tab.reload()
+  expect tab.is_visible("Tuesday, week 1") and tab.is_visible("4 of 30")
 }
 
 const unreadable = "Your saved term couldn't be read."
