@@ -1,3 +1,4 @@
+import random
 import test_tabs { BrowserTab, css, open_blank_tab, open_tab, role, wait }
 import ./helpers {
   every_bell, next_day, offer_button, offer_move, pulled, resume, saved_moves, three_packets,
@@ -121,6 +122,68 @@ test "a line says that the game isn't saved, until a later move saves it all" {
   expect not tab.is_visible(unsaved_line) and not tab.is_visible(moved_on)
   tab.reload()
   expect tab.is_visible("Tuesday, week 1") and tab.is_visible("4 of 30")
+}
+
+type Happening = press | press_elsewhere | fill | free | damage | save_while_frozen | reload
+
+// Presses come up most, so that a tab is often more than one move ahead.
+const happenings: List<Happening> = Happening.all + [:press, :press, :press_elsewhere, :fill]
+
+// Makes a move, or else leaves a term or starts one.
+fn press_something(tab: BrowserTab, choice: Int) {
+  if tab.is_visible("Start the term") {
+    tab.click("Start the term")
+  } else if choice == 0 {
+    for target in ["New term", "Give up"] { tab.click(target) }
+  } else if choice <= 3 and tab.is_enabled(css(".shop button")) {
+    tab.click(css(".shop button"))
+  } else {
+    tab.click("Next day")
+  }
+
+  wait(1s)
+  dismiss_notices(tab)
+}
+
+// What a reload would bring back.
+fn saved_state() -> List<Text> {
+  fresh = open_tab("/")
+  found = state(fresh)
+  fresh.close()
+  found
+}
+
+test "whatever befalls the storage, each tab shows the saved game or says that it doesn't" {
+  set_time_limit(120s)
+  var rng = random.new(each(1..=8))
+  tabs = [resume(132, [], has_fence: true), open_tab("/")]
+  for _ in 0..25 {
+    match happenings[rng.below(happenings.size)] {
+      :press => press_something(tabs[0], rng.below(8))
+      :press_elsewhere => press_something(tabs[1], rng.below(8))
+      :fill => for tab in tabs { tab.set_storage_full(true) }
+      :free => for tab in tabs { tab.set_storage_full(false) }
+      :damage => tabs[0].store(:local, key, if rng.below(2) == 0 { "not json" } else { none })
+      :save_while_frozen => {
+        for tab in tabs { tab.hide() }
+        tabs[0].store(:local, key, json.encode(elsewhere), is_heard: false)
+        for tab in tabs { tab.show() }
+      }
+      :reload => tabs[0].reload()
+    }
+
+    reloaded = saved_state()
+    for tab in tabs {
+      expect state(tab) == reloaded or tab.is_visible(unsaved_line)
+    }
+  }
+
+  // Given room, either tab saves its next move, and both then show it.
+  for tab in tabs { tab.set_storage_full(false) }
+  for tab in tabs {
+    press_something(tab, 7)
+    expect tabs.all(it => state(it) == saved_state() and not it.is_visible(unsaved_line))
+  }
 }
 
 const unreadable = "Your saved term couldn't be read."
