@@ -22,6 +22,11 @@ The game is saved in the browser after every move. Tabs share it, and one that h
 catches up in place of making your move. A browser that's killed may lose the last minute of moves. If
 the save can't be read, the cover says so until you start a new term.
 
+While the game on show isn't saved, a line at the top says so, and can't be dismissed. The next move
+that there's room for saves it all. If another tab saves first, this one drops what it couldn't save
+and catches up, with a notice that stays until you dismiss it. A save that's erased or damaged is
+nothing to catch up with, so the unsaved game plays on.
+
 - You start with three packets, and get £1.20 each Monday. A packet of five costs 40p.
 - Recess lasts 15 minutes. An offer takes five, and so does asking a price, buying a packet or trading
   at the fence. Opening a packet is free, and so is taking a classmate's own offer. That lasts while it
@@ -196,6 +201,8 @@ These are only tested.
   1920 wide, with no scrolling sideways and no box of its own to scroll.
 - That no control changes a game that its tab hasn't shown, and that each day starts with a clear mat.
 - That the keyboard can reach whatever a tooltip says.
+- That each of two tabs shows the saved game or says that it doesn't, and saves again once there's room,
+  as the storage is filled, freed, damaged and written to at random.
 - Saving, and all else that the page draws.
 
 ## The code

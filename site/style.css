@@ -43,6 +43,9 @@ dialog { border: var(--outline); border-radius: 18px; color: var(--ink) }
 .theme-3 { --theme: #ffb3bd; --theme-paper: #ffe4e6 }
 .theme-4 { --theme: #8a86dd; --theme-paper: #e4e2fa }
 
+/* The line stays in sight while the page scrolls. */
+.unsaved { position: sticky; top: 0; z-index: 3; padding: 0.25rem 0.5rem; background: #b02a20; color: white; font-size: 0.875rem; font-weight: 700; text-align: center }
+
 /* The album lies open on the left, and everything else is to its right. A phone has it last. */
 .school-day {
   display: grid;

@@ -15,6 +15,9 @@ import ./views/yard { Yard }
 
 view Page() {
   <div class="light">
+    if game.is_unsaved {
+      <p class="unsaved" role="alert">"This game isn't saved on this device."</p>
+    }
     if game.is_started { <SchoolDay/> } else { <Cover/> }
     <OpenedPacket/>
     <dialog.ConfirmDialog/>

@@ -2,6 +2,7 @@
 // the fence.
 import json { Json }
 import storage
+import tab
 import widgets/dialog
 import widgets/toasts
 import ./art/catalog
@@ -14,7 +15,16 @@ import ./rules/term as rules { Move }
 data Saved { number: TermNumber? = none, moves: List<Move> = [], has_fence: Bool = false }
 Saved is Json
 
-live saved = storage.slot("last-sticker", Saved {})
+const key = "last-sticker"
+
+// The game on show. If a save fails, the slot keeps the game and stops following the storage.
+live saved = storage.slot(key, Saved {})
+
+// The game that a reload would bring back, as of this tab's last look.
+var stored = read_stored()
+
+// How often this tab has dropped moves that it couldn't save.
+var setbacks = 0
 
 pub live is_started = @saved.value.number is not none
 pub live number: TermNumber = @saved.value.number else 1
@@ -23,23 +33,53 @@ pub live term = rules.replay(@number, @saved.value.moves, has_fence: @saved.valu
 // If there's no room to save a new term, the old text is still there, but it no longer matters.
 pub live is_unreadable = @saved.is_unreadable and not @saved.has_failed
 
-// This changes whenever a day or a term is left behind, in any tab.
-pub live today = (@saved.value.number, @term.day, @term.is_over)
+pub live is_unsaved = @saved.value != (@stored else Saved {})
+
+// This changes whenever a day or a term is left behind, in any tab, or unsaved moves are dropped.
+pub live today = (@saved.value.number, @term.day, @term.is_over, @setbacks)
+
+fn read_stored() -> Saved? { json.try_decode<Saved>(try Storage.get(:local, key)) }
+
+live other_tabs = storage.watch(key, on.outside_change: catch_up())
+
+// A tab that's frozen, or that the Back button restores, hasn't heard what the others have saved.
+task catch_up_when_shown {
+  run while tab.visible
+
+  catch_up()
+}
+
+const moved_on = "The game has moved on in another tab. Here's where it is now."
+
+// Takes up whatever another tab has saved, even in place of moves that this one couldn't save.
+fn catch_up() {
+  was_unsaved = @is_unsaved
+  earlier = replace(edit @stored, read_stored())
+  if not @saved.has_failed { return @saved.read_again() }
+  if @stored == earlier { return }
+  newest = @stored else return
+
+  if was_unsaved and @saved.value != newest {
+    @setbacks += 1
+    toasts.show(moved_on, duration: 0s)  // It stays, since you're probably in the other tab.
+  }
+
+  @saved.set(newest)
+}
 
 // Every save goes through here. `seen` is the game that you were looking at when you chose. If
 // another tab has changed that since, this tab catches up, saves nothing and returns false.
 fn save(next: Saved, seen: Saved) -> Bool {
-  is_saved = @saved.change(newest => {
-    if newest != seen { return false }
-    newest = copy next
-    true
-  })
-
-  if not is_saved {
-    toasts.show("The game has moved on in another tab. Here's where it is now.")
+  setbacks_before = @setbacks
+  catch_up()
+  if @saved.value != seen {
+    if @setbacks == setbacks_before { toasts.show(moved_on) }
+    return false
   }
 
-  is_saved
+  @saved.set(next)
+  @stored = read_stored()
+  true
 }
 
 fn save_moves(moves: [Move]) -> Bool {

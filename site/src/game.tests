@@ -4,10 +4,9 @@ import ./helpers {
   every_bell, next_day, offer_button, offer_move, pulled, resume, saved_moves, three_packets,
 }
 import ./rules/players { moves_of }
+import ./views/words
 
 with test_tabs
-
-const key = "last-sticker"
 
 // A tab that's frozen, or that the Back button restores, hasn't heard what other tabs have saved.
 test "a cover that's out of date doesn't start over the term that another tab is playing" {
@@ -81,14 +80,11 @@ test "a term can be started over a damaged save, or with no room to save it" {
 }
 
 const unsaved_line = css(".unsaved")
-const moved_on = "The game has moved on in another tab. Here's where it is now."
 
 fn dismiss_notices(tab: BrowserTab) {
-  while tab.count(role(:button, "Dismiss")) > 0 { tab.click("Dismiss") }
+  while tab.count(css(".toast")) > 0 { tab.click(css(".toast:last-child button")) }
+  if tab.count(role(:button, "Dismiss")) > 0 { tab.click("Dismiss") }
 }
-
-// The day, the bag, the purse, the time and the album, or nothing on the cover.
-fn state(tab: BrowserTab) -> List<Text> { tab.texts(css(".date, .errand > p, .album-count")) }
 
 // Term 132, with one packet ripped open that there was no room to save. Now there's room.
 fn one_rip_ahead() -> BrowserTab {
@@ -108,7 +104,7 @@ test "a tab that couldn't save catches up with another's move, says so, and save
   expect saved_moves(tab) == [:buy_packet, :ring_bell]
   expect tab.is_visible(moved_on) and not tab.is_visible(unsaved_line)
   for _ in 0..2 {
-    expect state(tab)
+    expect tab.texts(css(".date, .errand p, .album-count"))
       == ["Tuesday, week 1", "4 sealed packets", "80p to spend", "15 minutes of recess", "0 of 30"]
     tab.reload()
   }
@@ -122,6 +118,48 @@ test "a line says that the game isn't saved, until a later move saves it all" {
   expect not tab.is_visible(unsaved_line) and not tab.is_visible(moved_on)
   tab.reload()
   expect tab.is_visible("Tuesday, week 1") and tab.is_visible("4 of 30")
+}
+
+test "unsaved moves are dropped with one notice, heard of or not, and with room or without" {
+  tab = resume(132, [], has_fence: true)
+  tab.set_storage_full(true)
+  tab.click("Rip one open")
+  bought = json.encode(Saved { number: 132, moves: [:buy_packet], has_fence: true })
+  is_heard = each(false, true)
+  tab.set_storage_full(each(false, true))
+  tab.store(:local, key, bought, is_heard: is_heard)
+  if not is_heard { tab.click("Rip another (2 left)") }
+  expect tab.count(css(".toast"), showing: "The game has moved on in another tab.") == 1
+  expect tab.is_visible("4 sealed packets") and tab.count(css(".find")) == 0
+  expect tab.stored(:local, key) == bought and not tab.is_visible(unsaved_line)
+}
+
+test "nothing is dropped if another tab saves the very same move, or the save is erased" {
+  tab = one_rip_ahead()
+  is_erased = each(false, true)
+  if is_erased { tab.store(:local, key, none) } else { open_tab("/").click("Rip one open") }
+  expect tab.is_visible(unsaved_line) == is_erased and not tab.is_visible(moved_on)
+  next_day(tab)
+  expect saved_moves(tab) == [:open_packet, :ring_bell]
+}
+
+test "a game that's saved is never called unsaved, even for a moment" {
+  tab = open_tab("/")
+  other = open_tab("/")
+  always(
+    () => not tab.is_visible(unsaved_line) and not other.is_visible(unsaved_line),
+    () => {
+      for target in ["Start the term", "Rip one open", "Done", "Next day"] { tab.click(target) }
+      for target in ["New term", "Give up"] { other.click(target) }
+    },
+  )
+}
+
+test "the line stays in sight on a phone, however far down you are" {
+  tab = one_rip_ahead()
+  tab.resize(360, 740)
+  tab.scroll_by(css("html"), 0, 900)
+  expect tab.bounding_box(unsaved_line).y == 0.0 and tab.bounding_box(css(".top-bar")).y < 0.0
 }
 
 type Happening = press | press_elsewhere | fill | free | damage | save_while_frozen | reload
@@ -145,12 +183,12 @@ fn press_something(tab: BrowserTab, choice: Int) {
   dismiss_notices(tab)
 }
 
-// What a reload would bring back.
-fn saved_state() -> List<Text> {
-  fresh = open_tab("/")
-  found = state(fresh)
-  fresh.close()
-  found
+// The term's date and purse are those in the browser's save, or it's the cover and there's none.
+fn shows_saved_game(tab: BrowserTab) -> Bool {
+  shown = tab.texts(css(".date, .shop p"))
+  game = json.try_decode<Saved>(tab.stored(:local, key) else "") else Saved {}
+  played = rules.replay(game.number else return shown.is_empty(), game.moves)
+  shown == [words.date(played.day), "{words.money(played.purse())} to spend"]
 }
 
 test "whatever befalls the storage, each tab shows the saved game or says that it doesn't" {
@@ -172,17 +210,16 @@ test "whatever befalls the storage, each tab shows the saved game or says that i
       :reload => tabs[0].reload()
     }
 
-    reloaded = saved_state()
-    for tab in tabs {
-      expect state(tab) == reloaded or tab.is_visible(unsaved_line)
-    }
+    for tab in tabs { expect shows_saved_game(tab) or tab.is_visible(unsaved_line) }
   }
 
   // Given room, either tab saves its next move, and both then show it.
   for tab in tabs { tab.set_storage_full(false) }
   for tab in tabs {
+    earlier = tab.stored(:local, key)
     press_something(tab, 7)
-    expect tabs.all(it => state(it) == saved_state() and not it.is_visible(unsaved_line))
+    expect tab.stored(:local, key) != earlier
+    expect tabs.all(it => shows_saved_game(it) and not it.is_visible(unsaved_line))
   }
 }
 
@@ -227,7 +264,7 @@ test "a term that's being played outlives its save becoming unreadable" {
   tab.store(:local, key, "not json", is_heard: each(false, true))
   tab.click("Next day")
   tab.reload()
-  expect tab.is_visible("Tuesday, week 1")
+  expect tab.is_visible("Tuesday, week 1") and tab.stored(:local, "{key}.unread") == "not json"
 }
 
 test "however a day ends, and in whichever tab, the page is then as if newly opened" {
