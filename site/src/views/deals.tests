@@ -399,3 +399,30 @@ test "a save that spends every turn of the term on asking prices opens" {
   expect resume(132, moves)
     .has_text(css(".most-wanted"), " {played.times_asked.max() else 0} times.")
 }
+
+test "Priya stops saying that you need Fluffalo once she's seen you get it, and her offer warns" {
+  tab = first_monday(132)
+  talk_to(tab, "mabel")
+  ask_price(tab, ["Fluffalo"])
+  next_day(tab)
+  talk_to(tab, "priya")
+  terms = "Priya's offer: you give Quadropus, Bubblub and Snorkeel for Fluffalo."
+  expect tab.texts(css("q")) == ["My notes say that you need Fluffalo."]
+    and proposed(tab) == [terms]
+  talk_to(tab, "mabel")
+  tab.click("Shake on it")
+  talk_to(tab, "priya")
+  expect tab.texts(css("q")) == ["I've been keeping a tally. What are you offering?"]
+  expect proposed(tab) == [terms, "You already have Fluffalo."]
+}
+
+test "a price for a sticker that you have says so, and so does a fooled classmate's offer" {
+  tab = first_monday(132)
+  next_day(tab)
+  ask_price(tab, ["Moonmoo"])
+  expect proposed(tab)
+    == ["Priya's offer: you give Quadropus for Moonmoo.", "You already have Moonmoo."]
+  next_day(tab)
+  expect tab.texts(css("q")) == ["My notes say that you need Moonmoo."]
+  expect proposed(tab)[1..] == ["You already have Moonmoo."]
+}
