@@ -1,4 +1,6 @@
 import test_tabs { BrowserTab, css, wait }
+import ../rules/classmates { Classmate }
+import ../rules/players { moves_of }
 import ../rules/stickers { Bundle }
 import ../rules/term { Move, Offer }
 import ../art/catalog
@@ -425,4 +427,27 @@ test "a price for a sticker that you have says so, and so does a fooled classmat
   next_day(tab)
   expect tab.texts(css("q")) == ["My notes say that you need Moonmoo."]
   expect proposed(tab)[1..] == ["You already have Moonmoo."]
+}
+
+test "every offer names just those of its creatures that are in your album" {
+  // Wren and Otto want little, so they name a price for most things.
+  who = each(Classmate.wren, Classmate.otto)
+  var warned = 0
+  for number in 1..=12 {
+    wanted = number % 4 + 1
+    moves = moves_of(:ripper, number)[..10]
+    theirs = term.replay(number, moves).playground.hand(:classmate(who))
+    loose = stickers.all_stickers.filter(it => theirs.loose_copies(it) > 0)
+    gets = Bundle { stickers: loose.sorted_by(it => -theirs.copies[it])[..wanted] }
+    tab = resume(number, moves + [Move.ask_price(who, gets)])
+    talk_to(tab, who.name)
+    if tab.count(css(".proposal")) == 0 { continue }
+    had = pictured(tab, ".proposal")[1].filter(name => album(tab).has(name))
+    expect proposed(tab)[1..]
+      == if had.is_empty() { [] } else { ["You already have {words.listed(had)}."] }
+    warned += had.size
+    tab.close()
+  }
+
+  expect warned > 5
 }
