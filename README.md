@@ -41,7 +41,9 @@ nothing to catch up with, so the unsaved game plays on.
   for only one of each.
 - No creature can be on both sides of a swap. A classmate who comes to you, or makes a counteroffer,
   picks through your other spares, and proposes nothing if that doesn't pay. One who's been fooled
-  may still offer you a sticker that you have.
+  may still offer you a sticker that you have, and an offer stands if you get its sticker elsewhere. So
+  any offer of theirs names the creatures in it that you already have.
+- A classmate says that you need a sticker only while they suspect it.
 - A refusal raises the price of what you asked for, and word spreads overnight. Decoys thin the
   suspicion out, and all but Priya slowly forget. It ends when you get the sticker in a swap, put it
   in a new offer to that classmate, or they see it in your spares one morning, though a rumor can
@@ -199,6 +201,8 @@ These are only tested.
   at one of each that you ask for, and that the offer which is saved is the one on show.
 - That the last day's list shows every sticker and packet in your swaps whole, in windows from 360 to
   1920 wide, with no scrolling sideways and no box of its own to scroll.
+- That a classmate names only the sticker that they suspect, after every move of forty terms, and that
+  an offer names the creatures that you already have.
 - That no control changes a game that its tab hasn't shown, and that each day starts with a clear mat.
 - That the keyboard can reach whatever a tooltip says.
 - That each of two tabs shows the saved game or says that it doesn't, and saves again once there's room,

@@ -19,7 +19,7 @@
 
 .terms { flex: 1 1 10rem; font-size: 0.85rem }
 .proposal button { background: var(--need); color: white }
-.peel-warning, .withdrawal-warning { color: #b02a20; font-size: 0.8rem }
+.duplicate-warning, .peel-warning, .withdrawal-warning { color: #b02a20; font-size: 0.8rem }
 
 .news { --sticker: 1.9rem; padding-inline: 0.3rem }
 h2 { font-size: 0.9rem }

@@ -39,10 +39,19 @@ pub view Proposal() {
         <strong>"{proposal_title()}: "</strong>
         "you give {words.contents(offer.gives)} for {words.contents(offer.gets)}."
       </p>
+      <DuplicateWarning gets={offer.gets}/>
       <PeelWarning gives={offer.gives}/>
     </div>
     <button on.click={draft.accept(offer)}>"Shake on it"</button>
   </div>
+}
+
+view DuplicateWarning(gets: Bundle) {
+  had = Set.of(gets.stickers).keys().filter(it => game.term.yours().has(it))
+
+  if not had.is_empty() {
+    <p class="duplicate-warning">"You already have {words.contents(Bundle { stickers: had })}."</p>
+  }
 }
 
 pub view PeelWarning(gives: Bundle) {

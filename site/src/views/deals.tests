@@ -157,8 +157,10 @@ test "Dex doesn't put Moonmoo among other stickers in his price for Moonmoo" {
   talk_to(tab, "dex")
   offer(tab, ["Jellybrella"], ["Drizzlamb", "Moonmoo"])
   next_day(tab)
-  expect tab.texts(css(".proposal p"))
-    == ["Dex's offer: you give Jellybrella, Bookwyrm, Comeow and Fluffalo for Moonmoo."]
+  expect tab.texts(css(".proposal p")) == [
+    "Dex's offer: you give Jellybrella, Bookwyrm, Comeow and Fluffalo for Moonmoo.",
+    "You already have Moonmoo.",
+  ]
 }
 
 test "Otto doesn't ask for the Orbowl that you've found since you asked him for one" {
@@ -173,7 +175,7 @@ test "Otto doesn't ask for the Orbowl that you've found since you asked him for 
 
   next_day(tab)
   expect tab.texts(css(".proposal p"))
-    == ["Otto's offer: you give Donewt and Bumblebear for Orbowl."]
+    == ["Otto's offer: you give Donewt and Bumblebear for Orbowl.", "You already have Orbowl."]
 }
 
 test "a counteroffer doesn't ask for a creature that you asked for" {
@@ -336,7 +338,10 @@ test "Dex names no price that he'd lose by, and his earlier one is still withdra
   tab = resume(132, [:open_packet, :open_packet], has_fence: true)
   talk_to(tab, "dex")
   ask_price(tab, ["Snorkeel"])
-  expect proposed(tab).size == 1
+  expect proposed(tab) == [
+    "Dex's offer: you give Clampire and a sealed packet for Snorkeel.",
+    "You already have Snorkeel.",
+  ]
   ask_price(tab, ["Acornet", "Radishark", "Wickwisp"])
   expect tab.texts(css("q")) == ["For that? The best you can spare is not enough."]
   expect proposed(tab).is_empty() and tab.is_visible("5 minutes of recess")
@@ -442,7 +447,8 @@ test "every offer names just those of its creatures that are in your album" {
     tab = resume(number, moves + [Move.ask_price(who, gets)])
     talk_to(tab, who.name)
     if tab.count(css(".proposal")) == 0 { continue }
-    had = pictured(tab, ".proposal")[1].filter(name => album(tab).has(name))
+    stuck = album(tab)
+    had = pictured(tab, ".proposal")[1].filter(name => stuck.has(name))
     expect proposed(tab)[1..]
       == if had.is_empty() { [] } else { ["You already have {words.listed(had)}."] }
     warned += had.size

@@ -88,8 +88,6 @@ pub fn line(term: Term, who: Classmate) -> Text {
     :price(_) if term.proposal(who) is not none => price(who)
     :nothing_to_pick => nothing_to_pick(who)
     :not_enough => not_enough(who)
-    :pitch(deal) if term.proposal(who) is not none =>
-      teasing(who, catalog.name(deal.gets.stickers[0]))
     else =>
       term.bench.mind(who).hunch().map(it => teasing(who, catalog.name(it))) else greeting(who)
   }
