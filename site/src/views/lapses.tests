@@ -1,6 +1,11 @@
 // What the page says before a press that would end a classmate's offer, and after one has lapsed.
+import random
 import test_tabs { BrowserTab, css }
-import ../helpers { next_day, offer, resume, talk_to, three_packets }
+import ../helpers { every_bell, next_day, offer, resume, talk_to, three_packets }
+import ../rules/classmates { Classmate }
+import ../rules/packets { TermNumber }
+import ../rules/stickers { Bundle }
+import ../rules/term { Move }
 
 with test_tabs
 
@@ -116,4 +121,69 @@ test "the mat doesn't tell you to rip the packets that an offer on show wants" {
   tab = resume(132, [], has_fence: true)
   ask_price(tab, "dex", ["Snorkeel"])
   expect hint(tab) == shake_or_offer
+}
+
+// A day on which you have one sealed packet, and have asked two classmates their price.
+fn two_prices(number: TermNumber) -> List<Move> {
+  var rng = random.new(number)
+  var moves = three_packets + List.filled(3, Move.buy_packet) + three_packets[..2]
+  moves.extend(every_bell[..1 + rng.below(5)])
+  played = term.replay(number, moves, has_fence: true)
+  first = Classmate.all[rng.below(5)]
+  for who in [first, first.neighbor(1 + rng.below(4))] {
+    spares = played.playground.hand(:classmate(who)).spares()
+    if spares.is_empty() { continue }
+    moves.push(:ask_price(who, Bundle { stickers: [spares[rng.below(spares.size)]] }))
+  }
+
+  moves
+}
+
+fn offering(tab: BrowserTab) -> List<Text> { tab.texts(css(".kid:has(.psst) strong")) }
+
+// Where each button is, which is also where its warning is.
+table Press | place: Str  | button: Str {
+  shake     | ".proposal" | ".proposal button"
+  trade     | ".fence"    | ".fence footer button"
+  rip       | ".bag"      | ".bag button"
+}
+
+test "whatever the offers, a button warns of just those that pressing it turns out to end" {
+  set_time_limit(120s)
+  press = each(Press.shake, Press.trade, Press.rip)
+  var ending = 0, sparing = 0
+  for number in 1..=200 {
+    moves = two_prices(number)
+    played = term.replay(number, moves, has_fence: true)
+    if Classmate.all.count(who => played.proposal(who) is not none) < 2 { continue }
+    if press == :trade and played.obstacle_at_fence() is not none { continue }
+
+    tab = resume(number, moves, has_fence: true)
+    var others = offering(tab)
+    if press == :shake { talk_to(tab, others.remove(number % 2).lower_ascii()) }
+    if press == :trade { pick(tab, tab.texts(css(".choice:enabled"))[..3]) }
+    warning = warning_in(tab, press.place)
+    tab.click(css(press.button))
+    if press == :rip { tab.click("Done") }
+
+    left = offering(tab)
+    ended = others.filter(name => not left.has(name))
+    expect warning == match ended {
+      [] => []
+      [only] => ["This will end {only}'s offer."]
+      [first, second] => ["This will end {first}'s and {second}'s offers."]
+      else => panic("only two have offers")
+    }
+
+    for name in Classmate.all.map(who => Text(who.label)) {
+      talk_to(tab, name.lower_ascii())
+      expect tab.texts(lapsed) == if ended.has(name) { ["{name}'s offer has lapsed."] } else { [] }
+    }
+
+    tab.close()
+    if ended.is_empty() { sparing += 1 } else { ending += 1 }
+    if ending >= 4 and sparing >= 4 { return }
+  }
+
+  panic("too few presses end an offer, or too few spare them all")
 }
