@@ -34,6 +34,12 @@ nothing to catch up with, so the unsaved game plays on.
   The mat warns you whenever its button would do that.
 - An offer of yours that meets their price, by giving all that they asked and wanting no more for it,
   counts as taking theirs. So it's free, and can't be refused.
+- The fence's button, "Shake on it" and both buttons that rip a packet name everyone else whose offer
+  that press would end, in the yard's order. They block nothing. A rip's warning goes only by how many
+  packets would be left, so there's none if a packet ends an offer by finishing a page.
+- An offer that has lapsed says so in its place, until it comes back, you make that classmate an offer
+  or ask their price, or the day ends. While an offer is on show, there's time left and you've picked
+  nothing to give, the mat's hint is to shake on it or make your own.
 - Each side of a swap has one to four things. A sticker can be peeled out of an album until its page
   is finished.
 - You can give several of one creature, and each copy counts as one thing. You can pick all your spares
@@ -215,7 +221,7 @@ These are only tested.
   sticker can move, mind.stet is what a classmate believes, haggling.stet is how they come up with
   prices, and term.stet runs the days. fence.stet has the infants' price, and who meets it at the bell.
   on_show.stet is all that a classmate can see, and secrets.stet has the proofs that they go by nothing
-  else.
+  else. lapses.stet says whose offers have lapsed, and whose a move would end.
 - site/src/game.stet saves a term as its number, your moves and whether it has the fence, and replays
   the moves, skipping any that aren't legal. So a change to the rules changes the games that people
   have saved. draft.stet has the offer that you're putting together, and rules/pile.stet has what may

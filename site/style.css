@@ -66,6 +66,7 @@ dialog { border: var(--outline); border-radius: 18px; color: var(--ink) }
 
 /* An errand is something to do other than swapping. It has a picture, a line of text and a button. */
 .errands { display: grid; grid-template-columns: repeat(3, 1fr); gap: 0.6rem }
+.errands:has(.ending-warning) { align-items: start }
 
 .errand {
   display: grid;

@@ -13,6 +13,7 @@ import ./playground { Deal, Playground }
 import ./scoreboard { Scoreboard }
 import ./stickers { Bundle, Hand, Page, Sticker, sticker_count }
 
+part lapses
 part secrets
 
 // Everyone starts with this many packets. Yours are still sealed.

@@ -15,7 +15,10 @@
 .packet { position: relative }
 h2 { font-size: 1.8rem; animation: fade 0.3s 1.2s backwards }
 ul { display: flex; flex-wrap: wrap; justify-content: center; gap: 0.8rem; margin: 1rem 0 0; padding: 0 }
-footer { display: flex; justify-content: center; gap: 0.8rem }
+footer { display: flex; align-items: end; justify-content: center; gap: 0.8rem }
+
+/* A warning wraps to fit its tile or its button, so that nothing beside it moves. */
+:is(.bag, .another) > :global(.ending-warning) { width: 100%; margin: 0.2rem 0; grid-column: 1 / -1; contain: inline-size; font-weight: 700; line-height: 1.25; text-align: center }
 
 /* The wrapper is drawn twice, and cut so that its top can be torn away from the rest. */
 .wrapper { position: absolute; top: 1rem; left: calc(50% - 5rem); width: 10rem; pointer-events: none }

@@ -6,6 +6,7 @@ import ../art/sticker_card { StickerCard }
 import ../draft
 import ../game
 import ../rules/stickers { Sticker }
+import ./deals { EndingWarning }
 
 data Find { sticker: Sticker, is_new: Bool }
 
@@ -39,6 +40,7 @@ pub view Bag() {
     <span class="errand-art" class.none-left={sealed == 0}><PacketArt/></span>
     <p>{sealed.with_noun("sealed packet", "sealed packets")}</p>
     <button disabled={not game.can_play(:open_packet)} on.click={rip_open()}>"Rip one open"</button>
+    <EndingWarning ended={game.term.offers_ended_by_ripping()}/>
   </div>
 }
 
@@ -59,7 +61,10 @@ pub view OpenedPacket() {
     </div>
     <footer>
       if sealed > 0 {
-        <button on.click={rip_open()}>"Rip another ({sealed} left)"</button>
+        <div class="another">
+          <EndingWarning ended={game.term.offers_ended_by_ripping()}/>
+          <button on.click={rip_open()}>"Rip another ({sealed} left)"</button>
+        </div>
       }
       <button class="primary" autofocus on.click={@finds = none}>"Done"</button>
     </footer>

@@ -17,9 +17,10 @@
   background: #fff3c9;
 }
 
+.lapsed { padding: 0.45rem 0.6rem; border: 2px dashed #6f6685; border-radius: 10px; color: #5b5270; font-size: 0.85rem }
 .terms { flex: 1 1 10rem; font-size: 0.85rem }
 .proposal button { background: var(--need); color: white }
-.duplicate-warning, .peel-warning, .withdrawal-warning { color: #b02a20; font-size: 0.8rem }
+.duplicate-warning, .ending-warning, .peel-warning, .withdrawal-warning { color: #b02a20; font-size: 0.8rem }
 
 .news { --sticker: 1.9rem; padding-inline: 0.3rem }
 h2 { font-size: 0.9rem }

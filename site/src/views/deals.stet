@@ -3,6 +3,7 @@ import ../art/packet_art { PacketArt }
 import ../art/sticker_card { Thumbnail }
 import ../draft
 import ../game
+import ../rules/classmates { Classmate }
 import ../rules/fence
 import ../rules/stickers { Bundle }
 import ./words
@@ -30,6 +31,10 @@ fn proposal_title() -> Text {
 }
 
 pub view Proposal() {
+  if game.term.has_lapsed(draft.partner) {
+    <p class="lapsed">"{draft.partner.label}'s offer has lapsed."</p>
+  }
+
   offer = game.term.proposal(draft.partner) else return
 
   <div class="proposal">
@@ -41,6 +46,7 @@ pub view Proposal() {
       </p>
       <DuplicateWarning gets={offer.gets}/>
       <PeelWarning gives={offer.gives}/>
+      <EndingWarning ended={game.term.offers_ended_by_shaking_on(offer)}/>
     </div>
     <button on.click={draft.accept(offer)}>"Shake on it"</button>
   </div>
@@ -69,6 +75,16 @@ pub view WithdrawalWarning() {
     doing = if draft.move is :ask_price(_, _) { "Asking" } else { "Offering this" }
     <p class="withdrawal-warning">"{doing} will withdraw {proposal_title()}."</p>
   }
+}
+
+pub view EndingWarning(ended: [Classmate]) {
+  if ended.is_empty() { return }
+
+  whose = words.listed(ended.map(who => "{who.label}'s"))
+
+  <p class="ending-warning">
+    "This will end {whose} {if ended.size == 1 { "offer" } else { "offers" }}."
+  </p>
 }
 
 pub view FenceNews() {

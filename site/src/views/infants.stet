@@ -7,6 +7,7 @@ import ../game
 import ../rules/calendar { minutes_a_turn }
 import ../rules/fence { spares_a_packet }
 import ../rules/stickers { Bundle, Sticker }
+import ./deals { EndingWarning }
 import ./words
 
 var picked: List<Sticker> = []
@@ -73,7 +74,10 @@ pub view Fence() {
       for sticker in stickers.stickers_on(@page) { <Choice sticker={sticker}/> }
     </ul>
     <footer>
-      <p role="status">{summary()}</p>
+      <div role="status">
+        <p>{summary()}</p>
+        <EndingWarning ended={game.term.offers_ended_by_trading(@chosen)}/>
+      </div>
 
       // The button keeps the focus once it has been pressed.
       <button aria-disabled={not game.can_play(:trade_at_fence(@chosen))} on.click={trade()}>

@@ -98,7 +98,8 @@ test "a classmate's offer outlasts your trade, and warns if it now takes the alb
   pick(tab, ["Clampire", "Snorkeel", "Bubblub"])
   tab.click(trade_button)
   expect tab.texts(css(".proposal p")) == proposal + ["This peels Clampire out of your album."]
-  expect tab.texts(css(".summary")) == ["Now pick what you'd give for Fluffalo."]
+  expect tab.texts(css(".summary")) == ["Shake on it, or make your own offer."]
+  expect tab.texts(css(`.tile[aria-pressed="true"] .sticker`)) == ["Fluffalo"]
 }
 
 test "a spare that's swapped away is no longer picked, even when another turns up" {

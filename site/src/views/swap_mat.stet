@@ -191,6 +191,10 @@ fn summary() -> Text {
     return "There's no time for another offer today."
   }
 
+  if gives.size() == 0 and game.term.proposal(draft.partner) is not none {
+    return "Shake on it, or make your own offer."
+  }
+
   if gives.size() == 0
       and game.term.yours().missing().size == sticker_count
       and game.term.yours().packets > 0 {

@@ -53,7 +53,8 @@ test "a refused offer stays on the mat until the time runs out" {
   expect offer_text(tab) == "There's no time for another offer today."
     and tab.is_disabled(offer_button)
   next_day(tab)
-  expect offer_text(tab) == "Pick something from each side."
+  expect offer_text(tab) == "Shake on it, or make your own offer."
+  expect tab.texts(css(".pile h3")) == ["You give 0 of 4", "You get 0 of 4"]
 }
 
 test "half an offer can't be made, and isn't carried to the next classmate" {
