@@ -146,6 +146,9 @@ Swaps:
   offers exactly that.
 - **The mat warns you whenever its button would withdraw that classmate's own offer,** and at no other
   time. It doesn't warn that a swap may end another classmate's.
+- **The fence and "Shake on it" warn of just the other offers that they'd end.** A rip warns of just
+  those that want more packets than you'd have left, and those do end. Working out these warnings never
+  looks into a sealed packet, or at a rarity.
 
 Asking a price:
 
@@ -209,6 +212,8 @@ These are only tested.
   1920 wide, with no scrolling sideways and no box of its own to scroll.
 - That a classmate names only the sticker that they suspect, after every move of forty terms, and that
   an offer names the creatures that you already have.
+- That each warning is beside its own button, in the yard's order, and that an offer says that it has
+  lapsed just when it has. These are compared with what pressing the button does, on drawn days.
 - That no control changes a game that its tab hasn't shown, and that each day starts with a clear mat.
 - That the keyboard can reach whatever a tooltip says.
 - That each of two tabs shows the saved game or says that it doesn't, and saves again once there's room,

@@ -1,45 +1,61 @@
 // Whose offers have lapsed, and whose a move would end.
-part of term
+import ./classmates { Classmate }
+import ./packets { PrintRun }
+import ./term { Move, Term }
 
 // They've put a deal to you today, which one of you can't go through with just now.
-pub fn Term.has_lapsed(self, who: Classmate) -> Bool {
-  @remark(who).deal() is not none and @proposal(who) is none
+pub fn has_lapsed(term: Term, who: Classmate) -> Bool {
+  term.remark(who).deal() is not none and term.proposal(who) is none
 }
 
-// This goes only by how many packets would be left. A packet that finishes a page can also end an
-// offer, but to say so would give away what's inside.
-pub fn Term.offers_ended_by_ripping(self) -> List<Classmate> {
-  claim never uses PrintRun.packet
-  claim every who: Classmate {
-    result.has(who)
-      == (@objection_to(:open_packet) is none
-        and @proposal(who) is some(offer)
-        and offer.gives.packets > @yours().packets - 1)
+// Whose offers would lapse if you made this move, in the yard's order. One that you shake on is
+// taken, and doesn't lapse.
+pub fn offers_ended_by(term: Term, move: Move) -> List<Classmate> {
+  spec is_legal = term.objection_to(move) is none
+
+  // No warning depends on what's inside a sealed packet.
+  claim if move != :ring_bell { PrintRun.packet never called }
+  claim never uses PrintRun.rarity
+
+  // A trade or a handshake names just the other offers that it ends.
+  claim if is_legal and move is :trade_at_fence(_) | :accept(_) {
+    every who: Classmate {
+      result.has(who)
+        == (ends_offer(term, move, who) and not (move is :accept(offer) and offer.partner == who))
+    }
   }
 
-  if @objection_to(:open_packet) is not none { return [] }
-  Classmate.all.filter(who => @proposal(who) is some(it) and it.gives.packets == @yours().packets)
+  // A rip names those who want more packets than you'd have left, and their offers do end.
+  claim if is_legal and move == :open_packet {
+    every who: Classmate {
+      result.has(who)
+          == (term.proposal(who) is some(offer) and offer.gives.packets > term.yours().packets - 1)
+        and (not result.has(who) or ends_offer(term, move, who))
+    }
+  }
+
+  claim is_legal or result.is_empty()
+
+  if term.objection_to(move) is not none { return [] }
+
+  // A packet that finishes a page can also end an offer, but to say so would give it away.
+  if move == :open_packet {
+    sealed = term.yours().packets
+    return Classmate.all.filter(
+      who => term.proposal(who) is some(it) and it.gives.packets == sealed
+    )
+  }
+
+  later = after(term, move)
+  Classmate.all.filter(who => term.proposal(who) is not none and has_lapsed(later, who))
 }
 
-pub fn Term.offers_ended_by_trading(self, gives: [Sticker]) -> List<Classmate> {
-  claim never uses PrintRun.packet
-
-  if @objection_to(:trade_at_fence(gives)) is not none { return [] }
-  var after = copy self
-  after.visit_fence(gives)
-  @offers_lapsed_in(after)
+fn after(term: Term, move: Move) -> Term {
+  var later = copy term
+  later.play(move) catch _ {}
+  later
 }
 
-// The offer that you shake on isn't among them, since it's taken and doesn't lapse.
-pub fn Term.offers_ended_by_shaking_on(self, offer: Offer) -> List<Classmate> {
-  claim never uses PrintRun.packet
-
-  if @objection_to(:accept(offer)) is not none { return [] }
-  var after = copy self
-  after.shake_on(@on_their_terms(offer))
-  @offers_lapsed_in(after)
-}
-
-fn Term.offers_lapsed_in(self, later: Term) -> List<Classmate> {
-  Classmate.all.filter(who => @proposal(who) is not none and later.has_lapsed(who))
+spec fn ends_offer(term: Term, move: Move, who: Classmate) -> Bool {
+  term.proposal(who) is not none and after(term, move).proposal(who) is none
 }

@@ -13,7 +13,6 @@ import ./playground { Deal, Playground }
 import ./scoreboard { Scoreboard }
 import ./stickers { Bundle, Hand, Page, Sticker, sticker_count }
 
-part lapses
 part secrets
 
 // Everyone starts with this many packets. Yours are still sealed.
@@ -396,6 +395,7 @@ pub fn Term.play(edit self, move: Move) {
   // Nobody looks up a rarity, or into a packet before it's opened.
   claim never uses PrintRun.rarity
   claim never uses PrintRun.packet except [Playground.open_packet]
+  claim if move is not :open_packet | :ring_bell { PrintRun.packet never called }
 
   // Buying and opening are private, so they tell your classmates nothing.
   claim if move is :buy_packet | :open_packet {
@@ -430,6 +430,13 @@ pub fn Term.play(edit self, move: Move) {
   // A classmate who has proposed a deal weighs it again when you take it up.
   claim if succeeds and move is :accept(offer) {
     @has_swapped(old @on_their_terms(offer), old self, old @bench)
+  }
+
+  // Shaking on one classmate's offer withdraws nobody else's.
+  claim if succeeds and move is :accept(offer) {
+    every who: Classmate {
+      @remark(who) == if who == offer.partner { :handshake } else { old @remark(who) }
+    }
   }
 
   // Your offer is taken just if it pays, once they've seen what you're holding out.

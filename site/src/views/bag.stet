@@ -40,7 +40,7 @@ pub view Bag() {
     <span class="errand-art" class.none-left={sealed == 0}><PacketArt/></span>
     <p>{sealed.with_noun("sealed packet", "sealed packets")}</p>
     <button disabled={not game.can_play(:open_packet)} on.click={rip_open()}>"Rip one open"</button>
-    <EndingWarning ended={game.term.offers_ended_by_ripping()}/>
+    <EndingWarning move={:open_packet}/>
   </div>
 }
 
@@ -62,7 +62,7 @@ pub view OpenedPacket() {
     <footer>
       if sealed > 0 {
         <div class="another">
-          <EndingWarning ended={game.term.offers_ended_by_ripping()}/>
+          <EndingWarning move={:open_packet}/>
           <button on.click={rip_open()}>"Rip another ({sealed} left)"</button>
         </div>
       }

@@ -3,9 +3,10 @@ import ../art/packet_art { PacketArt }
 import ../art/sticker_card { Thumbnail }
 import ../draft
 import ../game
-import ../rules/classmates { Classmate }
 import ../rules/fence
+import ../rules/lapses
 import ../rules/stickers { Bundle }
+import ../rules/term { Move }
 import ./words
 
 pub view BundleArt(bundle: Bundle) {
@@ -31,7 +32,7 @@ fn proposal_title() -> Text {
 }
 
 pub view Proposal() {
-  if game.term.has_lapsed(draft.partner) {
+  if lapses.has_lapsed(game.term, draft.partner) {
     <p class="lapsed">"{draft.partner.label}'s offer has lapsed."</p>
   }
 
@@ -46,7 +47,7 @@ pub view Proposal() {
       </p>
       <DuplicateWarning gets={offer.gets}/>
       <PeelWarning gives={offer.gives}/>
-      <EndingWarning ended={game.term.offers_ended_by_shaking_on(offer)}/>
+      <EndingWarning move={:accept(offer)}/>
     </div>
     <button on.click={draft.accept(offer)}>"Shake on it"</button>
   </div>
@@ -77,7 +78,9 @@ pub view WithdrawalWarning() {
   }
 }
 
-pub view EndingWarning(ended: [Classmate]) {
+pub view EndingWarning(move: Move) {
+  ended = lapses.offers_ended_by(game.term, move)
+
   if ended.is_empty() { return }
 
   whose = words.listed(ended.map(who => "{who.label}'s"))

@@ -76,7 +76,7 @@ pub view Fence() {
     <footer>
       <div role="status">
         <p>{summary()}</p>
-        <EndingWarning ended={game.term.offers_ended_by_trading(@chosen)}/>
+        <EndingWarning move={:trade_at_fence(@chosen)}/>
       </div>
 
       // The button keeps the focus once it has been pressed.

@@ -1,7 +1,7 @@
 // What the page says before a press that would end a classmate's offer, and after one has lapsed.
 import random
 import test_tabs { BrowserTab, css }
-import ../helpers { every_bell, next_day, offer, resume, talk_to, three_packets }
+import ../helpers { every_bell, next_day, offer, offer_move, resume, talk_to, three_packets }
 import ../rules/classmates { Classmate }
 import ../rules/packets { TermNumber }
 import ../rules/stickers { Bundle }
@@ -87,6 +87,15 @@ test "both buttons warn of ripping a packet that Dex wants, and buying one bring
   tab.click(css(".shop button"))
   expect tab.has_text(css(".proposal"), "two sealed packets for Snorkeel")
     and tab.count(lapsed) == 0
+}
+
+test "there's no warning that a packet will end an offer by finishing a page, but it lapses" {
+  // Priya's counteroffer takes your album's copy of a creature on the page that's nearly finished.
+  tab = resume(168, three_packets[..2] + [offer_move(:priya, [18], [0])])
+  expect tab.is_visible("Shake on it") and warning_in(tab, ".bag").is_empty()
+  for target in ["Rip one open", "Done"] { tab.click(target) }
+  expect tab.texts(css(".finished h3")) == ["Lunchbox"]
+  expect tab.texts(lapsed) == ["Priya's offer has lapsed."]
 }
 
 test "a lapsed offer is forgotten once you make that classmate an offer, or ask their price" {
