@@ -1,5 +1,7 @@
-import test_tabs { css }
-import ../helpers { every_bell, offer_move, pictured, pulled, resume, three_packets, two_swaps }
+import test_tabs { css, open_tab, wait }
+import ../helpers {
+  every_bell, offer_move, pictured, pulled, resume, saved_moves, three_packets, two_swaps,
+}
 import ../rules/players { moves_of }
 import ../rules/term
 
@@ -108,4 +110,51 @@ test "a swap that finished a page says so" {
   tab = resume(2, moves_of(:swapper, 2)[..13] + every_bell)
   expect tab.texts(css(".swap-card p"))[0]
     == "You gave Jellybrella and Moonmoo, worth 10p, for Toastoad, worth 20p. That finished Lunchbox."
+}
+
+const last_day = "The last day of term 132"
+
+test "both ways to leave the last day ask first, and declining changes nothing" {
+  tab = resume(132, three_packets + every_bell, has_fence: true)
+  for target in ["Try this term again", "Play a new term"] {
+    tab.click(target)
+    expect tab.has_text(css("dialog"), "These results will be lost.")
+    if each(false, true) { tab.click("Keep my results") } else { tab.press("escape") }
+    expect tab.is_visible(last_day) and tab.count(css("dialog")) == 0
+  }
+
+  tab.reload()
+  expect tab.is_visible(last_day) and saved_moves(tab) == three_packets + every_bell
+}
+
+test "accepting starts the same term on Monday, or shows the cover" {
+  again = resume(132, every_bell, has_fence: true)
+  for target in ["Try this term again", "Start again", "Rip one open"] { again.click(target) }
+  expect again.is_visible("Monday, week 1") and again.texts(css(".find .sticker"))[0] == "Moonmoo"
+  other = resume(132, every_bell, has_fence: true)
+  for target in ["Play a new term", "Choose a term"] { other.click(target) }
+  expect other.is_visible("Start the term")
+}
+
+test "accepting spares a term that another tab has started since you were asked" {
+  (button, accept) =
+    each(("Try this term again", "Start again"), ("Play a new term", "Choose a term"))
+  tab = resume(132, every_bell, has_fence: true)
+  tab.click(button)
+  other = open_tab("/")
+  for target in ["Try this term again", "Start again", "Next day"] { other.click(target) }
+  tab.click(accept)
+  expect saved_moves(tab) == [:ring_bell] and tab.is_visible("Tuesday, week 1")
+}
+
+test "a slow double tap on End the term loses nothing, with a full album on a phone" {
+  moves = moves_of(:swapper, 40)
+  tab = resume(40, moves[..moves.size - 1])
+  tab.resize(412, 915)
+  bell = tab.bounding_box("End the term")
+  tab.tap("End the term")
+  wait(600ms)
+  expect tab.bounding_box("Try this term again").overlaps(bell)
+  tab.tap("Try this term again")
+  expect saved_moves(tab) == moves
 }
