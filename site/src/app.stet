@@ -13,6 +13,9 @@ import ./views/swap_mat { SwapMat }
 import ./views/top_bar { TopBar }
 import ./views/yard { Yard }
 
+// Whichever control saves, it carries on the term that you saw, unless you've agreed to lose that.
+claim before game.save(next, seen) { next.carries_on(seen) or dialog.confirm returned true }
+
 view Page() {
   <div class="light">
     if game.is_unsaved {

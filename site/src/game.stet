@@ -15,6 +15,13 @@ import ./rules/term as rules { Move }
 data Saved { number: TermNumber? = none, moves: List<Move> = [], has_fence: Bool = false }
 Saved is Json
 
+pub spec fn Saved.carries_on(self, earlier: Saved) -> Bool {
+  earlier.number is none
+    or (@number == earlier.number
+      and @has_fence == earlier.has_fence
+      and @moves.starts_with(earlier.moves))
+}
+
 const key = "last-sticker"
 
 // The game on show. If a save fails, the slot keeps the game and stops following the storage.
