@@ -57,6 +57,8 @@ nothing to catch up with, so the unsaved game plays on.
 - A page earns 100 points, and 5 more for each day that's left. A full album earns another 200.
 - Classmates buy as many packets as you can afford, swap with each other on the bus, and score too.
 - Packets that are sealed when term ends are opened for you. Unspent money is worth nothing.
+- "New term", "Play a new term" and "Try this term again" all ask first. If another tab has moved on by
+  the time that you agree, its game is left alone.
 - A term's number fixes its rarities and everyone's packets, so friends can play the same one.
 - A term is complete if all thirty creatures are somewhere in the first twelve packets of the six
   collectors, as they are in 7,866 of the 9,999. The cover suggests only those, at random. You can type
@@ -106,8 +108,8 @@ nothing to catch up with, so the unsaved game plays on.
 ## The rules that it keeps
 
 These are proved. The claims are in site/src/rules, and `Term` and `Term.play` in term.stet are the
-place to start. The proofs stop at the rules: that the page follows them, draws them and saves your
-game is only tested.
+place to start. Apart from those at the top of site/src/app.stet, the proofs stop at the rules: that
+the page follows them, draws them and saves your game is only tested.
 
 Stickers and packets:
 
@@ -181,6 +183,9 @@ The term:
   The figures are those under Playing. More points always mean a better place.
 - **Your best and worst swaps are really yours.** Every swap that you make is recorded, and no other is
   put down to you. None of them gained more than the best, or less than the worst.
+- **No control throws a term away unless you've said yes to a question.** Any other save that a control
+  makes adds moves to the game on show, or starts one from the cover. Catching up with another tab is
+  only tested.
 - **Any save that can be read replays to its end without crashing,** whatever moves are in it. The
   proof leaves out one case, in which a classmate has seen more than 2^56 stickers. The rest of the
   page isn't proved not to crash.

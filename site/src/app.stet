@@ -15,6 +15,7 @@ import ./views/yard { Yard }
 
 // Whichever control saves, it carries on the term that you saw, unless you've agreed to lose that.
 claim before game.save(next, seen) { next.carries_on(seen) or dialog.confirm returned true }
+claim never uses Storage.set except [game.save, game.catch_up]
 
 view Page() {
   <div class="light">

@@ -95,22 +95,41 @@ fn save_moves(moves: [Move]) -> Bool {
   save(next, @saved.value)
 }
 
-pub fn start(number: TermNumber) { _ = save(Saved { number, has_fence: true }, @saved.value) }
+// This is for the cover, so it never replaces a term.
+pub fn start(number: TermNumber) {
+  seen = copy @saved.value
+  if seen.number is none { _ = save(Saved { number, has_fence: true }, seen) }
+}
 
-pub fn leave() { _ = save(Saved {}, @saved.value) }
-
-pub action give_up() {
+action replace_if_sure(next: Saved, question: Text, loss: Text, accept: Text, decline: Text) {
   skip if running
 
   seen = copy @saved.value
   is_sure = await dialog.confirm(
-    "Give up this term?",
-    detail: "Your album and your points will be lost.",
-    accept: "Give up",
-    decline: "Keep playing",
+    question,
+    detail: loss,
+    accept: accept,
+    decline: decline,
     is_destructive: true,
   )
-  if is_sure { _ = save(Saved {}, seen) }
+  if is_sure { _ = save(next, seen) }
+}
+
+pub fn give_up() {
+  loss = "Your album and your points will be lost."
+  replace_if_sure(Saved {}, "Give up this term?", loss, "Give up", "Keep playing")
+}
+
+fn replace_results(next: Saved, question: Text, accept: Text) {
+  replace_if_sure(next, question, "These results will be lost.", accept, "Keep my results")
+}
+
+pub fn leave() {
+  replace_results(Saved {}, "Play a new term?", "Choose a term")
+}
+
+pub fn try_again() {
+  replace_results(Saved { number: @number, has_fence: true }, "Try this term again?", "Start again")
 }
 
 pub fn can_play(move: Move) -> Bool { @term.objection_to(move) is none }

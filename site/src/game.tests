@@ -35,9 +35,9 @@ fn controls_that_save() -> List<Use> {
     Use { number: 132, moves: three_packets, has_fence: true, clicks: trading },
     Use { clicks: ["New term", "Give up"] },
     Use { number: 40, moves: moves_of(:swapper, 40)[..59], clicks: ["Skip to the last day"] },
-    Use { moves: every_bell, clicks: ["Play a new term"] },
-    Use { moves: every_bell, clicks: ["Try this term again"] },
-    Use { moves: every_bell, clicks: ["Play a new term", "Start the term"] },
+    Use { moves: every_bell, clicks: ["Play a new term", "Choose a term"] },
+    Use { moves: every_bell, clicks: ["Try this term again", "Start again"] },
+    Use { moves: every_bell, clicks: ["Play a new term", "Choose a term", "Start the term"] },
   ]
 }
 
@@ -247,7 +247,7 @@ test "the cover says that a save couldn't be read, until a new term is started" 
 test "nothing is called unreadable on a first visit, or after a term has been played out" {
   expect not open_tab("/").is_visible(unreadable)
   tab = resume(1, every_bell)
-  tab.click("Play a new term")
+  for target in ["Play a new term", "Choose a term"] { tab.click(target) }
   tab.reload()
   expect tab.is_visible("Start the term") and not tab.is_visible(unreadable)
 }
@@ -271,7 +271,7 @@ test "however a day ends, and in whichever tab, the page is then as if newly ope
   clicks: List<Text> = each(
     ["Next day"],
     ["New term", "Give up", "Start the term"],
-    ["Skip to the last day", "Try this term again"],
+    ["Skip to the last day", "Try this term again", "Start again"],
   )
   tab = resume(40, moves_of(:swapper, 40)[..59])
   for i in 1..=4 { tab.click(css(".pile-get .pick:nth-child({i}) .tile")) }
@@ -312,7 +312,7 @@ test "a term from before the fence plays on without it, and has it when it's tri
   expect points(tab) == ["Dex 420", "Mabel 270", "Wren 125", "Otto 115", "You 0", "Priya 0"]
   expect pulled(tab).sum() == 315
 
-  tab.click("Try this term again")
+  for target in ["Try this term again", "Start again"] { tab.click(target) }
   tab.reload()
   ring_every_bell(tab)
   expect points(tab) == with_fence and pulled(tab).sum() == 355

@@ -44,7 +44,7 @@ view Verdict() {
     if most_wanted() is some(story) { <p class="most-wanted">{story}</p> }
     <div class="row">
       <button class="primary" on.click={game.leave()}>"Play a new term"</button>
-      <button on.click={game.start(game.number)}>"Try this term again"</button>
+      <button on.click={game.try_again()}>"Try this term again"</button>
     </div>
   </section>
 }

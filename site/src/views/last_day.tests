@@ -77,7 +77,7 @@ test "the one sticker that got away is named" {
 
 test "trying a term again deals the same packets" {
   tab = two_swaps()
-  tab.click("Try this term again")
+  for target in ["Try this term again", "Start again"] { tab.click(target) }
   expect tab.is_visible("0 of 30") and tab.is_visible("Monday, week 1")
   tab.click("Rip one open")
   expect tab.texts(css(".find .sticker"))[0] == "Bananaconda"
@@ -101,7 +101,7 @@ test "a term that's skipped and tried again starts with nothing on the mat" {
   tab = resume(40, moves_of(:swapper, 40)[..59])
   for i in 1..=4 { tab.click(css(".pile-get .pick:nth-child({i}) .tile")) }
   tab.click("Skip to the last day")
-  tab.click("Try this term again")
+  for target in ["Try this term again", "Start again"] { tab.click(target) }
   expect tab.texts(css(".pile h3")) == ["You give 0 of 4", "You get 0 of 4"]
 }
 
