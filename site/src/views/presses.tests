@@ -1,0 +1,40 @@
+import test_tabs { BrowserTab, css, wait }
+import ../helpers { resume, saved_moves, three_packets }
+
+with test_tabs
+
+const buy = css(".shop button")
+
+fn double_press(tab: BrowserTab, target: Str, is_finger: Bool) {
+  if not is_finger { return tab.double_click(target) }
+  tab.tap(target)
+  wait(300ms)
+  tab.tap(target)
+}
+
+test "a double click or tap buys one packet, and a press a second later buys another" {
+  tab = resume(132, three_packets, has_fence: true)
+  double_press(tab, buy, each(false, true))
+  expect tab.texts(css(".errand p")) == ["1 sealed packet", "80p to spend", "10 minutes of recess"]
+  wait(1s)
+  tab.click(buy)
+  expect tab.texts(css(".errand p")) == ["2 sealed packets", "40p to spend", "5 minutes of recess"]
+}
+
+test "a double click on Rip another opens one packet, and shows it" {
+  tab = resume(132, [], has_fence: true)
+  tab.click("Rip one open")
+  tab.double_click("Rip another (2 left)")
+  expect saved_moves(tab) == three_packets[..2] and tab.is_visible("Rip another (1 left)")
+  expect tab.texts(css(".find .sticker"))
+    == ["Glowsnail", "Clampire", "Mushgrump", "Snorkeel", "Clampire"]
+}
+
+test "the + and − under a sticker count both halves of a double click or tap" {
+  tab = resume(132, three_packets, has_fence: true)
+  is_finger = each(false, true)
+  double_press(tab, "Add one Bubblub", is_finger)
+  expect tab.is_visible("You give 2 of 4")
+  double_press(tab, "Take back one Bubblub", is_finger)
+  expect tab.is_visible("You give 0 of 4")
+}
