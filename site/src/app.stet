@@ -9,6 +9,7 @@ import ./views/errands { Bell, TuckShop }
 import ./views/deals { BusNews, FenceNews, Proposal }
 import ./views/infants { Fence, FenceLink }
 import ./views/last_day { AlbumComplete, LastDay }
+import ./views/presses { press_guard }
 import ./views/swap_mat { SwapMat }
 import ./views/top_bar { TopBar }
 import ./views/yard { Yard }
@@ -16,6 +17,9 @@ import ./views/yard { Yard }
 // Whichever control saves, it carries on the term that you saw, unless you've agreed to lose that.
 claim before game.save(next, seen) { next.carries_on(seen) or dialog.confirm returned true }
 claim never uses Storage.set except [game.save, game.catch_up]
+
+// No button makes a move on the second half of a double click or tap.
+claim before game.play(_) { press_guard.counts returned true }
 
 view Page() {
   <div class="light">

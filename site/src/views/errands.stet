@@ -2,6 +2,7 @@
 import ../game
 import ../rules/calendar { minutes_a_turn, term_days, turns_a_recess }
 import ../rules/packets { packet_price }
+import ./presses { press_guard }
 import ./words { money }
 
 pub view TuckShop() {
@@ -28,15 +29,8 @@ view Coins() {
   </svg>
 }
 
-// The pause keeps a double click from throwing away a second day.
-action ring_bell() {
-  skip if running
-
-  _ = game.play(:ring_bell)
-  await sleep(500ms)
-}
-
 pub view Bell() {
+  live press = press_guard()
   turns = game.term.turns_left
 
   <div class="errand bell">
@@ -44,7 +38,7 @@ pub view Bell() {
     <p>
       if turns == 0 { "Recess is over" } else { "{turns * minutes_a_turn} minutes of recess" }
     </p>
-    <button class.primary={turns == 0} on.click={ring_bell()}>
+    <button class.primary={turns == 0} on.click={if @press.counts() { _ = game.play(:ring_bell) }}>
       if game.term.day == term_days { "End the term" } else { "Next day" }
     </button>
   </div>

@@ -9,6 +9,7 @@ import ../rules/haggling { max_bundle }
 import ../rules/pile { Pile }
 import ../rules/stickers { Hand, Sticker, sticker_count }
 import ./deals { PeelWarning, WithdrawalWarning }
+import ./presses { press_guard }
 import ./words
 
 pub view SwapMat() {
@@ -154,6 +155,7 @@ view SealedPackets() {
 }
 
 view OfferBar() {
+  live press = press_guard()
   is_asking = draft.move is :ask_price(_, _)
 
   <div class="offer-bar">
@@ -166,7 +168,7 @@ view OfferBar() {
       class="primary"
       class.asking={is_asking}
       disabled={not game.can_play(draft.move)}
-      on.click={send()}
+      on.click={if @press.counts() { send() }}
     >
       if is_asking { "Ask their price " } else { "Offer " }
       <small>
@@ -176,13 +178,9 @@ view OfferBar() {
   </div>
 }
 
-// The pause keeps a double click from asking twice, which would cost a turn and raise the price.
-action send() {
-  skip if running
-
+fn send() {
   draft.send()
   Window.scroll_into_view("speech")  // On a small screen, the answer may be out of sight.
-  await sleep(500ms)
 }
 
 fn summary() -> Text {
