@@ -57,6 +57,8 @@ nothing to catch up with, so the unsaved game plays on.
 - A page earns 100 points, and 5 more for each day that's left. A full album earns another 200.
 - Classmates buy as many packets as you can afford, swap with each other on the bus, and score too.
 - Packets that are sealed when term ends are opened for you. Unspent money is worth nothing.
+- A double click or tap makes one move at most, since a button that makes a move ignores any press for
+  half a second after one that counted. The + and − under a sticker count every click.
 - "New term", "Play a new term" and "Try this term again" all ask first. If another tab has moved on by
   the time that you agree, its game is left alone.
 - A term's number fixes its rarities and everyone's packets, so friends can play the same one.
@@ -219,6 +221,8 @@ These are only tested.
   an offer names the creatures that you already have.
 - That each warning is beside its own button, in the yard's order, and that an offer says that it has
   lapsed just when it has. These are compared with what pressing the button does, on drawn days.
+- That a double click on each control saves just what one press does, and the length of the pause. That
+  every move but skipping to the last day first asks its button's guard is proved.
 - That no control changes a game that its tab hasn't shown, and that each day starts with a clear mat.
 - That the keyboard can reach whatever a tooltip says.
 - That each of two tabs shows the saved game or says that it doesn't, and saves again once there's room,
@@ -236,7 +240,8 @@ These are only tested.
   the moves, skipping any that aren't legal. So a change to the rules changes the games that people
   have saved. draft.stet has the offer that you're putting together, and rules/pile.stet has what may
   go into it.
-- site/src/views has the screens, and site/src/art the SVG.
+- site/src/views has the screens, and site/src/art the SVG. presses.stet has the guard against a double
+  press, which any new button that makes a move has to use.
 
 The page uses Stet's look, icons, tabs, dialogs, toasts, tooltips and data tables. It leaves
 extra/sortable, since a bundle has no order, and a tap picks a sticker more quickly than a drag. It's

@@ -31,6 +31,7 @@ test "a packet shows what's new, and a sticker that comes twice is new once" {
     == ["Bumblebear", "Clampire", "Batellite", "Batellite", "Wickwisp"]
   expect tab.texts(css(".find strong")) == ["Need!", "Got", "Need!", "Got", "Got"]
   expect tab.is_visible("2 new!")
+  wait(1s)
   tab.click("Rip another (1 left)")
   expect tab.texts(css("dialog button")) == ["Done"]
   tab.click("Done")

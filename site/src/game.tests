@@ -41,6 +41,28 @@ fn controls_that_save() -> List<Use> {
   ]
 }
 
+// The moves that are saved, and the date if a term is on show.
+fn outcome(use: Use, is_double: Bool) -> (List<Move>, List<Text>) {
+  tab = resume(use.number, use.moves, has_fence: use.has_fence)
+  for i, target in use.clicks {
+    if is_double and i == use.clicks.size - 1 {
+      tab.double_click(target)
+    } else {
+      tab.click(target)
+    }
+  }
+
+  found = (saved_moves(tab), tab.texts(css(".date")))
+  tab.close()
+  found
+}
+
+test "a double click on any control that saves does just what one click does" {
+  uses = controls_that_save()
+  use = uses[each(0..uses.size)]
+  expect outcome(use, true) == outcome(use, false)
+}
+
 const elsewhere = Saved { number: 1, moves: [:open_packet, :ring_bell] }
 
 test "no control changes a game that its tab hasn't shown, and the tab catches up" {

@@ -36,6 +36,13 @@ pub fn next_day(tab: BrowserTab) {
   wait(1s)
 }
 
+pub fn buy_packets(tab: BrowserTab, count: Int) {
+  for _ in 0..count {
+    tab.click(css(".shop button"))
+    wait(1s)
+  }
+}
+
 pub fn talk_to(tab: BrowserTab, name: Str) { tab.click(css(".kid-{name}")) }
 
 pub const offer_button = css(".offer-bar button")

@@ -7,6 +7,7 @@ import ../draft
 import ../game
 import ../rules/stickers { Sticker }
 import ./deals { EndingWarning }
+import ./presses { press_guard }
 
 data Find { sticker: Sticker, is_new: Bool }
 
@@ -34,17 +35,21 @@ fn rip_open() {
 }
 
 pub view Bag() {
+  live press = press_guard()
   sealed = game.term.yours().packets
 
   <div class="errand bag" class.beckons={sealed > 0 and game.term.playground.opened_by(:you) == 0}>
     <span class="errand-art" class.none-left={sealed == 0}><PacketArt/></span>
     <p>{sealed.with_noun("sealed packet", "sealed packets")}</p>
-    <button disabled={not game.can_play(:open_packet)} on.click={rip_open()}>"Rip one open"</button>
+    <button disabled={not game.can_play(:open_packet)} on.click={if @press.counts() { rip_open() }}>
+      "Rip one open"
+    </button>
     <EndingWarning move={:open_packet}/>
   </div>
 }
 
 pub view OpenedPacket() {
+  live press = press_guard()
   shown = @finds else return
   new_count = shown.count(find => find.is_new)
   sealed = game.term.yours().packets
@@ -63,7 +68,9 @@ pub view OpenedPacket() {
       if sealed > 0 {
         <div class="another">
           <EndingWarning move={:open_packet}/>
-          <button on.click={rip_open()}>"Rip another ({sealed} left)"</button>
+          <button on.click={if @press.counts() { rip_open() }}>
+            "Rip another ({sealed} left)"
+          </button>
         </div>
       }
       <button class="primary" autofocus on.click={@finds = none}>"Done"</button>

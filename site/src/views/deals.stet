@@ -6,7 +6,8 @@ import ../game
 import ../rules/fence
 import ../rules/lapses
 import ../rules/stickers { Bundle }
-import ../rules/term { Move }
+import ../rules/term { Move, Offer }
+import ./presses { press_guard }
 import ./words
 
 pub view BundleArt(bundle: Bundle) {
@@ -49,8 +50,16 @@ pub view Proposal() {
       <PeelWarning gives={offer.gives}/>
       <EndingWarning move={:accept(offer)}/>
     </div>
-    <button on.click={draft.accept(offer)}>"Shake on it"</button>
+    <ShakeButton offer={offer}/>
   </div>
+}
+
+view ShakeButton(offer: Offer) {
+  live press = press_guard()
+
+  <button on.click={if @press.counts() { draft.accept(offer) }}>
+    "Shake on it"
+  </button>
 }
 
 view DuplicateWarning(gets: Bundle) {

@@ -5,8 +5,8 @@ import ../rules/stickers { Bundle }
 import ../rules/term { Move, Offer }
 import ../art/catalog
 import ../helpers {
-  album, every_bell, next_day, offer, offer_button, offer_move, pictured, resume, saved_moves,
-  talk_to, three_packets,
+  album, buy_packets, every_bell, next_day, offer, offer_button, offer_move, pictured, resume,
+  saved_moves, talk_to, three_packets,
 }
 
 with test_tabs
@@ -31,8 +31,7 @@ test "a counteroffer does what it says, and takes no time" {
 
 test "a counteroffer can still be taken once recess is over" {
   tab = refused_by_dex("Crabbit")
-  tab.click(css(".shop button"))
-  tab.click(css(".shop button"))
+  buy_packets(tab, 2)
   expect tab.is_visible("Recess is over")
   tab.click("Shake on it")
   expect album(tab).has("Crabbit")
@@ -51,7 +50,7 @@ test "Otto takes his own counteroffer when you put it on the mat" {
 
 test "meeting a price on the mat is free, even once recess is over" {
   tab = refused_by_dex("Crabbit")
-  for _ in 0..2 { tab.click(css(".shop button")) }
+  buy_packets(tab, 2)
   expect tab.texts(offer_button) == ["Offer 5 min"] and tab.is_disabled(offer_button)
   tab.click("Give Wickwisp")
   expect tab.texts(offer_button) == ["Offer free"]
@@ -110,7 +109,7 @@ test "the warning is only of an offer that can be made, to whoever has one stand
 
   talk_to(tab, "dex")
   for target in ["Give Quadropus", "Ask for Drizzlamb"] { tab.click(target) }
-  for _ in 0..3 { tab.click(css(".shop button")) }
+  buy_packets(tab, 3)
   expect withdrawal(tab).is_empty() and tab.has_text(css(".proposal"), "Dex's offer")
 }
 
@@ -168,9 +167,10 @@ test "Otto doesn't ask for the Orbowl that you've found since you asked him for 
   talk_to(tab, "otto")
   offer(tab, ["Clampire"], ["Orbowl"])
   next_day(tab)
-  for _ in 0..3 { tab.click(css(".shop button")) }
+  buy_packets(tab, 3)
   for step in ["Rip one open", "Rip another (2 left)", "Rip another (1 left)", "Done"] {
     tab.click(step)
+    wait(1s)
   }
 
   next_day(tab)

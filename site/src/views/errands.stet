@@ -6,10 +6,15 @@ import ./presses { press_guard }
 import ./words { money }
 
 pub view TuckShop() {
+  live press = press_guard()
+
   <div class="errand shop">
     <span class="errand-art"><Coins/></span>
     <p>"{money(game.term.purse())} to spend"</p>
-    <button disabled={not game.can_play(:buy_packet)} on.click={_ = game.play(:buy_packet)}>
+    <button
+      disabled={not game.can_play(:buy_packet)}
+      on.click={if @press.counts() { _ = game.play(:buy_packet) }}
+    >
       "Buy a packet " <small>"{money(packet_price)}, {minutes_a_turn} min"</small>
     </button>
   </div>

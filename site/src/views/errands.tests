@@ -1,5 +1,5 @@
 import test_tabs { css, wait }
-import ../helpers { next_day, resume }
+import ../helpers { buy_packets, next_day, resume }
 import ../rules/term { Move }
 
 with test_tabs
@@ -10,11 +10,10 @@ test "a packet costs 40p and five minutes, and arrives sealed" {
   tab = resume(1, [])
   expect tab.texts(css(".errand p"))
     == ["3 sealed packets", "£1.20 to spend", "15 minutes of recess"]
-  tab.click(buy)
+  buy_packets(tab, 1)
   expect tab.texts(css(".errand p")) == ["4 sealed packets", "80p to spend", "10 minutes of recess"]
   expect tab.attribute(css(".time-left"), "stroke-dasharray") == "2 3"
-  tab.click(buy)
-  tab.click(buy)
+  buy_packets(tab, 2)
   expect tab.texts(css(".errand p")) == ["6 sealed packets", "0p to spend", "Recess is over"]
   expect tab.is_disabled(buy) and not tab.is_disabled("Rip one open")
 }

@@ -8,6 +8,7 @@ import ../rules/calendar { minutes_a_turn }
 import ../rules/fence { spares_a_packet }
 import ../rules/stickers { Bundle, Sticker }
 import ./deals { EndingWarning }
+import ./presses { press_guard }
 import ./words
 
 var picked: List<Sticker> = []
@@ -64,6 +65,8 @@ pub view FenceLink() {
 }
 
 pub view Fence() {
+  live press = press_guard()
+
   <section id="fence" class="fence theme-{@page}" aria-label="The fence" tabindex="-1">
     <div class="scene"><FenceArt has_packet={game.term.is_packet_at_fence()}/></div>
     <header>
@@ -80,7 +83,10 @@ pub view Fence() {
       </div>
 
       // The button keeps the focus once it has been pressed.
-      <button aria-disabled={not game.can_play(:trade_at_fence(@chosen))} on.click={trade()}>
+      <button
+        aria-disabled={not game.can_play(:trade_at_fence(@chosen))}
+        on.click={if @press.counts() { trade() }}
+      >
         "Trade " <small>"{minutes_a_turn} min"</small>
       </button>
     </footer>

@@ -1,6 +1,6 @@
 import test_tabs { BrowserTab, css, open_tab }
 import ../helpers {
-  every_bell, next_day, offer, pictured, resume, saved_moves, talk_to, three_packets,
+  buy_packets, every_bell, next_day, offer, pictured, resume, saved_moves, talk_to, three_packets,
 }
 import ../rules/term { Move }
 
@@ -66,7 +66,7 @@ test "you pick just three, and can change your mind" {
 test "the fence won't trade once recess is over" {
   tab = first_monday(132)
   pick(tab, ["Clampire", "Snorkeel", "Bubblub"])
-  for _ in 0..3 { tab.click(buy) }
+  buy_packets(tab, 3)
   expect said(tab) == "Recess is over, so there's no time to trade."
   expect on_offer(tab).is_empty() and tab.is_disabled(trade_button)
 }
@@ -165,7 +165,7 @@ test "the link shows just while you could trade" {
   expect not short.is_visible(link)
   offer(short, ["Mothmoose"], ["Quadropus"])
   expect short.is_visible(link)
-  for _ in 0..2 { short.click(buy) }
+  buy_packets(short, 2)
   expect not short.is_visible(link)
   expect not resume(132, three_packets).is_visible(link)
 }
@@ -215,7 +215,7 @@ test "a term from before the fence has no fence, weekdays or marks" {
 
 test "the next morning's news says who took the packet, and for which three" {
   tab = first_monday(132)
-  for _ in 0..3 { tab.click(buy) }
+  buy_packets(tab, 3)
   next_day(tab)
   expect tab.is_visible("Dex gave the infants Snorkeel, Bubblub and Quadropus for their packet.")
   expect tab.texts(css(".news li > :first-child")).has("Dex with Otto")
