@@ -2,7 +2,6 @@
 // the fence.
 import json { Json }
 import storage
-import tab
 import widgets/dialog
 import widgets/toasts
 import ./art/catalog
@@ -51,9 +50,10 @@ live other_tabs = storage.watch(key, on.outside_change: catch_up())
 
 // A tab that's frozen, or that the Back button restores, hasn't heard what the others have saved.
 task catch_up_when_shown {
-  run while tab.visible
-
-  catch_up()
+  loop {
+    await Window.wait_for(["visibilitychange"])
+    catch_up()
+  }
 }
 
 const moved_on = "The game has moved on in another tab. Here's where it is now."
