@@ -38,7 +38,7 @@ nothing to catch up with, so the unsaved game plays on.
   that press would end, in the yard's order. They block nothing. A rip's warning goes only by how many
   packets would be left, so there's none if a packet ends an offer by finishing a page.
 - An offer that has lapsed says so in its place, until it comes back, you make that classmate an offer
-  or ask their price, or the day ends. While an offer is on show, there's time left and you've picked
+  or ask their price, or the day ends. While their offer is on show, there's time left and you've picked
   nothing to give, the mat's hint is to shake on it or make your own.
 - Each side of a swap has one to four things. A sticker can be peeled out of an album until its page
   is finished.
@@ -186,8 +186,8 @@ The term:
 - **Your best and worst swaps are really yours.** Every swap that you make is recorded, and no other is
   put down to you. None of them gained more than the best, or less than the worst.
 - **No control throws a term away unless you've said yes to a question.** Any other save that a control
-  makes adds moves to the game on show, or starts one from the cover. Catching up with another tab is
-  only tested.
+  asks for adds moves to the game that it saw, or starts one from the cover. That it then saves only
+  over that game, and catches up with another tab otherwise, is only tested.
 - **Any save that can be read replays to its end without crashing,** whatever moves are in it. The
   proof leaves out one case, in which a classmate has seen more than 2^56 stickers. The rest of the
   page isn't proved not to crash.
@@ -221,8 +221,9 @@ These are only tested.
   an offer names the creatures that you already have.
 - That each warning is beside its own button, in the yard's order, and that an offer says that it has
   lapsed just when it has. These are compared with what pressing the button does, on drawn days.
-- That a double click on each control saves just what one press does, and the length of the pause. That
-  every move but skipping to the last day first asks its button's guard is proved.
+- That a double click on each control saves just what one click does, and that presses a second apart
+  each count. It's proved that every move but skipping to the last day is first let through by a guard
+  against double presses, but not that the guard is right.
 - That no control changes a game that its tab hasn't shown, and that each day starts with a clear mat.
 - That the keyboard can reach whatever a tooltip says.
 - That each of two tabs shows the saved game or says that it doesn't, and saves again once there's room,
