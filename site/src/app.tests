@@ -39,7 +39,7 @@ test "a packet shows what's new, and a sticker that comes twice is new once" {
 }
 
 test "the album shows each sticker, its spares and what each page lacks" {
-  tab = resume(1, three_packets)
+  tab = resume(1, three_packets, has_fence: false)
   expect album(tab) == [
     "Clampire", "Snorkeel", "Quadropus", "Glowsnail", "Acornet", "Bumblebear", "Wickwisp",
     "Toastoad", "Bananaconda", "Batellite",
@@ -49,29 +49,33 @@ test "the album shows each sticker, its spares and what each page lacks" {
 }
 
 test "reloading with a packet on show neither loses it nor deals it again" {
-  tab = resume(1, [])
+  tab = resume(1, [], has_fence: false)
   tab.click("Rip one open")
   tab.reload()
   expect tab.is_visible("5 of 30") and tab.is_visible("2 sealed packets")
 }
 
 test "a saved game can't open packets that were never bought" {
-  expect resume(1, three_packets + three_packets).is_visible("10 of 30")
+  expect resume(1, three_packets + three_packets, has_fence: false).is_visible("10 of 30")
 }
 
 // The proofs are of Stet's integers, so this tries the page's on either side of JavaScript's limit.
 test "a save that offers an absurd number of packets opens, with that move skipped" {
   packets = each(10_001, 2.pow(53) - 1, 2.pow(53), 2.pow(56))
-  tab = resume(1, [offer_move(:otto, [0], [15], packets: packets)] + three_packets)
+  tab = resume(
+    1,
+    [offer_move(:otto, [0], [15], packets: packets)] + three_packets,
+    has_fence: false,
+  )
   expect tab.is_visible("10 of 30") and tab.is_visible("15 minutes of recess")
 }
 
 test "a damaged save goes back to the cover" {
-  expect resume(0, three_packets).is_visible("Start the term")
+  expect resume(0, three_packets, has_fence: false).is_visible("Start the term")
 }
 
 test "the game goes on when the browser can't save" {
-  tab = resume(1, [])
+  tab = resume(1, [], has_fence: false)
   tab.set_storage_full(true)
   tab.click("Rip one open")
   tab.click("Rip another (2 left)")
@@ -93,7 +97,7 @@ test "the rules can be read before and during a term" {
 
 test "a finished page is announced, scored and glued down" {
   // It's the second day of term 2, and Toastoad is all that's missing from Lunchbox.
-  tab = resume(2, moves_of(:swapper, 2)[..12])
+  tab = resume(2, moves_of(:swapper, 2, has_fence: false)[..12], has_fence: false)
   expect tab.is_visible("★ 0 points")
   offer(tab, ["Jellybrella", "Moonmoo"], ["Toastoad"])
   expect tab.is_visible("You finished Lunchbox, for 165 points!")
@@ -118,7 +122,7 @@ fn tips_by_keyboard(tab: BrowserTab) -> List<Text> {
 }
 
 test "the keyboard can find a creature's fact, and the name of a small picture" {
-  tips = tips_by_keyboard(resume(1, three_packets))
+  tips = tips_by_keyboard(resume(1, three_packets, has_fence: false))
   expect tips.has("Spare with Otto and Wren")
   expect tips.has("One day it will be a very angry oak.")
   expect tips.has("Clampire")

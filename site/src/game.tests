@@ -18,26 +18,35 @@ test "a cover that's out of date doesn't start over the term that another tab is
 }
 
 // The game that leads to a control's screen, and the clicks that use it.
-data Use { number: Int = 1, moves: List<Move> = [], has_fence: Bool = false, clicks: List<Text> }
+data Use { number: Int = 1, moves: List<Move> = [], has_fence: Bool = true, clicks: List<Text> }
 
 fn controls_that_save() -> List<Use> {
   countered = three_packets + [offer_move(:dex, [0], [4])]
   trading = ["Clampire", "Snorkeel", "Bubblub"].map(it => "Give the infants {it}")
     + [css(".fence footer button")]
   [
-    Use { clicks: ["Rip one open"] },
-    Use { clicks: ["Rip one open", "Rip another (2 left)"] },
-    Use { clicks: [css(".shop button")] },
-    Use { clicks: ["Next day"] },
-    Use { clicks: ["Give sealed packet 1", "Ask for Crabbit", offer_button] },
-    Use { clicks: ["Ask for Crabbit", offer_button] },
-    Use { moves: countered, clicks: [css(".kid-dex"), "Shake on it"] },
-    Use { number: 132, moves: three_packets, has_fence: true, clicks: trading },
-    Use { clicks: ["New term", "Give up"] },
-    Use { number: 40, moves: moves_of(:swapper, 40)[..59], clicks: ["Skip to the last day"] },
-    Use { moves: every_bell, clicks: ["Play a new term", "Choose a term"] },
-    Use { moves: every_bell, clicks: ["Try this term again", "Start again"] },
-    Use { moves: every_bell, clicks: ["Play a new term", "Choose a term", "Start the term"] },
+    Use { has_fence: false, clicks: ["Rip one open"] },
+    Use { has_fence: false, clicks: ["Rip one open", "Rip another (2 left)"] },
+    Use { has_fence: false, clicks: [css(".shop button")] },
+    Use { has_fence: false, clicks: ["Next day"] },
+    Use { has_fence: false, clicks: ["Give sealed packet 1", "Ask for Crabbit", offer_button] },
+    Use { has_fence: false, clicks: ["Ask for Crabbit", offer_button] },
+    Use { moves: countered, has_fence: false, clicks: [css(".kid-dex"), "Shake on it"] },
+    Use { number: 132, moves: three_packets, clicks: trading },
+    Use { has_fence: false, clicks: ["New term", "Give up"] },
+    Use {
+      number: 40,
+      moves: moves_of(:swapper, 40, has_fence: false)[..59],
+      has_fence: false,
+      clicks: ["Skip to the last day"],
+    },
+    Use { moves: every_bell, has_fence: false, clicks: ["Play a new term", "Choose a term"] },
+    Use { moves: every_bell, has_fence: false, clicks: ["Try this term again", "Start again"] },
+    Use {
+      moves: every_bell,
+      has_fence: false,
+      clicks: ["Play a new term", "Choose a term", "Start the term"],
+    },
   ]
 }
 
@@ -83,7 +92,7 @@ test "no control changes a game that its tab hasn't shown, and the tab catches u
 }
 
 test "giving up spares a term that another tab has started since you were asked" {
-  tab = resume(2, [])
+  tab = resume(2, [], has_fence: false)
   tab.click("New term")
   tab.store(:local, key, json.encode(elsewhere))
   tab.click("Give up")
@@ -91,7 +100,7 @@ test "giving up spares a term that another tab has started since you were asked"
 }
 
 test "a term can be started over a damaged save, or with no room to save it" {
-  tab = resume(0, three_packets)
+  tab = resume(0, three_packets, has_fence: false)
   tab.set_storage_full(each(false, true))
   for _ in 0..2 {
     tab.type("Term number", "1")
@@ -110,7 +119,7 @@ fn dismiss_notices(tab: BrowserTab) {
 
 // Term 132, with one packet ripped open that there was no room to save. Now there's room.
 fn one_rip_ahead() -> BrowserTab {
-  tab = resume(132, [], has_fence: true)
+  tab = resume(132, [])
   tab.set_storage_full(true)
   for target in ["Rip one open", "Done"] { tab.click(target) }
   dismiss_notices(tab)
@@ -143,7 +152,7 @@ test "a line says that the game isn't saved, until a later move saves it all" {
 }
 
 test "unsaved moves are dropped with one notice, heard of or not, and with room or without" {
-  tab = resume(132, [], has_fence: true)
+  tab = resume(132, [])
   tab.set_storage_full(true)
   tab.click("Rip one open")
   bought = json.encode(Saved { number: 132, moves: [:buy_packet], has_fence: true })
@@ -209,14 +218,15 @@ fn press_something(tab: BrowserTab, choice: Int) {
 fn shows_saved_game(tab: BrowserTab) -> Bool {
   shown = tab.texts(css(".date, .shop p"))
   game = json.try_decode<Saved>(tab.stored(:local, key) else "") else Saved {}
-  played = rules.replay(game.number else return shown.is_empty(), game.moves)
+  played =
+    rules.replay(game.number else return shown.is_empty(), game.moves, has_fence: game.has_fence)
   shown == [words.date(played.day), "{words.money(played.purse())} to spend"]
 }
 
 test "whatever befalls the storage, each tab shows the saved game or says that it doesn't" {
   set_time_limit(120s)
   var rng = random.new(each(1..=8))
-  tabs = [resume(132, [], has_fence: true), open_tab("/")]
+  tabs = [resume(132, []), open_tab("/")]
   for _ in 0..25 {
     match happenings[rng.below(happenings.size)] {
       :press => press_something(tabs[0], rng.below(8))
@@ -268,21 +278,21 @@ test "the cover says that a save couldn't be read, until a new term is started" 
 
 test "nothing is called unreadable on a first visit, or after a term has been played out" {
   expect not open_tab("/").is_visible(unreadable)
-  tab = resume(1, every_bell)
+  tab = resume(1, every_bell, has_fence: false)
   for target in ["Play a new term", "Choose a term"] { tab.click(target) }
   tab.reload()
   expect tab.is_visible("Start the term") and not tab.is_visible(unreadable)
 }
 
 test "a cover that's already showing says so when the save becomes unreadable" {
-  tab = resume(1, [])
+  tab = resume(1, [], has_fence: false)
   for target in ["New term", "Give up"] { tab.click(target) }
   tab.store(:local, key, "not json")
   expect tab.is_visible(unreadable)
 }
 
 test "a term that's being played outlives its save becoming unreadable" {
-  tab = resume(1, [])
+  tab = resume(1, [], has_fence: false)
   tab.store(:local, key, "not json", is_heard: each(false, true))
   tab.click("Next day")
   tab.reload()
@@ -295,7 +305,7 @@ test "however a day ends, and in whichever tab, the page is then as if newly ope
     ["New term", "Give up", "Start the term"],
     ["Skip to the last day", "Try this term again", "Start again"],
   )
-  tab = resume(40, moves_of(:swapper, 40)[..59])
+  tab = resume(40, moves_of(:swapper, 40, has_fence: false)[..59], has_fence: false)
   for i in 1..=4 { tab.click(css(".pile-get .pick:nth-child({i}) .tile")) }
   ending = if each(false, true) { open_tab("/") } else { tab }
   for target in clicks { ending.click(target) }
@@ -304,7 +314,7 @@ test "however a day ends, and in whichever tab, the page is then as if newly ope
 
 test "a packet that's on show is put away when another tab ends the day or the term" {
   clicks: List<Text> = each(["Next day"], ["New term", "Give up"])
-  tab = resume(1, [])
+  tab = resume(1, [], has_fence: false)
   tab.click("Rip one open")
   other = open_tab("/")
   other.click(css(".shop button"))
@@ -329,7 +339,7 @@ const with_fence: List<Text> = [
 ]
 
 test "a term from before the fence plays on without it, and has it when it's tried again" {
-  tab = resume(1, [])
+  tab = resume(1, [], has_fence: false)
   ring_every_bell(tab)
   expect points(tab) == ["Dex 420", "Mabel 270", "Wren 125", "Otto 115", "You 0", "Priya 0"]
   expect pulled(tab).sum() == 315

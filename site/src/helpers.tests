@@ -6,7 +6,7 @@ import ./rules/stickers { Bundle, Sticker }
 import ./rules/term { Move, Offer }
 
 // Opens the page in the middle of a term. Without the fence, the save is as an older page wrote it.
-pub fn resume(number: Int, moves: List<Move>, has_fence: Bool = false) -> BrowserTab {
+pub fn resume(number: Int, moves: List<Move>, has_fence: Bool = true) -> BrowserTab {
   save = if has_fence {
     json.fill(`{"number": ?, "moves": ?, "has_fence": true}`, number, moves)
   } else {
@@ -78,7 +78,7 @@ pub fn two_swaps() -> BrowserTab {
     offer_move(:otto, [], [15, 29], packets: 1),
     :ring_bell,
   ]
-  resume(1, monday + [offer_move(:dex, [17, 28], [14])] + every_bell)
+  resume(1, monday + [offer_move(:dex, [17, 28], [14])] + every_bell, has_fence: false)
 }
 
 // What's pictured on the two sides of the exchange that's inside `selector`.

@@ -6,7 +6,7 @@ import ./term { IllegalMove, Move, Offer, Term, replay }
 const three_packets: List<Move> = [:open_packet, :open_packet, :open_packet]
 
 // In term 132 you have two Clampire (0), two Snorkeel (1), three Bubblub (3) and two Quadropus (5).
-fn first_monday(number: TermNumber) -> Term { replay(number, three_packets, has_fence: true) }
+fn first_monday(number: TermNumber) -> Term { replay(number, three_packets) }
 
 expect [1, 2, 3, 4, 5, 6, 15].map(day => Int(page_wanted(Day(day)))) == [0, 1, 2, 3, 4, 0, 4]
 
@@ -30,7 +30,7 @@ test "your trade takes three spares and a turn, for a sealed packet that's the d
 }
 
 test "there's no trade once recess is over, or in a term from before the fence" {
-  var late = first_monday(132), unfenced = replay(132, three_packets)
+  var late = first_monday(132), unfenced = replay(132, three_packets, has_fence: false)
   for _ in 0..3 { late.play(:buy_packet) }
   expect late.play(:trade_at_fence([0, 1, 3])) fails IllegalMove.no_time
   expect unfenced.play(:trade_at_fence([0, 1, 3])) fails IllegalMove.nothing_at_fence
@@ -60,7 +60,7 @@ test "everyone sees the three stickers, and still suspects and offers what they 
 }
 
 fn after_bells(number: TermNumber, bells: Size) -> Term {
-  replay(number, List.filled(bells, Move.ring_bell), has_fence: true)
+  replay(number, List.filled(bells, Move.ring_bell))
 }
 
 fn hand_of_classmate(term: Term, who: Classmate) -> Hand { term.playground.hand(:classmate(who)) }
@@ -130,8 +130,8 @@ test "at every bell, the class does what a plain model of the fence does" {
   style = each(Style.ripper, :nagger, :swapper)
   var taken = 0
   for number in 1..=15 {
-    var term = Term(number, has_fence: true)
-    for move in moves_of(style, number, has_fence: true) {
+    var term = Term(number)
+    for move in moves_of(style, number) {
       expected = term.fence_trades + if move == :ring_bell { expected_at_bell(term) } else { [] }
       term.play(move)
       if move is not :trade_at_fence(_) { expect term.fence_trades == expected }

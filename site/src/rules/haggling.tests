@@ -76,7 +76,7 @@ test "Dex gets hold of a sticker that he already has, once he thinks you're desp
 // In term 132 your spares are Clampire (0), Snorkeel (1), two Bubblub (3), Quadropus (5) and
 // Pearrot (21).
 fn first_monday(number: TermNumber) -> Term {
-  replay(number, [:open_packet, :open_packet, :open_packet], has_fence: true)
+  replay(number, [:open_packet, :open_packet, :open_packet])
 }
 
 fn price_of(number: TermNumber, partner: Classmate, stickers: List<Sticker>) -> Term {

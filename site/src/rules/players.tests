@@ -15,7 +15,7 @@ pub type Style =
   | pricer   // Asks the price of what's missing, shakes on it, and trades at any fence.
 
 // The moves of a whole term.
-pub fn moves_of(style: Style, number: TermNumber, has_fence: Bool = false) -> List<Move> {
+pub fn moves_of(style: Style, number: TermNumber, has_fence: Bool = true) -> List<Move> {
   var term = Term(number, has_fence: has_fence), moves = List<Move>()
   while not term.is_over {
     move = next_move(style, term)

@@ -127,8 +127,8 @@ spec fn packets_swapped_in(swap: Swap) -> Int {
   if swap.deal.asker == :you { swap.deal.gets.packets - swap.deal.gives.packets } else { 0 }
 }
 
-// Terms had no fence at first, and those that were saved then still don't.
-pub fn Term.new(number: TermNumber, has_fence: Bool = false) -> Term {
+// Every term that a player starts has the fence. Only a save from before there was one lacks it.
+pub fn Term.new(number: TermNumber, has_fence: Bool = true) -> Term {
   claim never panics except [Mind.see]
   claim result.day == 1 and result.turns_left == turns_a_recess and not result.is_over
   claim result.packets_bought == 0 and result.swaps.is_empty()
@@ -158,7 +158,7 @@ fn with_starting_packets(number: TermNumber) -> Playground {
 }
 
 // A move that isn't legal is skipped, so no saved game can reach a state that play couldn't.
-pub fn replay(number: TermNumber, moves: [Move], has_fence: Bool = false) -> Term {
+pub fn replay(number: TermNumber, moves: [Move], has_fence: Bool = true) -> Term {
   // A save is replayed on every visit, so whatever is in it, it has to open. Mind.see only counts
   // sightings, of which it has room for 2^56.
   claim never panics except [Mind.see]

@@ -5,7 +5,7 @@ import ./players { Style, moves_of }
 import ./stickers { Sticker, all_pages, all_stickers }
 
 fn after_opening(number: TermNumber) -> Term {
-  replay(number, [:open_packet, :open_packet, :open_packet])
+  replay(number, [:open_packet, :open_packet, :open_packet], has_fence: false)
 }
 
 // An offer of a spare that Dex already has, for a sticker that he'd have to peel out.
@@ -17,7 +17,7 @@ fn insulting_offer(term: Term) -> Offer {
 }
 
 test "a packet costs money and time, and pocket money comes on Mondays" {
-  var term = Term(1)
+  var term = Term(1, has_fence: false)
   for _ in 0..3 { term.play(:buy_packet) }
   expect term.purse() == 0 and term.yours().packets == 6
   expect term.play(:buy_packet) fails IllegalMove.no_time
@@ -50,7 +50,7 @@ test "an offer needs both sides, and can't be passed off as the classmate's own"
 }
 
 test "the fifteenth bell ends the term, when everyone has had the same pocket money" {
-  var term = Term(1)
+  var term = Term(1, has_fence: false)
   for _ in 0..15 { term.play(:ring_bell) }
   expect term.is_over and term.purse() == 360
   expect term.playground.opened_by(:you) == 3
@@ -64,7 +64,11 @@ test "the fifteenth bell ends the term, when everyone has had the same pocket mo
 // A saved game is replayed, so one more swap on the bus would change the rest of its term.
 test "the bus has the swaps that saved games were played with" {
   swaps = [1, 2, 4, 6].map(number => {
-    term = replay(TermNumber(number), moves_of(:nagger, TermNumber(number)))
+    term = replay(
+      TermNumber(number),
+      moves_of(:nagger, TermNumber(number), has_fence: false),
+      has_fence: false,
+    )
     term.swaps.count(swap => swap.deal.asker != :you)
   })
 
@@ -75,7 +79,11 @@ test "swapping well beats nagging, and nagging beats only opening packets" {
   points = [Style.ripper, :nagger, :swapper].map(style => {
     var total = 0
     for number in 1..=12 {
-      total += replay(number, moves_of(style, number)).scoreboard.points(:you)
+      total += replay(
+        number,
+        moves_of(style, number, has_fence: false),
+        has_fence: false,
+      ).scoreboard.points(:you)
     }
 
     total
@@ -200,7 +208,7 @@ test "whatever you do, the books balance and the scoreboard matches the albums" 
 test "by watching the spares, Priya learns that rare stickers are worth more than common ones" (
   number: TermNumber,
 ) {
-  term = replay(number, List.filled(10, Move.ring_bell))
+  term = replay(number, List.filled(10, Move.ring_bell), has_fence: false)
   priya = term.bench.mind(:priya)
   rates = [packets.Rarity.rare, :common].map(rarity => {
     tier = all_stickers.filter(it => term.playground.run.rarity(it) == rarity)
@@ -234,7 +242,13 @@ fn story(term: Term) -> Text {
 test "whole terms come out as they did when they were saved" {
   digests = Style.all.map(style => {
     stories = List.filled_by(10, it => {
-      story(replay(TermNumber(it + 1), moves_of(style, TermNumber(it + 1))))
+      story(
+        replay(
+          TermNumber(it + 1),
+          moves_of(style, TermNumber(it + 1), has_fence: false),
+          has_fence: false,
+        )
+      )
     })
 
     codec.hex(sha256.sha256(stories.join("\n"))[..4])
@@ -247,7 +261,7 @@ test "whole terms with the fence come out as they did when they were saved" {
   digests = Style.all.map(style => {
     stories = List.filled_by(10, it => {
       number = TermNumber(it + 1)
-      story(replay(number, moves_of(style, number, has_fence: true), has_fence: true))
+      story(replay(number, moves_of(style, number)))
     })
 
     codec.hex(sha256.sha256(stories.join("\n"))[..4])

@@ -12,7 +12,7 @@ import ../helpers {
 with test_tabs
 
 fn refused_by_dex(wanted: Str) -> BrowserTab {
-  tab = resume(1, three_packets)
+  tab = resume(1, three_packets, has_fence: false)
   talk_to(tab, "dex")
   offer(tab, ["Clampire"], [wanted])
   tab
@@ -38,7 +38,7 @@ test "a counteroffer can still be taken once recess is over" {
 }
 
 test "Otto takes his own counteroffer when you put it on the mat" {
-  tab = resume(1, three_packets)
+  tab = resume(1, three_packets, has_fence: false)
   talk_to(tab, "otto")
   offer(tab, ["Clampire"], ["Orbowl"])
   expect tab.texts(css(".proposal p"))
@@ -78,7 +78,7 @@ test "Dex's offer ends when you make him a different one" {
 fn withdrawal(tab: BrowserTab) -> List<Text> { tab.texts(css(".offer-bar .withdrawal-warning")) }
 
 test "the mat warns that a different offer will withdraw Otto's counteroffer" {
-  tab = resume(1, three_packets)
+  tab = resume(1, three_packets, has_fence: false)
   talk_to(tab, "otto")
   for target in ["Give Clampire", "Ask for Orbowl"] { tab.click(target) }
   expect withdrawal(tab).is_empty()
@@ -115,7 +115,7 @@ test "the warning is only of an offer that can be made, to whoever has one stand
 
 test "Otto stays fooled by a decoy, even after taking it as part of his price" {
   asks = [offer_move(:otto, [5], [21]), offer_move(:otto, [5], [0])]
-  tab = resume(3, three_packets + asks)
+  tab = resume(3, three_packets + asks, has_fence: false)
   talk_to(tab, "otto")
   expect pictured(tab, ".proposal") == [["Quadropus", "Pearrot"], ["Clampire"]]
   tab.click("Shake on it")
@@ -143,7 +143,7 @@ test "the day after you ask, Dex comes to you with a price" {
 }
 
 test "Dex doesn't ask for Pearrots in return for the Pearrot that was your decoy" {
-  tab = resume(3, three_packets)
+  tab = resume(3, three_packets, has_fence: false)
   talk_to(tab, "dex")
   offer(tab, ["Quadropus"], ["Donewt", "Pearrot"])
   next_day(tab)
@@ -152,7 +152,7 @@ test "Dex doesn't ask for Pearrots in return for the Pearrot that was your decoy
 }
 
 test "Dex doesn't put Moonmoo among other stickers in his price for Moonmoo" {
-  tab = resume(2, three_packets)
+  tab = resume(2, three_packets, has_fence: false)
   talk_to(tab, "dex")
   offer(tab, ["Jellybrella"], ["Drizzlamb", "Moonmoo"])
   next_day(tab)
@@ -163,7 +163,7 @@ test "Dex doesn't put Moonmoo among other stickers in his price for Moonmoo" {
 }
 
 test "Otto doesn't ask for the Orbowl that you've found since you asked him for one" {
-  tab = resume(1, three_packets)
+  tab = resume(1, three_packets, has_fence: false)
   talk_to(tab, "otto")
   offer(tab, ["Clampire"], ["Orbowl"])
   next_day(tab)
@@ -179,7 +179,7 @@ test "Otto doesn't ask for the Orbowl that you've found since you asked him for 
 }
 
 test "a counteroffer doesn't ask for a creature that you asked for" {
-  tab = resume(1, three_packets)
+  tab = resume(1, three_packets, has_fence: false)
   talk_to(tab, "otto")
   offer(tab, ["Batellite"], ["Pearrot", "Snorkeel"])
   expect tab.texts(css("q")) == ["Argh, almost!"]
@@ -188,8 +188,9 @@ test "a counteroffer doesn't ask for a creature that you asked for" {
 
 test "a swap of four for four fits a phone, as a counteroffer and on the last day" {
   moves = three_packets + [offer_move(:priya, [1, 5, 9], [4, 20, 25, 26])]
-  counter = term.replay(1, moves).proposal(:priya) else panic("there's no counteroffer")
-  tab = resume(1, moves + each([], [Move.accept(counter)] + every_bell))
+  counter =
+    term.replay(1, moves, has_fence: false).proposal(:priya) else panic("there's no counteroffer")
+  tab = resume(1, moves + each([], [Move.accept(counter)] + every_bell), has_fence: false)
   tab.resize(360, 740)
   expect pictured(tab, ":is(.proposal, .swap-card)").map(side => side.size) == [4, 4]
   expect not tab.overflows_horizontally(css("html, .proposal, .swap-card"))
@@ -211,7 +212,11 @@ test "a saved game skips a swap of three Pearrots for one" {
     gets: Bundle { stickers: [21] },
   }
 
-  tab = resume(3, three_packets + [offer_move(:dex, [5], [22, 21]), :ring_bell, :accept(pearrots)])
+  tab = resume(
+    3,
+    three_packets + [offer_move(:dex, [5], [22, 21]), :ring_bell, :accept(pearrots)],
+    has_fence: false,
+  )
   expect tab.is_visible("Tuesday, week 1")
   expect tab.texts(css(".stuck", showing: "Pearrot")) == ["Pearrot +3"]
 }
@@ -227,8 +232,8 @@ test "the news has yesterday's swaps between classmates, and none of yours" {
 
 test "the news is only of the day before" {
   moves = three_packets + [:ring_bell, :ring_bell]
-  tuesday = term.replay(1, moves).swaps.filter(swap => swap.day == 2)
-  tab = resume(1, moves)
+  tuesday = term.replay(1, moves, has_fence: false).swaps.filter(swap => swap.day == 2)
+  tab = resume(1, moves, has_fence: false)
   expect tab.count(css(".news li")) == tuesday.size
   first = tuesday[0].deal
   expect pictured(tab, ".news li:first-child")
@@ -236,7 +241,7 @@ test "the news is only of the day before" {
 }
 
 test "a gap in the album leads to those who have the sticker, spares first" {
-  tab = resume(1, three_packets)
+  tab = resume(1, three_packets, has_fence: false)
   expect tab.attribute("Find Snoozanova", "data-tip") == "Spare with Otto and Wren"
   expect tab.attribute("Find Jellybrella", "data-tip") == "No spares, but you could try Mabel"
   expect tab.attribute("Find Bubblub", "data-tip") == "Nobody has one to swap"
@@ -250,7 +255,7 @@ test "a gap in the album leads to those who have the sticker, spares first" {
 }
 
 // In term 132 your spares are Clampire, Snorkeel, two Bubblub, Quadropus and Pearrot.
-fn first_monday(number: Int) -> BrowserTab { resume(number, three_packets, has_fence: true) }
+fn first_monday(number: Int) -> BrowserTab { resume(number, three_packets) }
 
 fn ask_price(tab: BrowserTab, names: [Str]) { offer(tab, [], names) }
 
@@ -284,7 +289,7 @@ test "a price can have four things, and two of one creature" {
 }
 
 test "a price can be in sealed packets" {
-  tab = resume(132, [], has_fence: true)
+  tab = resume(132, [])
   talk_to(tab, "dex")
   ask_price(tab, ["Snorkeel"])
   expect proposed(tab) == ["Dex's offer: you give two sealed packets for Snorkeel."]
@@ -311,7 +316,7 @@ test "asking again withdraws their offer, and the mat warns of that" {
 }
 
 test "a price goes up as you keep asking, in a term from before the fence too" {
-  tab = resume(132, three_packets)
+  tab = resume(132, three_packets, has_fence: false)
   tab.click("Ask for Fluffalo")
   for price in ["Quadropus", "Quadropus and Bubblub", "Quadropus and Bubblub"] {
     ask_price(tab, [])
@@ -322,7 +327,7 @@ test "a price goes up as you keep asking, in a term from before the fence too" {
   expect withdrawal(tab).is_empty()
   tab.click("Shake on it")
   expect album(tab).has("Fluffalo")
-  ended = resume(132, saved_moves(tab) + every_bell)
+  ended = resume(132, saved_moves(tab) + every_bell, has_fence: false)
   expect ended.is_visible("You asked for Fluffalo 3 times. It was common all along.")
 }
 
@@ -335,7 +340,7 @@ test "with no spares, you've nothing to tempt them, but they still remember" {
 }
 
 test "Dex names no price that he'd lose by, and his earlier one is still withdrawn" {
-  tab = resume(132, [:open_packet, :open_packet], has_fence: true)
+  tab = resume(132, [:open_packet, :open_packet])
   talk_to(tab, "dex")
   ask_price(tab, ["Snorkeel"])
   expect proposed(tab) == [
@@ -393,7 +398,7 @@ test "a finger can ask a price for four things on a phone, and the answer is in 
 }
 
 test "a save that spends every turn of the term on asking prices opens" {
-  var played = term.Term(132), moves = List<Move>()
+  var played = term.Term(132, has_fence: false), moves = List<Move>()
   while not played.is_over {
     theirs = played.playground.hand(:classmate(:priya))
     gets = Bundle { stickers: stickers.all_stickers.filter(it => theirs.loose_copies(it) > 0)[..4] }
@@ -403,7 +408,7 @@ test "a save that spends every turn of the term on asking prices opens" {
   }
 
   expect played.times_asked.sum() == 15 * 3 * 4
-  expect resume(132, moves)
+  expect resume(132, moves, has_fence: false)
     .has_text(css(".most-wanted"), " {played.times_asked.max() else 0} times.")
 }
 
@@ -440,11 +445,11 @@ test "every offer names just those of its creatures that are in your album" {
   var warned = 0
   for number in 1..=12 {
     wanted = number % 4 + 1
-    moves = moves_of(:ripper, number)[..10]
-    theirs = term.replay(number, moves).playground.hand(:classmate(who))
+    moves = moves_of(:ripper, number, has_fence: false)[..10]
+    theirs = term.replay(number, moves, has_fence: false).playground.hand(:classmate(who))
     loose = stickers.all_stickers.filter(it => theirs.loose_copies(it) > 0)
     gets = Bundle { stickers: loose.sorted_by(it => -theirs.copies[it])[..wanted] }
-    tab = resume(number, moves + [Move.ask_price(who, gets)])
+    tab = resume(number, moves + [Move.ask_price(who, gets)], has_fence: false)
     talk_to(tab, who.name)
     if tab.count(css(".proposal")) == 0 { continue }
     stuck = album(tab)

@@ -7,7 +7,7 @@ with test_tabs
 const buy = css(".shop button")
 
 test "a packet costs 40p and five minutes, and arrives sealed" {
-  tab = resume(1, [])
+  tab = resume(1, [], has_fence: false)
   expect tab.texts(css(".errand p"))
     == ["3 sealed packets", "£1.20 to spend", "15 minutes of recess"]
   buy_packets(tab, 1)
@@ -19,7 +19,7 @@ test "a packet costs 40p and five minutes, and arrives sealed" {
 }
 
 test "the shop is shut to you until Monday's pocket money" {
-  tab = resume(1, [:buy_packet, :buy_packet, :buy_packet])
+  tab = resume(1, [:buy_packet, :buy_packet, :buy_packet], has_fence: false)
   for _ in 0..4 { next_day(tab) }
   expect tab.is_visible("Friday, week 1") and tab.is_disabled(buy)
   expect tab.count(css(".days .past")) == 4
@@ -28,14 +28,14 @@ test "the shop is shut to you until Monday's pocket money" {
 }
 
 test "a double click moves on only one day" {
-  tab = resume(1, [])
+  tab = resume(1, [], has_fence: false)
   tab.double_click("Next day")
   wait(1s)
   expect tab.is_visible("Tuesday, week 1")
 }
 
 test "giving up asks first" {
-  tab = resume(1, [Move.open_packet])
+  tab = resume(1, [Move.open_packet], has_fence: false)
   tab.click("New term")
   tab.click("Keep playing")
   expect tab.is_visible("5 of 30")
@@ -46,14 +46,14 @@ test "giving up asks first" {
 }
 
 test "two tabs play the same term, and can't spend the same money" {
-  first = resume(1, [:buy_packet, :buy_packet, :ring_bell])
+  first = resume(1, [:buy_packet, :buy_packet, :ring_bell], has_fence: false)
   second = test_tabs.open_tab("/")
   first.click(buy)
   expect second.is_visible("0p to spend") and second.is_disabled(buy)
 }
 
 test "the three tiles have equal margins to left and right, and hold what's in them" {
-  tab = resume(1, List.filled(each(0, 14), Move.ring_bell))
+  tab = resume(1, List.filled(each(0, 14), Move.ring_bell), has_fence: false)
   for width in [360, 390, 640, 641, 673, 768, 993, 1073, 1280] {
     tab.resize(width, 740)
     [first, _, last] = tab.bounding_boxes(css(".errand")) else panic("there aren't three tiles")

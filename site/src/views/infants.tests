@@ -10,7 +10,7 @@ const trade_button = css(".fence footer button")
 const buy = css(".shop button")
 
 // In term 132 you have two Clampire, two Snorkeel, three Bubblub and two Quadropus.
-fn first_monday(number: Int) -> BrowserTab { resume(number, three_packets, has_fence: true) }
+fn first_monday(number: Int) -> BrowserTab { resume(number, three_packets) }
 
 fn pick(tab: BrowserTab, names: [Str]) {
   for name in names { tab.click("Give the infants {name}") }
@@ -86,9 +86,9 @@ test "a swap can bring the creature that you're short of" {
 
 test "the packet's having gone is said before being short, and that before the time" {
   shopping: List<Move> = [:buy_packet, :buy_packet, :buy_packet]
-  expect said(resume(132, shopping, has_fence: true)) == "You're three creatures short."
+  expect said(resume(132, shopping)) == "You're three creatures short."
   traded = three_packets + [:trade_at_fence([0, 1, 3])] + shopping
-  expect said(resume(132, traded, has_fence: true)) == "Today's packet has gone."
+  expect said(resume(132, traded)) == "Today's packet has gone."
 }
 
 test "a classmate's offer outlasts your trade, and warns if it now takes the album's copy" {
@@ -167,7 +167,7 @@ test "the link shows just while you could trade" {
   expect short.is_visible(link)
   buy_packets(short, 2)
   expect not short.is_visible(link)
-  expect not resume(132, three_packets).is_visible(link)
+  expect not resume(132, three_packets, has_fence: false).is_visible(link)
 }
 
 fn marked(tab: BrowserTab) -> List<Text> { tab.texts(css(".pick:has(.for-fence) .tile")) }
@@ -181,7 +181,7 @@ test "the mat marks a creature from today's page of which you have just one" {
 
 test "the marks are only for today's page, and go when the packet does" {
   // Trading leaves you with one Snorkeel, which Dex can spare.
-  tab = resume(132, three_packets + [:trade_at_fence([0, 1, 3])], has_fence: true)
+  tab = resume(132, three_packets + [:trade_at_fence([0, 1, 3])])
   talk_to(tab, "dex")
   expect tab.is_visible("Ask for Snorkeel") and marked(tab).is_empty()
 
@@ -192,7 +192,7 @@ test "the marks are only for today's page, and go when the packet does" {
 }
 
 test "each album page shows its weekday, and today's stands out" {
-  tab = resume(1, List.filled(7, Move.ring_bell), has_fence: true)
+  tab = resume(1, List.filled(7, Move.ring_bell))
   expect tab.texts(css(".album-page > :is(h3, .weekday)")) == [
     "Rock Pool", "Mondays", "Hedgerow", "Tuesdays", "Attic", "Wednesdays", "Lunchbox", "Thursdays",
     "Night Sky", "Fridays",
@@ -207,7 +207,12 @@ test "the rules explain the fence, before a term and during one" {
 }
 
 test "a term from before the fence has no fence, weekdays or marks" {
-  tab = if each(false, true) { resume(33, three_packets) } else { resume(1, []) }
+  tab = if each(false, true) {
+    resume(33, three_packets, has_fence: false)
+  } else {
+    resume(1, [], has_fence: false)
+  }
+
   expect tab.count(css(".fence, .weekday, .for-fence")) == 0
   tab.click("How to play")
   expect not tab.screen().contains("fence")
@@ -224,9 +229,7 @@ test "the next morning's news says who took the packet, and for which three" {
 
 test "the news of the fence is only of the day before" {
   // Wren takes the packet on day 5, and nobody does on day 6.
-  counts = [4, 5, 6].map(
-    bells => resume(1, every_bell[..bells], has_fence: true).count(css(".fence-news"))
-  )
+  counts = [4, 5, 6].map(bells => resume(1, every_bell[..bells]).count(css(".fence-news")))
   expect counts == [0, 1, 0]
 }
 
@@ -238,16 +241,16 @@ fn fence_packets(tab: BrowserTab) -> List<Text> {
 }
 
 test "the last day says how many packets each collector had from the fence" {
-  tab = resume(1, every_bell, has_fence: true)
+  tab = resume(1, every_bell)
   expect tab.texts(css(".standings th"))[4] == "Fence"
   expect fence_packets(tab) == ["Otto 2", "Dex 2", "Mabel 1", "Wren 1", "Priya 2", "You 0"]
   tab.resize(360, 740)
   expect not tab.overflows_horizontally(css("html, .standings .data-table"))
-  expect not resume(1, every_bell).screen().lower_ascii().contains("fence")
+  expect not resume(1, every_bell, has_fence: false).screen().lower_ascii().contains("fence")
 }
 
 test "your trade counts on the last day, but not as a swap" {
-  tab = resume(132, three_packets + [:trade_at_fence([0, 1, 3])] + every_bell, has_fence: true)
+  tab = resume(132, three_packets + [:trade_at_fence([0, 1, 3])] + every_bell)
   expect fence_packets(tab).has("You 1") and tab.count(css(".swap-log")) == 0
   expect tab.is_visible("You made no swaps this term, so there's no best or worst.")
 }

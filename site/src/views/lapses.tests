@@ -12,7 +12,7 @@ with test_tabs
 const trade_button = css(".fence footer button")
 const lapsed = css(".lapsed")
 
-fn first_monday(number: Int) -> BrowserTab { resume(number, three_packets, has_fence: true) }
+fn first_monday(number: Int) -> BrowserTab { resume(number, three_packets) }
 
 fn ask_price(tab: BrowserTab, who: Str, names: [Str]) {
   talk_to(tab, who)
@@ -72,7 +72,7 @@ test "the fence warns of an offer that it would end, though you could still pay"
 }
 
 test "both buttons warn of ripping a packet that Dex wants, and buying one brings his offer back" {
-  tab = resume(132, [], has_fence: true)
+  tab = resume(132, [])
   ask_price(tab, "dex", ["Snorkeel"])
   expect warning_in(tab, ".bag").is_empty()
   tab.click("Rip one open")
@@ -91,7 +91,7 @@ test "both buttons warn of ripping a packet that Dex wants, and buying one bring
 
 test "there's no warning that a packet will end an offer by finishing a page, but it lapses" {
   // Priya's counteroffer takes your album's copy of a creature on the page that's nearly finished.
-  tab = resume(168, three_packets[..2] + [offer_move(:priya, [18], [0])])
+  tab = resume(168, three_packets[..2] + [offer_move(:priya, [18], [0])], has_fence: false)
   expect tab.is_visible("Shake on it") and warning_in(tab, ".bag").is_empty()
   for target in ["Rip one open", "Done"] { tab.click(target) }
   expect tab.texts(css(".finished h3")) == ["Lunchbox"]
@@ -127,7 +127,7 @@ test "the mat points to their offer, until you pick something to give or recess 
 }
 
 test "the mat doesn't tell you to rip the packets that an offer on show wants" {
-  tab = resume(132, [], has_fence: true)
+  tab = resume(132, [])
   ask_price(tab, "dex", ["Snorkeel"])
   expect hint(tab) == shake_or_offer
 }
@@ -137,7 +137,7 @@ fn two_prices(number: TermNumber) -> List<Move> {
   var rng = random.new(number)
   var moves = three_packets + List.filled(3, Move.buy_packet) + three_packets[..2]
   moves.extend(every_bell[..1 + rng.below(5)])
-  played = term.replay(number, moves, has_fence: true)
+  played = term.replay(number, moves)
   first = Classmate.all[rng.below(5)]
   for who in [first, first.neighbor(1 + rng.below(4))] {
     spares = played.playground.hand(:classmate(who)).spares()
@@ -163,11 +163,11 @@ test "whatever the offers, a button warns of just those that pressing it turns o
   var ending = 0, sparing = 0
   for number in 1..=200 {
     moves = two_prices(number)
-    played = term.replay(number, moves, has_fence: true)
+    played = term.replay(number, moves)
     if Classmate.all.count(who => played.proposal(who) is not none) < 2 { continue }
     if press == :trade and played.obstacle_at_fence() is not none { continue }
 
-    tab = resume(number, moves, has_fence: true)
+    tab = resume(number, moves)
     var others = offering(tab)
     if press == :shake { talk_to(tab, others.remove(number % 2).lower_ascii()) }
     if press == :trade { pick(tab, tab.texts(css(".choice:enabled"))[..3]) }

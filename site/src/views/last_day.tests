@@ -42,14 +42,14 @@ test "the rarities account for every sticker that came out of a packet" {
 }
 
 test "rarities stay secret until the term is over" {
-  tab = resume(1, every_bell[..14])
+  tab = resume(1, every_bell[..14], has_fence: false)
   expect not tab.screen().contains("Legendary")
   tab.click("End the term")
   expect tab.screen().contains("Legendary")
 }
 
 test "a term with no swaps has no best or worst, and its sealed packets are opened" {
-  tab = resume(1, every_bell)
+  tab = resume(1, every_bell, has_fence: false)
   expect tab.is_visible("You made no swaps this term, so there's no best or worst.")
   expect tab.is_visible("10 of 30") and tab.count(css(".most-wanted")) == 0
 }
@@ -57,13 +57,17 @@ test "a term with no swaps has no best or worst, and its sealed packets are open
 test "a single swap isn't called both best and worst" {
   for_comeow = offer_move(:dex, [0], [26])
   for_mothmoose = offer_move(:dex, [17], [14])
-  tab = resume(1, three_packets + [for_comeow, for_comeow, for_mothmoose] + every_bell)
+  tab = resume(
+    1,
+    three_packets + [for_comeow, for_comeow, for_mothmoose] + every_bell,
+    has_fence: false,
+  )
   expect tab.texts(css(".swap-card h3")) == ["Your only swap"] and tab.is_visible("+5p")
   expect tab.is_visible("You asked for Comeow 2 times. It was uncommon all along.")
 }
 
 test "a full album scores each page by its day, and the bonus" {
-  tab = resume(40, moves_of(:swapper, 40))
+  tab = resume(40, moves_of(:swapper, 40, has_fence: false), has_fence: false)
   expect tab.is_visible("You got the last sticker!")
 
   // The pages were finished on days 6, 6, 2, 12 and 12.
@@ -72,7 +76,8 @@ test "a full album scores each page by its day, and the bonus" {
 }
 
 test "the one sticker that got away is named" {
-  expect resume(3, moves_of(:swapper, 3)).is_visible("All but Mothmoose.")
+  expect resume(3, moves_of(:swapper, 3, has_fence: false), has_fence: false)
+    .is_visible("All but Mothmoose.")
 }
 
 test "trying a term again deals the same packets" {
@@ -84,21 +89,22 @@ test "trying a term again deals the same packets" {
 }
 
 test "the last sticker is celebrated, and the rest of term can be skipped" {
-  moves = moves_of(:swapper, 40)
-  winning = List
-      .filled_by(moves.size, count => count)
-      .first_where(count => { term.replay(40, moves[..count]).yours().missing().is_empty() })
-    else panic("the album is never filled")
-  expect not resume(40, moves[..winning - 1]).is_visible("The last sticker is in!")
+  moves = moves_of(:swapper, 40, has_fence: false)
+  winning = List.filled_by(moves.size, count => count).first_where(count => {
+    term.replay(40, moves[..count], has_fence: false).yours().missing().is_empty()
+  }) else panic("the album is never filled")
 
-  tab = resume(40, moves[..winning])
+  expect not resume(40, moves[..winning - 1], has_fence: false)
+    .is_visible("The last sticker is in!")
+
+  tab = resume(40, moves[..winning], has_fence: false)
   expect tab.is_visible("The last sticker is in!") and tab.is_visible("★ 885 points")
   tab.click("Skip to the last day")
   expect tab.is_visible("You came 1st of 6, with 5 finished pages and 885 points.")
 }
 
 test "a term that's skipped and tried again starts with nothing on the mat" {
-  tab = resume(40, moves_of(:swapper, 40)[..59])
+  tab = resume(40, moves_of(:swapper, 40, has_fence: false)[..59], has_fence: false)
   for i in 1..=4 { tab.click(css(".pile-get .pick:nth-child({i}) .tile")) }
   tab.click("Skip to the last day")
   for target in ["Try this term again", "Start again"] { tab.click(target) }
@@ -107,7 +113,7 @@ test "a term that's skipped and tried again starts with nothing on the mat" {
 
 test "a swap that finished a page says so" {
   // The thirteenth move swaps two commons for Toastoad, which is rare and completes Lunchbox.
-  tab = resume(2, moves_of(:swapper, 2)[..13] + every_bell)
+  tab = resume(2, moves_of(:swapper, 2, has_fence: false)[..13] + every_bell, has_fence: false)
   expect tab.texts(css(".swap-card p"))[0]
     == "You gave Jellybrella and Moonmoo, worth 10p, for Toastoad, worth 20p. That finished Lunchbox."
 }
@@ -115,7 +121,7 @@ test "a swap that finished a page says so" {
 const last_day = "The last day of term 132"
 
 test "both ways to leave the last day ask first, and declining changes nothing" {
-  tab = resume(132, three_packets + every_bell, has_fence: true)
+  tab = resume(132, three_packets + every_bell)
   for target in ["Try this term again", "Play a new term"] {
     tab.click(target)
     expect tab.has_text(css("dialog"), "These results will be lost.")
@@ -128,10 +134,10 @@ test "both ways to leave the last day ask first, and declining changes nothing" 
 }
 
 test "accepting starts the same term on Monday, or shows the cover" {
-  again = resume(132, every_bell, has_fence: true)
+  again = resume(132, every_bell)
   for target in ["Try this term again", "Start again", "Rip one open"] { again.click(target) }
   expect again.is_visible("Monday, week 1") and again.texts(css(".find .sticker"))[0] == "Moonmoo"
-  other = resume(132, every_bell, has_fence: true)
+  other = resume(132, every_bell)
   for target in ["Play a new term", "Choose a term"] { other.click(target) }
   expect other.is_visible("Start the term")
 }
@@ -139,7 +145,7 @@ test "accepting starts the same term on Monday, or shows the cover" {
 test "accepting spares a term that another tab has started since you were asked" {
   (button, accept) =
     each(("Try this term again", "Start again"), ("Play a new term", "Choose a term"))
-  tab = resume(132, every_bell, has_fence: true)
+  tab = resume(132, every_bell)
   tab.click(button)
   other = open_tab("/")
   for target in ["Try this term again", "Start again", "Next day"] { other.click(target) }
@@ -148,8 +154,8 @@ test "accepting spares a term that another tab has started since you were asked"
 }
 
 test "a slow double tap on End the term loses nothing, with a full album on a phone" {
-  moves = moves_of(:swapper, 40)
-  tab = resume(40, moves[..moves.size - 1])
+  moves = moves_of(:swapper, 40, has_fence: false)
+  tab = resume(40, moves[..moves.size - 1], has_fence: false)
   tab.resize(412, 915)
   bell = tab.bounding_box("End the term")
   tab.tap("End the term")

@@ -13,7 +13,7 @@ fn double_press(tab: BrowserTab, target: Str, is_finger: Bool) {
 }
 
 test "a double click or tap buys one packet, and a press a second later buys another" {
-  tab = resume(132, three_packets, has_fence: true)
+  tab = resume(132, three_packets)
   double_press(tab, buy, each(false, true))
   expect tab.texts(css(".errand p")) == ["1 sealed packet", "80p to spend", "10 minutes of recess"]
   wait(1s)
@@ -22,7 +22,7 @@ test "a double click or tap buys one packet, and a press a second later buys ano
 }
 
 test "a double click on Rip another opens one packet, and shows it" {
-  tab = resume(132, [], has_fence: true)
+  tab = resume(132, [])
   tab.click("Rip one open")
   tab.double_click("Rip another (2 left)")
   expect saved_moves(tab) == three_packets[..2] and tab.is_visible("Rip another (1 left)")
@@ -31,7 +31,7 @@ test "a double click on Rip another opens one packet, and shows it" {
 }
 
 test "the + and − under a sticker count both halves of a double click or tap" {
-  tab = resume(132, three_packets, has_fence: true)
+  tab = resume(132, three_packets)
   is_finger = each(false, true)
   double_press(tab, "Add one Bubblub", is_finger)
   expect tab.is_visible("You give 2 of 4")

@@ -11,7 +11,7 @@ with test_tabs
 // In term 1, you have spares of Clampire, Snorkeel, Wickwisp and Batellite. Dex has spares of
 // Snorkeel, Glowsnail, Mothmoose, Tickatoo, Bananaconda and Drizzlamb.
 fn meet_dex() -> BrowserTab {
-  tab = resume(1, three_packets)
+  tab = resume(1, three_packets, has_fence: false)
   talk_to(tab, "dex")
   tab
 }
@@ -85,14 +85,14 @@ test "you're warned before you peel a sticker out of your album" {
 }
 
 test "Otto gives two stickers for a sealed packet" {
-  tab = resume(1, [])
+  tab = resume(1, [], has_fence: false)
   talk_to(tab, "otto")
   offer(tab, ["sealed packet 1"], ["Bookwyrm", "Snoozanova"])
   expect album(tab) == ["Bookwyrm", "Snoozanova"] and tab.is_visible("2 sealed packets")
 }
 
 test "a packet that's been ripped open leaves the offer" {
-  tab = resume(1, [:open_packet, :open_packet])
+  tab = resume(1, [:open_packet, :open_packet], has_fence: false)
   tab.click("Give sealed packet 1")
   tab.click("Ask for Crabbit")
   expect offer_text(tab) == "You give a sealed packet for Crabbit."
@@ -113,7 +113,7 @@ test "a double click asks only once" {
 }
 
 fn meet(name: Str, number: Int) -> BrowserTab {
-  tab = resume(number, three_packets)
+  tab = resume(number, three_packets, has_fence: false)
   talk_to(tab, name)
   tab
 }
@@ -177,7 +177,7 @@ test "even the longest name fits its small tile" {
 
 test "a finished page keeps its copy, even from someone who lacks it" {
   // Lunchbox is finished, and you have three Pengwich.
-  tab = resume(2, moves_of(:swapper, 2)[..13])
+  tab = resume(2, moves_of(:swapper, 2, has_fence: false)[..13], has_fence: false)
   talk_to(tab, "dex")
   expect tab.texts(css(".pile-give .need .sticker")).has("Pengwich")
   for _ in 0..2 { tab.click("Add one Pengwich") }
@@ -249,7 +249,7 @@ const every_press: List<Press> = [Press.packet, :packet, :ask_for_quadropus]
 test "whatever is pressed, the mat keeps to its limits, and makes the offer that it shows" {
   set_time_limit(120s)
   var rng = random.new(each(1..=6))
-  tab = resume(3, three_packets + [:buy_packet])
+  tab = resume(3, three_packets + [:buy_packet], has_fence: false)
   talk_to(tab, "otto")
   tab.click("Ask for Clampire")
   var picked = [0, 0, 0], packets = 0, is_asking = false
@@ -295,7 +295,7 @@ test "whatever is pressed, the mat keeps to its limits, and makes the offer that
 }
 
 test "packets are counted in words in a deal, and in figures in your bag" {
-  tab = resume(1, [])
+  tab = resume(1, [], has_fence: false)
   for target in ["Give sealed packet 1", "Give sealed packet 2", "Ask for Crabbit"] {
     tab.click(target)
   }

@@ -27,7 +27,11 @@ fn is_inside(inner: BoundingBox, outer: BoundingBox) -> Bool {
 }
 
 test "a swap of four for one shows all five pictures whole" {
-  tab = resume(1, three_packets + [offer_move(:dex, [0, 1, 17, 28], [14])] + every_bell)
+  tab = resume(
+    1,
+    three_packets + [offer_move(:dex, [0, 1, 17, 28], [14])] + every_bell,
+    has_fence: false,
+  )
   tab.resize(each(360, 768, 1280, 1920), 900)
   expect pictured(tab, ".swap-log")
     == [["Clampire", "Snorkeel", "Wickwisp", "Batellite"], ["Mothmoose"]]
@@ -42,11 +46,11 @@ const widths: List<Int> = [360, 375, 390, 414, 480, 640, 641, 700, 768, 992, 993
 test "swaps of up to four for four can be seen whole, from a phone to a wide screen" {
   set_time_limit(120s)
   number = each(1, 13)
-  moves = moves_of(:bundler, number)
-  deals = hindsight.yours(term.replay(number, moves).swaps).map(swap => swap.deal)
+  moves = moves_of(:bundler, number, has_fence: false)
+  deals = hindsight.yours(term.replay(number, moves, has_fence: false).swaps).map(swap => swap.deal)
   expect deals.any(it => sizes_of(it) == (4, 4)) and deals.any(it => it.gives.packets > 0)
 
-  tab = resume(number, moves)
+  tab = resume(number, moves, has_fence: false)
   for width in widths {
     tab.resize(width, 900)
     list = tab.bounding_box(css(".swap-log table"))
@@ -81,7 +85,7 @@ fn sure_offer(played: Term) -> Move? {
 fn with_swaps(count: Int) -> List<Move> {
   var moves = three_packets
   loop {
-    played = term.replay(1, moves)
+    played = term.replay(1, moves, has_fence: false)
     if hindsight.yours(played.swaps).size == count { return moves + every_bell }
     if played.is_over { panic("there weren't enough swaps") }
     shopping = [Move.open_packet, :buy_packet].first_where(it => played.objection_to(it) is none)
@@ -91,7 +95,7 @@ fn with_swaps(count: Int) -> List<Move> {
 
 test "scrolling the page alone shows every swap, in whichever order" {
   count = each(12, 30)
-  tab = resume(1, with_swaps(count))
+  tab = resume(1, with_swaps(count), has_fence: false)
   for width in [360, 1280] {
     tab.resize(width, 300)
     rows = tab.bounding_boxes(css(".swap-log tbody tr"))
@@ -107,15 +111,15 @@ test "scrolling the page alone shows every swap, in whichever order" {
 }
 
 test "the class is in order of points, and each row agrees with that collector's album" {
-  moves = moves_of(:swapper, 2)
-  cells = resume(2, moves).texts(css(".standings tbody td"))
+  moves = moves_of(:swapper, 2, has_fence: false)
+  cells = resume(2, moves, has_fence: false).texts(css(".standings tbody td"))
   rows = cells.chunks(5).list()
   expect rows.map(row => row[0]) == ["1st", "2nd", "3rd", "4th", "5th", "6th"]
   expect rows[3] == ["4th", "You", "26", "1", "165"]
 
   points = rows.filter_map(row => row[4].to_int())
   expect points == points.sorted().reversed()
-  playground = term.replay(2, moves).playground
+  playground = term.replay(2, moves, has_fence: false).playground
   for who in collectors {
     hand = playground.hand(who)
     row = rows.first_where(it => it[1] == who.label()) else panic("someone has no row")

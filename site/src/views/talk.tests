@@ -5,8 +5,8 @@ test "whatever has happened, a classmate names only the sticker that they suspec
   style = each(Style.swapper, Style.pricer)
   var named = 0
   for number in 1..=20 {
-    var term = Term(number, has_fence: true)
-    for move in moves_of(style, number, has_fence: true) {
+    var term = Term(number)
+    for move in moves_of(style, number) {
       term.play(move)
       for who in Classmate.all {
         said = line(term, who)

@@ -7,7 +7,7 @@ import ../rules/term
 with test_tabs
 
 test "each classmate has their own greeting and habits" {
-  tab = resume(1, [])
+  tab = resume(1, [], has_fence: false)
   expect tab.texts(css(".kid strong")) == ["Priya", "Dex", "Mabel", "Otto", "Wren"]
   talk_to(tab, "otto")
   expect tab.texts(css("q")) == ["Got any that aren't opened yet?"]
@@ -26,11 +26,11 @@ fn thoughts(tab: BrowserTab) -> List<Text> {
 const ask_for_comeow = offer_move(:dex, [0], [26])
 
 test "one refusal makes Dex suspect, two make him sure, and then Mabel hears" {
-  once = resume(1, three_packets + [ask_for_comeow])
+  once = resume(1, three_packets + [ask_for_comeow], has_fence: false)
   expect thoughts(once) == ["Dex suspects you need Comeow"]
   once.close()
 
-  tab = resume(1, three_packets + [ask_for_comeow, ask_for_comeow])
+  tab = resume(1, three_packets + [ask_for_comeow, ask_for_comeow], has_fence: false)
   expect thoughts(tab) == ["Dex is sure you need Comeow"]
   next_day(tab)
   expect thoughts(tab) == ["Dex is sure you need Comeow", "Mabel suspects you need Comeow"]
@@ -39,9 +39,10 @@ test "one refusal makes Dex suspect, two make him sure, and then Mabel hears" {
 }
 
 test "each classmate's tag has their own points" {
-  moves = moves_of(:swapper, 2)[..52]
-  board = term.replay(2, moves).scoreboard
+  moves = moves_of(:swapper, 2, has_fence: false)[..52]
+  board = term.replay(2, moves, has_fence: false).scoreboard
   points = Classmate.all.map(who => board.points(:classmate(who)))
   expect not points.has(board.points(:you))
-  expect resume(2, moves).texts(css(".name-tag small")) == points.map(it => "★ {it}")
+  expect resume(2, moves, has_fence: false).texts(css(".name-tag small"))
+    == points.map(it => "★ {it}")
 }
