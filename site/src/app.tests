@@ -1,6 +1,6 @@
 import test_tabs { BrowserTab, css, open_tab, role, wait }
-import ./helpers { album, offer, offer_move, resume, talk_to, three_packets }
-import ./rules/players { moves_of }
+import ./helpers { album, first_monday, offer, offer_move, resume, talk_to }
+import ./rules/players { moves_of, three_packets }
 
 with test_tabs
 
@@ -39,7 +39,7 @@ test "a packet shows what's new, and a sticker that comes twice is new once" {
 }
 
 test "the album shows each sticker, its spares and what each page lacks" {
-  tab = resume(1, three_packets, has_fence: false)
+  tab = first_monday(1, has_fence: false)
   expect album(tab) == [
     "Clampire", "Snorkeel", "Quadropus", "Glowsnail", "Acornet", "Bumblebear", "Wickwisp",
     "Toastoad", "Bananaconda", "Batellite",
@@ -71,7 +71,7 @@ test "a save that offers an absurd number of packets opens, with that move skipp
 }
 
 test "a damaged save goes back to the cover" {
-  expect resume(0, three_packets, has_fence: false).is_visible("Start the term")
+  expect first_monday(0, has_fence: false).is_visible("Start the term")
 }
 
 test "the game goes on when the browser can't save" {
@@ -122,7 +122,7 @@ fn tips_by_keyboard(tab: BrowserTab) -> List<Text> {
 }
 
 test "the keyboard can find a creature's fact, and the name of a small picture" {
-  tips = tips_by_keyboard(resume(1, three_packets, has_fence: false))
+  tips = tips_by_keyboard(first_monday(1, has_fence: false))
   expect tips.has("Spare with Otto and Wren")
   expect tips.has("One day it will be a very angry oak.")
   expect tips.has("Clampire")

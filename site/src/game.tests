@@ -1,9 +1,10 @@
 import random
 import test_tabs { BrowserTab, css, open_blank_tab, open_tab, role, wait }
 import ./helpers {
-  every_bell, next_day, offer_button, offer_move, pulled, resume, saved_moves, three_packets,
+  buy_button, every_bell, first_monday, next_day, offer_button, offer_move, pulled, resume,
+  saved_moves, trade_button,
 }
-import ./rules/players { moves_of }
+import ./rules/players { moves_of, three_packets }
 import ./views/words
 
 with test_tabs
@@ -22,12 +23,11 @@ data Use { number: Int = 1, moves: List<Move> = [], has_fence: Bool = true, clic
 
 fn controls_that_save() -> List<Use> {
   countered = three_packets + [offer_move(:dex, [0], [4])]
-  trading = ["Clampire", "Snorkeel", "Bubblub"].map(it => "Give the infants {it}")
-    + [css(".fence footer button")]
+  trading = ["Clampire", "Snorkeel", "Bubblub"].map(it => "Give the infants {it}") + [trade_button]
   [
     Use { has_fence: false, clicks: ["Rip one open"] },
     Use { has_fence: false, clicks: ["Rip one open", "Rip another (2 left)"] },
-    Use { has_fence: false, clicks: [css(".shop button")] },
+    Use { has_fence: false, clicks: [buy_button] },
     Use { has_fence: false, clicks: ["Next day"] },
     Use { has_fence: false, clicks: ["Give sealed packet 1", "Ask for Crabbit", offer_button] },
     Use { has_fence: false, clicks: ["Ask for Crabbit", offer_button] },
@@ -100,7 +100,7 @@ test "giving up spares a term that another tab has started since you were asked"
 }
 
 test "a term can be started over a damaged save, or with no room to save it" {
-  tab = resume(0, three_packets, has_fence: false)
+  tab = first_monday(0, has_fence: false)
   tab.set_storage_full(each(false, true))
   for _ in 0..2 {
     tab.type("Term number", "1")
@@ -129,7 +129,7 @@ fn one_rip_ahead() -> BrowserTab {
 
 test "a tab that couldn't save catches up with another's move, says so, and saves again" {
   tab = one_rip_ahead()
-  open_tab("/").click(css(".shop button"))
+  open_tab("/").click(buy_button)
   wait(1m)
   while not tab.is_visible("Tuesday, week 1") { next_day(tab) }
   expect saved_moves(tab) == [:buy_packet, :ring_bell]
@@ -204,8 +204,8 @@ fn press_something(tab: BrowserTab, choice: Int) {
     tab.click("Start the term")
   } else if choice == 0 {
     for target in ["New term", "Give up"] { tab.click(target) }
-  } else if choice <= 3 and tab.is_enabled(css(".shop button")) {
-    tab.click(css(".shop button"))
+  } else if choice <= 3 and tab.is_enabled(buy_button) {
+    tab.click(buy_button)
   } else {
     tab.click("Next day")
   }
@@ -317,7 +317,7 @@ test "a packet that's on show is put away when another tab ends the day or the t
   tab = resume(1, [], has_fence: false)
   tab.click("Rip one open")
   other = open_tab("/")
-  other.click(css(".shop button"))
+  other.click(buy_button)
   expect tab.count(css(".find")) == 5
   for target in clicks { other.click(target) }
   expect tab.count(css(".find")) == 0

@@ -2,8 +2,13 @@
 import json { Json }
 import test_tabs { BrowserTab, css, open_blank_tab, wait }
 import ./rules/classmates { Classmate }
+import ./rules/players { three_packets }
 import ./rules/stickers { Bundle, Sticker }
 import ./rules/term { Move, Offer }
+
+pub const buy_button = css(".shop button")
+pub const offer_button = css(".offer-bar button")
+pub const trade_button = css(".fence footer button")
 
 // Opens the page in the middle of a term. Without the fence, the save is as an older page wrote it.
 pub fn resume(number: Int, moves: List<Move>, has_fence: Bool = true) -> BrowserTab {
@@ -19,6 +24,19 @@ pub fn resume(number: Int, moves: List<Move>, has_fence: Bool = true) -> Browser
   tab
 }
 
+// The first Monday, with your three starting packets open. In term 132 your spares are then
+// Clampire, Snorkeel, two Bubblub, Quadropus and Pearrot.
+pub fn first_monday(number: Int, has_fence: Bool = true) -> BrowserTab {
+  resume(number, three_packets, has_fence: has_fence)
+}
+
+// The same, talking to this classmate.
+pub fn meet(name: Str, number: Int, has_fence: Bool = true) -> BrowserTab {
+  tab = first_monday(number, has_fence: has_fence)
+  talk_to(tab, name)
+  tab
+}
+
 data Save { moves: List<Move> }
 Save is Json
 
@@ -26,8 +44,6 @@ pub fn saved_moves(tab: BrowserTab) -> List<Move> {
   text = tab.stored(:local, "last-sticker") else panic("nothing is saved")
   (json.try_decode<Save>(text) else panic("the save can't be read")).moves
 }
-
-pub const three_packets: List<Move> = [:open_packet, :open_packet, :open_packet]
 
 pub fn album(tab: BrowserTab) -> List<Text> { tab.texts(css(".stuck .sticker")) }
 
@@ -38,14 +54,12 @@ pub fn next_day(tab: BrowserTab) {
 
 pub fn buy_packets(tab: BrowserTab, count: Int) {
   for _ in 0..count {
-    tab.click(css(".shop button"))
+    tab.click(buy_button)
     wait(1s)
   }
 }
 
 pub fn talk_to(tab: BrowserTab, name: Str) { tab.click(css(".kid-{name}")) }
-
-pub const offer_button = css(".offer-bar button")
 
 pub fn offer(tab: BrowserTab, gives: [Str], gets: [Str]) {
   for name in gives { tab.click("Give {name}") }
@@ -53,6 +67,21 @@ pub fn offer(tab: BrowserTab, gives: [Str], gets: [Str]) {
   tab.click(offer_button)
   wait(1s)
 }
+
+pub fn ask_price(tab: BrowserTab, name: Str, gets: [Str]) {
+  talk_to(tab, name)
+  offer(tab, [], gets)
+}
+
+pub fn pick_for_infants(tab: BrowserTab, names: [Str]) {
+  for name in names { tab.click("Give the infants {name}") }
+}
+
+// The line beside the mat's button.
+pub fn hint(tab: BrowserTab) -> Text { tab.texts(css(".summary"))[0] }
+
+// The words of the classmate's own offer, and then any warnings about it.
+pub fn proposed(tab: BrowserTab) -> List<Text> { tab.texts(css(".proposal p")) }
 
 pub const every_bell: List<Move> = List.filled(15, Move.ring_bell)
 

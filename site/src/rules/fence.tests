@@ -1,12 +1,7 @@
 import ./packets { TermNumber }
-import ./players { Style, moves_of }
+import ./players { Style, after_opening, moves_of }
 import ./stickers { all_stickers, hand_of }
 import ./term { IllegalMove, Move, Offer, Term, replay }
-
-const three_packets: List<Move> = [:open_packet, :open_packet, :open_packet]
-
-// In term 132 you have two Clampire (0), two Snorkeel (1), three Bubblub (3) and two Quadropus (5).
-fn first_monday(number: TermNumber) -> Term { replay(number, three_packets) }
 
 expect [1, 2, 3, 4, 5, 6, 15].map(day => Int(page_wanted(Day(day)))) == [0, 1, 2, 3, 4, 0, 4]
 
@@ -20,7 +15,7 @@ test "the infants want one spare each of three different creatures from the day'
 }
 
 test "your trade takes three spares and a turn, for a sealed packet that's the day's only one" {
-  var term = first_monday(132)
+  var term = after_opening(132)
   expect term.play(:trade_at_fence([0, 1, 1])) fails IllegalMove.not_their_price
   term.play(:trade_at_fence([0, 1, 3]))
   expect term.yours().copies[..6] == [1, 1, 0, 2, 0, 2] and term.yours().packets == 1
@@ -30,14 +25,14 @@ test "your trade takes three spares and a turn, for a sealed packet that's the d
 }
 
 test "there's no trade once recess is over, or in a term from before the fence" {
-  var late = first_monday(132), unfenced = replay(132, three_packets, has_fence: false)
+  var late = after_opening(132), unfenced = after_opening(132, has_fence: false)
   for _ in 0..3 { late.play(:buy_packet) }
   expect late.play(:trade_at_fence([0, 1, 3])) fails IllegalMove.no_time
   expect unfenced.play(:trade_at_fence([0, 1, 3])) fails IllegalMove.nothing_at_fence
 }
 
 test "everyone sees the three stickers, and still suspects and offers what they did" {
-  var term = first_monday(132)
+  var term = after_opening(132)
 
   // Dex is asked for a Snorkeel that you don't need, and Priya for her Fluffalo.
   for (partner, gives, gets) in [(Classmate.dex, 21, 1), (:priya, 0, 12)] {

@@ -1,6 +1,6 @@
 import ./classmates { collectors }
 import ./packets { TermNumber }
-import ./players { Style, moves_of }
+import ./players { Style, after_opening, moves_of }
 import ./playground { Playground }
 import ./stickers { Sticker, all_stickers }
 import ./term { IllegalMove, Move, Offer, Term, replay }
@@ -73,14 +73,8 @@ test "Dex gets hold of a sticker that he already has, once he thinks you're desp
   expect cornered > 10
 }
 
-// In term 132 your spares are Clampire (0), Snorkeel (1), two Bubblub (3), Quadropus (5) and
-// Pearrot (21).
-fn first_monday(number: TermNumber) -> Term {
-  replay(number, [:open_packet, :open_packet, :open_packet])
-}
-
 fn price_of(number: TermNumber, partner: Classmate, stickers: List<Sticker>) -> Term {
-  var term = first_monday(number)
+  var term = after_opening(number)
   term.play(:ask_price(partner, Bundle { stickers })) catch _ { panic("that can't be asked for") }
   term
 }
@@ -91,7 +85,7 @@ fn gain_by(term: Term, offer: Offer) -> Int {
 }
 
 test "asking a price takes a turn, moves nothing, and is remembered just as a refusal is" {
-  (earlier, term) = (first_monday(132), price_of(132, :priya, [10, 25]))
+  (earlier, term) = (after_opening(132), price_of(132, :priya, [10, 25]))
   expect term.turns_left == 2 and term.purse() == 120
   expect term.playground.hands == earlier.playground.hands
   var refused = copy earlier
@@ -109,7 +103,7 @@ test "asking a price takes a turn, moves nothing, and is remembered just as a re
 }
 
 test "a price can be asked only for one to four things that they could part with" {
-  var term = first_monday(132)
+  var term = after_opening(132)
   gets = each(
     Bundle {},
     Bundle { stickers: [10, 12, 16, 20, 22] },

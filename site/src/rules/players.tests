@@ -5,7 +5,7 @@ import ./haggling { max_bundle }
 import ./packets { TermNumber }
 import ./playground { Deal }
 import ./stickers { Bundle, all_stickers, page_of }
-import ./term { Move, Offer, Term }
+import ./term { Move, Offer, Term, replay }
 
 pub type Style =
   | ripper   // Opens packets, and never swaps.
@@ -13,6 +13,14 @@ pub type Style =
   | swapper  // Offers what the partner needs, takes counteroffers, and trades at any fence.
   | bundler  // Reads minds, to make swaps of many sizes. It keeps a packet sealed for them.
   | pricer   // Asks the price of what's missing, shakes on it, and trades at any fence.
+
+pub const three_packets: List<Move> = [:open_packet, :open_packet, :open_packet]
+
+// The first Monday, with your three starting packets open. In term 132 your spares are then
+// Clampire (0), Snorkeel (1), two Bubblub (3), Quadropus (5) and Pearrot (21).
+pub fn after_opening(number: TermNumber, has_fence: Bool = true) -> Term {
+  replay(number, three_packets, has_fence: has_fence)
+}
 
 // The moves of a whole term.
 pub fn moves_of(style: Style, number: TermNumber, has_fence: Bool = true) -> List<Move> {

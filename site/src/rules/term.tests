@@ -1,12 +1,8 @@
 import codec
 import sha256
 import ./classmates { collectors }
-import ./players { Style, moves_of }
+import ./players { Style, after_opening, moves_of }
 import ./stickers { Sticker, all_pages, all_stickers }
-
-fn after_opening(number: TermNumber) -> Term {
-  replay(number, [:open_packet, :open_packet, :open_packet], has_fence: false)
-}
 
 // An offer of a spare that Dex already has, for a sticker that he'd have to peel out.
 fn insulting_offer(term: Term) -> Offer {
@@ -28,7 +24,7 @@ test "a packet costs money and time, and pocket money comes on Mondays" {
 }
 
 test "a refused offer takes a turn, moves nothing and is remembered" {
-  var term = after_opening(1)
+  var term = after_opening(1, has_fence: false)
   offer = insulting_offer(term)
   hands = copy term.playground.hands
   for _ in 0..3 { term.play(:offer(offer)) }
@@ -41,7 +37,7 @@ test "a refused offer takes a turn, moves nothing and is remembered" {
 }
 
 test "an offer needs both sides, and can't be passed off as the classmate's own" {
-  var term = after_opening(1)
+  var term = after_opening(1, has_fence: false)
   offer = insulting_offer(term)
   expect term.play(:offer(Offer { ..offer, gives: Bundle {} })) fails IllegalMove.bad_offer
   expect term.play(:offer(Offer { ..offer, gets: Bundle {} })) fails IllegalMove.bad_offer
@@ -109,7 +105,7 @@ test "whoever has named a price takes that, or anything more generous" {
   var tried = 0
   for number in 1..=20 {
     for partner in Classmate.all {
-      var term = after_opening(number)
+      var term = after_opening(number, has_fence: false)
       (yours, theirs) = (term.yours().spares(), term.playground.hand(:classmate(partner)).spares())
       for asked in 1..=min(theirs.size, 3) {
         gives = Bundle { stickers: [yours.first() else continue] }
@@ -134,7 +130,7 @@ test "whoever has named a price takes that, or anything more generous" {
 }
 
 test "a price isn't met by paying less, asking for more, or going to someone else" {
-  var term = after_opening(1)
+  var term = after_opening(1, has_fence: false)
   first = Offer { partner: :dex, gives: Bundle { stickers: [0] }, gets: Bundle { stickers: [4] } }
   term.play(:offer(first))
   counter = term.proposal(:dex) else panic("there's no counteroffer")
@@ -237,37 +233,28 @@ fn story(term: Term) -> Text {
   lines.join("\n")
 }
 
-// This doesn't say that a rule is right. If it fails, a change has altered the games that people
-// have saved, so record the new digest only if that's meant.
-test "whole terms come out as they did when they were saved" {
-  digests = Style.all.map(style => {
-    stories = List.filled_by(10, it => {
-      story(
-        replay(
-          TermNumber(it + 1),
-          moves_of(style, TermNumber(it + 1), has_fence: false),
-          has_fence: false,
-        )
-      )
-    })
-
-    codec.hex(sha256.sha256(stories.join("\n"))[..4])
-  })
-
-  expect digests == ["18802fe3", "f9e95785", "435b84d8", "92a6c3f4", "5d5918ca"]
-}
-
-test "whole terms with the fence come out as they did when they were saved" {
-  digests = Style.all.map(style => {
+// For each style of play, a digest of how terms 1 to 10 come out.
+fn digests(has_fence: Bool) -> List<Text> {
+  Style.all.map(style => {
     stories = List.filled_by(10, it => {
       number = TermNumber(it + 1)
-      story(replay(number, moves_of(style, number)))
+      story(replay(number, moves_of(style, number, has_fence: has_fence), has_fence: has_fence))
     })
 
     codec.hex(sha256.sha256(stories.join("\n"))[..4])
   })
+}
 
-  expect digests == ["038b5fa1", "be3e0498", "b8a8bc11", "434f1bc3", "23a2aa53"]
+// This doesn't say that a rule is right. If it fails, a change has altered the games that people
+// have saved, so record the new digest only if that's meant.
+test "whole terms come out as they did when they were saved, with the fence or without" {
+  has_fence = each(false, true)
+  expect digests(has_fence)
+    == if has_fence {
+      ["038b5fa1", "be3e0498", "b8a8bc11", "434f1bc3", "23a2aa53"]
+    } else {
+      ["18802fe3", "f9e95785", "435b84d8", "92a6c3f4", "5d5918ca"]
+    }
 }
 
 // All that the classmates believe, say and hold.

@@ -1,27 +1,25 @@
 import test_tabs { BrowserTab, css, wait }
 import ../rules/classmates { Classmate }
-import ../rules/players { moves_of }
+import ../rules/players { moves_of, three_packets }
 import ../rules/stickers { Bundle }
 import ../rules/term { Move, Offer }
 import ../art/catalog
 import ../helpers {
-  album, buy_packets, every_bell, next_day, offer, offer_button, offer_move, pictured, resume,
-  saved_moves, talk_to, three_packets,
+  album, ask_price, buy_packets, every_bell, first_monday, meet, next_day, offer, offer_button,
+  offer_move, pictured, proposed, resume, saved_moves, talk_to,
 }
 
 with test_tabs
 
 fn refused_by_dex(wanted: Str) -> BrowserTab {
-  tab = resume(1, three_packets, has_fence: false)
-  talk_to(tab, "dex")
+  tab = meet("dex", 1, has_fence: false)
   offer(tab, ["Clampire"], [wanted])
   tab
 }
 
 test "a counteroffer does what it says, and takes no time" {
   tab = refused_by_dex("Crabbit")
-  expect tab.texts(css(".proposal p"))
-    == ["Dex's counteroffer: you give Clampire and Wickwisp for Crabbit."]
+  expect proposed(tab) == ["Dex's counteroffer: you give Clampire and Wickwisp for Crabbit."]
   expect pictured(tab, ".proposal") == [["Clampire", "Wickwisp"], ["Crabbit"]]
   tab.click("Shake on it")
   expect album(tab).has("Crabbit") and tab.texts(css(".spare-count")) == ["+1", "+1", "+1"]
@@ -38,11 +36,9 @@ test "a counteroffer can still be taken once recess is over" {
 }
 
 test "Otto takes his own counteroffer when you put it on the mat" {
-  tab = resume(1, three_packets, has_fence: false)
-  talk_to(tab, "otto")
+  tab = meet("otto", 1, has_fence: false)
   offer(tab, ["Clampire"], ["Orbowl"])
-  expect tab.texts(css(".proposal p"))
-    == ["Otto's counteroffer: you give Clampire and Batellite for Orbowl."]
+  expect proposed(tab) == ["Otto's counteroffer: you give Clampire and Batellite for Orbowl."]
   offer(tab, ["Batellite"], [])
   expect tab.texts(css("q")) == ["Deal! Deal! Deal!"] and album(tab).has("Orbowl")
   expect tab.is_visible("10 minutes of recess")
@@ -78,8 +74,7 @@ test "Dex's offer ends when you make him a different one" {
 fn withdrawal(tab: BrowserTab) -> List<Text> { tab.texts(css(".offer-bar .withdrawal-warning")) }
 
 test "the mat warns that a different offer will withdraw Otto's counteroffer" {
-  tab = resume(1, three_packets, has_fence: false)
-  talk_to(tab, "otto")
+  tab = meet("otto", 1, has_fence: false)
   for target in ["Give Clampire", "Ask for Orbowl"] { tab.click(target) }
   expect withdrawal(tab).is_empty()
   offer(tab, [], [])
@@ -136,15 +131,13 @@ test "the day after you ask, Dex comes to you with a price" {
   next_day(tab)
   expect tab.count(css(".psst")) == 1 and tab.count(css(".kid-dex .psst")) == 1
   expect tab.texts(css("q")) == ["Word is, someone's desperate for Comeow."]
-  expect tab.texts(css(".proposal p"))
-    == ["Dex's offer: you give Wickwisp and Batellite for Comeow."]
+  expect proposed(tab) == ["Dex's offer: you give Wickwisp and Batellite for Comeow."]
   tab.click("Shake on it")
   expect album(tab).has("Comeow") and tab.is_visible("15 minutes of recess")
 }
 
 test "Dex doesn't ask for Pearrots in return for the Pearrot that was your decoy" {
-  tab = resume(3, three_packets, has_fence: false)
-  talk_to(tab, "dex")
+  tab = meet("dex", 3, has_fence: false)
   offer(tab, ["Quadropus"], ["Donewt", "Pearrot"])
   next_day(tab)
   expect tab.attribute(css(".kid-dex .thought"), "aria-label") == "Dex suspects you need Pearrot"
@@ -152,19 +145,17 @@ test "Dex doesn't ask for Pearrots in return for the Pearrot that was your decoy
 }
 
 test "Dex doesn't put Moonmoo among other stickers in his price for Moonmoo" {
-  tab = resume(2, three_packets, has_fence: false)
-  talk_to(tab, "dex")
+  tab = meet("dex", 2, has_fence: false)
   offer(tab, ["Jellybrella"], ["Drizzlamb", "Moonmoo"])
   next_day(tab)
-  expect tab.texts(css(".proposal p")) == [
+  expect proposed(tab) == [
     "Dex's offer: you give Jellybrella, Bookwyrm, Comeow and Fluffalo for Moonmoo.",
     "You already have Moonmoo.",
   ]
 }
 
 test "Otto doesn't ask for the Orbowl that you've found since you asked him for one" {
-  tab = resume(1, three_packets, has_fence: false)
-  talk_to(tab, "otto")
+  tab = meet("otto", 1, has_fence: false)
   offer(tab, ["Clampire"], ["Orbowl"])
   next_day(tab)
   buy_packets(tab, 3)
@@ -174,13 +165,12 @@ test "Otto doesn't ask for the Orbowl that you've found since you asked him for 
   }
 
   next_day(tab)
-  expect tab.texts(css(".proposal p"))
+  expect proposed(tab)
     == ["Otto's offer: you give Donewt and Bumblebear for Orbowl.", "You already have Orbowl."]
 }
 
 test "a counteroffer doesn't ask for a creature that you asked for" {
-  tab = resume(1, three_packets, has_fence: false)
-  talk_to(tab, "otto")
+  tab = meet("otto", 1, has_fence: false)
   offer(tab, ["Batellite"], ["Pearrot", "Snorkeel"])
   expect tab.texts(css("q")) == ["Argh, almost!"]
   expect tab.count(css(".proposal")) == 0 and tab.count(css(".psst")) == 0
@@ -198,11 +188,9 @@ test "a swap of four for four fits a phone, as a counteroffer and on the last da
 
 test "a counteroffer that you leave is followed by an offer" {
   tab = refused_by_dex("Mothmoose")
-  expect tab.texts(css(".proposal p"))
-    == ["Dex's counteroffer: you give Clampire and Wickwisp for Mothmoose."]
+  expect proposed(tab) == ["Dex's counteroffer: you give Clampire and Wickwisp for Mothmoose."]
   next_day(tab)
-  expect tab.texts(css(".proposal p"))
-    == ["Dex's offer: you give Wickwisp and Batellite for Mothmoose."]
+  expect proposed(tab) == ["Dex's offer: you give Wickwisp and Batellite for Mothmoose."]
 }
 
 test "a saved game skips a swap of three Pearrots for one" {
@@ -241,7 +229,7 @@ test "the news is only of the day before" {
 }
 
 test "a gap in the album leads to those who have the sticker, spares first" {
-  tab = resume(1, three_packets, has_fence: false)
+  tab = first_monday(1, has_fence: false)
   expect tab.attribute("Find Snoozanova", "data-tip") == "Spare with Otto and Wren"
   expect tab.attribute("Find Jellybrella", "data-tip") == "No spares, but you could try Mabel"
   expect tab.attribute("Find Bubblub", "data-tip") == "Nobody has one to swap"
@@ -253,13 +241,6 @@ test "a gap in the album leads to those who have the sticker, spares first" {
     expect tab.is_visible("Now pick what you'd give for Snoozanova.")
   }
 }
-
-// In term 132 your spares are Clampire, Snorkeel, two Bubblub, Quadropus and Pearrot.
-fn first_monday(number: Int) -> BrowserTab { resume(number, three_packets) }
-
-fn ask_price(tab: BrowserTab, names: [Str]) { offer(tab, [], names) }
-
-fn proposed(tab: BrowserTab) -> List<Text> { tab.texts(css(".proposal p")) }
 
 test "a price takes five minutes to ask, is saved, and is free to shake on" {
   tab = first_monday(132)
@@ -283,43 +264,41 @@ test "a price takes five minutes to ask, is saved, and is free to shake on" {
 
 test "a price can have four things, and two of one creature" {
   tab = first_monday(132)
-  ask_price(tab, ["Drizzlamb"])
+  ask_price(tab, "priya", ["Drizzlamb"])
   expect proposed(tab)
     == ["Priya's offer: you give Quadropus, two Bubblub and Clampire for Drizzlamb."]
 }
 
 test "a price can be in sealed packets" {
   tab = resume(132, [])
-  talk_to(tab, "dex")
-  ask_price(tab, ["Snorkeel"])
+  ask_price(tab, "dex", ["Snorkeel"])
   expect proposed(tab) == ["Dex's offer: you give two sealed packets for Snorkeel."]
 }
 
 test "one price covers all that you've picked" {
   tab = first_monday(132)
-  talk_to(tab, "wren")
-  ask_price(tab, ["Radishark", "Fluffalo", "Drizzlamb"])
+  ask_price(tab, "wren", ["Radishark", "Fluffalo", "Drizzlamb"])
   expect proposed(tab)
     == ["Wren's offer: you give Quadropus for Radishark, Fluffalo and Drizzlamb."]
 }
 
 test "asking again withdraws their offer, and the mat warns of that" {
   tab = first_monday(132)
-  ask_price(tab, ["Fluffalo"])
+  ask_price(tab, "priya", ["Fluffalo"])
   expect proposed(tab) == ["Priya's offer: you give Quadropus for Fluffalo."]
   for name in ["Fluffalo", "Bumblebear"] { tab.click("Ask for {name}") }
   expect withdrawal(tab) == ["Asking will withdraw Priya's offer."]
-  ask_price(tab, [])
+  ask_price(tab, "priya", [])
   expect proposed(tab) == ["Priya's offer: you give Quadropus and Bubblub for Bumblebear."]
   tab.click("Give Pearrot")
   expect tab.texts(offer_button) == ["Offer 5 min"]
 }
 
 test "a price goes up as you keep asking, in a term from before the fence too" {
-  tab = resume(132, three_packets, has_fence: false)
+  tab = first_monday(132, has_fence: false)
   tab.click("Ask for Fluffalo")
   for price in ["Quadropus", "Quadropus and Bubblub", "Quadropus and Bubblub"] {
-    ask_price(tab, [])
+    ask_price(tab, "priya", [])
     expect proposed(tab) == ["Priya's offer: you give {price} for Fluffalo."]
   }
 
@@ -333,7 +312,7 @@ test "a price goes up as you keep asking, in a term from before the fence too" {
 
 test "with no spares, you've nothing to tempt them, but they still remember" {
   tab = first_monday(67)
-  ask_price(tab, ["Drizzlamb"])
+  ask_price(tab, "priya", ["Drizzlamb"])
   expect tab.texts(css("q")) == ["I've checked twice, and you've nothing to tempt me."]
   expect proposed(tab).is_empty() and tab.is_visible("10 minutes of recess")
   expect tab.has_text(css(".speech"), "Priya suspects you need Drizzlamb.")
@@ -341,20 +320,19 @@ test "with no spares, you've nothing to tempt them, but they still remember" {
 
 test "Dex names no price that he'd lose by, and his earlier one is still withdrawn" {
   tab = resume(132, [:open_packet, :open_packet])
-  talk_to(tab, "dex")
-  ask_price(tab, ["Snorkeel"])
+  ask_price(tab, "dex", ["Snorkeel"])
   expect proposed(tab) == [
     "Dex's offer: you give Clampire and a sealed packet for Snorkeel.",
     "You already have Snorkeel.",
   ]
-  ask_price(tab, ["Acornet", "Radishark", "Wickwisp"])
+  ask_price(tab, "dex", ["Acornet", "Radishark", "Wickwisp"])
   expect tab.texts(css("q")) == ["For that? The best you can spare is not enough."]
   expect proposed(tab).is_empty() and tab.is_visible("5 minutes of recess")
 }
 
 test "a price that's short of Priya's margin can be met on the mat, for free" {
   tab = first_monday(132)
-  ask_price(tab, ["Comeow"])
+  ask_price(tab, "priya", ["Comeow"])
   for name in ["Quadropus", "Bubblub", "Bubblub", "Clampire"] { tab.click("Add one {name}") }
   expect tab.texts(offer_button) == ["Offer free"]
   tab.click(offer_button)
@@ -363,9 +341,8 @@ test "a price that's short of Priya's margin can be met on the mat, for free" {
 
 test "a price goes, with its line, once you've swapped away the spare that it needs" {
   tab = first_monday(132)
-  ask_price(tab, ["Fluffalo"])
-  talk_to(tab, "wren")
-  ask_price(tab, ["Radishark", "Drizzlamb"])
+  ask_price(tab, "priya", ["Fluffalo"])
+  ask_price(tab, "wren", ["Radishark", "Drizzlamb"])
   expect pictured(tab, ".proposal")[0] == ["Quadropus"]
   tab.click("Shake on it")
   talk_to(tab, "priya")
@@ -414,8 +391,7 @@ test "a save that spends every turn of the term on asking prices opens" {
 
 test "Priya stops saying that you need Fluffalo once she's seen you get it, and her offer warns" {
   tab = first_monday(132)
-  talk_to(tab, "mabel")
-  ask_price(tab, ["Fluffalo"])
+  ask_price(tab, "mabel", ["Fluffalo"])
   next_day(tab)
   talk_to(tab, "priya")
   terms = "Priya's offer: you give Quadropus, Bubblub and Snorkeel for Fluffalo."
@@ -431,7 +407,7 @@ test "Priya stops saying that you need Fluffalo once she's seen you get it, and 
 test "a price for a sticker that you have says so, and so does a fooled classmate's offer" {
   tab = first_monday(132)
   next_day(tab)
-  ask_price(tab, ["Moonmoo"])
+  ask_price(tab, "priya", ["Moonmoo"])
   expect proposed(tab)
     == ["Priya's offer: you give Quadropus for Moonmoo.", "You already have Moonmoo."]
   next_day(tab)

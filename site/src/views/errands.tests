@@ -1,10 +1,8 @@
 import test_tabs { css, wait }
-import ../helpers { buy_packets, next_day, resume }
+import ../helpers { buy_button, buy_packets, next_day, resume }
 import ../rules/term { Move }
 
 with test_tabs
-
-const buy = css(".shop button")
 
 test "a packet costs 40p and five minutes, and arrives sealed" {
   tab = resume(1, [], has_fence: false)
@@ -15,13 +13,13 @@ test "a packet costs 40p and five minutes, and arrives sealed" {
   expect tab.attribute(css(".time-left"), "stroke-dasharray") == "2 3"
   buy_packets(tab, 2)
   expect tab.texts(css(".errand p")) == ["6 sealed packets", "0p to spend", "Recess is over"]
-  expect tab.is_disabled(buy) and not tab.is_disabled("Rip one open")
+  expect tab.is_disabled(buy_button) and not tab.is_disabled("Rip one open")
 }
 
 test "the shop is shut to you until Monday's pocket money" {
   tab = resume(1, [:buy_packet, :buy_packet, :buy_packet], has_fence: false)
   for _ in 0..4 { next_day(tab) }
-  expect tab.is_visible("Friday, week 1") and tab.is_disabled(buy)
+  expect tab.is_visible("Friday, week 1") and tab.is_disabled(buy_button)
   expect tab.count(css(".days .past")) == 4
   next_day(tab)
   expect tab.is_visible("Monday, week 2") and tab.is_visible("£1.20 to spend")
@@ -48,8 +46,8 @@ test "giving up asks first" {
 test "two tabs play the same term, and can't spend the same money" {
   first = resume(1, [:buy_packet, :buy_packet, :ring_bell], has_fence: false)
   second = test_tabs.open_tab("/")
-  first.click(buy)
-  expect second.is_visible("0p to spend") and second.is_disabled(buy)
+  first.click(buy_button)
+  expect second.is_visible("0p to spend") and second.is_disabled(buy_button)
 }
 
 test "the three tiles have equal margins to left and right, and hold what's in them" {

@@ -1,20 +1,12 @@
 import test_tabs { BrowserTab, css, open_tab }
 import ../helpers {
-  buy_packets, every_bell, next_day, offer, pictured, resume, saved_moves, talk_to, three_packets,
+  buy_button, buy_packets, every_bell, first_monday, next_day, offer, pick_for_infants, pictured,
+  proposed, resume, saved_moves, talk_to, trade_button,
 }
+import ../rules/players { three_packets }
 import ../rules/term { Move }
 
 with test_tabs
-
-const trade_button = css(".fence footer button")
-const buy = css(".shop button")
-
-// In term 132 you have two Clampire, two Snorkeel, three Bubblub and two Quadropus.
-fn first_monday(number: Int) -> BrowserTab { resume(number, three_packets) }
-
-fn pick(tab: BrowserTab, names: [Str]) {
-  for name in names { tab.click("Give the infants {name}") }
-}
 
 fn said(tab: BrowserTab) -> Text { tab.texts(css(".fence footer p"))[0] }
 
@@ -29,7 +21,7 @@ test "three spares of your choosing get a sealed packet, in five minutes and for
   expect tab.texts(css(".fence .spares"))
     == ["1 spare", "1 spare", "0 spares", "2 spares", "0 spares", "1 spare"]
   expect tab.count(css(".fence .packet-art")) == 1
-  pick(tab, ["Clampire", "Snorkeel", "Bubblub"])
+  pick_for_infants(tab, ["Clampire", "Snorkeel", "Bubblub"])
   expect said(tab) == "You give Clampire, Snorkeel and Bubblub for a sealed packet."
   tab.click(trade_button)
   for _ in 0..2 {
@@ -54,18 +46,18 @@ test "three spares of your choosing get a sealed packet, in five minutes and for
 test "you pick just three, and can change your mind" {
   tab = first_monday(132)
   expect said(tab) == "Pick three of your spares." and tab.is_disabled(trade_button)
-  pick(tab, ["Quadropus", "Snorkeel"])
+  pick_for_infants(tab, ["Quadropus", "Snorkeel"])
   expect said(tab) == "Pick one more." and tab.is_disabled(trade_button)
-  pick(tab, ["Clampire"])
+  pick_for_infants(tab, ["Clampire"])
   expect tab.is_disabled("Give the infants Bubblub")
-  pick(tab, ["Snorkeel", "Bubblub"])
+  pick_for_infants(tab, ["Snorkeel", "Bubblub"])
   tab.click(trade_button)
   expect saved_moves(tab) == three_packets + [Move.trade_at_fence([0, 3, 5])]
 }
 
 test "the fence won't trade once recess is over" {
   tab = first_monday(132)
-  pick(tab, ["Clampire", "Snorkeel", "Bubblub"])
+  pick_for_infants(tab, ["Clampire", "Snorkeel", "Bubblub"])
   buy_packets(tab, 3)
   expect said(tab) == "Recess is over, so there's no time to trade."
   expect on_offer(tab).is_empty() and tab.is_disabled(trade_button)
@@ -75,7 +67,7 @@ test "a swap can bring the creature that you're short of" {
   tab = first_monday(33)
   expect said(tab) == "You're one creature short." and on_offer(tab) == ["Jellybrella", "Crabbit"]
   offer(tab, ["Mothmoose"], ["Quadropus"])
-  pick(tab, ["Jellybrella", "Crabbit", "Quadropus"])
+  pick_for_infants(tab, ["Jellybrella", "Crabbit", "Quadropus"])
   tab.click(trade_button)
   for name in ["Jellybrella", "Crabbit", "Quadropus"] {
     expect tab.texts(css(".stuck", showing: name)) == [name]
@@ -94,28 +86,28 @@ test "the packet's having gone is said before being short, and that before the t
 test "a classmate's offer outlasts your trade, and warns if it now takes the album's copy" {
   tab = first_monday(132)
   offer(tab, ["Clampire"], ["Fluffalo"])
-  proposal = tab.texts(css(".proposal p"))
-  pick(tab, ["Clampire", "Snorkeel", "Bubblub"])
+  proposal = proposed(tab)
+  pick_for_infants(tab, ["Clampire", "Snorkeel", "Bubblub"])
   tab.click(trade_button)
-  expect tab.texts(css(".proposal p")) == proposal + ["This peels Clampire out of your album."]
+  expect proposed(tab) == proposal + ["This peels Clampire out of your album."]
   expect tab.texts(css(".summary")) == ["Shake on it, or make your own offer."]
   expect tab.texts(css(`.tile[aria-pressed="true"] .sticker`)) == ["Fluffalo"]
 }
 
 test "a spare that's swapped away is no longer picked, even when another turns up" {
   tab = first_monday(132)
-  pick(tab, ["Clampire", "Snorkeel", "Quadropus"])
+  pick_for_infants(tab, ["Clampire", "Snorkeel", "Quadropus"])
   offer(tab, ["Quadropus", "Bubblub"], ["Fluffalo"])
   expect picks(tab) == ["Clampire", "Snorkeel"] and tab.is_disabled(trade_button)
-  for target in [buy, "Rip one open", "Done"] { tab.click(target) }
+  for target in [buy_button, "Rip one open", "Done"] { tab.click(target) }
   expect on_offer(tab).has("Quadropus") and picks(tab) == ["Clampire", "Snorkeel"]
 }
 
 test "two tabs can't both have the day's packet" {
   tab = first_monday(132)
   other = open_tab("/")
-  pick(tab, ["Clampire", "Snorkeel", "Bubblub"])
-  pick(other, ["Snorkeel", "Bubblub", "Quadropus"])
+  pick_for_infants(tab, ["Clampire", "Snorkeel", "Bubblub"])
+  pick_for_infants(other, ["Snorkeel", "Bubblub", "Quadropus"])
   tab.click(trade_button)
   expect said(other) == "Today's packet has gone." and other.is_disabled(trade_button)
 }
@@ -167,7 +159,7 @@ test "the link shows just while you could trade" {
   expect short.is_visible(link)
   buy_packets(short, 2)
   expect not short.is_visible(link)
-  expect not resume(132, three_packets, has_fence: false).is_visible(link)
+  expect not first_monday(132, has_fence: false).is_visible(link)
 }
 
 fn marked(tab: BrowserTab) -> List<Text> { tab.texts(css(".pick:has(.for-fence) .tile")) }
@@ -208,7 +200,7 @@ test "the rules explain the fence, before a term and during one" {
 
 test "a term from before the fence has no fence, weekdays or marks" {
   tab = if each(false, true) {
-    resume(33, three_packets, has_fence: false)
+    first_monday(33, has_fence: false)
   } else {
     resume(1, [], has_fence: false)
   }

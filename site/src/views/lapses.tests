@@ -1,43 +1,33 @@
 // What the page says before a press that would end a classmate's offer, and after one has lapsed.
 import random
 import test_tabs { BrowserTab, css }
-import ../helpers { every_bell, next_day, offer, offer_move, resume, talk_to, three_packets }
+import ../helpers {
+  ask_price, buy_button, every_bell, first_monday, hint, next_day, offer, offer_move,
+  pick_for_infants, resume, talk_to, trade_button,
+}
 import ../rules/classmates { Classmate }
 import ../rules/packets { TermNumber }
+import ../rules/players { three_packets }
 import ../rules/stickers { Bundle }
 import ../rules/term { Move }
 
 with test_tabs
 
-const trade_button = css(".fence footer button")
 const lapsed = css(".lapsed")
-
-fn first_monday(number: Int) -> BrowserTab { resume(number, three_packets) }
-
-fn ask_price(tab: BrowserTab, who: Str, names: [Str]) {
-  talk_to(tab, who)
-  offer(tab, [], names)
-}
-
-fn pick(tab: BrowserTab, names: [Str]) {
-  for name in names { tab.click("Give the infants {name}") }
-}
 
 fn warning_in(tab: BrowserTab, place: Str) -> List<Text> {
   tab.texts(css("{place} .ending-warning"))
 }
 
-fn hint(tab: BrowserTab) -> Text { tab.texts(css(".summary"))[0] }
-
 test "the fence names those whose offers it would end, and each then says that it has lapsed" {
   tab = first_monday(132)
   ask_price(tab, "priya", ["Bumblebear"])
   ask_price(tab, "wren", ["Radishark", "Fluffalo", "Drizzlamb"])
-  pick(tab, ["Clampire", "Snorkeel", "Bubblub"])
+  pick_for_infants(tab, ["Clampire", "Snorkeel", "Bubblub"])
   expect warning_in(tab, ".fence").is_empty()
-  pick(tab, ["Bubblub"])
+  pick_for_infants(tab, ["Bubblub"])
   expect warning_in(tab, ".fence").is_empty()
-  pick(tab, ["Quadropus"])
+  pick_for_infants(tab, ["Quadropus"])
   expect warning_in(tab, ".fence") == ["This will end Priya's and Wren's offers."]
   tab.click(trade_button)
   for _ in 0..2 {
@@ -67,7 +57,7 @@ test "a handshake warns of another's offer that it would end, though you could s
 test "the fence warns of an offer that it would end, though you could still pay" {
   tab = first_monday(296)
   ask_price(tab, "dex", ["Thistlehog"])
-  pick(tab, ["Clampire", "Snorkeel", "Jellybrella"])
+  pick_for_infants(tab, ["Clampire", "Snorkeel", "Jellybrella"])
   expect warning_in(tab, ".fence") == ["This will end Dex's offer."]
 }
 
@@ -84,7 +74,7 @@ test "both buttons warn of ripping a packet that Dex wants, and buying one bring
   expect tab.count(css(".ending-warning")) == 0
   tab.click("Done")
   expect tab.texts(lapsed) == ["Dex's offer has lapsed."] and tab.count(css(".proposal")) == 0
-  tab.click(css(".shop button"))
+  tab.click(buy_button)
   expect tab.has_text(css(".proposal"), "two sealed packets for Snorkeel")
     and tab.count(lapsed) == 0
 }
@@ -101,7 +91,7 @@ test "there's no warning that a packet will end an offer by finishing a page, bu
 test "a lapsed offer is forgotten once you make that classmate an offer, or ask their price" {
   tab = first_monday(132)
   ask_price(tab, "priya", ["Bumblebear"])
-  pick(tab, ["Clampire", "Snorkeel", "Quadropus"])
+  pick_for_infants(tab, ["Clampire", "Snorkeel", "Quadropus"])
   tab.click(trade_button)
   expect tab.count(lapsed) == 1
   gives: List<Text> = each([], ["Pearrot"])
@@ -152,9 +142,9 @@ fn offering(tab: BrowserTab) -> List<Text> { tab.texts(css(".kid:has(.psst) stro
 
 // Where each button is, which is also where its warning is.
 table Press | place: Str  | button: Str {
-  shake     | ".proposal" | ".proposal button"
-  trade     | ".fence"    | ".fence footer button"
-  rip       | ".bag"      | ".bag button"
+  shake     | ".proposal" | "Shake on it"
+  trade     | ".fence"    | trade_button
+  rip       | ".bag"      | "Rip one open"
 }
 
 test "whatever the offers, a button warns of just those that pressing it turns out to end" {
@@ -170,9 +160,12 @@ test "whatever the offers, a button warns of just those that pressing it turns o
     tab = resume(number, moves)
     var others = offering(tab)
     if press == :shake { talk_to(tab, others.remove(number % 2).lower_ascii()) }
-    if press == :trade { pick(tab, tab.texts(css(".choice:enabled"))[..3]) }
+    if press == :trade {
+      pick_for_infants(tab, tab.texts(css(".choice:enabled"))[..3])
+    }
+
     warning = warning_in(tab, press.place)
-    tab.click(css(press.button))
+    tab.click(press.button)
     if press == :rip { tab.click("Done") }
 
     left = offering(tab)

@@ -1,8 +1,6 @@
 import test_tabs { css, open_tab, wait }
-import ../helpers {
-  every_bell, offer_move, pictured, pulled, resume, saved_moves, three_packets, two_swaps,
-}
-import ../rules/players { moves_of }
+import ../helpers { every_bell, offer_move, pictured, pulled, resume, saved_moves, two_swaps }
+import ../rules/players { moves_of, three_packets }
 import ../rules/term
 
 with test_tabs

@@ -1,9 +1,8 @@
 import test_tabs { BrowserTab, css, wait }
-import ../helpers { resume, saved_moves, three_packets }
+import ../helpers { buy_button, first_monday, resume, saved_moves }
+import ../rules/players { three_packets }
 
 with test_tabs
-
-const buy = css(".shop button")
 
 fn double_press(tab: BrowserTab, target: Str, is_finger: Bool) {
   if not is_finger { return tab.double_click(target) }
@@ -13,11 +12,11 @@ fn double_press(tab: BrowserTab, target: Str, is_finger: Bool) {
 }
 
 test "a double click or tap buys one packet, and a press a second later buys another" {
-  tab = resume(132, three_packets)
-  double_press(tab, buy, each(false, true))
+  tab = first_monday(132)
+  double_press(tab, buy_button, each(false, true))
   expect tab.texts(css(".errand p")) == ["1 sealed packet", "80p to spend", "10 minutes of recess"]
   wait(1s)
-  tab.click(buy)
+  tab.click(buy_button)
   expect tab.texts(css(".errand p")) == ["2 sealed packets", "40p to spend", "5 minutes of recess"]
 }
 
@@ -31,7 +30,7 @@ test "a double click on Rip another opens one packet, and shows it" {
 }
 
 test "the + and − under a sticker count both halves of a double click or tap" {
-  tab = resume(132, three_packets)
+  tab = first_monday(132)
   is_finger = each(false, true)
   double_press(tab, "Add one Bubblub", is_finger)
   expect tab.is_visible("You give 2 of 4")

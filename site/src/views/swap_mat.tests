@@ -1,25 +1,18 @@
 import random
 import test_tabs { BrowserTab, css, open_tab }
 import ../helpers {
-  album, next_day, offer, offer_button, resume, saved_moves, talk_to, three_packets,
+  album, buy_button, hint, meet, next_day, offer, offer_button, proposed, resume, saved_moves,
+  talk_to,
 }
-import ../rules/players { moves_of }
+import ../rules/players { moves_of, three_packets }
 import ../rules/stickers { Bundle }
 
 with test_tabs
 
 // In term 1, you have spares of Clampire, Snorkeel, Wickwisp and Batellite. Dex has spares of
 // Snorkeel, Glowsnail, Mothmoose, Tickatoo, Bananaconda and Drizzlamb.
-fn meet_dex() -> BrowserTab {
-  tab = resume(1, three_packets, has_fence: false)
-  talk_to(tab, "dex")
-  tab
-}
-
-fn offer_text(tab: BrowserTab) -> Text { tab.texts(css(".summary"))[0] }
-
 test "the piles show who needs what, and which are spares" {
-  tab = meet_dex()
+  tab = meet("dex", 1, has_fence: false)
   expect tab.texts(css(".pile-give .need .sticker"))
     == ["Wickwisp", "Batellite", "Quadropus", "Acornet", "Bumblebear"]
   expect tab.texts(css(".pile-give .need .where"))
@@ -33,49 +26,48 @@ test "the piles show who needs what, and which are spares" {
 }
 
 test "an accepted offer moves the stickers, takes five minutes and clears the mat" {
-  tab = meet_dex()
+  tab = meet("dex", 1, has_fence: false)
   offer(tab, ["Wickwisp"], ["Mothmoose"])
   expect tab.texts(css("q")) == ["Deal. No swapsies back."]
   expect album(tab).has("Mothmoose") and album(tab).has("Wickwisp") and tab.is_visible("11 of 30")
   expect tab.texts(css(".spare-count")) == ["+2", "+1", "+1"]
   expect tab.is_visible("10 minutes of recess")
-  expect offer_text(tab) == "Pick something from each side." and tab.is_disabled(offer_button)
+  expect hint(tab) == "Pick something from each side." and tab.is_disabled(offer_button)
 }
 
 test "a refused offer stays on the mat until the time runs out" {
-  tab = meet_dex()
+  tab = meet("dex", 1, has_fence: false)
   offer(tab, ["Clampire"], ["Comeow"])
   expect tab.texts(css("q")) == ["You'll have to do better than that."]
-  expect offer_text(tab) == "You give Clampire for Comeow." and tab.is_visible("10 of 30")
+  expect hint(tab) == "You give Clampire for Comeow." and tab.is_visible("10 of 30")
   offer(tab, [], [])
   expect tab.texts(css("q")) == ["Ha! Not in a million years."]
   offer(tab, [], [])
-  expect offer_text(tab) == "There's no time for another offer today."
-    and tab.is_disabled(offer_button)
+  expect hint(tab) == "There's no time for another offer today." and tab.is_disabled(offer_button)
   next_day(tab)
-  expect offer_text(tab) == "Shake on it, or make your own offer."
+  expect hint(tab) == "Shake on it, or make your own offer."
   expect tab.texts(css(".pile h3")) == ["You give 0 of 4", "You get 0 of 4"]
 }
 
 test "half an offer can't be made, and isn't carried to the next classmate" {
-  tab = meet_dex()
+  tab = meet("dex", 1, has_fence: false)
   tab.click("Give Clampire")
-  expect offer_text(tab) == "Now pick what you want for Clampire." and tab.is_disabled(offer_button)
+  expect hint(tab) == "Now pick what you want for Clampire." and tab.is_disabled(offer_button)
   talk_to(tab, "otto")
-  expect offer_text(tab) == "Pick something from each side."
+  expect hint(tab) == "Pick something from each side."
 }
 
 test "a side holds four things, and no sticker is on both sides" {
-  tab = meet_dex()
+  tab = meet("dex", 1, has_fence: false)
   for name in ["Clampire", "Snorkeel", "Wickwisp", "Batellite"] { tab.click("Give {name}") }
   expect tab.is_disabled("Give Acornet")
   tab.click("Ask for Snorkeel")
-  expect offer_text(tab) == "You give Clampire, Wickwisp and Batellite for Snorkeel."
+  expect hint(tab) == "You give Clampire, Wickwisp and Batellite for Snorkeel."
   expect not tab.is_disabled("Give Acornet")
 }
 
 test "you're warned before you peel a sticker out of your album" {
-  tab = meet_dex()
+  tab = meet("dex", 1, has_fence: false)
   tab.click("Give Wickwisp")
   expect tab.count(css(".peel-warning")) == 0
   tab.click("Give Acornet")
@@ -95,27 +87,21 @@ test "a packet that's been ripped open leaves the offer" {
   tab = resume(1, [:open_packet, :open_packet], has_fence: false)
   tab.click("Give sealed packet 1")
   tab.click("Ask for Crabbit")
-  expect offer_text(tab) == "You give a sealed packet for Crabbit."
+  expect hint(tab) == "You give a sealed packet for Crabbit."
   tab.click("Rip one open")
   tab.click("Done")
-  expect offer_text(tab) == "Now pick what you'd give for Crabbit."
+  expect hint(tab) == "Now pick what you'd give for Crabbit."
     and tab.texts(offer_button) == ["Ask their price 5 min"]
-  tab.click(css(".shop button"))
-  expect offer_text(tab) == "Now pick what you'd give for Crabbit."
+  tab.click(buy_button)
+  expect hint(tab) == "Now pick what you'd give for Crabbit."
 }
 
 test "a double click asks only once" {
-  tab = meet_dex()
+  tab = meet("dex", 1, has_fence: false)
   tab.click("Give Clampire")
   tab.click("Ask for Comeow")
   tab.double_click(offer_button)
   expect tab.is_visible("10 minutes of recess")
-}
-
-fn meet(name: Str, number: Int) -> BrowserTab {
-  tab = resume(number, three_packets, has_fence: false)
-  talk_to(tab, name)
-  tab
 }
 
 // Your spares of this creature and the copies that are picked, as its tile shows them.
@@ -126,7 +112,7 @@ fn counts(tab: BrowserTab, name: Str) -> List<Text> {
 fn stuck(tab: BrowserTab, name: Str) -> List<Text> { tab.texts(css(".stuck", showing: name)) }
 
 test "two of one spare can be swapped, and that's saved" {
-  tab = meet("dex", 4)
+  tab = meet("dex", 4, has_fence: false)
   expect stuck(tab, "Bubblub") == ["Bubblub +2"]
   for target in ["Give Bubblub", "Add one Bubblub"] { tab.click(target) }
   offer(tab, [], ["Snorkeel"])
@@ -138,7 +124,7 @@ test "two of one spare can be swapped, and that's saved" {
 }
 
 test "only spares can be picked for someone who has got the creature" {
-  tab = meet("otto", 3)
+  tab = meet("otto", 3, has_fence: false)
   expect counts(tab, "Pearrot") == ["3 spares", "0"]
   for _ in 0..3 { tab.click("Add one Pearrot") }
   expect tab.is_disabled("Add one Pearrot") and not tab.is_disabled("Add one Quadropus")
@@ -148,7 +134,7 @@ test "only spares can be picked for someone who has got the creature" {
 }
 
 test "the album's copy can be picked too for someone who lacks it, with a warning" {
-  tab = meet("priya", 3)
+  tab = meet("priya", 3, has_fence: false)
   for _ in 0..4 { tab.click("Add one Pearrot") }
   expect counts(tab, "Pearrot") == ["3 spares", "4"] and tab.is_visible("You give 4 of 4")
   expect tab.is_visible("This peels Pearrot out of your album.")
@@ -159,17 +145,17 @@ test "the album's copy can be picked too for someone who lacks it, with a warnin
 }
 
 test "copies are counted in words, and the small tiles on both sides show their names" {
-  tab = meet("priya", 3)
+  tab = meet("priya", 3, has_fence: false)
   for _ in 0..4 { tab.click("Add one Pearrot") }
   tab.click("Ask for Clampire")
-  expect offer_text(tab) == "You give four Pearrot for Clampire."
+  expect hint(tab) == "You give four Pearrot for Clampire."
   expect tab.texts(css(".pile-get .got .tile")).has("Snorkeel")
   talk_to(tab, "otto")
   expect tab.texts(css(".pile-give .got .tile")) == ["Quadropus", "Pearrot"]
 }
 
 test "even the longest name fits its small tile" {
-  tab = meet_dex()
+  tab = meet("dex", 1, has_fence: false)
   tab.resize(each(360, 1280), 740)
   expect tab.texts(css(".tile-name")).has("Bananaconda")
   expect not tab.overflows_horizontally(css(".got .tile"))
@@ -185,10 +171,9 @@ test "a finished page keeps its copy, even from someone who lacks it" {
 }
 
 test "a price of two of one creature can be met on the mat, for free" {
-  tab = meet("wren", 34)
+  tab = meet("wren", 34, has_fence: false)
   offer(tab, ["Glowsnail"], ["Bumblebear"])
-  expect tab.texts(css(".proposal p"))
-    == ["Wren's counteroffer: you give two Glowsnail for Bumblebear."]
+  expect proposed(tab) == ["Wren's counteroffer: you give two Glowsnail for Bumblebear."]
   tab.click("Add one Glowsnail")
   expect tab.texts(offer_button) == ["Offer free"]
   tab.click(offer_button)
@@ -197,7 +182,7 @@ test "a price of two of one creature can be met on the mat, for free" {
 }
 
 test "the keyboard adds and takes back copies, and keeps its place at either limit" {
-  tab = meet("otto", 3)
+  tab = meet("otto", 3, has_fence: false)
   tab.press_in("Give Pearrot", "enter")
   for key in ["tab", "tab", "enter", "space", "enter"] { tab.press(key) }
   expect counts(tab, "Pearrot")[1] == "3" and tab.is_focused("Add one Pearrot")
@@ -209,7 +194,7 @@ test "the keyboard adds and takes back copies, and keeps its place at either lim
 }
 
 test "a finger adds and takes back copies on a phone" {
-  tab = meet(each("otto", "priya"), 3)
+  tab = meet(each("otto", "priya"), 3, has_fence: false)
   tab.resize(360, 740)
   tab.scroll_by(css("html"), 0, 300)  // Otto's small tiles start out behind the Offer bar.
   for target in ["Give Pearrot", "Add one Pearrot", "Add one Pearrot", "Take back one Pearrot"] {
@@ -221,7 +206,7 @@ test "a finger adds and takes back copies on a phone" {
 }
 
 test "copies that another tab swaps away leave the mat" {
-  tab = meet("otto", 3)
+  tab = meet("otto", 3, has_fence: false)
   for _ in 0..3 { tab.click("Add one Pearrot") }
   other = open_tab("/")
   for _ in 0..2 { other.click("Add one Pearrot") }
@@ -300,6 +285,6 @@ test "packets are counted in words in a deal, and in figures in your bag" {
     tab.click(target)
   }
 
-  expect offer_text(tab) == "You give two sealed packets for Crabbit."
+  expect hint(tab) == "You give two sealed packets for Crabbit."
   expect tab.is_visible("3 sealed packets")
 }

@@ -1,8 +1,8 @@
 import test_tabs { BoundingBox, css }
-import ../helpers { every_bell, offer_move, pictured, resume, three_packets, two_swaps }
+import ../helpers { every_bell, offer_move, pictured, resume, two_swaps }
 import ../rules/classmates { Classmate }
 import ../rules/hindsight
-import ../rules/players { moves_of, sizes_of }
+import ../rules/players { moves_of, sizes_of, three_packets }
 import ../rules/stickers { all_stickers }
 import ../rules/term { Move, Term }
 

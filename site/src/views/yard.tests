@@ -1,7 +1,7 @@
 import test_tabs { BrowserTab, css }
-import ../helpers { next_day, offer_move, resume, talk_to, three_packets }
+import ../helpers { next_day, offer_move, resume, talk_to }
 import ../rules/classmates { Classmate }
-import ../rules/players { moves_of }
+import ../rules/players { moves_of, three_packets }
 import ../rules/term
 
 with test_tabs
