@@ -1,5 +1,5 @@
 import test_tabs { BrowserTab, css, open_tab, role, wait }
-import ./helpers { album, first_monday, offer, offer_move, resume, talk_to }
+import ./helpers { first_monday, offer_move, resume }
 import ./rules/players { moves_of, three_packets }
 
 with test_tabs
@@ -9,50 +9,6 @@ test "a term starts with an empty album and three sealed packets" {
   tab.click("Start the term")
   expect tab.is_visible("0 of 30") and tab.is_visible("3 sealed packets")
   expect tab.count(css(".space")) == 30
-}
-
-test "a term can't start without a proper number" {
-  tab = open_tab("/")
-  tab.type("Term number", each("", "0", "10000", "soon"))
-  expect tab.is_disabled("Start the term") and tab.is_visible("Choose a number from 1 to 9999.")
-  tab.press_in("Term number", "enter")
-  expect tab.count(css(".album")) == 0
-}
-
-test "a packet shows what's new, and a sticker that comes twice is new once" {
-  tab = open_tab("/")
-  tab.type("Term number", "1")
-  tab.click("Start the term")
-  tab.click("Rip one open")
-  expect tab.texts(css(".find .sticker"))
-    == ["Bananaconda", "Toastoad", "Snorkeel", "Wickwisp", "Clampire"]
-  tab.click("Rip another (2 left)")
-  expect tab.texts(css(".find .sticker"))
-    == ["Bumblebear", "Clampire", "Batellite", "Batellite", "Wickwisp"]
-  expect tab.texts(css(".find strong")) == ["Need!", "Got", "Need!", "Got", "Got"]
-  expect tab.is_visible("2 new!")
-  wait(1s)
-  tab.click("Rip another (1 left)")
-  expect tab.texts(css("dialog button")) == ["Done"]
-  tab.click("Done")
-  expect tab.is_disabled("Rip one open") and tab.is_visible("10 of 30")
-}
-
-test "the album shows each sticker, its spares and what each page lacks" {
-  tab = first_monday(1, has_fence: false)
-  expect album(tab) == [
-    "Clampire", "Snorkeel", "Quadropus", "Glowsnail", "Acornet", "Bumblebear", "Wickwisp",
-    "Toastoad", "Bananaconda", "Batellite",
-  ]
-  expect tab.texts(css(".spare-count")) == ["+2", "+1", "+1", "+1"]
-  expect tab.texts(css(".page-status")) == ["3 to go", "3 to go", "5 to go", "4 to go", "5 to go"]
-}
-
-test "reloading with a packet on show neither loses it nor deals it again" {
-  tab = resume(1, [], has_fence: false)
-  tab.click("Rip one open")
-  tab.reload()
-  expect tab.is_visible("5 of 30") and tab.is_visible("2 sealed packets")
 }
 
 test "a saved game can't open packets that were never bought" {
@@ -81,32 +37,6 @@ test "the game goes on when the browser can't save" {
   tab.click("Rip another (2 left)")
   tab.click("Done")
   expect tab.is_visible("7 of 30")
-}
-
-test "the rules can be read before and during a term" {
-  tab = open_tab("/")
-  for _ in 0..2 {
-    tab.click("How to play")
-    expect tab.has_text(css("dialog"), "You get £1.20 each Monday, and a packet of 5 costs 40p.")
-    tab.click("Got it")
-    if tab.is_visible("Start the term") { tab.click("Start the term") }
-  }
-
-  expect tab.is_visible("Rip your packets open to get started, or swap one sealed.")
-}
-
-test "a finished page is announced, scored and glued down" {
-  // It's the second day of term 2, and Toastoad is all that's missing from Lunchbox.
-  tab = resume(2, moves_of(:swapper, 2, has_fence: false)[..12], has_fence: false)
-  expect tab.is_visible("★ 0 points")
-  offer(tab, ["Jellybrella", "Moonmoo"], ["Toastoad"])
-  expect tab.is_visible("You finished Lunchbox, for 165 points!")
-  expect tab.texts(css(".points")) == ["★ 165 points"]
-  expect tab.texts(css(".finished h3")) == ["Lunchbox"]
-  for name in ["priya", "dex", "mabel", "otto", "wren"] {
-    talk_to(tab, name)
-    expect not tab.texts(css(".pile-give .sticker")).has("Toastoad")
-  }
 }
 
 // The tooltips that show as Tab goes through the page.

@@ -1,8 +1,8 @@
 import random
 import test_tabs { BrowserTab, css, open_blank_tab, open_tab, role, wait }
 import ./helpers {
-  buy_button, every_bell, first_monday, next_day, offer_button, offer_move, pulled, resume,
-  saved_moves, trade_button,
+  buy_button, every_bell, first_monday, next_day, offer_button, offer_move, resume, saved_moves,
+  trade_button,
 }
 import ./rules/players { moves_of, three_packets }
 import ./views/words
@@ -321,40 +321,4 @@ test "a packet that's on show is put away when another tab ends the day or the t
   expect tab.count(css(".find")) == 5
   for target in clicks { other.click(target) }
   expect tab.count(css(".find")) == 0
-}
-
-fn ring_every_bell(tab: BrowserTab) {
-  for _ in 0..14 { next_day(tab) }
-  tab.click("End the term")
-}
-
-fn points(tab: BrowserTab) -> List<Text> {
-  names = tab.texts(css(".standings td:nth-child(2)"))
-  scores = tab.texts(css(".standings td:last-child"))
-  List.filled_by(names.size, row => "{names[row]} {scores[row]}")
-}
-
-const with_fence: List<Text> = [
-  "Otto 440", "Dex 420", "Mabel 270", "Wren 125", "Priya 100", "You 0",
-]
-
-test "a term from before the fence plays on without it, and has it when it's tried again" {
-  tab = resume(1, [], has_fence: false)
-  ring_every_bell(tab)
-  expect points(tab) == ["Dex 420", "Mabel 270", "Wren 125", "Otto 115", "You 0", "Priya 0"]
-  expect pulled(tab).sum() == 315
-
-  for target in ["Try this term again", "Start again"] { tab.click(target) }
-  tab.reload()
-  ring_every_bell(tab)
-  expect points(tab) == with_fence and pulled(tab).sum() == 355
-}
-
-test "a term that's started from the cover has the fence, whose stickers are still counted" {
-  tab = open_tab("/")
-  tab.type("Term number", "1")
-  tab.click("Start the term")
-  ring_every_bell(tab)
-  expect points(tab) == with_fence and pulled(tab).sum() == 355
-  expect tab.texts(css(".tier li", showing: "Drizzlamb"))[0].contains("×28")
 }

@@ -4,6 +4,14 @@ with test_tabs
 
 const warning = "In this term, some creature may never turn up."
 
+test "a term can't start without a proper number" {
+  tab = open_tab("/")
+  tab.type("Term number", each("", "0", "10000", "soon"))
+  expect tab.is_disabled("Start the term") and tab.is_visible("Choose a number from 1 to 9999.")
+  tab.press_in("Term number", "enter")
+  expect tab.count(css(".album")) == 0
+}
+
 test "the cover warns of a term that isn't complete, and says nothing else about it" {
   tab = open_tab("/")
   for number in ["10", "16", "9998"] {

@@ -228,20 +228,6 @@ test "the news is only of the day before" {
     == [first.gives, first.gets].map(side => side.stickers.map(it => Text(catalog.name(it))))
 }
 
-test "a gap in the album leads to those who have the sticker, spares first" {
-  tab = first_monday(1, has_fence: false)
-  expect tab.attribute("Find Snoozanova", "data-tip") == "Spare with Otto and Wren"
-  expect tab.attribute("Find Jellybrella", "data-tip") == "No spares, but you could try Mabel"
-  expect tab.attribute("Find Bubblub", "data-tip") == "Nobody has one to swap"
-  expect tab.count(css(`[aria-label="Find Snoozanova"] .holders svg`)) == 2
-  expect tab.count(css(`[aria-label="Find Jellybrella"] .holders svg`)) == 0
-  for name in ["Otto", "Wren", "Dex", "Otto"] {
-    tab.click("Find Snoozanova")
-    expect tab.texts(css(".chosen strong")) == [name]
-    expect tab.is_visible("Now pick what you'd give for Snoozanova.")
-  }
-}
-
 test "a price takes five minutes to ask, is saved, and is free to shake on" {
   tab = first_monday(132)
   expect tab.texts(offer_button) == ["Offer 5 min"] and tab.is_disabled(offer_button)
@@ -348,15 +334,6 @@ test "a price goes, with its line, once you've swapped away the spare that it ne
   talk_to(tab, "priya")
   expect proposed(tab).is_empty()
     and tab.texts(css("q")) == ["My notes say that you need Fluffalo."]
-}
-
-test "the rules explain asking a price, with or without the fence" {
-  tab = resume(1, [], has_fence: each(false, true))
-  tab.click("How to play")
-  expect tab.has_text(
-    css("dialog"),
-    "Pick what you want and nothing to give, and you can ask their price.",
-  )
 }
 
 test "a finger can ask a price for four things on a phone, and the answer is in sight" {

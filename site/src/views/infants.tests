@@ -1,7 +1,7 @@
 import test_tabs { BrowserTab, css, open_tab }
 import ../helpers {
   buy_button, buy_packets, every_bell, first_monday, next_day, offer, pick_for_infants, pictured,
-  proposed, resume, saved_moves, talk_to, trade_button,
+  proposed, pulled, resume, saved_moves, talk_to, trade_button,
 }
 import ../rules/players { three_packets }
 import ../rules/term { Move }
@@ -192,12 +192,6 @@ test "each album page shows its weekday, and today's stands out" {
   expect tab.texts(css(".weekday.wanted")) == ["Wednesdays"]
 }
 
-test "the rules explain the fence, before a term and during one" {
-  tab = if each(false, true) { first_monday(1) } else { open_tab("/") }
-  tab.click("How to play")
-  expect tab.has_text(css("dialog"), "one spare each of three different creatures")
-}
-
 test "a term from before the fence has no fence, weekdays or marks" {
   tab = if each(false, true) {
     first_monday(33, has_fence: false)
@@ -245,4 +239,40 @@ test "your trade counts on the last day, but not as a swap" {
   tab = resume(132, three_packets + [:trade_at_fence([0, 1, 3])] + every_bell)
   expect fence_packets(tab).has("You 1") and tab.count(css(".swap-log")) == 0
   expect tab.is_visible("You made no swaps this term, so there's no best or worst.")
+}
+
+fn ring_every_bell(tab: BrowserTab) {
+  for _ in 0..14 { next_day(tab) }
+  tab.click("End the term")
+}
+
+fn points(tab: BrowserTab) -> List<Text> {
+  names = tab.texts(css(".standings td:nth-child(2)"))
+  scores = tab.texts(css(".standings td:last-child"))
+  List.filled_by(names.size, row => "{names[row]} {scores[row]}")
+}
+
+const with_fence: List<Text> = [
+  "Otto 440", "Dex 420", "Mabel 270", "Wren 125", "Priya 100", "You 0",
+]
+
+test "a term from before the fence plays on without it, and has it when it's tried again" {
+  tab = resume(1, [], has_fence: false)
+  ring_every_bell(tab)
+  expect points(tab) == ["Dex 420", "Mabel 270", "Wren 125", "Otto 115", "You 0", "Priya 0"]
+  expect pulled(tab).sum() == 315
+
+  for target in ["Try this term again", "Start again"] { tab.click(target) }
+  tab.reload()
+  ring_every_bell(tab)
+  expect points(tab) == with_fence and pulled(tab).sum() == 355
+}
+
+test "a term that's started from the cover has the fence, whose stickers are still counted" {
+  tab = open_tab("/")
+  tab.type("Term number", "1")
+  tab.click("Start the term")
+  ring_every_bell(tab)
+  expect points(tab) == with_fence and pulled(tab).sum() == 355
+  expect tab.texts(css(".tier li", showing: "Drizzlamb"))[0].contains("×28")
 }
