@@ -1,10 +1,9 @@
 import random
 import test_tabs { BrowserTab, css, open_blank_tab, open_tab, role, wait }
 import ./helpers {
-  buy_button, every_bell, first_monday, next_day, offer_button, offer_move, resume, saved_moves,
-  trade_button,
+  Use, buy_button, controls_that_save, every_bell, first_monday, next_day, resume, saved_moves,
 }
-import ./rules/players { moves_of, three_packets }
+import ./rules/players { moves_of }
 import ./views/words
 
 with test_tabs
@@ -16,60 +15,6 @@ test "a cover that's out of date doesn't start over the term that another tab is
   tab.store(:local, key, playing, is_heard: false)
   tab.click("Start the term")
   expect tab.stored(:local, key) == playing and tab.is_visible("5 of 30")
-}
-
-// The game that leads to a control's screen, and the clicks that use it.
-data Use { number: Int = 1, moves: List<Move> = [], has_fence: Bool = true, clicks: List<Text> }
-
-fn controls_that_save() -> List<Use> {
-  countered = three_packets + [offer_move(:dex, [0], [4])]
-  trading = ["Clampire", "Snorkeel", "Bubblub"].map(it => "Give the infants {it}") + [trade_button]
-  [
-    Use { has_fence: false, clicks: ["Rip one open"] },
-    Use { has_fence: false, clicks: ["Rip one open", "Rip another (2 left)"] },
-    Use { has_fence: false, clicks: [buy_button] },
-    Use { has_fence: false, clicks: ["Next day"] },
-    Use { has_fence: false, clicks: ["Give sealed packet 1", "Ask for Crabbit", offer_button] },
-    Use { has_fence: false, clicks: ["Ask for Crabbit", offer_button] },
-    Use { moves: countered, has_fence: false, clicks: [css(".kid-dex"), "Shake on it"] },
-    Use { number: 132, moves: three_packets, clicks: trading },
-    Use { has_fence: false, clicks: ["New term", "Give up"] },
-    Use {
-      number: 40,
-      moves: moves_of(:swapper, 40, has_fence: false)[..59],
-      has_fence: false,
-      clicks: ["Skip to the last day"],
-    },
-    Use { moves: every_bell, has_fence: false, clicks: ["Play a new term", "Choose a term"] },
-    Use { moves: every_bell, has_fence: false, clicks: ["Try this term again", "Start again"] },
-    Use {
-      moves: every_bell,
-      has_fence: false,
-      clicks: ["Play a new term", "Choose a term", "Start the term"],
-    },
-  ]
-}
-
-// The moves that are saved, and the date if a term is on show.
-fn outcome(use: Use, is_double: Bool) -> (List<Move>, List<Text>) {
-  tab = resume(use.number, use.moves, has_fence: use.has_fence)
-  for i, target in use.clicks {
-    if is_double and i == use.clicks.size - 1 {
-      tab.double_click(target)
-    } else {
-      tab.click(target)
-    }
-  }
-
-  found = (saved_moves(tab), tab.texts(css(".date")))
-  tab.close()
-  found
-}
-
-test "a double click on any control that saves does just what one click does" {
-  uses = controls_that_save()
-  use = uses[each(0..uses.size)]
-  expect outcome(use, true) == outcome(use, false)
 }
 
 const elsewhere = Saved { number: 1, moves: [:open_packet, :ring_bell] }

@@ -2,7 +2,7 @@
 import json { Json }
 import test_tabs { BrowserTab, css, open_blank_tab, wait }
 import ./rules/classmates { Classmate }
-import ./rules/players { three_packets }
+import ./rules/players { moves_of, three_packets }
 import ./rules/stickers { Bundle, Sticker }
 import ./rules/term { Move, Offer }
 
@@ -124,4 +124,36 @@ pub fn pictured(tab: BrowserTab, selector: Str) -> List<List<Text>> {
 // The number under each creature on the last day.
 pub fn pulled(tab: BrowserTab) -> List<Int> {
   tab.texts(css(".pulled")).filter_map(text => text.replace("×", "").to_int())
+}
+
+// The game that leads to a control's screen, and the clicks that use it.
+pub data Use { number: Int = 1, moves: List<Move> = [], has_fence: Bool = true, clicks: List<Text> }
+
+pub fn controls_that_save() -> List<Use> {
+  countered = three_packets + [offer_move(:dex, [0], [4])]
+  trading = ["Clampire", "Snorkeel", "Bubblub"].map(it => "Give the infants {it}") + [trade_button]
+  [
+    Use { has_fence: false, clicks: ["Rip one open"] },
+    Use { has_fence: false, clicks: ["Rip one open", "Rip another (2 left)"] },
+    Use { has_fence: false, clicks: [buy_button] },
+    Use { has_fence: false, clicks: ["Next day"] },
+    Use { has_fence: false, clicks: ["Give sealed packet 1", "Ask for Crabbit", offer_button] },
+    Use { has_fence: false, clicks: ["Ask for Crabbit", offer_button] },
+    Use { moves: countered, has_fence: false, clicks: [css(".kid-dex"), "Shake on it"] },
+    Use { number: 132, moves: three_packets, clicks: trading },
+    Use { has_fence: false, clicks: ["New term", "Give up"] },
+    Use {
+      number: 40,
+      moves: moves_of(:swapper, 40, has_fence: false)[..59],
+      has_fence: false,
+      clicks: ["Skip to the last day"],
+    },
+    Use { moves: every_bell, has_fence: false, clicks: ["Play a new term", "Choose a term"] },
+    Use { moves: every_bell, has_fence: false, clicks: ["Try this term again", "Start again"] },
+    Use {
+      moves: every_bell,
+      has_fence: false,
+      clicks: ["Play a new term", "Choose a term", "Start the term"],
+    },
+  ]
 }

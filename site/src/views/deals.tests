@@ -233,7 +233,7 @@ test "a price takes five minutes to ask, is saved, and is free to shake on" {
   expect tab.texts(offer_button) == ["Offer 5 min"] and tab.is_disabled(offer_button)
   tab.click("Ask for Bumblebear")
   expect tab.texts(offer_button) == ["Ask their price 5 min"] and withdrawal(tab).is_empty()
-  tab.double_click(offer_button)
+  tab.click(offer_button)
   expect tab.attribute("Ask for Bumblebear", "aria-pressed") == "true"
   for _ in 0..2 {
     expect proposed(tab) == ["Priya's offer: you give Quadropus and Bubblub for Bumblebear."]

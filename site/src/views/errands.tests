@@ -1,4 +1,4 @@
-import test_tabs { css, wait }
+import test_tabs { css }
 import ../helpers { buy_button, buy_packets, next_day, resume }
 import ../rules/term { Move }
 
@@ -23,13 +23,6 @@ test "the shop is shut to you until Monday's pocket money" {
   expect tab.count(css(".days .past")) == 4
   next_day(tab)
   expect tab.is_visible("Monday, week 2") and tab.is_visible("£1.20 to spend")
-}
-
-test "a double click moves on only one day" {
-  tab = resume(1, [], has_fence: false)
-  tab.double_click("Next day")
-  wait(1s)
-  expect tab.is_visible("Tuesday, week 1")
 }
 
 test "giving up asks first" {

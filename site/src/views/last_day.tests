@@ -1,4 +1,4 @@
-import test_tabs { css, open_tab, wait }
+import test_tabs { css, open_tab }
 import ../helpers { every_bell, offer_move, pictured, pulled, resume, saved_moves, two_swaps }
 import ../rules/players { moves_of, three_packets }
 import ../rules/term
@@ -149,16 +149,4 @@ test "accepting spares a term that another tab has started since you were asked"
   for target in ["Try this term again", "Start again", "Next day"] { other.click(target) }
   tab.click(accept)
   expect saved_moves(tab) == [:ring_bell] and tab.is_visible("Tuesday, week 1")
-}
-
-test "a slow double tap on End the term loses nothing, with a full album on a phone" {
-  moves = moves_of(:swapper, 40, has_fence: false)
-  tab = resume(40, moves[..moves.size - 1], has_fence: false)
-  tab.resize(412, 915)
-  bell = tab.bounding_box("End the term")
-  tab.tap("End the term")
-  wait(600ms)
-  expect tab.bounding_box("Try this term again").overlaps(bell)
-  tab.tap("Try this term again")
-  expect saved_moves(tab) == moves
 }

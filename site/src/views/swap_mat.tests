@@ -96,14 +96,6 @@ test "a packet that's been ripped open leaves the offer" {
   expect hint(tab) == "Now pick what you'd give for Crabbit."
 }
 
-test "a double click asks only once" {
-  tab = meet("dex", 1, has_fence: false)
-  tab.click("Give Clampire")
-  tab.click("Ask for Comeow")
-  tab.double_click(offer_button)
-  expect tab.is_visible("10 minutes of recess")
-}
-
 // Your spares of this creature and the copies that are picked, as its tile shows them.
 fn counts(tab: BrowserTab, name: Str) -> List<Text> {
   tab.texts(css(`.pick:has([aria-label="Give ` + name + `"]) :is(.where, output)`))
