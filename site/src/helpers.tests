@@ -52,6 +52,11 @@ pub fn next_day(tab: BrowserTab) {
   wait(1s)
 }
 
+pub fn ring_every_bell(tab: BrowserTab) {
+  for _ in 0..14 { next_day(tab) }
+  tab.click("End the term")
+}
+
 pub fn buy_packets(tab: BrowserTab, count: Int) {
   for _ in 0..count {
     tab.click(buy_button)

@@ -1,6 +1,7 @@
 import test_tabs { css }
 import ../helpers { album, first_monday, offer, resume, talk_to }
 import ../rules/players { moves_of }
+import ../rules/packets { TermNumber }
 
 with test_tabs
 
@@ -40,4 +41,18 @@ test "a finished page is announced, scored and glued down" {
     talk_to(tab, name)
     expect not tab.texts(css(".pile-give .sticker")).has("Toastoad")
   }
+}
+
+// What the album's cover says after this many of the swapper's moves.
+fn count_after(number: TermNumber, made: Int) -> List<Text> {
+  moves = moves_of(:swapper, number, has_fence: false)
+  resume(number, moves[..made], has_fence: false).texts(css(".album-count"))
+}
+
+const one_to_go = "Just the last sticker to go!"
+
+test "the album says that there's one sticker to go, until the term ends or it's complete" {
+  whole = moves_of(:swapper, 3, has_fence: false).size
+  expect count_after(3, whole - 1) == [one_to_go] and count_after(3, whole) == ["29 of 30"]
+  expect count_after(40, 58) == [one_to_go] and count_after(40, 59) == ["Complete!"]
 }

@@ -1,5 +1,5 @@
 import test_tabs { css, open_tab, wait }
-import ../helpers { resume }
+import ../helpers { buy_packets, first_monday, resume }
 
 with test_tabs
 
@@ -20,6 +20,19 @@ test "a packet shows what's new, and a sticker that comes twice is new once" {
   expect tab.texts(css("dialog button")) == ["Done"]
   tab.click("Done")
   expect tab.is_disabled("Rip one open") and tab.is_visible("10 of 30")
+}
+
+test "a packet with nothing new says so, and leaves the album's count as it was" {
+  tab = first_monday(9)
+  expect tab.texts(css(".album-count")) == ["12 of 30"]
+  buy_packets(tab, 1)
+  tab.click("Rip one open")
+  expect tab.texts(css(".find .sticker"))
+    == ["Sockodile", "Toastoad", "Bumblebear", "Pearrot", "Toastoad"]
+  expect tab.texts(css(".find strong")) == ["Got", "Got", "Got", "Got", "Got"]
+  expect tab.texts(css(".opened h2")) == ["Got, got, got, got… got."]
+  tab.click("Done")
+  expect tab.texts(css(".album-count")) == ["12 of 30"]
 }
 
 test "reloading with a packet on show neither loses it nor deals it again" {

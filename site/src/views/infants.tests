@@ -1,7 +1,7 @@
 import test_tabs { BrowserTab, css, open_tab }
 import ../helpers {
   buy_button, buy_packets, every_bell, first_monday, next_day, offer, pick_for_infants, pictured,
-  proposed, pulled, resume, saved_moves, talk_to, trade_button,
+  proposed, pulled, resume, ring_every_bell, saved_moves, talk_to, trade_button,
 }
 import ../rules/players { three_packets }
 import ../rules/term { Move }
@@ -53,6 +53,20 @@ test "you pick just three, and can change your mind" {
   pick_for_infants(tab, ["Snorkeel", "Bubblub"])
   tab.click(trade_button)
   expect saved_moves(tab) == three_packets + [Move.trade_at_fence([0, 3, 5])]
+}
+
+test "you can start choosing while you're short, but the fence still says that you're short" {
+  tab = first_monday(2)
+  expect said(tab) == "You're two creatures short."
+  pick_for_infants(tab, ["Jellybrella"])
+  expect picks(tab) == ["Jellybrella"]
+  expect said(tab) == "You're two creatures short." and tab.is_disabled(trade_button)
+}
+
+test "with one spare chosen, the fence asks for two more" {
+  tab = first_monday(132)
+  pick_for_infants(tab, ["Clampire"])
+  expect said(tab) == "Pick two more."
 }
 
 test "the fence won't trade once recess is over" {
@@ -239,11 +253,6 @@ test "your trade counts on the last day, but not as a swap" {
   tab = resume(132, three_packets + [:trade_at_fence([0, 1, 3])] + every_bell)
   expect fence_packets(tab).has("You 1") and tab.count(css(".swap-log")) == 0
   expect tab.is_visible("You made no swaps this term, so there's no best or worst.")
-}
-
-fn ring_every_bell(tab: BrowserTab) {
-  for _ in 0..14 { next_day(tab) }
-  tab.click("End the term")
 }
 
 fn points(tab: BrowserTab) -> List<Text> {

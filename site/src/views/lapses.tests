@@ -2,7 +2,7 @@
 import random
 import test_tabs { BrowserTab, css }
 import ../helpers {
-  ask_price, buy_button, every_bell, first_monday, hint, next_day, offer, offer_move,
+  ask_price, buy_button, every_bell, first_monday, hint, next_day, offer, offer_button, offer_move,
   pick_for_infants, resume, talk_to, trade_button,
 }
 import ../rules/classmates { Classmate }
@@ -52,6 +52,19 @@ test "a handshake warns of another's offer that it would end, though you could s
   expect warning_in(tab, ".proposal") == ["This will end Mabel's offer."]
   talk_to(tab, "mabel")
   expect tab.is_visible("Shake on it") and warning_in(tab, ".proposal").is_empty()
+}
+
+test "the same handshake on the mat is free, and ends the other offer with no warning" {
+  tab = first_monday(42)
+  ask_price(tab, "mabel", ["Snorkeel"])
+  ask_price(tab, "otto", ["Bubblub"])
+  tab.click("Add one Drizzlamb")
+  expect tab.texts(offer_button) == ["Offer free"]
+  expect tab.texts(css(".offer-bar p")) == ["You give Drizzlamb for Bubblub."]
+  tab.click(offer_button)
+  expect tab.is_visible("5 minutes of recess")
+  talk_to(tab, "mabel")
+  expect tab.texts(lapsed) == ["Mabel's offer has lapsed."]
 }
 
 test "the fence warns of an offer that it would end, though you could still pay" {

@@ -1,5 +1,8 @@
 import test_tabs { css, open_tab }
-import ../helpers { every_bell, offer_move, pictured, pulled, resume, saved_moves, two_swaps }
+import ../helpers {
+  every_bell, first_monday, offer, offer_move, pictured, pulled, resume, ring_every_bell,
+  saved_moves, two_swaps,
+}
 import ../rules/players { moves_of, three_packets }
 import ../rules/term
 
@@ -62,6 +65,17 @@ test "a single swap isn't called both best and worst" {
   )
   expect tab.texts(css(".swap-card h3")) == ["Your only swap"] and tab.is_visible("+5p")
   expect tab.is_visible("You asked for Comeow 2 times. It was uncommon all along.")
+}
+
+test "a swap of equal worth is even, and the album's gaps lead to nobody once term is over" {
+  tab = first_monday(132)
+  offer(tab, ["Quadropus"], ["Fluffalo"])
+  expect tab.count(css(".space .holders svg")) > 0
+  ring_every_bell(tab)
+  expect tab.texts(css(".swap-card :is(h3, .profit, p)"))
+    == ["Your only swap", "even", "You gave Quadropus, worth 5p, for Fluffalo, worth 5p."]
+  expect tab.attribute("Find Crabbit", "data-tip") == "This one got away"
+  expect tab.count(css(".space .holders svg")) == 0
 }
 
 test "a full album scores each page by its day, and the bonus" {

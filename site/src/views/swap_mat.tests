@@ -1,8 +1,8 @@
 import random
 import test_tabs { BrowserTab, css, open_tab }
 import ../helpers {
-  album, buy_button, hint, meet, next_day, offer, offer_button, proposed, resume, saved_moves,
-  talk_to,
+  album, buy_button, buy_packets, hint, meet, next_day, offer, offer_button, proposed, resume,
+  saved_moves, talk_to,
 }
 import ../rules/players { moves_of, three_packets }
 import ../rules/stickers { Bundle }
@@ -279,4 +279,13 @@ test "packets are counted in words in a deal, and in figures in your bag" {
 
   expect hint(tab) == "You give two sealed packets for Crabbit."
   expect tab.is_visible("3 sealed packets")
+}
+
+test "the mat shows four sealed packets at most, and all four can be picked" {
+  tab = resume(132, [])
+  buy_packets(tab, 2)
+  expect tab.texts(css(".bag p")) == ["5 sealed packets"]
+  expect tab.count(css(".tile.sealed")) == 4
+  for packet in 1..=4 { tab.click("Give sealed packet {packet}") }
+  expect hint(tab) == "Now pick what you want for four sealed packets."
 }

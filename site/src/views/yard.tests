@@ -1,5 +1,5 @@
 import test_tabs { BrowserTab, css }
-import ../helpers { next_day, offer_move, resume, talk_to }
+import ../helpers { first_monday, next_day, offer, offer_move, resume, talk_to }
 import ../rules/classmates { Classmate }
 import ../rules/players { moves_of, three_packets }
 import ../rules/term
@@ -45,4 +45,25 @@ test "each classmate's tag has their own points" {
   expect not points.has(board.points(:you))
   expect resume(2, moves, has_fence: false).texts(css(".name-tag small"))
     == points.map(it => "★ {it}")
+}
+
+fn faces(tab: BrowserTab) -> List<Text> {
+  Classmate.all.filter_map(who => tab.attribute(css(".kid-{who.name} .portrait svg"), "data-mood"))
+}
+
+test "Priya looks doubtful at a near miss, and pleased once you shake on her counteroffer" {
+  tab = first_monday(132)
+  expect faces(tab)[0] == "calm"
+  offer(tab, ["Clampire"], ["Fluffalo"])
+  expect tab.texts(css("q")) == ["Close, but I've done the sums."] and faces(tab)[0] == "doubtful"
+  tab.click("Shake on it")
+  expect faces(tab)[0] == "pleased"
+}
+
+test "Priya scorns a hopeless offer, and the next day she and Dex look sly" {
+  tab = first_monday(132)
+  offer(tab, ["Clampire"], ["Comeow"])
+  expect tab.texts(css("q")) == ["That's not even nearly fair."] and faces(tab)[0] == "scornful"
+  next_day(tab)
+  expect faces(tab) == ["sly", "sly", "calm", "calm", "calm"]
 }
