@@ -115,13 +115,3 @@ pub fn fence_goes_alike(a: Term, b: Term) -> ProofOnly<Bool> {
 
   proof_only(next_a.has_same_class(next_b) and next_a.fence_trades == next_b.fence_trades)
 }
-
-// What the partner says to an offer, and what the class believes afterward.
-fn reaction(shown: OnShow, bench: Bench, offer: Deal) -> (Remark, Bench) {
-  proved require haggling.can_be_answered(shown, bench, offer)
-
-  var after = bench
-  remark = haggling.answer(shown, edit after, offer)
-  if remark == :handshake { watch_swap(edit after, offer) }
-  (remark, after)
-}
