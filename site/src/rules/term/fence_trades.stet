@@ -83,6 +83,7 @@ spec fn Term.trades_after_bell(self) -> [FenceTrade] {
   if @is_packet_at_fence() and bid is some(trade) { @fence_trades + [trade] } else { @fence_trades }
 }
 
+// The bench once everyone has seen what the infants were given.
 spec fn having_all_seen(bench: Bench, gives: [Sticker]) -> Bench {
   var after = bench
   after.show_everyone(gives)

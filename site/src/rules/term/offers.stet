@@ -49,13 +49,15 @@ fn tally(edit times: [Size; sticker_count], asked: Bundle) {
   for sticker in asked.stickers { times[sticker] += 1 }
 }
 
+// The bench once the partner has seen what you're holding out.
 spec fn having_seen(bench: Bench, offer: Offer) -> Bench {
   var shown = bench
   shown.show_yours(offer.partner, offer.gives.stickers)
   shown
 }
 
-// What the partner says to an offer, and what the class believes afterward.
+// What the partner says to an offer, and what the class believes afterward. Only a claim uses this,
+// but as a spec function it makes that claim several times slower to prove.
 fn reaction(shown: OnShow, bench: Bench, offer: Deal) -> (Remark, Bench) {
   proved require haggling.can_be_answered(shown, bench, offer)
 

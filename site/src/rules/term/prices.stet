@@ -45,8 +45,9 @@ spec fn Term.has_answered(self, partner: Classmate, gets: Bundle) -> Bool {
   }
 }
 
-fn having_remembered(bench: Bench, partner: Classmate, gets: Bundle) -> Bench {
-  proved require bench.mind(partner).has_room_for(gets.stickers)
+// The bench once the partner has dwelt on what you asked for.
+spec fn having_remembered(bench: Bench, partner: Classmate, gets: Bundle) -> Bench {
+  require bench.mind(partner).has_room_for(gets.stickers)
 
   var after = bench
   after.remember_request(partner, gets.stickers)

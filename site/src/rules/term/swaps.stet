@@ -42,7 +42,8 @@ spec fn Term.has_swapped(self, deal: Deal, earlier: Term, bench: Bench) -> Bool 
     and swap.day == earlier.day
 }
 
-fn having_watched(bench: Bench, deal: Deal) -> Bench {
+// The bench once everyone has watched this swap.
+spec fn having_watched(bench: Bench, deal: Deal) -> Bench {
   var after = bench
   watch_swap(edit after, deal)
   after
