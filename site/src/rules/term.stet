@@ -188,8 +188,14 @@ pub fn Term.play(edit self, move: Move) {
   claim fails == (old @objection_to(move) is not none)
   claim if fails { identical(self, old self) }
 
-  // Nothing that anyone does changes the odds, or what's in any packet.
-  claim @playground.run == old @playground.run
+  // What each move does. These are spelled out in the move's own part.
+  claim if succeeds and move == :buy_packet { @has_bought_packet(old self) }
+  claim if succeeds and move == :open_packet { @has_opened_packet(old self) }
+  claim if succeeds and move is :offer(offer) { @has_made_offer(offer, old self) }
+  claim if succeeds and move is :accept(offer) { @has_accepted(offer, old self) }
+  claim if succeeds and move is :ask_price(who, gets) { @has_asked_price(who, gets, old self) }
+  claim if succeeds and move is :trade_at_fence(gives) { @has_visited_fence(gives, old self) }
+  claim if succeeds and move == :ring_bell { @has_rung_bell(old self) }
 
   // An offer, a price, a purchase or the fence takes a turn, and only the bell brings a new day.
   claim if succeeds {
@@ -203,120 +209,20 @@ pub fn Term.play(edit self, move: Move) {
 
   claim if succeeds { @is_over == (move == :ring_bell and old @day == term_days) }
 
-  // You pay only when you buy, and then one new packet goes into your bag.
-  claim if succeeds and move == :buy_packet {
-    @packets_bought == old @packets_bought + 1
-      and @yours().follows(Bundle {}, Bundle { packets: 1 }, old @yours())
-  } else {
-    @packets_bought == old @packets_bought
-  }
+  // No other move spends your money, counts as asking for a sticker, or brings a trade.
+  claim if move != :buy_packet { @packets_bought == old @packets_bought }
+  claim if move is not :offer(_) | :ask_price(_, _) { @times_asked == old @times_asked }
+  claim if move is not :trade_at_fence(_) | :ring_bell { @fence_trades == old @fence_trades }
 
-  // You get the next packet in your row, whatever you're missing.
-  claim if succeeds and move == :open_packet {
-    next = PacketId { seat: 0, number: old @playground.opened_by(:you) }
-    found = Bundle { stickers: @playground.run.packet(next) }
-    @yours().follows(Bundle { packets: 1 }, found, old @yours())
-  }
-
-  // Nobody looks up a rarity, or into a packet before it's opened.
+  // Nobody changes the odds, looks up a rarity, or looks into a packet before it's opened.
+  claim @playground.run == old @playground.run
   claim never uses PrintRun.rarity
   claim never uses PrintRun.packet except [Playground.open_packet]
   claim if move is not :open_packet | :ring_bell { PrintRun.packet never called }
 
-  // Buying and opening are private, so they tell your classmates nothing.
-  claim if move is :buy_packet | :open_packet {
-    identical(@bench, old @bench)
-      and @remarks == old @remarks
-      and @swaps == old @swaps
-      and every who: Classmate {
-        @playground.hand(:classmate(who)) == old @playground.hand(:classmate(who))
-      }
-  }
-
-  // Nobody takes anything of yours overnight, or puts a swap down to you.
-  claim if move == :ring_bell { @your_swaps() == old @your_swaps() }
-  claim if move == :ring_bell and not @is_over { @yours() == old @yours() }
-  claim if move == :ring_bell { @yours().keeps_stickers_of(old @yours()) }
-
-  // You've asked for a sticker just as often as it's been in your offers, or you've asked its
-  // price.
-  claim every it: Sticker {
-    asked = match move {
-      :offer(offer) if succeeds => offer.gets.copies_of(it)
-      :ask_price(_, gets) if succeeds => gets.copies_of(it)
-      else => 0
-    }
-
-    @times_asked[it] == (old @times_asked)[it] + asked
-  }
-
   // Every swap, even on the bus, goes through Term.swap, which asks the bench as it then stands.
+  // Every trade at the fence goes through Term.trade_at_fence in the same way.
   claim never uses Playground.swap except [Term.swap]
-
-  // A classmate who has proposed a deal weighs it again when you take it up.
-  claim if succeeds and move is :accept(offer) {
-    @has_swapped(old @on_their_terms(offer), old self, old @bench)
-  }
-
-  // Shaking on one classmate's offer withdraws nobody else's.
-  claim if succeeds and move is :accept(offer) {
-    every who: Classmate {
-      @remark(who) == if who == offer.partner { :handshake } else { old @remark(who) }
-    }
-  }
-
-  // Your offer is taken just if it pays, once they've seen what you're holding out.
-  claim if succeeds and move is :offer(offer) {
-    (bench, who) = (having_seen(old @bench, offer), offer.partner)
-    if bench.mind(who).accepts(old @playground.hand(:classmate(who)), offer.gets, offer.gives) {
-      @has_swapped(offer.deal(), old self, bench) and @remark(who) == :handshake
-    } else {
-      identical(@playground, old @playground)
-        and @swaps == old @swaps
-        and @remark(who) is :refusal(_, _)
-    }
-  }
-
-  // Asking a price moves nothing. It's remembered, and whatever they said before is withdrawn.
-  claim if succeeds and move is :ask_price(partner, gets) {
-    identical(@playground, old @playground)
-      and @purse() == old @purse()
-      and @swaps == old @swaps
-      and identical(@bench, having_remembered(old @bench, partner, gets))
-      and @has_answered(partner, gets)
-      and every other: Classmate { other == partner or @remark(other) == old @remark(other) }
-  }
-
-  // Shaking on a price takes nothing out of your album.
-  claim if succeeds
-      and move is :accept(offer)
-      and old @remark(offer.partner) is :price(_)
-      and old @proposal(offer.partner) == offer {
-    every it: Sticker { @yours().has(it) or not (old @yours()).has(it) }
-  }
-
-  // At the fence you get a packet for just the three that you chose, and nobody's offer is
-  // withdrawn.
-  claim if succeeds and move is :trade_at_fence(gives) {
-    @has_traded(FenceTrade { day: old @day, who: :you, gives }, old self)
-      and @remarks == old @remarks
-  }
-
-  // Otherwise only the bell brings a trade. It's a classmate's, who gains by what they believed
-  // then.
-  claim if move is not :trade_at_fence(_) | :ring_bell { @fence_trades == old @fence_trades }
-  claim if succeeds and move == :ring_bell { @fence_trades == old @trades_after_bell() }
-  claim if move == :ring_bell and @fence_trades != old @fence_trades {
-    @fence_trades.last() is some(trade)
-      and trade.who is :classmate(who)
-      and fence.is_willing(
-        (old @bench).mind(who),
-        old @playground.hand(trade.who),
-        trade.gives,
-        old @day,
-      )
-  }
-
   claim never uses Playground.give_to_infants except [Term.trade_at_fence]
 
   if @objection_to(move) is some(objection) { fail objection }

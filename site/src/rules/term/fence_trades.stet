@@ -62,6 +62,26 @@ fn Term.trade_at_fence(edit self, trade: FenceTrade) {
   @fence_trades.push(trade)
 }
 
+// You've had a packet for just the three that you chose, and nobody's proposal is withdrawn.
+spec fn Term.has_visited_fence(self, gives: [Sticker], earlier: Term) -> Bool {
+  @has_traded(FenceTrade { day: earlier.day, who: :you, gives }, earlier)
+    and @remarks == earlier.remarks
+}
+
+// Any trade that the bell has brought is a classmate's, who gained by what they believed then.
+spec fn Term.has_traded_at_bell(self, earlier: Term) -> Bool {
+  @fence_trades == earlier.trades_after_bell()
+    and (@fence_trades == earlier.fence_trades
+      or (@fence_trades.last() is some(trade)
+        and trade.who is :classmate(who)
+        and fence.is_willing(
+          earlier.bench.mind(who),
+          earlier.playground.hand(trade.who),
+          trade.gives,
+          earlier.day,
+        )))
+}
+
 // Just this trade has been made since `earlier`. It's on record, though not as a swap. Every album
 // is as it was, and so is every suspicion.
 spec fn Term.has_traded(self, trade: FenceTrade, earlier: Term) -> Bool {

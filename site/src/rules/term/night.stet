@@ -76,3 +76,12 @@ fn Term.end_term(edit self) {
 
   @is_over = true
 }
+
+// Nobody has taken anything of yours overnight, or put a swap down to you. Your hand has changed
+// only if the term has ended, when your packets are opened.
+spec fn Term.has_rung_bell(self, earlier: Term) -> Bool {
+  @your_swaps() == earlier.your_swaps()
+    and (@is_over or @yours() == earlier.yours())
+    and @yours().keeps_stickers_of(earlier.yours())
+    and @has_traded_at_bell(earlier)
+}

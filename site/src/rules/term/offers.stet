@@ -49,6 +49,29 @@ fn tally(edit times: [Size; sticker_count], asked: Bundle) {
   for sticker in asked.stickers { times[sticker] += 1 }
 }
 
+// Your offer has been taken just if it paid, once they'd seen what you were holding out.
+spec fn Term.has_made_offer(self, offer: Offer, earlier: Term) -> Bool {
+  require earlier.is_well_formed(offer)
+
+  (bench, who) = (having_seen(earlier.bench, offer), offer.partner)
+  pays = bench.mind(who).accepts(earlier.playground.hand(:classmate(who)), offer.gets, offer.gives)
+  @has_tallied(offer.gets, earlier)
+    and if pays {
+      @has_swapped(offer.deal(), earlier, bench) and @remark(who) == :handshake
+    } else {
+      identical(@playground, earlier.playground)
+        and @swaps == earlier.swaps
+        and @remark(who) is :refusal(_, _)
+    }
+}
+
+// Each sticker counts as asked for once more for each copy in the request.
+spec fn Term.has_tallied(self, request: Bundle, earlier: Term) -> Bool {
+  every it: Sticker {
+    @times_asked[it] == earlier.times_asked[it] + request.copies_of(it)
+  }
+}
+
 // The bench once the partner has seen what you're holding out.
 spec fn having_seen(bench: Bench, offer: Offer) -> Bench {
   var shown = bench

@@ -31,6 +31,19 @@ fn Term.ask_price(edit self, partner: Classmate, gets: Bundle) {
   @remarks[Int(partner)] = haggling.quote(OnShow.of(@playground), @bench, partner, gets)
 }
 
+// Nothing has moved. Your request is remembered, and their answer replaces what they said before.
+spec fn Term.has_asked_price(self, partner: Classmate, gets: Bundle, earlier: Term) -> Bool {
+  require earlier.turns_left > 0 and earlier.can_ask_for(partner, gets)
+
+  identical(@playground, earlier.playground)
+    and @purse() == earlier.purse()
+    and @swaps == earlier.swaps
+    and @has_tallied(gets, earlier)
+    and identical(@bench, having_remembered(earlier.bench, partner, gets))
+    and @has_answered(partner, gets)
+    and every other: Classmate { other == partner or @remark(other) == earlier.remark(other) }
+}
+
 // They've named a price for just these, which you can shake on, or said why there's none.
 spec fn Term.has_answered(self, partner: Classmate, gets: Bundle) -> Bool {
   has_something = @yours().packets > 0

@@ -109,3 +109,15 @@ fn Term.shake_on(edit self, deal: Deal) {
   @swap(deal)
   @remarks[Int(deal.partner)] = :handshake
 }
+
+// They've weighed the deal again and made it, and nobody else's proposal is withdrawn. If it was
+// just the price that they'd named, nothing has left your album.
+spec fn Term.has_accepted(self, offer: Offer, earlier: Term) -> Bool {
+  was_price =
+    earlier.remark(offer.partner) is :price(_) and earlier.proposal(offer.partner) == offer
+  @has_swapped(earlier.on_their_terms(offer), earlier, earlier.bench)
+    and (every who: Classmate {
+      @remark(who) == if who == offer.partner { :handshake } else { earlier.remark(who) }
+    })
+    and (not was_price or every it: Sticker { @yours().has(it) or not earlier.yours().has(it) })
+}

@@ -82,3 +82,27 @@ fn Term.open_all_packets(edit self, who: Collector) {
 
   for _ in 0..@playground.hand(who).packets { @open_packet(who) }
 }
+
+// You've paid for one new packet, which has gone into your bag.
+spec fn Term.has_bought_packet(self, earlier: Term) -> Bool {
+  @packets_bought == earlier.packets_bought + 1
+    and @yours().follows(Bundle {}, Bundle { packets: 1 }, earlier.yours())
+    and @has_kept_private(earlier)
+}
+
+// You've got the next packet in your row, whatever you were missing.
+spec fn Term.has_opened_packet(self, earlier: Term) -> Bool {
+  next = PacketId { seat: 0, number: earlier.playground.opened_by(:you) }
+  found = Bundle { stickers: @playground.run.packet(next) }
+  @yours().follows(Bundle { packets: 1 }, found, earlier.yours()) and @has_kept_private(earlier)
+}
+
+// Buying and opening are private, so they tell your classmates nothing.
+spec fn Term.has_kept_private(self, earlier: Term) -> Bool {
+  identical(@bench, earlier.bench)
+    and @remarks == earlier.remarks
+    and @swaps == earlier.swaps
+    and every who: Classmate {
+      @playground.hand(:classmate(who)) == earlier.playground.hand(:classmate(who))
+    }
+}
