@@ -56,6 +56,9 @@ pub type Term {
   pub readonly times_asked: [Size; sticker_count] = [0; sticker_count],
   remarks: [Remark; classmate_count] = [Remark.nothing; classmate_count],
 }
+  // Only the bell moves the calendar on, and no recess is longer than any other.
+  claim every method except [play, end_day] { @day == old @day }
+  claim @turns_left <= turns_a_recess
   // You never spend money that you haven't been given yet.
   claim @packets_bought * packet_price <= pocket_money_by(@day)
   // You've had a packet for each that you paid for, besides those you started with or traded for.
@@ -67,34 +70,9 @@ pub type Term {
   // No packet is free. Between them, the five classmates buy three a day.
   claim @playground.handed_out
     == collector_count * starting_packets + @packets_bought + 3 * @day + @fence_trades.size
-  // The infants give at most one packet a day, and only for three creatures from that day's page.
-  claim @has_fence or @fence_trades.is_empty()
-  claim every later in 0..@fence_trades.size {
-    every earlier in 0..later { @fence_trades[earlier].day < @fence_trades[later].day }
-  }
-  claim every trade in @fence_trades {
-    trade.day <= @day and fence.is_the_price(trade.gives, trade.day)
-  }
-  claim if @fence_trades.last() is some(trade) { @fence_trades.size <= trade.day }
-  // They have just what those trades gave them.
-  claim every it: Sticker {
-    @playground.infants.copies[it]
-      == @fence_trades.sum(trade => trade.gives.count(given => given == it))
-  }
-  claim every method { @has_fence == old @has_fence }
-  claim @turns_left <= turns_a_recess
   // Nobody goes home for the holidays with a packet still sealed.
   claim if @is_over {
     every who: Collector { @playground.hand(who).packets == 0 }
-  }
-  // Nobody suspects more than your asking has given away, so never a gap that you've kept quiet.
-  claim every who: Classmate {
-    every it: Sticker {
-      @bench.mind(who).suspicion[it] <= suspicion_per_ask * @times_asked[it]
-    }
-  }
-  claim every it: Sticker {
-    @times_asked[it] <= max_bundle * (turns_a_recess * @day - @turns_left)
   }
   // Each side of a swap has one to four things, whoever thought of it.
   claim every swap in @swaps { fits_the_mat(swap.deal) }
@@ -110,6 +88,35 @@ pub type Term {
     }
   }
   claim every swap in @swaps { swap.deal.asker == :you or not swap.deal.waives_margin }
+  // Nobody suspects more than your asking has given away, so never a gap that you've kept quiet.
+  claim every who: Classmate {
+    every it: Sticker {
+      @bench.mind(who).suspicion[it] <= suspicion_per_ask * @times_asked[it]
+    }
+  }
+  // Each turn asks for four stickers at most. This isn't a limit that a player meets. It lets the
+  // proofs show that neither the tally nor a suspicion can outgrow stickers.max_count.
+  claim every it: Sticker {
+    @times_asked[it] <= max_bundle * (turns_a_recess * @day - @turns_left)
+  }
+  // A term has the fence throughout, or never has a trade there.
+  claim every method { @has_fence == old @has_fence }
+  claim @has_fence or @fence_trades.is_empty()
+  // The infants give at most one packet a day, and only for three creatures from that day's page.
+  claim every later in 0..@fence_trades.size {
+    every earlier in 0..later { @fence_trades[earlier].day < @fence_trades[later].day }
+  }
+  claim every trade in @fence_trades {
+    trade.day <= @day and fence.is_the_price(trade.gives, trade.day)
+  }
+  // So there are no more trades than days. It's said here for the proofs, which need it to show
+  // that the packets handed out never pass packets.packets_in_a_row.
+  claim if @fence_trades.last() is some(trade) { @fence_trades.size <= trade.day }
+  // The infants have just what those trades gave them.
+  claim every it: Sticker {
+    @playground.infants.copies[it]
+      == @fence_trades.sum(trade => trade.gives.count(given => given == it))
+  }
   // The pages that score are just those that are finished.
   claim every who: Collector {
     every page: Page {
@@ -118,8 +125,6 @@ pub type Term {
   }
   // A page scores by the day on which it's finished, and that never changes.
   claim every method { @scoreboard.adds_to(old @scoreboard, old @day, @day) }
-  // Only the bell moves the calendar on.
-  claim every method except [play, end_day] { @day == old @day }
 
 // Every term that a player starts has the fence. Only a save from before there was one lacks it.
 pub fn Term.new(number: TermNumber, has_fence: Bool = true) -> Term {
