@@ -28,7 +28,7 @@ pub fn pocket_money_by(day: Day) -> Int {
   week(day) * weekly_pence
 }
 
-// A page earns more the sooner it's finished, so waiting for a better price has a cost.
+// A page earns more the sooner it's finished, so waiting for a better deal has a cost.
 pub fn page_points(day: Day) -> Int { points_a_page + (term_days - day) * points_a_spare_day }
 
 expect weekday(1) == "Monday" and weekday(10) == "Friday" and weekday(11) == "Monday"

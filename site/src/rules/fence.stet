@@ -34,8 +34,8 @@ pub fn spares_wanted(hand: Hand, day: Day) -> List<Sticker> {
   stickers.stickers_on(page_wanted(day)).filter(it => hand.spares_of(it) > 0)
 }
 
-// These are three different creatures from the day's page.
-pub spec fn is_the_price(gives: [Sticker], day: Day) -> Bool {
+// These are what the infants want: three different creatures from the day's page.
+pub spec fn are_wanted(gives: [Sticker], day: Day) -> Bool {
   gives.size == 3
     and gives[0] != gives[1]
     and gives[0] != gives[2]
@@ -45,7 +45,7 @@ pub spec fn is_the_price(gives: [Sticker], day: Day) -> Bool {
 
 pub fn can_pay(hand: Hand, gives: [Sticker], day: Day) -> Bool {
   claim never panics
-  claim result == (is_the_price(gives, day) and every it in gives { hand.copies[it] >= 2 })
+  claim result == (are_wanted(gives, day) and every it in gives { hand.copies[it] >= 2 })
 
   [a, b, c] = gives else return false
   wanted = spares_wanted(hand, day)

@@ -16,7 +16,7 @@ test "the infants want one spare each of three different creatures from the day'
 
 test "your trade takes three spares and a turn, for a sealed packet that's the day's only one" {
   var term = after_opening(132)
-  expect term.play(:trade_at_fence([0, 1, 1])) fails IllegalMove.not_their_price
+  expect term.play(:trade_at_fence([0, 1, 1])) fails IllegalMove.wrong_spares
   term.play(:trade_at_fence([0, 1, 3]))
   expect term.yours().copies[..6] == [1, 1, 0, 2, 0, 2] and term.yours().packets == 1
   expect term.purse() == 120 and term.turns_left == 2 and term.swaps.is_empty()

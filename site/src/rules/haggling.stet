@@ -1,6 +1,10 @@
 // How classmates come up with deals. Nothing here has to be trusted: these are only suggestions,
 // and the playground refuses any that a classmate wouldn't gain by, or that has the same creature
 // on both sides.
+//
+// In the code, an "offer" is a deal that you put to a classmate, and a "proposal" is one that they
+// put to you. That's a morning's "pitch", a "counteroffer" after a refusal, or the "price" that
+// they name when you ask for it. The page calls any proposal their offer.
 import ./bench { Bench }
 import ./classmates { Classmate }
 import ./mind { most_worth }
@@ -39,7 +43,7 @@ pub spec fn fits_the_mat(deal: Deal) -> Bool {
   1 <= deal.gives.size() <= max_bundle and 1 <= deal.gets.size() <= max_bundle
 }
 
-// The partner could part with what's asked for, and the price isn't over the limit.
+// The partner could part with what's asked for, and wouldn't be given too many things.
 spec fn can_be_weighed(shown: OnShow, deal: Deal) -> Bool {
   shown.hand(:classmate(deal.partner)).can_give(deal.gets) and deal.gives.size() <= max_bundle
 }
@@ -51,7 +55,7 @@ pub spec fn can_be_answered(shown: OnShow, bench: Bench, offer: Deal) -> Bool {
 }
 
 // It's still the same two people, the same margin, and the same things that are asked for.
-spec fn is_price_for(deal: Deal, wanted: Deal) -> Bool {
+spec fn differs_only_in_gives(deal: Deal, wanted: Deal) -> Bool {
   deal.asker == wanted.asker
     and deal.partner == wanted.partner
     and deal.gets == wanted.gets
@@ -121,7 +125,8 @@ fn sweetened(shown: OnShow, bench: Bench, deal: Deal) -> Deal? {
   proved require can_be_weighed(shown, deal)
   claim never panics
   claim if result is some(better) {
-    is_price_for(better, deal) and better.gives.size() == deal.gives.size() + 1 <= max_bundle
+    differs_only_in_gives(better, deal)
+      and better.gives.size() == deal.gives.size() + 1 <= max_bundle
   }
 
   claim if result is some(better) and picks_from_your_spares(shown, deal) {
@@ -143,7 +148,7 @@ fn sweetened(shown: OnShow, bench: Bench, deal: Deal) -> Deal? {
 fn pick_through(shown: OnShow, bench: Bench, wanted: Deal, markup: Size) -> Deal {
   proved require can_be_weighed(shown, wanted)
   claim never panics
-  claim is_price_for(result, wanted) and result.gives.size() <= max_bundle
+  claim differs_only_in_gives(result, wanted) and result.gives.size() <= max_bundle
   claim if picks_from_your_spares(shown, wanted) {
     picks_from_your_spares(shown, result)
       and (result.gives.size() > wanted.gives.size())
@@ -162,11 +167,11 @@ fn pick_through(shown: OnShow, bench: Bench, wanted: Deal, markup: Size) -> Deal
 }
 
 // What they'd pick, if it's enough.
-fn name_price(shown: OnShow, bench: Bench, wanted: Deal, markup: Size) -> Deal? {
+fn pick_enough(shown: OnShow, bench: Bench, wanted: Deal, markup: Size) -> Deal? {
   proved require can_be_weighed(shown, wanted)
   claim never panics
   claim if result is some(deal) {
-    is_price_for(deal, wanted) and 1 <= deal.gives.size() <= max_bundle
+    differs_only_in_gives(deal, wanted) and 1 <= deal.gives.size() <= max_bundle
   }
 
   deal = pick_through(shown, bench, wanted, markup)
@@ -175,7 +180,7 @@ fn name_price(shown: OnShow, bench: Bench, wanted: Deal, markup: Size) -> Deal? 
 
 // What a classmate says when you ask their price. If they run out of picks short of their margin,
 // they settle for those, so long as they'd still gain.
-pub fn quote(shown: OnShow, bench: Bench, partner: Classmate, gets: Bundle) -> Remark {
+pub fn name_price(shown: OnShow, bench: Bench, partner: Classmate, gets: Bundle) -> Remark {
   proved require shown.hand(:classmate(partner)).can_give(gets)
   claim never panics
   claim result is :price(_) | :nothing_to_pick | :not_enough
@@ -209,7 +214,7 @@ pub fn quote(shown: OnShow, bench: Bench, partner: Classmate, gets: Bundle) -> R
 }
 
 // They see what you're holding out before they decide, and dwell on what you wanted afterward. So
-// a counteroffer already has the new, higher price in it.
+// a counteroffer already allows for how much you want it.
 pub fn answer(shown: OnShow, edit bench: Bench, offer: Deal) -> Remark {
   proved require can_be_answered(shown, bench, offer)
 
@@ -226,7 +231,9 @@ fn refuse(shown: OnShow, bench: Bench, offer: Deal) -> Remark {
   claim never panics
   claim result is :refusal(_, _)
   claim if result.deal() is some(counter) {
-    is_price_for(counter, offer) and fits_the_mat(counter) and shown.is_agreed(counter, bench)
+    differs_only_in_gives(counter, offer)
+      and fits_the_mat(counter)
+      and shown.is_agreed(counter, bench)
   }
 
   gap = gap_of(shortfall(shown, bench, offer))
@@ -240,7 +247,7 @@ table gap_of(shortfall: Int) -> Gap {
   else      => :hopeless
 }
 
-// A classmate who thinks that they have what you're desperate for names a steep price for it.
+// A classmate who thinks that they have what you're desperate for wants a lot for it.
 pub fn pitch(shown: OnShow, bench: Bench, who: Classmate) -> Deal? {
   claim never panics
   claim if result is some(deal) {
@@ -249,7 +256,7 @@ pub fn pitch(shown: OnShow, bench: Bench, who: Classmate) -> Deal? {
 
   gets = Bundle { stickers: [try bench.mind(who).hunch()] }
   if not shown.hand(:classmate(who)).can_give(gets) { return none }
-  name_price(shown, bench, Deal { partner: who, gives: Bundle {}, gets }, pitch_markup)
+  pick_enough(shown, bench, Deal { partner: who, gives: Bundle {}, gets }, pitch_markup)
 }
 
 // The swap for one of the partner's spares that gains the asker most, if there's one they'd both
@@ -277,7 +284,7 @@ pub fn best_swap(shown: OnShow, bench: Bench, asker: Classmate, partner: Classma
     if hand.has(sticker) and mind.hunch() != sticker { continue }
     gets = Bundle { stickers: [sticker] }
     wanted = Deal { asker: :classmate(asker), partner, gives: Bundle {}, gets }
-    deal = name_price(shown, bench, wanted, 0) else continue
+    deal = pick_enough(shown, bench, wanted, 0) else continue
     if shown.is_agreed(deal, bench) { deals.push(deal) }
   }
 

@@ -141,7 +141,7 @@ test "a price lapses once it would take your album's copy" {
   expect keeping.proposal(:priya) == price
   term.play(:trade_at_fence([0, 1, 5]))
   expect term.playground.is_agreed(price.deal(), term.bench) and term.proposal(:priya) is none
-  expect term.play(:accept(price)) fails IllegalMove.offer_withdrawn
+  expect term.play(:accept(price)) fails IllegalMove.proposal_not_met
 }
 
 // The ticket's rule, worked from your real hand: what they pick, once they've remembered the

@@ -1,10 +1,10 @@
 // Your swaps, judged by the true rarities that the last day reveals.
-import ./packets { PrintRun, packet_price }
+import ./packets { PrintRun, packet_pence }
 import ./stickers { Bundle }
 import ./term { Swap }
 
 pub fn true_pence(run: PrintRun, bundle: Bundle) -> Int {
-  bundle.stickers.sum(it => run.rarity(it).pence) + bundle.packets * packet_price
+  bundle.stickers.sum(it => run.rarity(it).pence) + bundle.packets * packet_pence
 }
 
 // What the asker came out ahead by, in pence. It's negative if they overpaid.

@@ -31,7 +31,7 @@ test "Otto will peel a sticker for a sealed packet when Dex won't" {
   expect not Mind(:dex).accepts(hand, loose([6]), Bundle { packets: 1 })
 }
 
-test "asking for a sticker raises its price, and decoys soften that" {
+test "asking for a sticker makes it dearer, and decoys soften that" {
   hand = hand_of([0, 0])
   var blunt = Mind(:dex), sly = Mind(:dex)
   blunt.remember_request([0])

@@ -5,10 +5,10 @@ import ./classmates { Seat, collector_count }
 import ./stickers { Sticker, sticker_count }
 
 pub const packet_size = 5
-pub const packet_price = 40
+pub const packet_pence = 40
 
 // A packet's stickers are cut at random from a printer's sheet, which repeats the commoner ones.
-// `pence` is inverse to the odds, and scaled so that an average packet is worth just its price.
+// `pence` is inverse to the odds, and scaled so that an average packet is worth just what it costs.
 pub table Rarity | label: Str  | kinds: Int | on_sheet: Int | pence: Int {
   legendary      | "Legendary" | 2          | 1             | 40
   rare           | "Rare"      | 6          | 2             | 20

@@ -4,9 +4,9 @@ import sha256
 expect sheet_size == 150
 expect Rarity.all.sum(rarity => rarity.kinds) == sticker_count
 
-test "an average packet is worth its price" {
+test "an average packet is worth what it costs" {
   sheet_pence = Rarity.all.sum(rarity => rarity.kinds * rarity.on_sheet * rarity.pence)
-  expect sheet_pence * packet_size == packet_price * sheet_size
+  expect sheet_pence * packet_size == packet_pence * sheet_size
 }
 
 test "every term prints each sticker as often as its rarity says" (term: TermNumber) {

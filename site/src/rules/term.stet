@@ -11,7 +11,7 @@ import ./fence { FenceTrade, Obstacle, spares_a_packet, their_packet }
 import ./haggling { Remark, fits_the_mat, max_bundle }
 import ./mind { Mind, suspicion_per_ask }
 import ./on_show { OnShow }
-import ./packets { PacketId, PrintRun, TermNumber, packet_price }
+import ./packets { PacketId, PrintRun, TermNumber, packet_pence }
 import ./playground { Deal, Playground }
 import ./scoreboard { Scoreboard }
 import ./stickers { Bundle, Hand, Page, Sticker, sticker_count }
@@ -25,7 +25,7 @@ pub type Move =
   | buy_packet
   | open_packet
   | offer(Offer)
-  | accept(Offer)  // Meets the price of a classmate's own offer, which costs no time.
+  | accept(Offer)  // Takes a classmate up on their proposal, which costs no time.
   | ask_price(partner: Classmate, gets: Bundle)
   | trade_at_fence(List<Sticker>)
   | ring_bell
@@ -38,9 +38,9 @@ pub type IllegalMove =
   | no_money
   | no_packet
   | bad_offer
-  | offer_withdrawn
+  | proposal_not_met
   | nothing_at_fence
-  | not_their_price
+  | wrong_spares
 
 pub type Term {
   pub readonly playground: Playground,
@@ -60,7 +60,7 @@ pub type Term {
   claim every method except [play, end_day] { @day == old @day }
   claim @turns_left <= turns_a_recess
   // You never spend money that you haven't been given yet.
-  claim @packets_bought * packet_price <= pocket_money_by(@day)
+  claim @packets_bought * packet_pence <= pocket_money_by(@day)
   // You've had a packet for each that you paid for, besides those you started with or traded for.
   claim @playground.hand(:you).packets + @playground.opened_by(:you)
     == starting_packets
@@ -107,7 +107,7 @@ pub type Term {
     every earlier in 0..later { @fence_trades[earlier].day < @fence_trades[later].day }
   }
   claim every trade in @fence_trades {
-    trade.day <= @day and fence.is_the_price(trade.gives, trade.day)
+    trade.day <= @day and fence.are_wanted(trade.gives, trade.day)
   }
   // So there are no more trades than days. It's said here for the proofs, which need it to show
   // that the packets handed out never pass packets.packets_in_a_row.
@@ -164,10 +164,10 @@ pub fn Term.objection_to(self, move: Move) -> IllegalMove? {
   claim (result is none)
     == (not @is_over and match move {
       :buy_packet =>
-        @turns_left > 0 and (@packets_bought + 1) * packet_price <= pocket_money_by(@day)
+        @turns_left > 0 and (@packets_bought + 1) * packet_pence <= pocket_money_by(@day)
       :open_packet => @yours().packets > 0
       :offer(offer) => @turns_left > 0 and @is_well_formed(offer)
-      :accept(offer) => @meets_their_price(offer)
+      :accept(offer) => @meets_proposal(offer)
       :ask_price(partner, gets) => @turns_left > 0 and @can_ask_for(partner, gets)
       :trade_at_fence(gives) =>
         @turns_left > 0 and @is_packet_at_fence() and fence.can_pay(@yours(), gives, @day)
@@ -177,13 +177,13 @@ pub fn Term.objection_to(self, move: Move) -> IllegalMove? {
   if @is_over { return :term_is_over }
   match move {
     :buy_packet | :offer(_) | :ask_price(_, _) | :trade_at_fence(_) if @turns_left == 0 => :no_time
-    :buy_packet if @purse() < packet_price => :no_money
+    :buy_packet if @purse() < packet_pence => :no_money
     :open_packet if @yours().packets == 0 => :no_packet
     :offer(offer) if not @is_well_formed(offer) => :bad_offer
-    :accept(offer) if not @meets_their_price(offer) => :offer_withdrawn
+    :accept(offer) if not @meets_proposal(offer) => :proposal_not_met
     :ask_price(partner, gets) if not @can_ask_for(partner, gets) => :bad_offer
     :trade_at_fence(_) if not @is_packet_at_fence() => :nothing_at_fence
-    :trade_at_fence(gives) if not fence.can_pay(@yours(), gives, @day) => :not_their_price
+    :trade_at_fence(gives) if not fence.can_pay(@yours(), gives, @day) => :wrong_spares
     else => none
   }
 }

@@ -42,7 +42,7 @@ test "an offer needs both sides, and can't be passed off as the classmate's own"
   expect term.play(:offer(Offer { ..offer, gives: Bundle {} })) fails IllegalMove.bad_offer
   expect term.play(:offer(Offer { ..offer, gets: Bundle {} })) fails IllegalMove.bad_offer
   expect term.play(:offer(Offer { ..offer, gets: offer.gives })) fails IllegalMove.bad_offer
-  expect term.play(:accept(offer)) fails IllegalMove.offer_withdrawn
+  expect term.play(:accept(offer)) fails IllegalMove.proposal_not_met
 }
 
 test "the fifteenth bell ends the term, when everyone has had the same pocket money" {
@@ -91,17 +91,17 @@ test "swapping well beats nagging, and nagging beats only opening packets" {
 // The proposal as it is, in another order, with anything thrown in, or for one sticker fewer.
 fn as_generous_as(proposal: Offer) -> List<Offer> {
   (gives, gets) = (proposal.gives, proposal.gets)
-  prices = all_stickers.map(it => Bundle { ..gives, stickers: gives.stickers + [it] }) + [
+  payments = all_stickers.map(it => Bundle { ..gives, stickers: gives.stickers + [it] }) + [
     gives,
     Bundle { ..gives, stickers: gives.stickers.reversed() },
     Bundle { ..gives, packets: gives.packets + 1 },
   ]
   fewer = gets.stickers.map(left => Bundle { stickers: gets.stickers.filter(it => it != left) })
-  prices.map(it => Offer { ..proposal, gives: it })
+  payments.map(it => Offer { ..proposal, gives: it })
     + fewer.map(it => Offer { ..proposal, gets: it })
 }
 
-test "whoever has named a price takes that, or anything more generous" {
+test "whoever has made a proposal takes that, or anything more generous" {
   var tried = 0
   for number in 1..=20 {
     for partner in Classmate.all {
@@ -129,7 +129,7 @@ test "whoever has named a price takes that, or anything more generous" {
   expect tried > 1000
 }
 
-test "a price isn't met by paying less, asking for more, or going to someone else" {
+test "a proposal isn't met by paying less, asking for more, or going to someone else" {
   var term = after_opening(1, has_fence: false)
   first = Offer { partner: :dex, gives: Bundle { stickers: [0] }, gets: Bundle { stickers: [4] } }
   term.play(:offer(first))
@@ -141,7 +141,7 @@ test "a price isn't met by paying less, asking for more, or going to someone els
     Offer { ..counter, partner: :priya },
   )
   expect term.is_well_formed(offer) and term.move_to_put(offer) == :offer(offer)
-  expect term.play(:accept(offer)) fails IllegalMove.offer_withdrawn
+  expect term.play(:accept(offer)) fails IllegalMove.proposal_not_met
 }
 
 type Few = Int where 0 <= it <= 3

@@ -88,7 +88,7 @@ pub view WithdrawalWarning() {
 }
 
 pub view EndingWarning(move: Move) {
-  ended = lapses.offers_ended_by(game.term, move)
+  ended = lapses.proposals_ended_by(game.term, move)
 
   if ended.is_empty() { return }
 

@@ -44,7 +44,7 @@ test "Otto takes his own counteroffer when you put it on the mat" {
   expect tab.is_visible("10 minutes of recess")
 }
 
-test "meeting a price on the mat is free, even once recess is over" {
+test "meeting a counteroffer on the mat is free, even once recess is over" {
   tab = refused_by_dex("Crabbit")
   buy_packets(tab, 2)
   expect tab.texts(offer_button) == ["Offer 5 min"] and tab.is_disabled(offer_button)
@@ -80,7 +80,7 @@ test "the mat warns that a different offer will withdraw Otto's counteroffer" {
   offer(tab, [], [])
   expect withdrawal(tab) == ["Offering this will withdraw Otto's counteroffer."]
 
-  // His price takes him up on it, and so does more than his price.
+  // Giving what he asked for takes him up on it, and so does giving more.
   for target in ["Give Batellite", "Add one Clampire"] {
     tab.click(target)
     expect withdrawal(tab).is_empty() and tab.texts(offer_button) == ["Offer free"]
@@ -108,7 +108,7 @@ test "the warning is only of an offer that can be made, to whoever has one stand
   expect withdrawal(tab).is_empty() and tab.has_text(css(".proposal"), "Dex's offer")
 }
 
-test "Otto stays fooled by a decoy, even after taking it as part of his price" {
+test "Otto stays fooled by a decoy, even after taking it as part of his counteroffer" {
   asks = [offer_move(:otto, [5], [21]), offer_move(:otto, [5], [0])]
   tab = resume(3, three_packets + asks, has_fence: false)
   talk_to(tab, "otto")
@@ -125,7 +125,7 @@ test "a counteroffer warns you if the spare that it asks for has since gone" {
   expect tab.texts(css(".proposal .peel-warning")) == ["This peels Wickwisp out of your album."]
 }
 
-test "the day after you ask, Dex comes to you with a price" {
+test "the day after you ask, Dex comes to you with an offer" {
   tab = refused_by_dex("Comeow")
   expect tab.count(css(".psst")) == 0
   next_day(tab)
@@ -144,7 +144,7 @@ test "Dex doesn't ask for Pearrots in return for the Pearrot that was your decoy
   expect tab.count(css(".proposal")) == 0 and tab.count(css(".psst")) == 0
 }
 
-test "Dex doesn't put Moonmoo among other stickers in his price for Moonmoo" {
+test "Dex doesn't put Moonmoo among the stickers that he wants for Moonmoo" {
   tab = meet("dex", 2, has_fence: false)
   offer(tab, ["Jellybrella"], ["Drizzlamb", "Moonmoo"])
   next_day(tab)

@@ -1,7 +1,7 @@
 // The tuck shop, and the bell that ends the day.
 import ../game
 import ../rules/calendar { minutes_a_turn, term_days, turns_a_recess }
-import ../rules/packets { packet_price }
+import ../rules/packets { packet_pence }
 import ./presses { press_guard }
 import ./words { money }
 
@@ -15,7 +15,7 @@ pub view TuckShop() {
       disabled={not game.can_play(:buy_packet)}
       on.click={if @press.counts() { _ = game.play(:buy_packet) }}
     >
-      "Buy a packet " <small>"{money(packet_price)}, {minutes_a_turn} min"</small>
+      "Buy a packet " <small>"{money(packet_pence)}, {minutes_a_turn} min"</small>
     </button>
   </div>
 }

@@ -7,7 +7,7 @@ import ../rules/calendar {
   weekly_pence,
 }
 import ../rules/haggling { max_bundle }
-import ../rules/packets { packet_price, packet_size }
+import ../rules/packets { packet_pence, packet_size }
 import ./words { money }
 
 pub view HelpButton() {
@@ -33,7 +33,7 @@ view Rules() {
       "A full album earns another {full_album_points}."
     </Rule>
     <Rule title="Rip it, or swap it sealed" icon={icons.gift}>
-      "You get {money(weekly_pence)} each Monday, and a packet of {packet_size} costs {money(packet_price)}. "
+      "You get {money(weekly_pence)} each Monday, and a packet of {packet_size} costs {money(packet_pence)}. "
       "Some creatures are secretly much rarer than others, and they're different ones each term. "
       "Packets that are still sealed when term ends are opened for you."
     </Rule>

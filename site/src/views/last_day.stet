@@ -5,7 +5,7 @@ import ../game
 import ../rules/calendar { full_album_points }
 import ../rules/classmates { collectors }
 import ../rules/hindsight
-import ../rules/packets { Rarity, packet_price, sheet_size }
+import ../rules/packets { Rarity, packet_pence, sheet_size }
 import ../rules/stickers { Sticker, all_stickers }
 import ../rules/term { Swap }
 import ./deals { Exchange }
@@ -105,7 +105,7 @@ view TrueRarities() {
   <section class="report">
     <h3>"The true rarities"</h3>
     <small>
-      "Under each is how many came out of everyone's packets. True worth shares a packet's {money(packet_price)} out by the odds."
+      "Under each is how many came out of everyone's packets. True worth shares a packet's {money(packet_pence)} out by the odds."
     </small>
     for rarity in Rarity.all {
       <div class="tier tier-{rarity.name}">

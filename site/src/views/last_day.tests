@@ -8,7 +8,7 @@ import ../rules/term
 
 with test_tabs
 
-test "the best and worst swaps are priced by the rarities that are shown" {
+test "the best and worst swaps are valued by the rarities that are shown" {
   tab = two_swaps()
   expect tab.texts(css(".tier-uncommon .sticker")).has("Bookwyrm")
   expect tab.texts(css(".tier-common .sticker")).has("Snoozanova")

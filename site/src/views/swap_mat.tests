@@ -162,7 +162,7 @@ test "a finished page keeps its copy, even from someone who lacks it" {
   expect counts(tab, "Pengwich") == ["2 spares", "2"] and tab.is_disabled("Add one Pengwich")
 }
 
-test "a price of two of one creature can be met on the mat, for free" {
+test "a counteroffer for two of one creature can be met on the mat, for free" {
   tab = meet("wren", 34, has_fence: false)
   offer(tab, ["Glowsnail"], ["Bumblebear"])
   expect proposed(tab) == ["Wren's counteroffer: you give two Glowsnail for Bumblebear."]

@@ -19,7 +19,7 @@ fn Term.ask_price(edit self, partner: Classmate, gets: Bundle) {
   claim every who: Classmate {
     @remark(who)
       == if who == partner {
-        haggling.quote(OnShow.of(@playground), @bench, partner, gets)
+        haggling.name_price(OnShow.of(@playground), @bench, partner, gets)
       } else {
         old @remark(who)
       }
@@ -28,7 +28,7 @@ fn Term.ask_price(edit self, partner: Classmate, gets: Bundle) {
   @turns_left -= 1
   tally(edit @times_asked, gets)
   @bench.remember_request(partner, gets.stickers)
-  @remarks[Int(partner)] = haggling.quote(OnShow.of(@playground), @bench, partner, gets)
+  @remarks[Int(partner)] = haggling.name_price(OnShow.of(@playground), @bench, partner, gets)
 }
 
 // Nothing has moved. Your request is remembered, and their answer replaces what they said before.

@@ -32,7 +32,7 @@ pub fn Term.proposal(self, who: Classmate) -> Offer? {
   Offer { partner: deal.partner, gives: deal.gives, gets: deal.gets }
 }
 
-// This offer as a handshake on the partner's own, for which they may have waived their margin.
+// This offer as a handshake on the partner's proposal, for which they may have waived their margin.
 fn Term.on_their_terms(self, offer: Offer) -> Deal {
   Deal {
     ..offer.deal(),
@@ -41,7 +41,7 @@ fn Term.on_their_terms(self, offer: Offer) -> Deal {
 }
 
 // It gives all that the partner's proposal asks for, and asks for nothing more in return.
-fn Term.meets_their_price(self, offer: Offer) -> Bool {
+fn Term.meets_proposal(self, offer: Offer) -> Bool {
   claim if @proposal(offer.partner) == offer { result }
   claim if @proposal(offer.partner) is none { not result }
   claim if result {
@@ -63,7 +63,7 @@ fn Term.meets_their_price(self, offer: Offer) -> Bool {
   true
 }
 
-// An offer that meets a classmate's own price takes them up on it. As a new offer it could be
+// An offer that meets a classmate's proposal takes them up on it. As a new offer it could be
 // refused, since your stickers seem commoner each time that you hold them out. With nothing to
 // give, you're asking their price.
 pub fn Term.move_to_put(self, offer: Offer) -> Move {
@@ -78,11 +78,10 @@ pub fn Term.move_to_put(self, offer: Offer) -> Move {
     return :ask_price(offer.partner, offer.gets)
   }
 
-  if @meets_their_price(offer) { :accept(offer) } else { :offer(offer) }
+  if @meets_proposal(offer) { :accept(offer) } else { :offer(offer) }
 }
 
-// Putting this offer, or asking its price, would end the partner's own, without taking them up on
-// it.
+// Putting this offer, or asking its price, would end the partner's proposal without meeting it.
 pub fn Term.withdraws_proposal(self, offer: Offer) -> Bool {
   claim result
     == (@proposal(offer.partner) is some(theirs)

@@ -21,11 +21,11 @@ fn with_starting_packets(number: TermNumber) -> Playground {
 pub fn Term.purse(self) -> Int {
   claim 0 <= result == pocket_money_by(@day) - 40 * @packets_bought
 
-  pocket_money_by(@day) - @packets_bought * packet_price
+  pocket_money_by(@day) - @packets_bought * packet_pence
 }
 
 fn Term.buy_packet(edit self) {
-  require @purse() >= packet_price
+  require @purse() >= packet_pence
   proved require not @is_over and @turns_left > 0
 
   @turns_left -= 1
@@ -60,7 +60,7 @@ fn buys_packet_on(who: Classmate, day: Day) -> Bool {
 
 claim every who: Classmate {
   every monday in [1, 6, 11] {
-    [0, 1, 2, 3, 4].count(later => buys_packet_on(who, Day(monday + later))) * packet_price
+    [0, 1, 2, 3, 4].count(later => buys_packet_on(who, Day(monday + later))) * packet_pence
       == calendar.weekly_pence
   }
 }
