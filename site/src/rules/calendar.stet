@@ -7,7 +7,7 @@ pub type Day = Int where 1 <= it <= term_days
 
 pub const weekly_pence = 120
 
-// An offer takes one turn of a recess, and so does a trip to the tuck shop or the fence.
+// Making an offer, asking a price, buying a packet and trading at the fence each take one turn.
 pub const turns_a_recess = 3
 pub const minutes_a_turn = 5
 

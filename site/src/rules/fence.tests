@@ -95,7 +95,8 @@ test "of spares that are worth the same, a classmate gives those that are earlie
     == some([0, 1, 5])
 }
 
-// The ticket's rule, worked another way: each classmate gives the spares that they'd miss least.
+// A plain model of who trades at the bell. It doesn't try every three spares, as `bid` does, but
+// has each classmate give those that they'd miss least.
 fn expected_at_bell(term: Term) -> List<FenceTrade> {
   if term.fence_trades.any(it => it.day == term.day) { return [] }
   for had in 0..15 {

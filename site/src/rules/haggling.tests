@@ -144,8 +144,8 @@ test "a price lapses once it would take your album's copy" {
   expect term.play(:accept(price)) fails IllegalMove.proposal_not_met
 }
 
-// The ticket's rule, worked from your real hand: what they pick, once they've remembered the
-// request.
+// A plain model of what a classmate picks, once they've remembered the request. It goes by your
+// real hand, where `name_price` has only what's on show.
 fn expected_picks(term: Term, partner: Classmate, gets: Bundle) -> Offer {
   var offer = Offer { partner, gives: Bundle {}, gets }
   while offer.gives.size() < 4 and gain_by(term, offer) < partner.margin {

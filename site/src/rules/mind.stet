@@ -3,7 +3,7 @@
 import ./classmates { Classmate }
 import ./stickers { Bundle, Count, Hand, Page, Sticker, all_stickers, page_of, sticker_count }
 
-// Each refused offer adds this much suspicion, shared among the stickers that it asked for.
+// Being refused, or asking a price, adds this much suspicion, shared among the stickers asked for.
 pub const suspicion_per_ask = 12
 
 // Any less than this is too faint to act on or pass on.

@@ -2,7 +2,8 @@
 
 const double_press_time = 500ms
 
-// Each button that makes a move has its own, so that it doesn't hold up any other.
+// Each button that makes a move has its own, so that it doesn't hold up any other. Only "Skip to
+// the last day" does without. Its first press ends the term, so a second has nothing left to spend.
 pub helper press_guard() {
   action pause() {
     skip if running
