@@ -2,6 +2,7 @@ import widgets/dialog
 import widgets/toasts
 import widgets/tooltips
 import ./game
+import ./saving
 import ./views/album { Album }
 import ./views/cover { Cover }
 import ./views/bag { Bag, OpenedPacket }
@@ -15,15 +16,15 @@ import ./views/top_bar { TopBar }
 import ./views/yard { Yard }
 
 // Whichever control saves, it carries on the term that you saw, unless you've agreed to lose that.
-claim before game.save(next, seen) { next.carries_on(seen) or dialog.confirm returned true }
-claim never uses Storage.set except [game.save, game.catch_up]
+claim before saving.save(next, seen) { next.carries_on(seen) or dialog.confirm returned true }
+claim never uses Storage.set except [saving.save, saving.catch_up]
 
 // No button makes a move on the second half of a double click or tap.
 claim before game.play(_) { press_guard.counts returned true }
 
 view Page() {
   <div class="light">
-    if game.is_unsaved {
+    if saving.is_unsaved {
       <p class="unsaved" role="alert">"This game isn't saved on this device."</p>
     }
     if game.is_started { <SchoolDay/> } else { <Cover/> }

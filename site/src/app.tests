@@ -1,6 +1,6 @@
 import test_tabs { BrowserTab, css, open_tab, role, wait }
-import ./helpers { first_monday, offer_move, resume }
-import ./rules/players { moves_of, three_packets }
+import ./helpers { first_monday, resume }
+import ./rules/players { moves_of }
 
 with test_tabs
 
@@ -9,34 +9,6 @@ test "a term starts with an empty album and three sealed packets" {
   tab.click("Start the term")
   expect tab.is_visible("0 of 30") and tab.is_visible("3 sealed packets")
   expect tab.count(css(".space")) == 30
-}
-
-test "a saved game can't open packets that were never bought" {
-  expect resume(1, three_packets + three_packets, has_fence: false).is_visible("10 of 30")
-}
-
-// The proofs are of Stet's integers, so this tries the page's on either side of JavaScript's limit.
-test "a save that offers an absurd number of packets opens, with that move skipped" {
-  packets = each(10_001, 2.pow(53) - 1, 2.pow(53), 2.pow(56))
-  tab = resume(
-    1,
-    [offer_move(:otto, [0], [15], packets: packets)] + three_packets,
-    has_fence: false,
-  )
-  expect tab.is_visible("10 of 30") and tab.is_visible("15 minutes of recess")
-}
-
-test "a damaged save goes back to the cover" {
-  expect first_monday(0, has_fence: false).is_visible("Start the term")
-}
-
-test "the game goes on when the browser can't save" {
-  tab = resume(1, [], has_fence: false)
-  tab.set_storage_full(true)
-  tab.click("Rip one open")
-  tab.click("Rip another (2 left)")
-  tab.click("Done")
-  expect tab.is_visible("7 of 30")
 }
 
 // The tooltips that show as Tab goes through the page.

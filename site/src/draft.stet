@@ -33,8 +33,8 @@ pub fn is_full(side: Side) -> Bool { chosen(side).size() >= max_bundle }
 
 fn clear() { (@to_give, @to_get) = (Bundle {}, Bundle {}) }
 
-task clear_each_day {
-  restart on game.today
+task clear_on_fresh_start {
+  restart on game.fresh_start
 
   clear()
 }

@@ -14,8 +14,8 @@ data Find { sticker: Sticker, is_new: Bool }
 // What was in the packet that's just been opened, for as long as it's on show.
 var finds: List<Find>? = none
 
-task put_away_each_day {
-  restart on game.today
+task put_away_on_fresh_start {
+  restart on game.fresh_start
 
   @finds = none
 }

@@ -3,6 +3,7 @@ import ../art/sticker_card { StickerCard }
 import ../game
 import ../rules/packets { TermNumber, is_complete, suggest_term }
 import ../rules/stickers { Sticker }
+import ../saving
 import ./help { HelpButton }
 
 const fan: List<Sticker> = [4, 6, 13, 23, 26]
@@ -20,7 +21,7 @@ pub view Cover() {
     <p class="tagline">
       "Thirty creatures, three weeks of term, and five classmates who are working out which one you'd give anything for."
     </p>
-    if game.is_unreadable {
+    if saving.is_unreadable {
       <p class="unreadable" role="alert">"Your saved term couldn't be read."</p>
     }
     <form on.submit={if @chosen is some(valid) { game.start(valid) }}>

@@ -25,8 +25,8 @@ live choices: List<Sticker> = if game.term.is_packet_at_fence() and game.term.tu
 
 live chosen = @choices.filter(it => @picked.has(it))
 
-task clear_each_day {
-  restart on game.today
+task clear_on_fresh_start {
+  restart on game.fresh_start
 
   @picked = []
 }
