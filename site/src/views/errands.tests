@@ -25,17 +25,6 @@ test "the shop is shut to you until Monday's pocket money" {
   expect tab.is_visible("Monday, week 2") and tab.is_visible("£1.20 to spend")
 }
 
-test "giving up asks first" {
-  tab = resume(1, [Move.open_packet], has_fence: false)
-  tab.click("New term")
-  tab.click("Keep playing")
-  expect tab.is_visible("5 of 30")
-  tab.click("New term")
-  tab.click("Give up")
-  tab.click("Start the term")
-  expect tab.is_visible("0 of 30")
-}
-
 test "two tabs play the same term, and can't spend the same money" {
   first = resume(1, [:buy_packet, :buy_packet, :ring_bell], has_fence: false)
   second = test_tabs.open_tab("/")

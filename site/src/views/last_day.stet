@@ -9,6 +9,7 @@ import ../rules/packets { Rarity, packet_pence, sheet_size }
 import ../rules/stickers { Sticker, all_stickers }
 import ../rules/term { Swap }
 import ./deals { Exchange }
+import ./questions
 import ./tables { Standings, SwapLog }
 import ./words { money }
 
@@ -43,8 +44,8 @@ view Verdict() {
     </p>
     if most_wanted() is some(story) { <p class="most-wanted">{story}</p> }
     <div class="row">
-      <button class="primary" on.click={game.leave()}>"Play a new term"</button>
-      <button on.click={game.try_again()}>"Try this term again"</button>
+      <button class="primary" on.click={questions.leave()}>"Play a new term"</button>
+      <button on.click={questions.try_again()}>"Try this term again"</button>
     </div>
   </section>
 }

@@ -2,6 +2,7 @@
 import ../game
 import ../rules/calendar { Day, term_days }
 import ./help { HelpButton }
+import ./questions
 import ./words
 
 pub view TopBar() {
@@ -21,7 +22,7 @@ pub view TopBar() {
     <nav>
       <HelpButton/>
       if not game.term.is_over {
-        <button class="ghost" on.click={game.give_up()}>"New term"</button>
+        <button class="ghost" on.click={questions.give_up()}>"New term"</button>
       }
     </nav>
   </header>
