@@ -7,10 +7,11 @@ import ./views/album { Album }
 import ./views/cover { Cover }
 import ./views/bag { Bag, OpenedPacket }
 import ./views/errands { Bell, TuckShop }
-import ./views/deals { BusNews, FenceNews, Proposal }
 import ./views/infants { Fence, FenceLink }
 import ./views/last_day { AlbumComplete, LastDay }
+import ./views/news { BusNews, FenceNews }
 import ./views/presses { press_guard }
+import ./views/proposal { Proposal }
 import ./views/swap_mat { SwapMat }
 import ./views/top_bar { TopBar }
 import ./views/yard { Yard }

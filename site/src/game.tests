@@ -1,11 +1,29 @@
 import test_tabs { css, open_tab }
 import ./helpers { buy_button, offer_move, resume }
 import ./rules/players { moves_of, three_packets }
+import ./rules/stickers { Bundle }
+import ./rules/term { Offer }
 
 with test_tabs
 
 test "a saved game can't open packets that were never bought" {
   expect resume(1, three_packets + three_packets, has_fence: false).is_visible("10 of 30")
+}
+
+test "a saved game skips a swap of three Pearrots for one" {
+  pearrots = Offer {
+    partner: :dex,
+    gives: Bundle { stickers: [21, 21, 21] },
+    gets: Bundle { stickers: [21] },
+  }
+
+  tab = resume(
+    3,
+    three_packets + [offer_move(:dex, [5], [22, 21]), :ring_bell, :accept(pearrots)],
+    has_fence: false,
+  )
+  expect tab.is_visible("Tuesday, week 1")
+  expect tab.texts(css(".stuck", showing: "Pearrot")) == ["Pearrot +3"]
 }
 
 // The proofs are of Stet's integers, so this tries the page's on either side of JavaScript's limit.

@@ -78,6 +78,13 @@ pub fn ask_price(tab: BrowserTab, name: Str, gets: [Str]) {
   offer(tab, [], gets)
 }
 
+// Term 1, once Dex has refused your Clampire for this.
+pub fn refused_by_dex(wanted: Str) -> BrowserTab {
+  tab = meet("dex", 1, has_fence: false)
+  offer(tab, ["Clampire"], [wanted])
+  tab
+}
+
 pub fn pick_for_infants(tab: BrowserTab, names: [Str]) {
   for name in names { tab.click("Give the infants {name}") }
 }
@@ -87,6 +94,10 @@ pub fn hint(tab: BrowserTab) -> Text { tab.texts(css(".summary"))[0] }
 
 // The words of the classmate's own offer, and then any warnings about it.
 pub fn proposed(tab: BrowserTab) -> List<Text> { tab.texts(css(".proposal p")) }
+
+pub fn withdrawal(tab: BrowserTab) -> List<Text> {
+  tab.texts(css(".offer-bar .withdrawal-warning"))
+}
 
 pub const every_bell: List<Move> = List.filled(15, Move.ring_bell)
 

@@ -6,8 +6,8 @@ import ../art/sticker_card { StickerCard }
 import ../draft
 import ../game
 import ../rules/stickers { Sticker }
-import ./deals { EndingWarning }
 import ./presses { press_guard }
+import ./warnings { EndingWarning }
 
 data Find { sticker: Sticker, is_new: Bool }
 

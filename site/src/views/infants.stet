@@ -7,8 +7,8 @@ import ../game
 import ../rules/calendar { minutes_a_turn }
 import ../rules/fence { spares_a_packet }
 import ../rules/stickers { Bundle, Sticker }
-import ./deals { EndingWarning }
 import ./presses { press_guard }
+import ./warnings { EndingWarning }
 import ./words
 
 var picked: List<Sticker> = []

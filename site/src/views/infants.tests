@@ -1,7 +1,7 @@
 import test_tabs { BrowserTab, css, open_tab }
 import ../helpers {
-  buy_button, buy_packets, every_bell, first_monday, next_day, offer, pick_for_infants, pictured,
-  proposed, pulled, resume, ring_every_bell, saved_moves, talk_to, trade_button,
+  buy_button, buy_packets, every_bell, first_monday, next_day, offer, pick_for_infants, proposed,
+  pulled, resume, ring_every_bell, saved_moves, talk_to, trade_button,
 }
 import ../rules/players { three_packets }
 import ../rules/term { Move }
@@ -216,21 +216,6 @@ test "a term from before the fence has no fence, weekdays or marks" {
   expect tab.count(css(".fence, .weekday, .for-fence")) == 0
   tab.click("How to play")
   expect not tab.screen().contains("fence")
-}
-
-test "the next morning's news says who took the packet, and for which three" {
-  tab = first_monday(132)
-  buy_packets(tab, 3)
-  next_day(tab)
-  expect tab.is_visible("Dex gave the infants Snorkeel, Bubblub and Quadropus for their packet.")
-  expect tab.texts(css(".news li > :first-child")).has("Dex with Otto")
-  expect pictured(tab, ".news li:has(.sealed)") == [["A sealed packet"], ["Tickatoo"]]
-}
-
-test "the news of the fence is only of the day before" {
-  // Wren takes the packet on day 5, and nobody does on day 6.
-  counts = [4, 5, 6].map(bells => resume(1, every_bell[..bells]).count(css(".fence-news")))
-  expect counts == [0, 1, 0]
 }
 
 fn fence_packets(tab: BrowserTab) -> List<Text> {

@@ -8,7 +8,7 @@ import ../rules/hindsight
 import ../rules/packets { Rarity, packet_pence, sheet_size }
 import ../rules/stickers { Sticker, all_stickers }
 import ../rules/term { Swap }
-import ./deals { Exchange }
+import ./exchange { Exchange }
 import ./questions
 import ./tables { Standings, SwapLog }
 import ./words { money }

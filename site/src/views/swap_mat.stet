@@ -8,8 +8,8 @@ import ../rules/calendar { minutes_a_turn }
 import ../rules/haggling { max_bundle }
 import ../rules/pile { Pile }
 import ../rules/stickers { Hand, Sticker, sticker_count }
-import ./deals { PeelWarning, WithdrawalWarning }
 import ./presses { press_guard }
+import ./warnings { PeelWarning, WithdrawalWarning }
 import ./words
 
 pub view SwapMat() {

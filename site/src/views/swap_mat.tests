@@ -66,16 +66,6 @@ test "a side holds four things, and no sticker is on both sides" {
   expect not tab.is_disabled("Give Acornet")
 }
 
-test "you're warned before you peel a sticker out of your album" {
-  tab = meet("dex", 1, has_fence: false)
-  tab.click("Give Wickwisp")
-  expect tab.count(css(".peel-warning")) == 0
-  tab.click("Give Acornet")
-  expect tab.is_visible("This peels Acornet out of your album.")
-  offer(tab, [], ["Mothmoose"])
-  expect not album(tab).has("Acornet") and album(tab).has("Mothmoose")
-}
-
 test "Otto gives two stickers for a sealed packet" {
   tab = resume(1, [], has_fence: false)
   talk_to(tab, "otto")

@@ -7,7 +7,7 @@ import ../rules/classmates { Collector, collectors }
 import ../rules/fence
 import ../rules/hindsight
 import ../rules/stickers { sticker_count }
-import ./deals { Exchange }
+import ./exchange { Exchange }
 import ./words
 
 data Standing { place: Int, name: Text, stickers: Int, pages: Int, fence: Int, points: Int }

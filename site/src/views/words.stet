@@ -1,7 +1,8 @@
-// How the page writes money, days and lists.
+// How the page writes money, days, lists and deals.
 import ../art/catalog
 import ../rules/calendar { Day }
 import ../rules/classmates { Classmate }
+import ../rules/haggling { Remark }
 import ../rules/stickers { Bundle, Sticker }
 
 pub fn money(pence: Int) -> Text {
@@ -30,6 +31,10 @@ pub fn listed(items: [Text]) -> Text {
 }
 
 pub fn names(classmates: [Classmate]) -> Text { listed(classmates.map(who => Text(who.label))) }
+
+pub fn proposal_title(who: Classmate, remark: Remark) -> Text {
+  "{who.label}'s {if remark is :refusal(_, _) { "counteroffer" } else { "offer" }}"
+}
 
 // No side of a swap has more than four things.
 pub fn spelled(count: Int) -> Text {
