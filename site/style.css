@@ -9,6 +9,8 @@
   --paper: #fdf6e7;
   --sun: #ffd23f;
   --need: #1c7f4b;
+  --warning-red: #b02a20;
+  --muted-gray: #5b5270;
   --outline: 2px solid var(--ink);
   --drop: 0 4px 0 #2d244030;
   color-scheme: light;
@@ -44,7 +46,7 @@ dialog { border: var(--outline); border-radius: 18px; color: var(--ink) }
 .theme-4 { --theme: #8a86dd; --theme-paper: #e4e2fa }
 
 /* The line stays in sight while the page scrolls. */
-.unsaved { position: sticky; top: 0; z-index: 3; padding: 0.25rem 0.5rem; background: #b02a20; color: white; font-size: 0.875rem; font-weight: 700; text-align: center }
+.unsaved { position: sticky; top: 0; z-index: 3; padding: 0.25rem 0.5rem; background: var(--warning-red); color: white; font-size: 0.875rem; font-weight: 700; text-align: center }
 
 /* The album lies open on the left, and everything else is to its right. A phone has it last. */
 .school-day {

@@ -30,7 +30,7 @@ h2 { color: inherit; font-size: 1.15rem }
 }
 
 h3 { font-size: 0.9rem }
-.weekday { justify-self: start; padding-inline: 0.4rem; border-radius: 1rem; color: #5b5270; font-size: 0.75rem }
+.weekday { justify-self: start; padding-inline: 0.4rem; border-radius: 1rem; color: var(--muted-gray); font-size: 0.75rem }
 .wanted { background: var(--ink); color: white; font-weight: 700 }
 .page-status { grid-column: 3; font-size: 0.8rem }
 .finished { background: linear-gradient(115deg, #ffe37a, #fff8d9 45%, #ffd23f) }
@@ -72,7 +72,7 @@ li:nth-child(4n + 1) .stuck { rotate: -1.5deg }
 }
 
 .shadow { width: calc(var(--sticker) * 0.76); filter: brightness(0); opacity: 0.13 }
-.space-name { color: #5b5270; font-size: calc(var(--sticker) * 0.138); line-height: 1.4; white-space: nowrap }
+.space-name { color: var(--muted-gray); font-size: calc(var(--sticker) * 0.138); line-height: 1.4; white-space: nowrap }
 
 .space:hover:not([aria-disabled="true"]) { background: #ffffffa0 }
 

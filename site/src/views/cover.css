@@ -43,7 +43,7 @@ h1 {
 }
 
 .tagline { max-width: 36rem; font-size: 1.2rem }
-.unreadable { padding: 0.4rem 1rem; border: var(--outline); border-radius: 10px; background: white; color: #b02a20; font-weight: 700 }
+.unreadable { padding: 0.4rem 1rem; border: var(--outline); border-radius: 10px; background: white; color: var(--warning-red); font-weight: 700 }
 
 form { display: flex; flex-flow: row wrap; align-items: center; justify-content: center; gap: 1rem 1.5rem }
 form button { height: 3.2rem; padding-inline: 2rem; font-size: 1.25rem }

@@ -20,7 +20,7 @@
 
 header { grid-column: 1 / -1; padding-inline: 0.8rem }
 h2 { font-size: 1.15rem; line-height: 1.25 }
-header small { color: #5b5270 }
+header small { color: var(--muted-gray) }
 
 ul { display: flex; margin: 0; padding: 0.2rem 0.8rem 0; gap: 0.5rem; list-style: none }
 li { display: grid; margin: 0; align-content: start; gap: 6px }
@@ -30,7 +30,7 @@ li { display: grid; margin: 0; align-content: start; gap: 6px }
 .has-spare .choice:disabled { opacity: 0.65 }
 li:not(.has-spare) .choice { filter: grayscale(1); opacity: 0.45 }
 
-.spares { border-radius: 1rem; color: #5b5270; font-size: 0.65rem; line-height: 0.9rem; text-align: center }
+.spares { border-radius: 1rem; color: var(--muted-gray); font-size: 0.65rem; line-height: 0.9rem; text-align: center }
 .has-spare .spares { background: var(--need); color: white; font-weight: 700 }
 
 footer { display: flex; padding-inline: 0.8rem; align-items: center; justify-content: space-between; gap: 0.8rem }

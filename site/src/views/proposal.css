@@ -10,6 +10,6 @@
   background: #fff3c9;
 }
 
-.lapsed { padding: 0.45rem 0.6rem; border: 2px dashed #6f6685; border-radius: 10px; color: #5b5270; font-size: 0.85rem }
+.lapsed { padding: 0.45rem 0.6rem; border: 2px dashed #6f6685; border-radius: 10px; color: var(--muted-gray); font-size: 0.85rem }
 .terms { flex: 1 1 10rem; font-size: 0.85rem }
 .proposal button { background: var(--need); color: white }

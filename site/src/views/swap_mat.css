@@ -5,7 +5,7 @@
 
 h3 { font-size: 1rem }
 h3 small { font-weight: 400 }
-h4 { margin: 0.3rem 0; color: #5b5270; font-size: 0.75rem; font-weight: 700 }
+h4 { margin: 0.3rem 0; color: var(--muted-gray); font-size: 0.75rem; font-weight: 700 }
 
 .tiles { display: flex; flex-wrap: wrap; gap: 0.45rem 0.35rem }
 .need { --sticker: 3.85rem }
@@ -23,14 +23,14 @@ h4 { margin: 0.3rem 0; color: #5b5270; font-size: 0.75rem; font-weight: 700 }
 .got .pick .tile { width: 100%; justify-content: center; justify-items: center }
 .tile-name { color: var(--ink); font-size: 0.6rem; font-weight: 400; letter-spacing: -0.02em; line-height: 1rem; white-space: nowrap }
 
-.where { width: 100%; margin-top: 2px; border-radius: 1rem; color: #5b5270; font-size: 0.65rem; line-height: 0.9rem; text-align: center }
+.where { width: 100%; margin-top: 2px; border-radius: 1rem; color: var(--muted-gray); font-size: 0.65rem; line-height: 0.9rem; text-align: center }
 .spare { background: var(--need); color: white; font-weight: 700 }
 .for-fence { background: var(--ink); color: white; font-weight: 700 }
 
 .pick > .where { margin-top: 6px }
 
 /* Each button takes half of the width, so that a finger can hit it, and the count lies over them. */
-.copies { position: relative; display: flex; width: 100%; margin-top: 3px; border-radius: 8px; background: white; color: #5b5270; font-weight: 700 }
+.copies { position: relative; display: flex; width: 100%; margin-top: 3px; border-radius: 8px; background: white; color: var(--muted-gray); font-weight: 700 }
 .copies.picked { background: var(--sun); color: var(--ink) }
 .copies button { display: block; flex: 1; height: 1.75rem; min-height: 0; padding: 0 0.45rem; border-radius: inherit; background: none; color: inherit; font: inherit; text-align: start; touch-action: manipulation }
 .copies button:last-child { text-align: end }

@@ -1,1 +1,1 @@
-.duplicate-warning, .ending-warning, .peel-warning, .withdrawal-warning { color: #b02a20; font-size: 0.8rem }
+.duplicate-warning, .ending-warning, .peel-warning, .withdrawal-warning { color: var(--warning-red); font-size: 0.8rem }
