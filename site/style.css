@@ -20,19 +20,26 @@ body { background: var(--paper) }
 .light { min-height: 100dvh; background: var(--paper); color: var(--ink) }
 h1, h2, h3, p { margin: 0 }
 h1, h2, h3 { color: var(--ink); font-weight: 800 }
-
-button:not(.plain, .ghost, [role="tab"], th *, .toast *) {
-  align-items: center;
-  border: var(--outline);
-  border-radius: 10px;
-  box-shadow: 0 2px 0 var(--ink);
-  font-weight: 700;
-}
-
-button:not(.plain, .ghost, [role="tab"]):active:enabled { translate: 0 2px; box-shadow: none }
-button:where(:not(.plain, .ghost, .primary, .danger, [role="tab"], th *, .toast *)) { background: #fff3c9 }
 dialog { border: var(--outline); border-radius: 18px; color: var(--ink) }
 .packet-art { display: block; width: 100% }
+
+/* Each level leaves some buttons out, and :where lets any view's own rule win over these.
+   A .plain or .ghost button has no body to press, and a tab is drawn as a classmate. */
+button:where(:not(.plain, .ghost, [role="tab"])) {
+  &:active:enabled { translate: 0 2px; box-shadow: none }
+
+  /* A table's headings and a toast's × keep the look that Stet gives them. */
+  &:where(:not(th *, .toast *)) {
+    align-items: center;
+    border: var(--outline);
+    border-radius: 10px;
+    box-shadow: 0 2px 0 var(--ink);
+    font-weight: 700;
+
+    /* A .primary or .danger button has its color from the palette. */
+    &:where(:not(.primary, .danger)) { background: #fff3c9 }
+  }
+}
 
 @media (prefers-reduced-motion: reduce) {
   *, ::before, ::after { animation: none !important; transition: none !important }
