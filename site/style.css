@@ -41,6 +41,9 @@ button:where(:not(.plain, .ghost, [role="tab"])) {
   }
 }
 
+/* Stet's own notices have white text, which can't be read on a cream button. */
+[role="alert"] button { color: var(--ink) }
+
 @media (prefers-reduced-motion: reduce) {
   *, ::before, ::after { animation: none !important; transition: none !important }
 }
