@@ -1,5 +1,7 @@
 import test_tabs { BrowserTab, css, open_tab, role, wait }
-import ./helpers { first_monday, resume }
+import ./helpers {
+  ask_price, first_monday, next_day, offer, pick_for_infants, proposed, resume, trade_button,
+}
 import ./rules/players { moves_of }
 
 with test_tabs
@@ -9,6 +11,34 @@ test "a term starts with an empty album and three sealed packets" {
   tab.click("Start the term")
   expect tab.is_visible("0 of 30") and tab.is_visible("3 sealed packets")
   expect tab.count(css(".space")) == 30
+}
+
+test "the first day in README.md goes just as it's shown" {
+  tab = open_tab("/")
+  tab.type("Term number", "132")
+  for target in ["Start the term", "Rip one open", "Rip another (2 left)"] { tab.click(target) }
+  wait(1s)
+  for target in ["Rip another (1 left)", "Done"] { tab.click(target) }
+  expect tab.is_visible("9 of 30") and tab.is_visible("The infants want Rock Pool today")
+
+  pick_for_infants(tab, ["Clampire", "Snorkeel", "Bubblub"])
+  for target in [trade_button, "Rip one open"] { tab.click(target) }
+  expect tab.is_visible("3 new!")
+  tab.click("Done")
+
+  offer(tab, ["Pearrot"], ["Fluffalo"])
+  expect tab.texts(css("q")) == ["Close, but I've done the sums."]
+  expect proposed(tab) == ["Priya's counteroffer: you give Pearrot and Mushgrump for Fluffalo."]
+  tab.click("Shake on it")
+
+  ask_price(tab, "wren", ["Acornet"])
+  expect proposed(tab) == ["Wren's offer: you give two Quadropus for Acornet."]
+  expect tab.is_visible("Recess is over")
+  tab.click("Shake on it")
+
+  next_day(tab)
+  expect tab.texts(css(".date, .album-count, .theme-1 > :is(h3, .page-status)"))
+    == ["Tuesday, week 1", "14 of 30", "Hedgerow", "1 to go"]
 }
 
 // The tooltips that show as Tab goes through the page.
