@@ -23,6 +23,9 @@ fn Term.make_offer(edit self, offer: Offer) {
   proved require @turns_left > 0 and @is_well_formed(offer)
   spec expected = reaction(OnShow.of(old @playground), old @bench, offer.deal())
   claim never panics except [Mind.see]
+  claim @has_made_offer(offer, old self)
+
+  // All that comes of it follows from what's on show, which secrets.stet relies on.
   claim identical(@bench, expected.1)
   claim every who: Classmate {
     @remark(who) == if who == offer.partner { expected.0 } else { old @remark(who) }
@@ -38,6 +41,7 @@ fn Term.make_offer(edit self, offer: Offer) {
   tally(edit @times_asked, offer.gets)
   prove every it: Sticker { offer.gets.copies_of(it) <= max_bundle }
   remark = haggling.answer(OnShow.of(@playground), edit @bench, offer.deal())
+  prove if remark == :handshake { identical(@bench, having_seen(old @bench, offer)) }
   if remark == :handshake { @shake_on(offer.deal()) } else { @remarks[Int(offer.partner)] = remark }
 }
 
@@ -72,15 +76,17 @@ spec fn Term.has_tallied(self, request: Bundle, earlier: Term) -> Bool {
   }
 }
 
+// Only claims use the two functions below. As spec functions they'd be much slower to prove with,
+// since the prover would keep trying to show that Mind.see, which they both reach, can't panic.
+
 // The bench once the partner has seen what you're holding out.
-spec fn having_seen(bench: Bench, offer: Offer) -> Bench {
+fn having_seen(bench: Bench, offer: Offer) -> Bench {
   var shown = bench
   shown.show_yours(offer.partner, offer.gives.stickers)
   shown
 }
 
-// What the partner says to an offer, and what the class believes afterward. Only a claim uses this,
-// but as a spec function it makes that claim several times slower to prove.
+// What the partner says to an offer, and what the class believes afterward.
 fn reaction(shown: OnShow, bench: Bench, offer: Deal) -> (Remark, Bench) {
   proved require haggling.can_be_answered(shown, bench, offer)
 
